@@ -1,0 +1,82 @@
+// Reads a CSV file whose first row names its columns.
+import csv
+import unicode
+import ./words
+
+// A mistake in a sheet or a glossary.
+pub data Mistake { line: Int, message: Text }
+
+// `headings` has the ways to write the column's heading, separated by bars.
+pub data Column { headings: Str, is_required: Bool = false }
+
+// `cells` has a trimmed cell for each column that was asked for, in that order.
+pub data Row { line: Int, cells: List<Text> }
+
+const note_headings = "note|notes|备注"
+
+// Returns the rows under the headings, apart from blank ones. A column of notes is ignored, but
+// any other unknown column is a mistake, since it's probably a misspelling.
+pub fn read(text: Str, columns: [Column]) -> List<Row> {
+  filled = filled_rows(text) catch e {
+    fail Mistake { line: e.line, message: "{e.kind.message()}" }
+  }
+
+  header = filled.first() else fail Mistake { line: 1, message: "the file is empty" }
+  places = find_columns(header, columns)
+
+  var rows = List<Row>()
+  for row in filled[1..] {
+    for at, cell in row.cells {
+      heading = header.cells.get(at) else ""
+      if heading.is_empty() and not cell.is_empty() {
+        fail Mistake { line: row.line, message: "\"{cell}\" is under no heading" }
+      }
+    }
+
+    rows.push(Row { line: row.line, cells: places.map(place => cell_at(row, place)) })
+  }
+
+  rows
+}
+
+// An optional column may be missing, and a row may leave off its last cells.
+fn cell_at(row: Row, place: Int?) -> Text {
+  if place is some(at) and at < row.cells.size { row.cells[at] } else { "" }
+}
+
+fn filled_rows(text: Str) -> List<Row> {
+  var reader = csv.reader(text, ','), rows = List<Row>()
+  while reader.next() {
+    cells: List<Text> = reader.row.map(cell => copy unicode.trim(cell))
+    if cells.any(cell => not cell.is_empty()) { rows.push(Row { line: reader.line, cells }) }
+  }
+
+  rows
+}
+
+// Returns where each column is in the file.
+fn find_columns(header: Row, columns: [Column]) -> List<Int?> {
+  line = header.line
+  var places: List<Int?> = columns.map(_ => none)
+  for at, heading in header.cells {
+    if heading.is_empty() or words.is_one_of(heading, note_headings) { continue }
+    column = columns.find_where(each => words.is_one_of(heading, each.headings)) else {
+      known = columns.map(each => words.usual(each.headings)).join(", ")
+      fail Mistake { line, message: "unknown column \"{heading}\": expected {known} or note" }
+    }
+
+    if places[column] is not none {
+      fail Mistake { line, message: "the column \"{heading}\" is there twice" }
+    }
+
+    places[column] = at
+  }
+
+  for at, column in columns {
+    if column.is_required and places[at] is none {
+      fail Mistake { line, message: "the column \"{words.usual(column.headings)}\" is missing" }
+    }
+  }
+
+  places
+}
