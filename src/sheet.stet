@@ -1,0 +1,163 @@
+// The sheet for one side: a row for each of the bicycle's wires or the controller's terminals.
+import unicode
+import ./grid { Column, Mistake }
+import ./signal { Direction, Range, Signal, Volts }
+import ./words
+
+pub table Gender | spellings: Str {
+  male           | "male|m|公|公头"
+  female         | "female|f|母|母头"
+}
+
+// A spare pin is one that the mechanic means to leave unconnected.
+pub table Usage | spellings: Str {
+  once          | "once|"
+  shareable     | "shareable|shared|可共用|共用"
+  spare         | "spare|不接|备用"
+}
+
+// `plug` names the housing, such as SM-3.
+pub data Connector { name: Text, plug: Text? = none, gender: Gender? = none }
+
+// `connector` is an index into the sheet's connectors.
+pub data Pin {
+  connector: Size,
+  position: Text,
+  label: Text,
+  color: Text,
+  signal: Signal,
+  usage: Usage,
+}
+
+pub data Sheet { connectors: List<Connector> = [], pins: List<Pin> = [] }
+
+// The problem with one row, before its line number is added.
+data BadRow { message: Text }
+
+table direction_spellings(direction: Direction) -> Str {
+  :input   => "in|input|输入|入"
+  :output  => "out|output|输出|出"
+  :both    => "both|双向"
+  :ground  => "ground|gnd|地|接地"
+  :unknown => unknown_spellings
+}
+
+const unknown_spellings = "?||unknown|未知"
+
+pub fn parse(text: Str) -> Sheet {
+  rows = grid.read(text, [
+    Column { headings: "connector|接头", is_required: true },
+    Column { headings: "pin|针脚", is_required: true },
+    Column { headings: "label|标签", is_required: true },
+    Column { headings: "direction|方向", is_required: true },
+    Column { headings: "volts|voltage|电压", is_required: true },
+    Column { headings: "plug|插头型号" },
+    Column { headings: "gender|公母" },
+    Column { headings: "color|colour|颜色" },
+    Column { headings: "use|用法" },
+  ])
+  if rows.is_empty() { fail Mistake { line: 1, message: "the sheet lists no pins" } }
+
+  var builder = Builder {}
+  for row in rows {
+    builder.add(row.cells) catch e { fail Mistake { line: row.line, message: e.message } }
+  }
+
+  builder.sheet
+}
+
+type Builder {
+  sheet: Sheet = Sheet {},
+  connector_by_name: Map<Text, Size> = Map(),
+  filled_positions: Set<(Size, Text)> = Set(),
+}
+
+fn Builder.add(edit self, cells: [Text]) {
+  [name, position, label, direction, volts, plug, gender, color, use] =
+    cells else panic("a row has a cell for each column")
+  if name.is_empty() { fail BadRow { message: "the connector has no name" } }
+  if position.is_empty() { fail BadRow { message: "the pin has no number" } }
+
+  connector = @connector_by_name.get_or_insert(words.key(name), @sheet.connectors.size)
+  if connector == @sheet.connectors.size { @sheet.connectors.push(Connector { name }) }
+  @sheet.connectors[connector].note_housing(plug, gender)
+  if not @filled_positions.add((connector, words.key(position))) {
+    fail BadRow { message: "pin {position} of {name} is listed twice" }
+  }
+
+  usage = Usage.all.first_where(each => words.is_one_of(use, each.spellings))
+    else fail BadRow { message: "the use \"{use}\" isn't blank, shareable or spare" }
+  signal = parse_signal(direction, volts)
+  @sheet.pins.push(Pin { connector, position, label, color, signal, usage })
+}
+
+// Any row of a connector may describe its housing, but those that do have to agree.
+fn Connector.note_housing(edit self, plug: Str, gender_text: Str) {
+  if not words.is_one_of(plug, unknown_spellings) {
+    if @plug is some(earlier) and words.key(earlier) != words.key(plug) {
+      fail BadRow { message: "the plug of {@name} is both {earlier} and {plug}" }
+    }
+
+    @plug = plug
+  }
+
+  if not words.is_one_of(gender_text, unknown_spellings) {
+    gender = Gender.all.first_where(each => words.is_one_of(gender_text, each.spellings))
+      else fail BadRow { message: "the gender \"{gender_text}\" isn't male or female" }
+    if @gender is some(earlier) and earlier != gender {
+      fail BadRow { message: "{@name} is both male and female" }
+    }
+
+    @gender = gender
+  }
+}
+
+fn parse_signal(direction_text: Str, volts_text: Str) -> Signal {
+  direction = Direction.all.first_where(each => {
+    words.is_one_of(direction_text, direction_spellings(each))
+  })
+    else fail BadRow { message: "the direction \"{direction_text}\" isn't in, out, both or ground" }
+
+  zero = Range { low: 0, high: 0 }
+  if words.is_one_of(volts_text, unknown_spellings) {
+    return Signal { direction, volts: if direction == :ground { zero } else { none } }
+  }
+
+  volts = parse_range(volts_text) else fail BadRow {
+    message: "the voltage \"{volts_text}\" isn't a number, or a range from low to high as in 0.8-4.2",
+  }
+
+  if direction == :ground and volts != zero {
+    fail BadRow { message: "a ground is at 0 V, not {volts.text()}" }
+  }
+
+  Signal { direction, volts }
+}
+
+// Reads "5", "5V", "0.8-4.2", "0.8V~4.2V" or "-5..5".
+fn parse_range(text: Str) -> Range? {
+  plain = unicode.nfkc(text)
+  (low_text, high_text) = cut_range(plain)
+  (low, high) = (try parse_volts(low_text), try parse_volts(high_text))
+  if low <= high { Range { low, high } } else { none }
+}
+
+// A single voltage is both ends of its range.
+fn cut_range(text: Str) -> (Str, Str) {
+  for separator in "~ .. – 至 to".words() {
+    if text.cut_text(separator) is (low, some(high)) { return (low, high) }
+  }
+
+  // A hyphen at the start is a minus sign.
+  sign_size = if text.starts_with("-") { 1 } else { 0 }
+  hyphen = text[sign_size..].find('-') else return (text, text)
+  (text[..sign_size + hyphen], text[sign_size + hyphen + 1..])
+}
+
+fn parse_volts(text: Str) -> Volts? {
+  number = text.trim().trim_suffix("V").trim_suffix("v").trim_suffix("伏").trim()
+
+  // Volts.read would take "1e2" for 100, and the end of "0...5" for a half.
+  if number.starts_with(".") or number.bytes.any(byte => byte.is_letter()) { return none }
+  Volts.read(number)
+}
