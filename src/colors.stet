@@ -1,0 +1,40 @@
+// Recognizes labels that say nothing but a wire's color.
+import unicode
+import ./words
+
+// Longer words come before the words that they contain.
+const color_words = """
+  black white red green blue yellow orange brown purple violet pink gray grey silver gold tan
+  blk wht grn blu yel ylw org brn pur pnk gry
+  黑 白 红 紅 绿 綠 蓝 藍 兰 黄 黃 橙 橘 棕 褐 咖啡 紫 粉 灰 青 银 銀 金
+  """
+
+// These only describe a color, or the wire that has it.
+const filler_words = """
+  light dark striped stripe thick thin wires wire cable lead plug with and
+  色 线 線 浅 淺 深 粗 细 細 条纹 相间 插头
+  """
+
+// Whether `label` is only colors, as "red", "Yellow/green wire" and "红色线" are.
+pub fn is_only_color(label: Str) -> Bool {
+  typed = words.key(label)
+  rest = without(typed, color_words)
+  rest != typed
+    and not without(rest, filler_words).chars.any(c => unicode.is_letter(c) or unicode.is_digit(c))
+}
+
+fn without(text: Str, unwanted: Str) -> Text {
+  var rest = copy text
+  for word in unwanted.words() { rest = rest.replace(word, "") }
+  rest
+}
+
+test "a color is recognized however it's written" {
+  expect is_only_color(
+    each("red", "RED wire", "yellow/green", "dark blue", "红", "红色线", "粗黄线")
+  )
+}
+
+test "a label that also says what the wire does isn't just a color" {
+  expect not is_only_color(each("phase yellow", "霍尔黄", "light", "stand", "red 5V", "+", "地线"))
+}
