@@ -1,0 +1,154 @@
+// Reads one side's labels with the glossary, and gathers its pins into whole functions.
+import ./glossary { Function, Glossary, Term }
+import ./sheet { Connector, Pin, Sheet }
+
+// What a pin does. Only a common wire, such as a plug's one ground, can serve several functions or
+// none.
+pub data Job { role: Text, is_common: Bool, functions: List<Text> }
+
+// An unclear label is a general word, such as "signal", on a connector that doesn't settle it.
+pub type Meaning = known(Job) | not_in_glossary | unclear
+
+pub data Contact { pin: Pin, meaning: Meaning }
+
+// One instance of a function, such as the left brake lever, or else a common wire on its own.
+// `pins` are indexes into the harness's contacts.
+pub data Part { function: Function?, pins: List<Size> }
+
+pub data Harness { connectors: List<Connector>, contacts: List<Contact>, parts: List<Part> }
+
+pub fn Contact.role(self) -> Str? {
+  if @meaning is :known(job) { job.role } else { none }
+}
+
+pub fn Contact.is_common(self) -> Bool { @meaning is :known(job) and job.is_common }
+
+pub fn Contact.serves(self, function: Str) -> Bool {
+  @meaning is :known(job) and job.functions.any(name => name == function)
+}
+
+pub fn Contact.is_unidentified(self) -> Bool { @meaning is not :known(_) and @pin.usage != :spare }
+
+pub fn Harness.new(sheet: Sheet, glossary: Glossary) -> Harness {
+  var contacts = sheet.pins.map(pin => Contact { pin, meaning: :not_in_glossary })
+  for index, connector in sheet.connectors {
+    pins = indexes_where(sheet.pins, pin => pin.connector == index)
+    terms = pins.map(at => glossary.term(sheet.pins[at].label))
+    carried = functions_carried(connector, terms, glossary)
+    for at, term in terms {
+      if term is some(known) {
+        contacts[pins[at]].meaning = meaning(known, terms, carried, glossary)
+      }
+    }
+  }
+
+  var harness = Harness { connectors: sheet.connectors, contacts, parts: [] }
+  for _, function in glossary.functions { harness.parts += harness.parts_of(function) }
+  for at, contact in contacts {
+    if contact.meaning is :known(job) and job.functions.is_empty() {
+      harness.parts.push(Part { function: none, pins: [at] })
+    }
+  }
+
+  harness.parts.sort_by(part => part.pins[0])
+  harness
+}
+
+pub fn indexes_where<T>(items: [T], is_wanted: fn(T) -> Bool) -> List<Size> {
+  var indexes = List<Size>()
+  for at, item in items {
+    if is_wanted(item) { indexes.push(at) }
+  }
+
+  indexes
+}
+
+// A connector carries the function that it's named for, and any that its pins' labels name.
+fn functions_carried(connector: Connector, terms: [Term?], glossary: Glossary) -> List<Text> {
+  var names = List<Text>()
+  if glossary.function_named(connector.name) is some(name) { names.push(name) }
+  for term in terms {
+    if term is some(Term { function: some(name), .. }) { names.push_unique(name) }
+  }
+
+  names
+}
+
+// `terms` are those of all the pins on the same connector, including this one.
+fn meaning(term: Term, terms: [Term?], carried: [Text], glossary: Glossary) -> Meaning {
+  role = term.role
+  is_common = glossary.is_common(role)
+  if term.function is some(name) { return :known(Job { role, is_common, functions: [name] }) }
+
+  functions = carried.filter(name => {
+    glossary.functions[name].has_role(role) and not terms.has(Term { function: name, role })
+  })
+
+  is_clear = is_common or (functions.size == 1 and terms.count(other => other == term) == 1)
+  if is_clear { :known(Job { role, is_common, functions }) } else { :unclear }
+}
+
+// Pieces on different connectors make one part if no role repeats among them, as with a motor's
+// three bullet connectors.
+fn Harness.parts_of(self, function: Function) -> List<Part> {
+  serving = indexes_where(@contacts, contact => contact.serves(function.name))
+  var pieces = List<Part>()
+  for _, pins in serving.group_by(at => @contacts[at].pin.connector) {
+    pieces += @pieces_on_connector(function, pins)
+  }
+
+  if @joined(pieces) is some(part) { return [part] }
+  partial = @joined(pieces.filter(piece => not @is_whole(piece))) else return pieces
+  pieces.filter(piece => @is_whole(piece)) + [partial]
+}
+
+// A connector that repeats a role, as one with both brake levers does, has a piece for each repeat.
+// Nothing says which of its common wires belongs to which piece, so each gets them all.
+fn Harness.pieces_on_connector(self, function: Function, pins: [Size]) -> List<Part> {
+  common = pins.filter(at => @contacts[at].is_common())
+  by_role = function.roles
+    .map(role => pins.filter(at => @contacts[at].role() == role.name and not common.has(at)))
+    .filter(same => not same.is_empty())
+  count = by_role.map(same => same.size).max() else 1
+  List.filled_by(count, repeat => Part {
+    function,
+    pins: (by_role.map(same => same[min(repeat, same.size - 1)]) + common).sorted(),
+  })
+}
+
+fn Harness.joined(self, pieces: [Part]) -> Part? {
+  first = try pieces.first()
+  pins = pieces.flat_map(piece => piece.pins).sorted()
+  roles = Set.of(pins.filter_map(at => @contacts[at].role()))
+  if roles.size == pins.size { Part { function: first.function, pins } } else { none }
+}
+
+// The wires that the glossary says the part needs, and that the sheet doesn't show.
+pub fn Harness.missing_roles(self, part: Part) -> List<Text> {
+  function = part.function else return []
+  function.roles
+    .filter(
+      role => not role.is_optional and not part.pins.any(at => @contacts[at].role() == role.name)
+    )
+    .map(role => role.name)
+}
+
+pub fn Harness.is_whole(self, part: Part) -> Bool { @missing_roles(part).is_empty() }
+
+// Names a pin as in "throttle:2".
+pub fn Harness.place(self, at: Size) -> Text {
+  pin = @contacts[at].pin
+  "{@connectors[pin.connector].name}:{pin.position}"
+}
+
+// Names a part as in "brake (left lever)".
+pub fn Harness.part_name(self, part: Part) -> Text {
+  var names = List<Text>()
+  for at in part.pins {
+    names.push_unique(@connectors[@contacts[at].pin.connector].name)
+  }
+
+  title =
+    part.function?.name else @contacts[part.pins[0]].role() else panic("a part's pins have jobs")
+  if names == [title] { title } else { "{title} ({names.join(", ")})" }
+}

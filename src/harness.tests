@@ -1,0 +1,50 @@
+import ./samples { side }
+
+fn parts_in(rows: Str) -> List<Text> {
+  harness = side(rows)
+  harness.parts.map(part => {
+    "{part.function?.name else "loose"} {part.pins.map(at => harness.place(at)).join(" ")}"
+  })
+}
+
+test "a general word takes its function from the connector's name or from another pin" {
+  expect parts_in("转把,1,5V\n转把,2,信号\n转把,3,地") == ["throttle 转把:1 转把:2 转把:3"]
+  expect parts_in("X,1,5V\nX,2,PAS sig\nX,3,GND") == ["pedal assist X:1 X:2 X:3"]
+}
+
+test "a general word that could mean several things, or nothing, is unclear" {
+  rows = each(
+    "X,1,signal\nX,2,GND",
+    "X,1,signal\nX,2,throttle GND\nX,3,brake GND",
+    "throttle,1,signal\nthrottle,2,sig",
+  )
+  expect side(rows).contacts[0].meaning == :unclear
+  expect side("X,1,mystery").contacts[0].meaning == :not_in_glossary
+}
+
+test "a general word doesn't go to a function that has that wire by name" {
+  expect parts_in("motor,1,A\nmotor,2,HA") == ["motor motor:1", "hall sensors motor:2"]
+}
+
+test "a plug's common wire serves each of its functions" {
+  expect parts_in("X,1,brake\nX,2,throttle signal\nX,3,GND")
+    == ["brake X:1 X:3", "throttle X:2 X:3"]
+  expect parts_in("X,1,GND") == ["loose X:1"]
+}
+
+test "two levers are two parts, on two plugs or on one" {
+  expect parts_in("L,1,brake\nL,2,GND\nR,1,brake\nR,2,GND") == ["brake L:1 L:2", "brake R:1 R:2"]
+  expect parts_in("X,1,brake\nX,2,brake\nX,3,GND") == ["brake X:1 X:3", "brake X:2 X:3"]
+}
+
+test "a function can be spread over connectors, if there's only one way to gather it" {
+  expect parts_in("U,1,motor A\nV,1,motor B\nW,1,motor C") == ["motor U:1 V:1 W:1"]
+  expect parts_in("P,1,B+\nN,1,B-\nX,1,B+\nX,2,B-") == ["battery P:1 N:1", "battery X:1 X:2"]
+  expect parts_in("P,1,B+\nN,1,B-\nX,1,B+") == ["battery P:1", "battery N:1", "battery X:1"]
+}
+
+test "a part is whole without its optional wires, but not without the others" {
+  harness = side("L,1,brake\nL,2,GND\nT,1,throttle signal")
+  expect harness.parts.map(part => harness.missing_roles(part)) == [[], ["+5V", "ground"]]
+  expect harness.parts.map(part => harness.part_name(part)) == ["brake (L)", "throttle (T)"]
+}
