@@ -94,12 +94,19 @@ pub fn conflict(a: Signal, b: Signal) -> Conflict? {
   if is_compatible { none } else { :voltages }
 }
 
+// Whether both are outputs, and are known to have different ranges.
+pub spec fn are_rival_outputs(a: Signal, b: Signal) -> Bool {
+  a.direction == :output
+    and b.direction == :output
+    and a.volts is some(x)
+    and b.volts is some(y)
+    and x != y
+}
+
 // Pins that are spliced to one shareable pin are joined to each other too. Two inputs can't hurt
 // each other, but two outputs may only be joined if they work over the same range.
 pub fn can_splice(a: Signal, b: Signal) -> Bool {
-  claim if result and a.direction == :output and b.direction == :output {
-    a.volts is none or b.volts is none or a.volts == b.volts
-  }
+  claim if result { not are_rival_outputs(a, b) }
 
   (some(first), some(second)) = (a.volts, b.volts) else return true
   (a.direction == :input or first.is_within(second))

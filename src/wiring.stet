@@ -1,0 +1,124 @@
+// The connections between the bicycle and the controller. The rules about them are claims on
+// Wiring, so no search, however it's written, can break one.
+import ./harness { Contact, Harness }
+import ./signal
+
+// Joins a bicycle's wire to a controller's terminal. `part` is the bicycle's part that needs it,
+// and `offer` is the controller's part that it's paired with, unless the wire is on its own. Parts
+// that have a wire in common each have a link for it.
+pub data Link { wire: Size, terminal: Size, part: Size, offer: Size? }
+
+// Why two pins can't be joined, whatever else is.
+pub type Mismatch = other_job | spare | electrical(signal.Conflict)
+
+// Why one link rules out another.
+pub type Clash = wire_in_use | terminal_in_use | unsafe_splice
+
+pub type Obstacle = mismatch(Mismatch) | clash(Clash, Link)
+
+pub type Wiring {
+  pub readonly bike: Frozen<Harness>,
+  pub readonly controller: Frozen<Harness>,
+  pub readonly links: List<Link> = [],
+}
+  claim every link in @links {
+    link.wire < @bike.contacts.size
+      and link.terminal < @controller.contacts.size
+      and is_sound_pair(@bike.contacts[link.wire], @controller.contacts[link.terminal])
+  }
+
+  // A wire goes to two terminals only if it's shareable, and never joins two different outputs.
+  claim every a in @links {
+    every b in @links {
+      if a.wire == b.wire and a.terminal != b.terminal {
+        is_sound_splice(@bike.contacts, a.wire, @controller.contacts, a.terminal, b.terminal)
+      }
+    }
+  }
+
+  // The same goes for a terminal.
+  claim every a in @links {
+    every b in @links {
+      if a.terminal == b.terminal and a.wire != b.wire {
+        is_sound_splice(@controller.contacts, a.terminal, @bike.contacts, a.wire, b.wire)
+      }
+    }
+  }
+
+// The glossary gives both pins the same job, neither is spare, and neither can harm the other.
+pub spec fn is_sound_pair(wire: Contact, terminal: Contact) -> Bool {
+  wire.meaning is :known(a)
+    and terminal.meaning is :known(b)
+    and a.role == b.role
+    and (a.is_common or any name in a.functions { b.functions.has(name) })
+    and wire.pin.usage != :spare
+    and terminal.pin.usage != :spare
+    and signal.is_harmless(wire.pin.signal, terminal.pin.signal)
+}
+
+spec fn is_sound_splice(near: [Contact], hub: Int, far: [Contact], a: Int, b: Int) -> Bool {
+  near.get(hub) is some(middle)
+    and far.get(a) is some(first)
+    and far.get(b) is some(second)
+    and middle.pin.usage == :shareable
+    and not signal.are_rival_outputs(first.pin.signal, second.pin.signal)
+}
+
+pub fn Wiring.new(take bike: Harness, take controller: Harness) -> Wiring {
+  Wiring { bike: Frozen.of(bike), controller: Frozen.of(controller) }
+}
+
+pub fn mismatch(wire: Contact, terminal: Contact) -> Mismatch? {
+  claim if result is none { is_sound_pair(wire, terminal) }
+
+  (:known(a), :known(b)) = (wire.meaning, terminal.meaning) else return :other_job
+  if a.role != b.role { return :other_job }
+  if not a.is_common and not a.functions.any(name => b.functions.has(name)) { return :other_job }
+  if wire.pin.usage == :spare or terminal.pin.usage == :spare { return :spare }
+  :electrical(try signal.conflict(wire.pin.signal, terminal.pin.signal))
+}
+
+pub fn Wiring.clash(self, a: Link, b: Link) -> Clash? {
+  (wires, terminals) = (@bike.contacts[..], @controller.contacts[..])
+  if a.wire == b.wire and a.terminal != b.terminal {
+    if wires[a.wire].pin.usage != :shareable { return :wire_in_use }
+    if not can_splice(terminals[a.terminal], terminals[b.terminal]) { return :unsafe_splice }
+  }
+
+  if a.terminal == b.terminal and a.wire != b.wire {
+    if terminals[a.terminal].pin.usage != :shareable { return :terminal_in_use }
+    if not can_splice(wires[a.wire], wires[b.wire]) { return :unsafe_splice }
+  }
+
+  none
+}
+
+fn can_splice(a: Contact, b: Contact) -> Bool { signal.can_splice(a.pin.signal, b.pin.signal) }
+
+// Adds the link, or else returns what's in its way.
+pub fn Wiring.connect(edit self, link: Link) -> Obstacle? {
+  claim @links == if result is none { old @links + [link] } else { old @links }
+
+  if mismatch(@bike.contacts[link.wire], @controller.contacts[link.terminal]) is some(reason) {
+    return :mismatch(reason)
+  }
+
+  for other in @links {
+    if @clash(link, other) is some(reason) { return :clash(reason, other) }
+  }
+
+  @links.push(link)
+  none
+}
+
+pub fn Wiring.disconnect(edit self, part: Size) { @links.retain(link => link.part != part) }
+
+pub fn Wiring.is_wired(self, part: Size) -> Bool { @links.any(link => link.part == part) }
+
+pub fn Wiring.is_offer_used(self, offer: Size) -> Bool { @links.any(link => link.offer == offer) }
+
+pub fn Wiring.is_wire_used(self, wire: Size) -> Bool { @links.any(link => link.wire == wire) }
+
+pub fn Wiring.is_terminal_used(self, terminal: Size) -> Bool {
+  @links.any(link => link.terminal == terminal)
+}
