@@ -135,18 +135,24 @@ pub fn Harness.missing_roles(self, part: Part) -> List<Text> {
 
 pub fn Harness.is_whole(self, part: Part) -> Bool { @missing_roles(part).is_empty() }
 
+pub fn Harness.connector_of(self, at: Size) -> read Connector {
+  @connectors[@contacts[at].pin.connector]
+}
+
+// The indexes of the parts that have this function.
+pub fn Harness.parts_with(self, function: Str) -> List<Size> {
+  indexes_where(@parts, part => part.function?.name == function)
+}
+
 // Names a pin as in "throttle:2".
 pub fn Harness.place(self, at: Size) -> Text {
-  pin = @contacts[at].pin
-  "{@connectors[pin.connector].name}:{pin.position}"
+  "{@connector_of(at).name}:{@contacts[at].pin.position}"
 }
 
 // Names a part as in "brake (left lever)".
 pub fn Harness.part_name(self, part: Part) -> Text {
   var names = List<Text>()
-  for at in part.pins {
-    names.push_unique(@connectors[@contacts[at].pin.connector].name)
-  }
+  for at in part.pins { names.push_unique(@connector_of(at).name) }
 
   title =
     part.function?.name else @contacts[part.pins[0]].role() else panic("a part's pins have jobs")

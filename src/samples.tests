@@ -10,3 +10,11 @@ const example_glossary = glossary.parse(glossary_text) catch e { panic("{e.messa
 
 // `rows` are a sheet's, under the headings above.
 pub fn side(rows: Str) -> Harness { Harness(sheet.parse(headings + rows), example_glossary) }
+
+// The rows of a two-wire brake plug.
+pub fn brake(name: Str, direction: Str, volts: Str, more: Str = "") -> Text {
+  "{name},1,brake,{direction},{volts},{more}\n{name},2,GND,ground,,{more}\n"
+}
+
+pub const bike_throttle = "throttle,1,5V,in,4-6\nthrottle,2,sig,out,1-4\nthrottle,3,GND,ground\n"
+pub const controller_throttle = "转把,1,地,ground\n转把,2,信号,in,0-5\n转把,3,5V,out,5\n"

@@ -31,6 +31,16 @@ pub data Pin {
 
 pub data Sheet { connectors: List<Connector> = [], pins: List<Pin> = [] }
 
+// Whether two housings push together, or none if the sheets don't say enough.
+pub fn Connector.mates_with(self, other: Connector) -> Bool? {
+  if @gender is not none and @gender == other.gender { return false }
+  if words.key(try @plug) != words.key(try other.plug) { return false }
+  if @gender is none or other.gender is none { none } else { true }
+}
+
+// Whether two pins would touch if their connectors were pushed together.
+pub fn Pin.faces(self, other: Pin) -> Bool { words.key(@position) == words.key(other.position) }
+
 // The problem with one row, before its line number is added.
 data BadRow { message: Text }
 
