@@ -139,6 +139,13 @@ pub fn Harness.connector_of(self, at: Size) -> read Connector {
   @connectors[@contacts[at].pin.connector]
 }
 
+// Whether the pin is on a connector with an unidentified one, and so may be part of a function that
+// nobody has named yet.
+pub fn Harness.is_beside_unidentified(self, at: Size) -> Bool {
+  connector = @contacts[at].pin.connector
+  @contacts.any(other => other.pin.connector == connector and other.is_unidentified())
+}
+
 // The indexes of the parts that have this function.
 pub fn Harness.parts_with(self, function: Str) -> List<Size> {
   indexes_where(@parts, part => part.function?.name == function)

@@ -4,38 +4,69 @@ import ./harness { Harness, Part, indexes_where }
 import ./wiring { Link, Wiring }
 
 // Each stage's parts are wired before the next stage's, and may move later but are never dropped.
-type Stage = brake_cutoffs | required_functions | other_functions
+type Stage = brake_cutoffs | required_functions | other_functions | single_wires
 
-// The best matches are made first, so that a poor one doesn't take a good one's terminal.
-table Round | needs_measured: Bool | needs_lined_up: Bool {
-  ideal     | true                 | true
-  measured  | true                 | false
-  lined_up  | false                | true
-  any_match | false                | false
+// The best matches are made first, so that a poor one doesn't take a good one's terminal. Only the
+// last round splices wires, or takes a common wire from outside the offer.
+table Round   | needs_measured: Bool | needs_lined_up: Bool {
+  ideal       | true                 | true
+  measured    | true                 | false
+  lined_up    | false                | true
+  plain       | false                | false
+  last_resort | false                | false
 }
 
 pub fn pair(take bike: Harness, take controller: Harness) -> Wiring {
   var wiring = Wiring(bike, controller)
   for stage in Stage.all {
-    parts = indexes_where(bike.parts, part => stage_of(bike, part) == stage)
+    parts = indexes_where(
+      bike.parts,
+      part => stage_of(bike, part) is some(its) and Int(its) <= Int(stage),
+    )
     for round in Round.all {
-      for part in parts {
-        var search = Search { round }
-        if not wiring.is_wired(part) { _ = search.place(edit wiring, part) }
-      }
+      while place_waiting(edit wiring, parts, round) {}
     }
   }
 
+  feed_unused_offers(edit wiring)
   wiring
 }
 
 // Returns none for a part that mustn't be wired.
 fn stage_of(bike: Harness, part: Part) -> Stage? {
+  function = part.function else {
+    return if bike.is_beside_unidentified(part.pins[0]) { none } else { :single_wires }
+  }
+
   if not bike.is_whole(part) { return none }
-  match (try part.function).importance {
+  match function.importance {
     :brake_cutoff => :brake_cutoffs
     :required => :required_functions
     :ordinary => :other_functions
+  }
+}
+
+// Returns true if it wired another part. That may have moved others, and so made room for more.
+fn place_waiting(edit wiring: Wiring, parts: [Size], round: Round) -> Bool {
+  var has_placed = false
+  for part in parts {
+    var search = Search { round }
+    if not wiring.is_wired(part) and search.place(edit wiring, part) { has_placed = true }
+  }
+
+  has_placed
+}
+
+// A part whose wires are shareable can serve a second offer, as one lever can two brake inputs.
+fn feed_unused_offers(edit wiring: Wiring) {
+  var search = Search { round: :last_resort }
+  for part in 0..wiring.bike.parts.size {
+    if not wiring.is_wired(part) { continue }
+    for offer in offers_for(wiring, part) {
+      if offer is some(at) and not wiring.is_offer_used(at) {
+        _ = search.connect_part(edit wiring, part, offer, may_displace: false)
+      }
+    }
   }
 }
 
@@ -67,8 +98,8 @@ fn Search.connect_part(
   var is_connected = true
   for wire in before.bike.parts[part].pins {
     links = terminals_for(wiring, wire, offer)
-      .filter(terminal => @round.allows(wiring, wire, terminal))
       .map(terminal => Link { wire, terminal, part, offer })
+      .filter(link => @round.allows(wiring, link))
     is_connected = @connect_one_of(edit wiring, links, may_displace)
     if not is_connected { break }
   }
@@ -125,20 +156,68 @@ pub fn offers_for(wiring: Wiring, part: Size) -> List<Size?> {
   offers.sorted_by(offer => wiring.is_offer_used(offer)).map(offer => some(offer))
 }
 
-// The offer's terminals that do the wire's job.
-pub fn terminals_for(wiring: Wiring, wire: Size, offer: Size?) -> List<Size> {
-  own = wiring.controller.parts[offer else return []].pins
-  own.filter(at => wiring.controller.contacts[at].role() == wiring.bike.contacts[wire].role())
-}
+// Where a terminal is, from the best place to take one from to the worst.
+type Source = own_offer | already_joined | same_plug | unwanted | shareable | wanted
 
-fn Round.allows(self, wiring: Wiring, wire: Size, terminal: Size) -> Bool {
-  (from, to) = (wiring.bike.contacts[wire].pin, wiring.controller.contacts[terminal].pin)
-  if @needs_measured and not (from.signal.is_measured() and to.signal.is_measured()) {
-    return false
+// The terminals that could do the wire's job, with the best first. A common wire, such as a ground,
+// can go to any terminal of its kind, and any other only to the offer's.
+pub fn terminals_for(wiring: Wiring, wire: Size, offer: Size?) -> List<Size> {
+  from = wiring.bike.contacts[wire]
+  terminals = wiring.controller.contacts
+  candidates = if from.is_common() {
+    indexes_where(terminals, to => to.role() == from.role())
+  } else {
+    pins_of(wiring, offer).filter(at => terminals[at].role() == from.role())
   }
 
-  not @needs_lined_up
-    or (from.faces(to)
-      and wiring.bike.connector_of(wire).mates_with(wiring.controller.connector_of(terminal))
-        == true)
+  ranked = candidates.map(
+    at => (
+      Int(source(wiring, wire, at, offer)),
+      needs_splice(wiring, wire, at),
+      not from.pin.faces(terminals[at].pin),
+      at,
+    )
+  )
+  ranked.sorted().map(rank => rank.3)
+}
+
+fn pins_of(wiring: Wiring, offer: Size?) -> [Size] {
+  if offer is some(at) { wiring.controller.parts[at].pins } else { [] }
+}
+
+fn source(wiring: Wiring, wire: Size, terminal: Size, offer: Size?) -> Source {
+  if pins_of(wiring, offer).has(terminal) { return :own_offer }
+  if wiring.is_joined(wire, terminal) { return :already_joined }
+
+  (from, to) = (wiring.bike.contacts[wire], wiring.controller.contacts[terminal])
+  is_same_plug = wiring.links.any(link => {
+    wiring.bike.contacts[link.wire].pin.connector == from.pin.connector
+      and wiring.controller.contacts[link.terminal].pin.connector == to.pin.connector
+  })
+
+  if is_same_plug { return :same_plug }
+
+  is_wanted = wiring.is_terminal_used(terminal)
+    or wiring.bike.parts.any(part => part.function is some(function) and to.serves(function.name))
+  if not is_wanted { :unwanted } else if to.pin.usage == :shareable { :shareable } else { :wanted }
+}
+
+// Whether joining the two would add to a shareable pin that's already in use.
+fn needs_splice(wiring: Wiring, wire: Size, terminal: Size) -> Bool {
+  is_wire_shared = wiring.bike.contacts[wire].pin.usage == :shareable and wiring.is_wire_used(wire)
+  is_terminal_shared = wiring.controller.contacts[terminal].pin.usage == :shareable
+    and wiring.is_terminal_used(terminal)
+  (is_wire_shared or is_terminal_shared) and not wiring.is_joined(wire, terminal)
+}
+
+fn Round.allows(self, wiring: Wiring, link: Link) -> Bool {
+  if self == :last_resort { return true }
+
+  Link { wire, terminal, offer, .. } = link
+  (from, to) = (wiring.bike.contacts[wire].pin, wiring.controller.contacts[terminal].pin)
+  (plug, socket) = (wiring.bike.connector_of(wire), wiring.controller.connector_of(terminal))
+  pins_of(wiring, offer).has(terminal)
+    and not needs_splice(wiring, wire, terminal)
+    and (not @needs_measured or (from.signal.is_measured() and to.signal.is_measured()))
+    and (not @needs_lined_up or (from.faces(to) and plug.mates_with(socket) == true))
 }

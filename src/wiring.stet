@@ -117,6 +117,10 @@ pub fn Wiring.is_wired(self, part: Size) -> Bool { @links.any(link => link.part 
 
 pub fn Wiring.is_offer_used(self, offer: Size) -> Bool { @links.any(link => link.offer == offer) }
 
+pub fn Wiring.is_joined(self, wire: Size, terminal: Size) -> Bool {
+  @links.any(link => link.wire == wire and link.terminal == terminal)
+}
+
 pub fn Wiring.is_wire_used(self, wire: Size) -> Bool { @links.any(link => link.wire == wire) }
 
 pub fn Wiring.is_terminal_used(self, terminal: Size) -> Bool {
