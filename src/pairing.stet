@@ -70,9 +70,18 @@ fn feed_unused_offers(edit wiring: Wiring) {
   }
 }
 
-// One search for room for a part. It may move other parts, as in finding an augmenting path. Each
-// terminal is fought over only once, so the search takes polynomial time.
-type Search { round: Round, moving: List<Size> = [], contested: Set<Size> = Set() }
+// A search tries every chain of moves until it has made this many. After that it fights over each
+// terminal only once, which takes polynomial time, but can miss an answer if outputs with different
+// ranges compete for a shareable input.
+const exhaustive_moves = 1_000
+
+// One search for room for a part. It may move other parts, as in finding an augmenting path.
+type Search {
+  round: Round,
+  moving: List<Size> = [],
+  move_count: Int = 0,
+  contested: Set<Size> = Set(),
+}
 
 // This and the next two methods leave the wiring as it was unless they return true.
 fn Search.place(edit self, edit wiring: Wiring, part: Size) -> Bool {
@@ -141,7 +150,8 @@ fn Search.displace(edit self, edit wiring: Wiring, link: Link) -> Bool {
     displaced.push(other.part)
   }
 
-  @contested.add(link.terminal)
+  @move_count += 1
+  if @move_count > exhaustive_moves { @contested.add(link.terminal) }
   for part in displaced {
     if not @place(edit wiring, part) { return false }
   }

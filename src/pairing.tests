@@ -1,4 +1,5 @@
 import ./samples { bike_throttle, brake, controller_throttle, side }
+import ./worlds { Lead, Plugs, bike_leads, controller_leads, rows }
 
 fn links_between(bike: Str, controller: Str) -> Text {
   wiring = pair(side(bike), side(controller))
@@ -83,6 +84,29 @@ test "a free input is chosen before a splice" {
   ) == "L:1>A:1 L:2>A:2 R:1>B:1 R:2>B:2"
 }
 
+test "a lever moves onto a shareable input to make room for one that can't share it" {
+  expect links_between(
+    brake("L", "out", "0-12") + brake("R", "out", "0-12") + brake("X", "out", "0-5"),
+    brake("A", "in", "0-12", "shareable") + brake("B", "in", "?"),
+  ) == "L:1>A:1 L:2>A:2 R:1>A:1 R:2>A:2 X:1>B:1 X:2>B:2"
+}
+
+test "a lever leaves a shareable input to those that can share it" {
+  tops = each("12 12 5", "5 5 12 5", "5 5 12 5 12").words().list()
+  var levers = ""
+  for at, top in tops { levers += brake("L{at}", "out", "0-{top}") }
+  inputs = brake("A", "in", "?") + brake("S", "in", "0-12", "shareable") + brake("B", "in", "0-12")
+  wiring = pair(side(levers), side(inputs))
+  expect wiring.is_wired(each(0..tops.size))
+}
+
+test "a shortage of inputs doesn't make the search try every order" {
+  var levers = "", inputs = ""
+  for at in 0..16 { levers += brake("L{at}", "out", "0-5") }
+  for at in 0..15 { inputs += brake("A{at}", "in", "0-5") }
+  expect pair(side(levers), side(inputs)).links.size == 30
+}
+
 test "a shareable lever serves a second input, and another lever doesn't" {
   inputs = brake("A", "in", "0-5") + brake("B", "in", "0-5")
   expect links_between(brake("L", "out", "0-5"), inputs) == "L:1>A:1 L:2>A:2"
@@ -107,4 +131,84 @@ test "a wire on its own gets only what whole functions leave" {
 test "nothing is powered on a plug whose function is unknown" {
   plug = "X,1,5V,in,5\nX,2,signal,out,1-4\nX,3,GND,ground"
   expect links_between(plug, "Y,1,5V,out,5\nY,2,signal,in,0-5\nY,3,GND,ground") == ""
+}
+
+// The model: whether `wire` may go to `terminal`, given the wires that are on it already.
+fn may_join(wire: Lead, terminal: Lead, others: [Lead]) -> Bool {
+  if not others.is_empty() and not terminal.is_shareable { return false }
+  (:signal(feature, level), :signal(wanted, limit)) =
+    (wire.duty, terminal.duty) else return wire.duty == terminal.duty
+  top = level.top else return feature == wanted
+  feature == wanted
+    and (limit.top is none or limit.top is some(most) and top <= most)
+    and others.all(other => other.duty is :signal(_, its) and (its.top is none or its.top == top))
+}
+
+// Tries every way to give each wire a terminal. `taken` has the wires on each terminal so far.
+fn can_wire(wires: [Lead], terminals: [Lead], edit taken: List<List<Lead>>) -> Bool {
+  wire = wires.first() else return true
+  for at, terminal in terminals {
+    if not may_join(wire, terminal, taken[at]) { continue }
+    taken[at].push(wire)
+    is_possible = can_wire(wires[1..], terminals, edit taken)
+    _ = taken[at].pop()
+    if is_possible { return true }
+  }
+
+  false
+}
+
+// Wires of different kinds never compete, so each kind is tried by itself, which is much quicker.
+fn is_possible(wires: [Lead], terminals: [Lead]) -> Bool {
+  kinds = [
+    wires.filter(wire => wire.duty is :signal(_, _)),
+    wires.filter(wire => wire.duty == :supply),
+    wires.filter(wire => wire.duty == :ground),
+  ]
+  kinds.all(kind => {
+    var taken = terminals.map(_ => List<Lead>())
+    can_wire(kind, terminals, edit taken)
+  })
+}
+
+test "the search agrees with trying every way" (bike: Plugs, controller: Plugs) {
+  (wires, terminals) = (bike_leads(bike), controller_leads(controller))
+  wiring = pair(side(rows(wires, is_bike: true)), side(rows(terminals, is_bike: false)))
+
+  var taken = terminals.map(_ => List<Lead>()), wired = List<Lead>()
+  for link in wiring.links {
+    expect may_join(wires[link.wire], terminals[link.terminal], taken[link.terminal])
+    taken[link.terminal].push(wires[link.wire])
+    wired.push(wires[link.wire])
+  }
+
+  // Every brake is wired if there's a way to do that.
+  brakes = wires.filter(wire => bike[wire.plug].feature == :brake)
+  expect wired.count(wire => brakes.has(wire)) == brakes.size or not is_possible(brakes, terminals)
+
+  // A plug is wired whole or not at all, and is left out only if there's no room beside the others.
+  for at in 0..bike.size {
+    own = wires.filter(wire => wire.plug == at)
+    count = wired.count(wire => wire.plug == at)
+    expect count == own.size or (count == 0 and not is_possible(wired + own, terminals))
+  }
+}
+
+table Color | word: Str {
+  red       | "red"
+  black     | "黑"
+  green     | "green"
+}
+
+test "colors change nothing" (
+  bike: Plugs,
+  controller: Plugs,
+  colors: [Color; 15],
+  others: [Color; 15],
+) {
+  (wires, terminals) = (bike_leads(bike), controller_leads(controller))
+  expect links_between(
+    rows(wires, is_bike: true, colors: colors.map(color => color.word)),
+    rows(terminals, is_bike: false, colors: others.map(color => color.word)),
+  ) == links_between(rows(wires, is_bike: true), rows(terminals, is_bike: false))
 }
