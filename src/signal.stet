@@ -44,6 +44,18 @@ pub fn Range.text(self) -> Text {
   if @low == @high { "{low} V" } else if @low < 0 { "{low} to {high} V" } else { "{low}-{high} V" }
 }
 
+// As in "0-5 V in", with a question mark for what isn't known.
+pub fn Signal.text(self) -> Text {
+  volts = @volts.map(range => range.text()) else "? V"
+  match @direction {
+    :input => "{volts} in"
+    :output => "{volts} out"
+    :both => "{volts} two-way"
+    :ground => "ground"
+    :unknown => "{volts} ?"
+  }
+}
+
 pub fn Signal.is_measured(self) -> Bool { @direction != :unknown and @volts is not none }
 
 // Whether `giver` is known to put a voltage on `taker` that is outside `taker`'s range.

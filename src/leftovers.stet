@@ -1,0 +1,147 @@
+// Explains every pin that wasn't paired, and every part that wasn't wired.
+import ./harness { Contact }
+import ./pairing
+import ./wiring { Link, Obstacle, Wiring }
+
+pub data Leftover { pin: Size, reason: Text }
+
+// One thing that keeps a part from being wired. `wire` is none if it's about the whole part.
+pub data Snag { wire: Size?, reason: Text }
+
+pub fn wires(wiring: Wiring) -> List<Leftover> {
+  claim every at in 0..wiring.bike.contacts.size {
+    result.any(left => left.pin == at) != wiring.links.any(link => link.wire == at)
+  }
+
+  var leftovers = List<Leftover>()
+  for at in 0..wiring.bike.contacts.size {
+    if not wiring.is_wire_used(at) {
+      leftovers.push(Leftover { pin: at, reason: wire_reason(wiring, at) })
+    }
+  }
+
+  leftovers
+}
+
+pub fn terminals(wiring: Wiring) -> List<Leftover> {
+  claim every at in 0..wiring.controller.contacts.size {
+    result.any(left => left.pin == at) != wiring.links.any(link => link.terminal == at)
+  }
+
+  var leftovers = List<Leftover>()
+  for at in 0..wiring.controller.contacts.size {
+    if not wiring.is_terminal_used(at) {
+      leftovers.push(Leftover { pin: at, reason: terminal_reason(wiring, at) })
+    }
+  }
+
+  leftovers
+}
+
+// Why a pin can't be paired with anything, on either side.
+pub fn own_reason(contact: Contact) -> Text? {
+  if contact.pin.usage == :spare { return "it's marked spare" }
+  match contact.meaning {
+    :known(_) => none
+    :not_in_glossary if contact.pin.label.is_empty() => "it has no label"
+    :not_in_glossary => "its label isn't in the glossary"
+    :unclear => "its label doesn't say which function it's for"
+  }
+}
+
+fn wire_reason(wiring: Wiring, wire: Size) -> Text {
+  if own_reason(wiring.bike.contacts[wire]) is some(reason) { return reason }
+  part = wiring.bike.parts.find_where(each => each.pins.has(wire))
+    else panic("a wire with a job is in a part")
+  all = snags(wiring, part)
+  snag = all.first_where(each => each.wire is none or each.wire == wire) else {
+    causes = all.filter_map(each => each.wire).map(at => wiring.bike.place(at))
+    return "it's held back, since the same function's {causes.join(" and ")} can't be paired"
+  }
+
+  snag.reason
+}
+
+fn terminal_reason(wiring: Wiring, terminal: Size) -> Text {
+  contact = wiring.controller.contacts[terminal]
+  if own_reason(contact) is some(reason) { return reason }
+  part = wiring.controller.parts.first_where(each => each.pins.has(terminal))
+    else panic("a terminal with a job is in a part")
+  function = part.function else return "no wire goes to it"
+  partners = wiring.bike.parts_with(function.name)
+  if partners.is_empty() { return "the bicycle's sheet shows no {function.name}" }
+  if partners.first_where(at => not wiring.is_wired(at)) is some(lost) {
+    return "the bicycle's {wiring.bike.part_name(wiring.bike.parts[lost])} can't be wired"
+  }
+
+  "the bicycle's {function.name} is wired without it"
+}
+
+// Why one of the bicycle's parts isn't wired. Of several offers, this describes the closest.
+pub fn snags(wiring: Wiring, at: Size) -> List<Snag> {
+  part = wiring.bike.parts[at]
+  if part.function is some(function) {
+    missing = wiring.bike.missing_roles(part).join(" or ")
+    if not missing.is_empty() {
+      return whole_part("no {missing} wire was found for this {function.name}")
+    }
+
+    if wiring.controller.parts_with(function.name).is_empty() {
+      return whole_part("the controller's sheet shows no {function.name}")
+    }
+  } else if wiring.bike.is_beside_unidentified(part.pins[0]) {
+    return whole_part("it's held back until the rest of its plug is identified")
+  }
+
+  tries = pairing.offers_for(wiring, at).map(offer => snags_at_offer(wiring, at, offer))
+  tries.min_by(each => each.size) else panic("the part has an offer")
+}
+
+fn whole_part(reason: Str) -> List<Snag> { [Snag { wire: none, reason }] }
+
+// Connects what it can on a copy of the wiring, and returns what stops the other wires.
+fn snags_at_offer(take wiring: Wiring, part: Size, offer: Size?) -> List<Snag> {
+  var found = List<Snag>()
+  for wire in copy wiring.bike.parts[part].pins {
+    if try_wire(edit wiring, wire, part, offer) is some(reason) {
+      found.push(Snag { wire, reason })
+    }
+  }
+
+  found
+}
+
+// Connects the wire, or returns why its best terminal won't take it.
+fn try_wire(edit wiring: Wiring, wire: Size, part: Size, offer: Size?) -> Text? {
+  if own_reason(wiring.bike.contacts[wire]) is some(reason) { return reason }
+  var first_reason: Text? = none
+  for terminal in pairing.terminals_for(wiring, wire, offer) {
+    link = Link { wire, terminal, part, offer }
+    obstacle = try wiring.connect(link)
+    if first_reason is none { first_reason = describe(wiring, link, obstacle) }
+  }
+
+  role = wiring.bike.contacts[wire].role() else panic("a part's pins have jobs")
+  first_reason else "the controller has no {role} terminal for it"
+}
+
+fn describe(wiring: Wiring, link: Link, obstacle: Obstacle) -> Text {
+  from = wiring.bike.contacts[link.wire].pin.signal
+  to = wiring.controller.contacts[link.terminal].pin.signal
+  terminal = "the controller's {wiring.controller.place(link.terminal)}"
+  match obstacle {
+    :mismatch(:other_job) => panic("a wire is only offered terminals with its job")
+    :mismatch(:spare) => "{terminal} is marked spare"
+    :mismatch(:electrical(:directions)) =>
+      "the directions clash: it's {from.direction.words}, and {terminal} is {to.direction.words}"
+    :mismatch(:electrical(:voltages)) =>
+      "the voltages are incompatible: it's {from.text()}, and {terminal} is {to.text()}"
+    :clash(:terminal_in_use, other) =>
+      "{terminal} is needed for {wiring.bike.place(other.wire)}, and isn't shareable"
+    :clash(:wire_in_use, other) => "it's needed for the controller's {wiring.controller.place(other.terminal)}, and isn't shareable"
+    :clash(:unsafe_splice, other) if other.wire == link.wire =>
+      "it would join {terminal} to {wiring.controller.place(other.terminal)}, whose voltage differs"
+    :clash(:unsafe_splice, other) =>
+      "sharing {terminal} would join it to {wiring.bike.place(other.wire)}, whose voltage differs"
+  }
+}

@@ -1,0 +1,71 @@
+import ./samples { bike_throttle, brake, controller_throttle, side }
+import ./worlds { Plugs, bike_leads, controller_leads, rows }
+
+fn wire_reasons(bike: Str, controller: Str) -> List<Text> {
+  wires(pairing.pair(side(bike), side(controller))).map(left => left.reason)
+}
+
+fn terminal_reasons(bike: Str, controller: Str) -> List<Text> {
+  terminals(pairing.pair(side(bike), side(controller))).map(left => left.reason)
+}
+
+test "the wire at fault says why, and the function's other wires point to it" {
+  held_back = "it's held back, since the same function's throttle:2 can't be paired"
+  expect wire_reasons(bike_throttle.replace("1-4", "1-12"), controller_throttle) == [
+    held_back,
+    "the voltages are incompatible: it's 1-12 V out, and the controller's 转把:2 is 0-5 V in",
+    held_back,
+  ]
+  expect wire_reasons(bike_throttle.replace("out", "in"), controller_throttle)[1]
+    == "the directions clash: it's an input, and the controller's 转把:2 is an input"
+  expect wire_reasons(bike_throttle, controller_throttle.replace("0-5", "0-5,spare"))[1]
+    == "the controller's 转把:2 is marked spare"
+  expect wire_reasons(bike_throttle, controller_throttle.replace("转把,1,地,ground\n", ""))[2]
+    == "the controller has no ground terminal for it"
+}
+
+test "a function may be missing from the controller, or a wire from the function" {
+  expect wire_reasons("X,1,speed", controller_throttle)
+    == ["the controller's sheet shows no speedometer"]
+  expect wire_reasons("throttle,1,sig", controller_throttle)
+    == ["no +5V or ground wire was found for this throttle"]
+}
+
+test "a pin that isn't understood says what's wrong with its label" {
+  plug = "X,1,\nX,2,red\nX,3,signal\nX,4,odd,,,spare\nX,5,GND"
+  reasons: List<Text> = [
+    "it has no label",
+    "its label isn't in the glossary",
+    "its label doesn't say which function it's for",
+    "it's marked spare",
+  ]
+  expect wire_reasons(plug, plug)
+    == reasons + ["it's held back until the rest of its plug is identified"]
+  expect terminal_reasons(plug, plug) == reasons + ["no wire goes to it"]
+}
+
+test "a terminal that's in use names the wire that has it" {
+  levers = brake("L", "out", "0-5") + brake("R", "out", "0-12")
+  expect wire_reasons(levers, brake("A", "in", "0-12"))[0]
+    == "the controller's A:1 is needed for L:1, and isn't shareable"
+  expect wire_reasons(levers, brake("A", "in", "0-12", "shareable"))[0]
+    == "sharing the controller's A:1 would join it to L:1, whose voltage differs"
+}
+
+test "a terminal says why the bicycle has nothing for it" {
+  (lever, input) = (brake("L", "out", "0-5"), brake("A", "in", "0-5"))
+  expect terminal_reasons(bike_throttle, input)[0] == "the bicycle's sheet shows no brake"
+  expect terminal_reasons(brake("L", "out", "48"), input)[0]
+    == "the bicycle's brake (L) can't be wired"
+  expect terminal_reasons(lever, input + "A,3,5V") == ["the bicycle's brake is wired without it"]
+}
+
+test "a part that isn't wired always has a snag" (bike: Plugs, controller: Plugs) {
+  wiring = pairing.pair(
+    side(rows(bike_leads(bike), is_bike: true)),
+    side(rows(controller_leads(controller), is_bike: false)),
+  )
+  for part in 0..wiring.bike.parts.size {
+    expect wiring.is_wired(part) or not snags(wiring, part).is_empty()
+  }
+}
