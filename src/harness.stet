@@ -29,6 +29,8 @@ pub fn Contact.serves(self, function: Str) -> Bool {
 
 pub fn Contact.is_unidentified(self) -> Bool { @meaning is not :known(_) and @pin.usage != :spare }
 
+pub fn Part.is_brake(self) -> Bool { @function?.importance == :brake_cutoff }
+
 pub fn Harness.new(sheet: Sheet, glossary: Glossary) -> Harness {
   var contacts = sheet.pins.map(pin => Contact { pin, meaning: :not_in_glossary })
   for index, connector in sheet.connectors {

@@ -126,3 +126,10 @@ pub fn Wiring.is_wire_used(self, wire: Size) -> Bool { @links.any(link => link.w
 pub fn Wiring.is_terminal_used(self, terminal: Size) -> Bool {
   @links.any(link => link.terminal == terminal)
 }
+
+// Whether both ends' directions and voltages are known. Until they are, the link is only a
+// proposal.
+pub fn Wiring.is_measured(self, link: Link) -> Bool {
+  @bike.contacts[link.wire].pin.signal.is_measured()
+    and @controller.contacts[link.terminal].pin.signal.is_measured()
+}

@@ -1,0 +1,61 @@
+import ./pairing
+import ./samples { bike_throttle, brake, controller_throttle, side }
+
+const lever = brake("L", "out", "0-5")
+const input = brake("A", "in", "0-5")
+
+fn verdict_on(bike: Str, controller: Str) -> Verdict {
+  judge(pairing.pair(side(bike), side(controller)))
+}
+
+fn is_complete(bike: Str, controller: Str) -> Bool { verdict_on(bike, controller).is_complete() }
+
+test "it's complete when every wire is paired and measured, though the controller can do more" {
+  expect is_complete(lever + bike_throttle, input + controller_throttle)
+  expect is_complete(lever, input + controller_throttle)
+}
+
+test "it isn't complete while a lever is unmatched, even one that's marked spare" {
+  second = each(brake("R", "out", "0-5"), brake("R", "out", "0-5", "spare"), "R,1,brake,out,0-5")
+  verdict = verdict_on(lever + second, input)
+  expect verdict.unwired_brakes == [1] and not verdict.is_complete()
+}
+
+test "it isn't complete if neither sheet has a brake cutoff" {
+  verdict = verdict_on(bike_throttle, controller_throttle)
+  expect verdict.lacks_brake and not verdict.is_complete()
+}
+
+test "an unused brake input has to be marked spare" {
+  verdict = verdict_on(lever, input + "H,1,高刹,in,12-60")
+  expect verdict.unused_brake_inputs == [1] and not verdict.is_complete()
+  expect is_complete(lever, input + "H,1,高刹,in,12-60,spare")
+  expect not is_complete(lever, input + brake("B", "in", "0-5") + "B,3,5V,out,5,spare")
+}
+
+test "a lever is matched without the input's optional supply" {
+  expect is_complete(lever, input + "A,3,5V,out,5")
+}
+
+test "a lost feature, or an unknown pin, has to be marked spare" {
+  row = each("X,1,speed,in,0-5", "X,1,mystery,,")
+  expect not is_complete(lever + row, input) and is_complete("{lever}{row},spare", input)
+  expect not is_complete(lever, input + "X,1,mystery")
+    and is_complete(lever, input + "X,1,mystery,,,spare")
+}
+
+test "a required function that the bicycle lacks has to be marked spare" {
+  verdict = verdict_on(lever, input + "K,1,电门锁,in,36-60")
+  expect verdict.unfed_requirements == [1] and not verdict.is_complete()
+  expect is_complete(lever, input + "K,1,电门锁,in,36-60,spare")
+  expect is_complete(
+    lever + "K,1,ignition,out,48",
+    input + "K,1,电门锁,in,36-60\nJ,1,电门锁,in,36-60",
+  )
+}
+
+test "it isn't complete while a paired pin is unmeasured" {
+  expect not is_complete(each(brake("L", "out", "?"), brake("L", "?", "0-5")), input)
+  expect not is_complete(lever, brake("A", "in", "?"))
+  expect is_complete(lever, input + "R,1,reverse signal,?,?")
+}
