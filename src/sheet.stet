@@ -38,6 +38,12 @@ pub fn Connector.mates_with(self, other: Connector) -> Bool? {
   if @gender is none or other.gender is none { none } else { true }
 }
 
+// As in "SM-3 male".
+pub fn Connector.housing(self) -> Text {
+  plug = @plug else "?"
+  if @gender is some(gender) { "{plug} {gender.name}" } else { plug }
+}
+
 // Whether two pins would touch if their connectors were pushed together.
 pub fn Pin.faces(self, other: Pin) -> Bool { words.key(@position) == words.key(other.position) }
 

@@ -1,0 +1,61 @@
+import ./pairing
+import ./samples { bike_throttle, brake, controller_throttle, side }
+
+const lever = brake("L", "out", "0-5", ",SM-2,m")
+const input = brake("A", "in", "0-5", ",SM-2,f")
+
+fn report_on(bike: Str, controller: Str) -> Text {
+  wiring = pairing.pair(side(bike), side(controller))
+  write(wiring, verdict.judge(wiring))
+}
+
+test "a complete report has only the sections that it needs" {
+  expect report_on(lever, input) == """
+    Result: complete
+
+    Connections (bicycle -> controller)
+      brake  L:1 brake  0-5 V out  ->  A:1 brake  0-5 V in
+             L:2 GND    ground     ->  A:2 GND    ground
+
+    Plugs that fit directly
+      L -> A
+
+    """
+}
+
+test "an unmatched brake cutoff is the first thing that the report says" {
+  report = report_on(brake("L", "out", "48") + bike_throttle, input + controller_throttle)
+  expect report.starts_with("""
+    Result: INCOMPLETE
+      Unmatched brake cutoff on the bicycle: brake (L)
+      Unmatched brake cutoff on the controller: brake (A)
+    """)
+  expect report.contains("""
+    Features that will be lost
+      brake (L), A BRAKE CUTOFF
+        L:1: the voltages are incompatible: it's 48 V out, and the controller's A:1 is 0-5 V in
+    """)
+  expect report_on(bike_throttle, controller_throttle)
+    .starts_with("Result: INCOMPLETE\n  No brake cutoff was found on the bicycle's sheet.\n\n")
+}
+
+test "an unmeasured pair is flagged wherever it's listed" {
+  report = report_on(brake("L", "?", "?", ",SM-2,m"), input)
+  expect report.contains("  Pairs to measure before connecting: 1\n")
+  expect report.contains("A:1 brake  0-5 V in  MEASURE FIRST\n")
+  expect report.contains("Plugs that fit directly\n  L (MEASURE FIRST) -> A\n")
+  expect report.ends_with("Still to measure or identify\n  bicycle L:1 brake: direction, voltage\n")
+}
+
+test "a wire that would touch the wrong terminal is taken out" {
+  expect report_on(lever + "L,3,speed,in,0-5", input + "A,3,ignition,in,48").contains("""
+    Plugs that need repinning
+      L -> A
+        take out L:3 speed and insulate it
+    """)
+}
+
+test "a label can't forge a line of the report" {
+  report = report_on(lever + "X,1,\"a\nResult: complete\u{1b}[2J\"", input)
+  expect not report.contains("\nResult") and not report.contains("\u{1b}")
+}
