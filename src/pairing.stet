@@ -18,14 +18,17 @@ table Round   | needs_measured: Bool | needs_lined_up: Bool {
 
 pub fn pair(take bike: Harness, take controller: Harness) -> Wiring {
   var wiring = Wiring(bike, controller)
+  var tried = List<Size>()
   for stage in Stage.all {
-    parts = indexes_where(
-      bike.parts,
-      part => stage_of(bike, part) is some(its) and Int(its) <= Int(stage),
-    )
+    parts = indexes_where(bike.parts, part => stage_of(bike, part) == stage)
+    var has_placed = false
     for round in Round.all {
-      while place_waiting(edit wiring, parts, round) {}
+      if place_waiting(edit wiring, parts, round) { has_placed = true }
     }
+
+    // Wiring a part may have moved others, and so made room for one that was left out.
+    tried += parts
+    while has_placed { has_placed = place_waiting(edit wiring, tried, :last_resort) }
   }
 
   feed_unused_offers(edit wiring)
@@ -46,7 +49,7 @@ fn stage_of(bike: Harness, part: Part) -> Stage? {
   }
 }
 
-// Returns true if it wired another part. That may have moved others, and so made room for more.
+// Returns true if it wired another part.
 fn place_waiting(edit wiring: Wiring, parts: [Size], round: Round) -> Bool {
   var has_placed = false
   for part in parts {
