@@ -46,14 +46,19 @@ pub fn judge(wiring: Wiring) -> Verdict {
     }
   }
 
-  // Each of the controller's brake inputs is paired with a part, or else its own pins are spare.
+  // Each of the controller's brake inputs has a pin of its own paired, or all of them spare.
   claim if result.is_complete() {
-    every at, part in wiring.controller.parts {
+    every part in wiring.controller.parts {
       if is_cutoff(part) {
-        (any link in wiring.links { link.offer == at }) or every terminal in part.pins {
+        (any terminal in part.pins {
           wiring.controller.contacts.get(terminal) is some(contact)
-            and (contact.pin.usage == :spare or contact.meaning is :known(job) and job.is_common)
-        }
+            and not contact.is_common()
+            and any link in wiring.links { link.terminal == terminal }
+        })
+          or every terminal in part.pins {
+            wiring.controller.contacts.get(terminal) is some(contact)
+              and (contact.pin.usage == :spare or contact.meaning is :known(job) and job.is_common)
+          }
       }
     }
   }
@@ -82,9 +87,7 @@ pub fn judge(wiring: Wiring) -> Verdict {
       bike.parts[at].is_brake() and not is_fully_wired(wiring, at)
     }),
     unused_brake_inputs: indexes_below(controller.parts.size, at => {
-      controller.parts[at].is_brake()
-        and not wiring.is_offer_used(at)
-        and not is_given_up(controller, at)
+      controller.parts[at].is_brake() and not is_fed(wiring, at) and not is_given_up(controller, at)
     }),
     unfed_requirements: indexes_below(
       controller.parts.size,
@@ -117,6 +120,14 @@ fn is_fully_wired(wiring: Wiring, at: Size) -> Bool {
   part = wiring.bike.parts[at]
   wiring.bike.is_whole(part)
     and part.pins.all(wire => wiring.links.any(link => link.part == at and link.wire == wire))
+}
+
+// A ground or a supply that's lent to another function doesn't make one of the controller's parts
+// work.
+fn is_fed(wiring: Wiring, at: Size) -> Bool {
+  wiring.is_offer_used(at) and wiring.controller.parts[at].pins.any(terminal => {
+    not wiring.controller.contacts[terminal].is_common() and wiring.is_terminal_used(terminal)
+  })
 }
 
 // Marking only a supply or a ground as spare doesn't give up the function that it belongs to.
