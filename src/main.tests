@@ -79,3 +79,173 @@ test "a damaged file is refused or reported on, and never panics" (
   wiring = pairing.pair(Harness(bike, terms), Harness(other, terms))
   expect report.write(wiring, verdict.judge(wiring)).starts_with("Result: ")
 }
+
+const lever_glossary = """
+  function,wire,labels,kind
+  ,ground,GND|地线,common
+  ,+5V,5V,common
+  ,signal,信号,
+  brake,,left brake|right brake|刹车|右刹车,brake cutoff
+  brake,signal,,
+  brake,ground,,
+  brake,+5V,,optional
+
+  """
+
+const left_lever = "left brake,SM-2,male,1,signal,,out,0,\nleft brake,,,2,GND,,ground,,\n"
+const brake_input = "刹车,SM-2,female,1,信号,,in,0-5,\n刹车,,,2,地线,,ground,,\n"
+
+const left_lever_wired = """
+  Connections (bicycle -> controller)
+    brake  left brake:1 signal  0 V out  ->  刹车:1 信号  0-5 V in
+           left brake:2 GND     ground   ->  刹车:2 地线  ground
+
+  Plugs that fit directly
+    left brake -> 刹车
+  """
+
+fn run_job(wires: Str, terminals: Str, terms: Str = lever_glossary) -> CommandResult {
+  headings = "connector,plug,gender,pin,label,color,direction,volts,use\n"
+  write_file("b", headings + wires)
+  write_file("c", headings + terminals)
+  write_file("g", terms)
+  run_command("b c g")
+}
+
+fn expect_report(wires: Str, terminals: Str, exit_code: u8, stdout: Str) {
+  scenarios.run(main, autostart: false, () => {
+    expect run_job(wires, terminals) == CommandResult { exit_code, stdout }
+  })
+}
+
+test "a lever with no labels is unmatched, though it's marked spare" with scenarios {
+  plug = "right brake,SM-2,male,1,,yellow,?,?,spare\nright brake,,,2,,black,?,?,spare"
+  expect_report(left_lever + plug, brake_input, 1, """
+    Result: INCOMPLETE
+      Unmatched brake cutoff on the bicycle: brake (right brake)
+
+    {left_lever_wired}
+
+    Plugs to leave unconnected
+      right brake
+
+    Features that will be lost
+      brake (right brake), A BRAKE CUTOFF
+        no signal or ground wire was found for this brake
+
+    Bicycle wires left over
+      right brake:1 (yellow): it's marked spare
+      right brake:2 (black): it's marked spare
+
+    """)
+}
+
+test "a lever with unclear labels is unmatched, though it's marked spare" with scenarios {
+  plug = "右刹车,SM-2,公,1,信号,,输出,0,不接\n右刹车,,,2,信号,,输出,0,不接"
+  expect_report(left_lever + plug, brake_input, 1, """
+    Result: INCOMPLETE
+      Unmatched brake cutoff on the bicycle: brake (右刹车)
+
+    {left_lever_wired}
+
+    Plugs to leave unconnected
+      右刹车
+
+    Features that will be lost
+      brake (右刹车), A BRAKE CUTOFF
+        no signal or ground wire was found for this brake
+
+    Bicycle wires left over
+      右刹车:1 信号: it's marked spare
+      右刹车:2 信号: it's marked spare
+
+    """)
+}
+
+test "an unidentified lever's supply isn't paired, or taken for another lever's" with scenarios {
+  plug = """
+    right brake,SM-3,male,1,5V,,in,4-6,
+    right brake,,,2,sw1,,out,0-5,spare
+    right brake,,,3,sw2,,ground,,spare
+    """
+  expect_report(left_lever + plug, brake_input + "aux,SM-1,female,1,5V,,out,5,", 1, """
+    Result: INCOMPLETE
+      Unmatched brake cutoff on the bicycle: brake (right brake)
+      Wires left over, and not marked spare: 1
+
+    {left_lever_wired}
+
+    Plugs to leave unconnected
+      right brake
+
+    Features that will be lost
+      brake (right brake), A BRAKE CUTOFF
+        no signal or ground wire was found for this brake
+
+    Bicycle wires left over
+      right brake:1 5V: no signal or ground wire was found for this brake
+      right brake:2 sw1: it's marked spare
+      right brake:3 sw2: it's marked spare
+
+    Controller terminals left over
+      aux:1 5V: no wire goes to it
+
+    """)
+}
+
+test "a lever with unknown labels is unmatched, and its wires are to be identified" with scenarios {
+  plug = "right brake,SM-2,male,1,sw1,,out,0,\nright brake,,,2,sw2,,ground,,"
+  expect_report(left_lever + plug, brake_input, 1, """
+    Result: INCOMPLETE
+      Unmatched brake cutoff on the bicycle: brake (right brake)
+      Wires left over, and not marked spare: 2
+
+    {left_lever_wired}
+
+    Plugs to leave unconnected
+      right brake
+
+    Features that will be lost
+      brake (right brake), A BRAKE CUTOFF
+        no signal or ground wire was found for this brake
+
+    Still to measure or identify
+      bicycle right brake:1 sw1: function
+      bicycle right brake:2 sw2: function
+
+    Bicycle wires left over
+      right brake:1 sw1: its label isn't in the glossary
+      right brake:2 sw2: its label isn't in the glossary
+
+    """)
+}
+
+test "an identified lever may have an extra spare wire" with scenarios {
+  lever = left_lever.replace("SM-2", "SM-3") + "left brake,,,3,lamp,,?,?,spare\n"
+  expect_report(lever, brake_input.replace("SM-2", "SM-3"), 0, """
+    Result: complete
+
+    {left_lever_wired}
+
+    Bicycle wires left over
+      left brake:3 lamp: it's marked spare
+
+    """)
+}
+
+test "any other unknown plug may be marked spare" with scenarios {
+  plug = "horn,SM-2,male,1,,yellow,?,?,spare\nhorn,,,2,,black,?,?,spare"
+  expect_report(left_lever + plug, brake_input, 0, """
+    Result: complete
+
+    {left_lever_wired}
+
+    Plugs to leave unconnected
+      horn
+
+    Bicycle wires left over
+      horn:1 (yellow): it's marked spare
+      horn:2 (black): it's marked spare
+
+    """)
+}
