@@ -249,3 +249,82 @@ test "any other unknown plug may be marked spare" with scenarios {
 
     """)
 }
+
+// What a wire's label says to someone who reads the sheet.
+type Hint = nothing | some_signal | cutoff | lever_name | common | other_function
+
+table Label    | cell: Str      | signal: Str | hint: Hint {
+  blank        | ""             | "?,?"       | :nothing
+  mystery      | "sw"           | "out,0"     | :nothing
+  general      | "信号"         | "out,0"     | :some_signal
+  brake_signal | "brake signal" | "out,0"     | :cutoff
+  high_signal  | "高刹"         | "out,12"    | :cutoff
+  lever_name   | "右刹车"       | "out,0"     | :lever_name
+  ground       | "GND"          | "ground,"   | :common
+  supply       | "5V"           | "in,5"      | :common
+  speed        | "speed"        | "in,5"      | :other_function
+}
+
+table PlugName | cell: Str {
+  right_brake  | "Right Brake"
+  high_brake   | "high brake"
+  other        | "J5"
+}
+
+data Wire { label: Label, is_spare: Bool }
+type Wires = List<Wire> where 1 <= it.size <= 4
+
+const wider_glossary = lever_glossary + """
+  high brake,,,brake cutoff
+  high brake,signal,高刹,
+  speedometer,,,
+  speedometer,signal,speed,
+  """
+
+fn shows_lever(name: PlugName, wire: Wire) -> Bool {
+  match wire.label.hint {
+    :cutoff => true
+    :lever_name => name != :other or wire.is_spare
+    :nothing | :some_signal => name != :other
+    :common => name != :other and wire.is_spare
+    :other_function => false
+  }
+}
+
+// This reads only the sheet and the report, so it doesn't rely on which levers the program found.
+test "a lever that the sheet shows is wired or called unmatched, whatever is marked spare" (
+  name: PlugName,
+  wires: Wires,
+  is_input_shared: Bool,
+) with scenarios {
+  var plug = ""
+  for at, wire in wires {
+    usage = if wire.is_spare { "spare" } else { "" }
+    plug += "{name.cell},,,{at},{wire.label.cell},,{wire.label.signal},{usage}\n"
+  }
+
+  terminals = brake_input.replace(",\n", if is_input_shared { ",shareable\n" } else { ",\n" })
+    + "aux,,,1,5V,,out,5,shareable\naux,,,2,GND,,ground,,shareable\nS,,,1,speed,,out,5,shareable"
+  scenarios.run(main, autostart: false, () => {
+    result = run_job(left_lever + plug, terminals, wider_glossary)
+    lines = result.stdout.lines()
+    var paired = List<Hint>()
+    for at, wire in wires {
+      place = "{name.cell}:{at}"
+      is_paired = lines.any(line => line.contains(place) and line.contains("  ->  "))
+      leftovers = result.stdout.cut_text("Bicycle wires left over").1 else ""
+      expect is_paired != leftovers.contains("\n  {place}")
+      if is_paired { paired.push(wire.label.hint) }
+    }
+
+    is_wired = paired.any(hint => hint is :cutoff | :some_signal)
+    if not wires.any(wire => shows_lever(name, wire)) {
+      is_settled = paired.size == wires.count(wire => not wire.is_spare)
+      if name == :other { expect (result.exit_code == 0) == is_settled }
+    } else if not is_wired {
+      expect result.exit_code == 1
+      expect lines[1].starts_with("  Unmatched brake cutoff on the bicycle: ")
+        and lines[1].contains(name.cell)
+    }
+  })
+}
