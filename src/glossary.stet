@@ -29,6 +29,15 @@ pub fn Glossary.term(self, label: Str) -> Term? { @term_by_label.get(words.key(l
 // Returns the function that `name` is one of the names of.
 pub fn Glossary.function_named(self, name: Str) -> Text? { @function_by_name.get(words.key(name)) }
 
+pub fn Glossary.is_brake(self, function: Str) -> Bool {
+  @functions[function].importance == :brake_cutoff
+}
+
+pub fn Glossary.brake_named(self, name: Str) -> Function? {
+  function = try @function_named(name)
+  if @is_brake(function) { @functions[function] } else { none }
+}
+
 pub fn Glossary.is_common(self, role: Str) -> Bool { @common_roles.has(role) }
 
 pub fn Function.has_role(self, name: Str) -> Bool { @roles.any(role => role.name == name) }

@@ -12,16 +12,20 @@ pub type Meaning = known(Job) | not_in_glossary | unclear
 pub data Contact { pin: Pin, meaning: Meaning }
 
 // One instance of a function, such as the left brake lever, or else a common wire on its own.
-// `pins` are indexes into the harness's contacts.
+// `pins` are indexes into the harness's contacts. Only an unidentified lever has pins with no job.
 pub data Part { function: Function?, pins: List<Size> }
 
 pub data Harness { connectors: List<Connector>, contacts: List<Contact>, parts: List<Part> }
+
+pub type Side = bicycle | controller
 
 pub fn Contact.role(self) -> Str? {
   if @meaning is :known(job) { job.role } else { none }
 }
 
 pub fn Contact.is_common(self) -> Bool { @meaning is :known(job) and job.is_common }
+
+fn Contact.is_loose(self) -> Bool { @meaning is :known(job) and job.functions.is_empty() }
 
 pub fn Contact.serves(self, function: Str) -> Bool {
   @meaning is :known(job) and job.functions.any(name => name == function)
@@ -31,7 +35,7 @@ pub fn Contact.is_unidentified(self) -> Bool { @meaning is not :known(_) and @pi
 
 pub fn Part.is_brake(self) -> Bool { @function?.importance == :brake_cutoff }
 
-pub fn Harness.new(sheet: Sheet, glossary: Glossary) -> Harness {
+pub fn Harness.new(side: Side, sheet: Sheet, glossary: Glossary) -> Harness {
   var contacts = sheet.pins.map(pin => Contact { pin, meaning: :not_in_glossary })
   for index, connector in sheet.connectors {
     pins = indexes_where(sheet.pins, pin => pin.connector == index)
@@ -45,9 +49,18 @@ pub fn Harness.new(sheet: Sheet, glossary: Glossary) -> Harness {
   }
 
   var harness = Harness { connectors: sheet.connectors, contacts, parts: [] }
-  for _, function in glossary.functions { harness.parts += harness.parts_of(function) }
+  if side == :bicycle { harness.parts = harness.unidentified_levers(glossary) }
+  in_levers = Set.of(harness.parts.flat_map(lever => lever.pins))
+  for name, function in glossary.functions {
+    var serving = indexes_where(contacts, contact => contact.serves(name))
+
+    // An unidentified lever's ground may serve a throttle on its plug, but never another lever.
+    if glossary.is_brake(name) { serving.retain(at => not in_levers.has(at)) }
+    harness.parts += harness.parts_of(function, serving)
+  }
+
   for at, contact in contacts {
-    if contact.meaning is :known(job) and job.functions.is_empty() {
+    if contact.is_loose() and not in_levers.has(at) {
       harness.parts.push(Part { function: none, pins: [at] })
     }
   }
@@ -90,10 +103,44 @@ fn meaning(term: Term, terms: [Term?], carried: [Text], glossary: Glossary) -> M
   if is_clear { :known(Job { role, is_common, functions }) } else { :unclear }
 }
 
+// The levers on connectors that show a brake cutoff, but not which wire is its own. Each has a wire
+// that's spare or has no job, so it can never be wired.
+fn Harness.unidentified_levers(self, glossary: Glossary) -> List<Part> {
+  var levers = List<Part>()
+  for index, connector in @connectors {
+    pins = indexes_where(@contacts, wire => {
+      wire.pin.connector == index and wire.may_serve_brake(glossary)
+    })
+
+    if unidentified_brake(connector, pins.map(at => @contacts[at]), glossary) is some(function) {
+      levers.push(Part { function, pins })
+    }
+  }
+
+  levers
+}
+
+fn Contact.may_serve_brake(self, glossary: Glossary) -> Bool {
+  :known(job) = @meaning else return true
+  job.functions.is_empty() or job.functions.any(name => glossary.is_brake(name))
+}
+
+// `wires` are the connector's, except for those that only serve other functions.
+fn unidentified_brake(connector: Connector, wires: [Contact], glossary: Glossary) -> Function? {
+  if wires.any(wire => wire.meaning is :known(job) and not job.is_common) { return none }
+
+  spares = wires.filter(wire => wire.pin.usage == :spare)
+  has_unknown = wires.any(wire => wire.meaning is not :known(_))
+  are_all_loose = wires.all(wire => wire.is_loose())
+  if not has_unknown and (spares.is_empty() or not are_all_loose) { return none }
+
+  glossary.brake_named(connector.name)
+    else spares.filter_map(wire => glossary.brake_named(wire.pin.label)).first()
+}
+
 // Pieces on different connectors make one part if no role repeats among them, as with a motor's
 // three bullet connectors.
-fn Harness.parts_of(self, function: Function) -> List<Part> {
-  serving = indexes_where(@contacts, contact => contact.serves(function.name))
+fn Harness.parts_of(self, function: Function, serving: [Size]) -> List<Part> {
   var pieces = List<Part>()
   for _, pins in serving.group_by(at => @contacts[at].pin.connector) {
     pieces += @pieces_on_connector(function, pins)

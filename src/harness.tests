@@ -1,7 +1,7 @@
-import ./samples { side }
+import ./samples { bike_side, controller_side }
 
 fn parts_in(rows: Str) -> List<Text> {
-  harness = side(rows)
+  harness = bike_side(rows)
   harness.parts.map(part => {
     "{part.function?.name else "loose"} {part.pins.map(at => harness.place(at)).join(" ")}"
   })
@@ -18,8 +18,8 @@ test "a general word that could mean several things, or nothing, is unclear" {
     "X,1,signal\nX,2,throttle GND\nX,3,brake GND",
     "throttle,1,signal\nthrottle,2,sig",
   )
-  expect side(rows).contacts[0].meaning == :unclear
-  expect side("X,1,mystery").contacts[0].meaning == :not_in_glossary
+  expect bike_side(rows).contacts[0].meaning == :unclear
+  expect bike_side("X,1,mystery").contacts[0].meaning == :not_in_glossary
 }
 
 test "a general word doesn't go to a function that has that wire by name" {
@@ -44,7 +44,42 @@ test "a function can be spread over connectors, if there's only one way to gathe
 }
 
 test "a part is whole without its optional wires, but not without the others" {
-  harness = side("L,1,brake\nL,2,GND\nT,1,throttle signal")
+  harness = bike_side("L,1,brake\nL,2,GND\nT,1,throttle signal")
   expect harness.parts.map(part => harness.missing_roles(part)) == [[], ["+5V", "ground"]]
   expect harness.parts.map(part => harness.part_name(part)) == ["brake (L)", "throttle (T)"]
+}
+
+test "a connector that's named for a brake is a lever, though its wires aren't identified" {
+  (label, usage) = (each("", "sw", "signal"), each("", "spare"))
+  rows = "右刹车,1,{label},,,{usage}\n右刹车,2,{label},,,{usage}"
+  expect parts_in(rows) == ["brake 右刹车:1 右刹车:2"]
+  expect controller_side(rows).parts.is_empty()
+}
+
+test "an unidentified lever's common wires are no other lever's, and aren't loose" {
+  expect parts_in("L,1,brake\n刹车,1,GND\n刹车,2,sw") == ["brake L:1", "brake 刹车:1 刹车:2"]
+  expect parts_in("L,1,brake\nhigh brake,1,{each("GND", "brake GND")}\nhigh brake,2,sw")
+    == ["brake L:1", "high brake high brake:1 high brake:2"]
+}
+
+test "another function on an unidentified lever's plug keeps its wires" {
+  expect parts_in("刹车,1,sw\n刹车,2,throttle sig\n刹车,3,throttle 5V\n刹车,4,GND")
+    == ["brake 刹车:1 刹车:4", "throttle 刹车:2 刹车:3 刹车:4"]
+}
+
+test "a wire of any brake cutoff's identifies the lever" {
+  expect parts_in("刹车,1,高刹\n刹车,2,sw") == ["high brake 刹车:1"]
+}
+
+test "a brake's name adds no lever to a connector whose wires are all identified" {
+  expect parts_in("L,1,brake\n刹车,1,GND") == ["brake L:1 刹车:1"]
+  expect parts_in("L,1,brake\n刹车,1,brake GND\n刹车,2,GND,,,spare")
+    == ["brake L:1 刹车:1", "loose 刹车:2"]
+  expect parts_in("刹车,1,speed") == ["speedometer 刹车:1"]
+}
+
+test "a spare wire shows a lever if a brake's name is its label, or it's loose on a brake's plug" {
+  expect parts_in("X,1,right brake,,,spare\nX,2,GND") == ["brake X:1 X:2"]
+  expect parts_in("高电平刹车,1,GND,,,spare") == ["high brake 高电平刹车:1"]
+  expect parts_in("throttle,1,PAS,,,spare").is_empty()
 }

@@ -1,12 +1,12 @@
-import ./samples { bike_throttle, brake, controller_throttle, side }
+import ./samples { bike_side, bike_throttle, brake, controller_side, controller_throttle }
 import ./worlds { Plugs, bike_leads, controller_leads, rows }
 
 fn wire_reasons(bike: Str, controller: Str) -> List<Text> {
-  wires(pairing.pair(side(bike), side(controller))).map(left => left.reason)
+  wires(pairing.pair(bike_side(bike), controller_side(controller))).map(left => left.reason)
 }
 
 fn terminal_reasons(bike: Str, controller: Str) -> List<Text> {
-  terminals(pairing.pair(side(bike), side(controller))).map(left => left.reason)
+  terminals(pairing.pair(bike_side(bike), controller_side(controller))).map(left => left.reason)
 }
 
 test "the wire at fault says why, and the function's other wires point to it" {
@@ -62,8 +62,8 @@ test "a terminal says why the bicycle has nothing for it" {
 
 test "a part that isn't wired always has a snag" (bike: Plugs, controller: Plugs) {
   wiring = pairing.pair(
-    side(rows(bike_leads(bike), is_bike: true)),
-    side(rows(controller_leads(controller), is_bike: false)),
+    bike_side(rows(bike_leads(bike), is_bike: true)),
+    controller_side(rows(controller_leads(controller), is_bike: false)),
   )
   for part in 0..wiring.bike.parts.size {
     expect wiring.is_wired(part) or not snags(wiring, part).is_empty()

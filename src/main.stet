@@ -42,7 +42,7 @@ fn load_sides(options: Options) -> (Harness, Harness) {
   bike = load(options.bicycle, sheet.parse)
   controller = load(options.controller, sheet.parse)
   terms = load(options.glossary, glossary.parse)
-  (Harness(bike, terms), Harness(controller, terms))
+  (Harness(:bicycle, bike, terms), Harness(:controller, controller, terms))
 }
 
 fn main() -> u8 {

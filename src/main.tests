@@ -76,7 +76,7 @@ test "a damaged file is refused or reported on, and never panics" (
 
   terms = glossary.parse(texts[2]) catch _ { return }
   (bike, other) = (sheet.parse(texts[0]), sheet.parse(texts[1])) catch _ { return }
-  wiring = pairing.pair(Harness(bike, terms), Harness(other, terms))
+  wiring = pairing.pair(Harness(:bicycle, bike, terms), Harness(:controller, other, terms))
   expect report.write(wiring, verdict.judge(wiring)).starts_with("Result: ")
 }
 
@@ -248,6 +248,17 @@ test "any other unknown plug may be marked spare" with scenarios {
       horn:2 (black): it's marked spare
 
     """)
+}
+
+test "an unidentified lever isn't wired even if it has every wire that it needs" with scenarios {
+  terms = lever_glossary.replace("brake,signal,,", "brake,signal,,optional")
+  plug = "right brake,,,1,GND,,ground,,\nright brake,,,2,,,?,?,{each("", "spare")}"
+  scenarios.run(main, autostart: false, () => {
+    result = run_job(left_lever + plug, brake_input + "aux,,,1,GND,,ground,,", terms)
+    expect result.exit_code == 1
+    expect result.stdout.contains("Unmatched brake cutoff on the bicycle: brake (right brake)\n")
+    expect result.stdout.contains("Plugs to leave unconnected\n  right brake\n")
+  })
 }
 
 // What a wire's label says to someone who reads the sheet.

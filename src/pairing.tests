@@ -1,8 +1,8 @@
-import ./samples { bike_throttle, brake, controller_throttle, side }
+import ./samples { bike_side, bike_throttle, brake, controller_side, controller_throttle }
 import ./worlds { Lead, Plugs, bike_leads, controller_leads, rows }
 
 fn links_between(bike: Str, controller: Str) -> Text {
-  wiring = pair(side(bike), side(controller))
+  wiring = pair(bike_side(bike), controller_side(controller))
   links = wiring.links.map(link => (link.wire, link.terminal)).sorted()
   var texts = List<Text>()
   for (wire, terminal) in links {
@@ -96,7 +96,7 @@ test "a lever leaves a shareable input to those that can share it" {
   var levers = ""
   for at, top in tops { levers += brake("L{at}", "out", "0-{top}") }
   inputs = brake("A", "in", "?") + brake("S", "in", "0-12", "shareable") + brake("B", "in", "0-12")
-  wiring = pair(side(levers), side(inputs))
+  wiring = pair(bike_side(levers), controller_side(inputs))
   expect wiring.is_wired(each(0..tops.size))
 }
 
@@ -104,7 +104,7 @@ test "a shortage of inputs doesn't make the search try every order" {
   var levers = "", inputs = ""
   for at in 0..16 { levers += brake("L{at}", "out", "0-5") }
   for at in 0..15 { inputs += brake("A{at}", "in", "0-5") }
-  expect pair(side(levers), side(inputs)).links.size == 30
+  expect pair(bike_side(levers), controller_side(inputs)).links.size == 30
 }
 
 test "a shareable lever serves a second input, and another lever doesn't" {
@@ -173,7 +173,8 @@ fn is_possible(wires: [Lead], terminals: [Lead]) -> Bool {
 
 test "the search agrees with trying every way" (bike: Plugs, controller: Plugs) {
   (wires, terminals) = (bike_leads(bike), controller_leads(controller))
-  wiring = pair(side(rows(wires, is_bike: true)), side(rows(terminals, is_bike: false)))
+  wiring =
+    pair(bike_side(rows(wires, is_bike: true)), controller_side(rows(terminals, is_bike: false)))
 
   var taken = terminals.map(_ => List<Lead>()), wired = List<Lead>()
   for link in wiring.links {

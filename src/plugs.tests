@@ -1,11 +1,11 @@
 import ./pairing
-import ./samples { brake, side }
+import ./samples { bike_side, brake, controller_side }
 
 const lever = brake("L", "out", "0-5", ",SM-3,m")
 const input = brake("A", "in", "0-5", ",sm-3,母")
 
 fn first_fit(bike: Str, controller: Str) -> Fit {
-  fit(pairing.pair(side(bike), side(controller)), 0)
+  fit(pairing.pair(bike_side(bike), controller_side(controller)), 0)
 }
 
 test "a plug fits directly if its housing mates and its pins line up" {

@@ -1,11 +1,11 @@
 import ./pairing
-import ./samples { bike_throttle, brake, controller_throttle, side }
+import ./samples { bike_side, bike_throttle, brake, controller_side, controller_throttle }
 
 const lever = brake("L", "out", "0-5", ",SM-2,m")
 const input = brake("A", "in", "0-5", ",SM-2,f")
 
 fn report_on(bike: Str, controller: Str) -> Text {
-  wiring = pairing.pair(side(bike), side(controller))
+  wiring = pairing.pair(bike_side(bike), controller_side(controller))
   write(wiring, verdict.judge(wiring))
 }
 

@@ -9,7 +9,13 @@ pub const headings = "connector,pin,label,direction,volts,use,plug,gender,color\
 const example_glossary = glossary.parse(glossary_text) catch e { panic("{e.message}") }
 
 // `rows` are a sheet's, under the headings above.
-pub fn side(rows: Str) -> Harness { Harness(sheet.parse(headings + rows), example_glossary) }
+pub fn bike_side(rows: Str) -> Harness {
+  Harness(:bicycle, sheet.parse(headings + rows), example_glossary)
+}
+
+pub fn controller_side(rows: Str) -> Harness {
+  Harness(:controller, sheet.parse(headings + rows), example_glossary)
+}
 
 // The rows of a two-wire brake plug.
 pub fn brake(name: Str, direction: Str, volts: Str, more: Str = "") -> Text {

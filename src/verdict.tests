@@ -1,11 +1,11 @@
 import ./pairing
-import ./samples { bike_throttle, brake, controller_throttle, side }
+import ./samples { bike_side, bike_throttle, brake, controller_side, controller_throttle }
 
 const lever = brake("L", "out", "0-5")
 const input = brake("A", "in", "0-5")
 
 fn verdict_on(bike: Str, controller: Str) -> Verdict {
-  judge(pairing.pair(side(bike), side(controller)))
+  judge(pairing.pair(bike_side(bike), controller_side(controller)))
 }
 
 fn is_complete(bike: Str, controller: Str) -> Bool { verdict_on(bike, controller).is_complete() }

@@ -1,9 +1,9 @@
-import ./samples { side }
+import ./samples { bike_side, controller_side }
 
 fn link(wire: Size, terminal: Size) -> Link { Link { wire, terminal, part: wire, offer: none } }
 
 fn obstacle_between(wire: Str, terminal: Str) -> Obstacle? {
-  var wiring = Wiring(side("W,1,{wire}"), side("T,1,{terminal}"))
+  var wiring = Wiring(bike_side("W,1,{wire}"), controller_side("T,1,{terminal}"))
   wiring.connect(link(0, 0))
 }
 
@@ -30,7 +30,7 @@ test "a conflict or a spare pin keeps a pair apart" {
 }
 
 test "a pin is used once, until its part is disconnected" {
-  var wiring = Wiring(side("L,1,brake\nR,1,brake"), side("A,1,brake\nB,1,brake"))
+  var wiring = Wiring(bike_side("L,1,brake\nR,1,brake"), controller_side("A,1,brake\nB,1,brake"))
   expect wiring.connect(link(0, 0)) is none
   expect wiring.connect(link(1, 0)) == :clash(:terminal_in_use, link(0, 0))
   expect wiring.connect(link(0, 1)) == :clash(:wire_in_use, link(0, 0))
@@ -40,8 +40,8 @@ test "a pin is used once, until its part is disconnected" {
 
 test "a shareable pin takes several, but not outputs with different ranges" {
   var wiring = Wiring(
-    side("L,1,brake,out,0-5\nR,1,brake,out,0-5\nX,1,brake,out,0-12"),
-    side("A,1,brake,in,0-12,shareable"),
+    bike_side("L,1,brake,out,0-5\nR,1,brake,out,0-5\nX,1,brake,out,0-12"),
+    controller_side("A,1,brake,in,0-12,shareable"),
   )
   expect wiring.connect(link(0, 0)) is none
   expect wiring.connect(link(1, 0)) is none
