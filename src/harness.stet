@@ -25,7 +25,9 @@ pub fn Contact.role(self) -> Str? {
 
 pub fn Contact.is_common(self) -> Bool { @meaning is :known(job) and job.is_common }
 
-fn Contact.is_loose(self) -> Bool { @meaning is :known(job) and job.functions.is_empty() }
+fn Contact.is_loose(self) -> Bool {
+  @meaning is :known(job) and job.is_common and job.functions.is_empty()
+}
 
 pub fn Contact.serves(self, function: Str) -> Bool {
   @meaning is :known(job) and job.functions.any(name => name == function)
@@ -35,7 +37,38 @@ pub fn Contact.is_unidentified(self) -> Bool { @meaning is not :known(_) and @pi
 
 pub fn Part.is_brake(self) -> Bool { @function?.importance == :brake_cutoff }
 
+spec fn is_cutoff(name: Str, glossary: Glossary) -> Bool {
+  glossary.functions.get(name) is some(function) and function.importance == :brake_cutoff
+}
+
+spec fn is_cutoff_wire(wire: Contact, glossary: Glossary) -> Bool {
+  wire.meaning is :known(job)
+    and not job.is_common
+    and any name in job.functions { is_cutoff(name, glossary) }
+}
+
+// If the connector is named for a brake cutoff, it has a cutoff's own wire, or else each of its
+// unknown wires is in one of the levers among `parts`.
+spec fn Harness.has_its_lever(self, index: Int, parts: [Part], glossary: Glossary) -> Bool {
+  every at, wire in @contacts {
+    if @connectors.get(index) is some(connector)
+        and glossary.function_named(connector.name) is some(name)
+        and is_cutoff(name, glossary)
+        and wire.pin.connector == index
+        and wire.meaning is not :known(_) {
+      (any other in @contacts {
+        other.pin.connector == index and is_cutoff_wire(other, glossary)
+      }) or any part in parts { part.is_brake() and part.pins.has(at) }
+    }
+  }
+}
+
 pub fn Harness.new(side: Side, sheet: Sheet, glossary: Glossary) -> Harness {
+  // An unknown wire is never paired, so a lever that has one keeps the result from being complete.
+  claim if side == :bicycle {
+    every index in 0..result.connectors.size { result.has_its_lever(index, result.parts, glossary) }
+  }
+
   var contacts = sheet.pins.map(pin => Contact { pin, meaning: :not_in_glossary })
   for index, connector in sheet.connectors {
     pins = indexes_where(sheet.pins, pin => pin.connector == index)
@@ -70,6 +103,12 @@ pub fn Harness.new(side: Side, sheet: Sheet, glossary: Glossary) -> Harness {
 }
 
 pub fn indexes_where<T>(items: [T], is_wanted: fn(T) -> Bool) -> List<Size> {
+  claim every at, item in items {
+    if is_wanted(item) { result.has(at) }
+  }
+
+  claim every at in result { at < items.size and is_wanted(items[at]) }
+
   var indexes = List<Size>()
   for at, item in items {
     if is_wanted(item) { indexes.push(at) }
@@ -106,8 +145,12 @@ fn meaning(term: Term, terms: [Term?], carried: [Text], glossary: Glossary) -> M
 // The levers on connectors that show a brake cutoff, but not which wire is its own. Each has a wire
 // that's spare or has no job, so it can never be wired.
 fn Harness.unidentified_levers(self, glossary: Glossary) -> List<Part> {
+  claim every index in 0..@connectors.size { @has_its_lever(index, result, glossary) }
+
   var levers = List<Part>()
   for index, connector in @connectors {
+    invariant every done in 0..index { @has_its_lever(done, levers, glossary) }
+
     pins = indexes_where(@contacts, wire => {
       wire.pin.connector == index and wire.may_serve_brake(glossary)
     })
@@ -122,7 +165,7 @@ fn Harness.unidentified_levers(self, glossary: Glossary) -> List<Part> {
 
 fn Contact.may_serve_brake(self, glossary: Glossary) -> Bool {
   :known(job) = @meaning else return true
-  job.functions.is_empty() or job.functions.any(name => glossary.is_brake(name))
+  @is_loose() or job.functions.any(name => glossary.is_brake(name))
 }
 
 // `wires` are the connector's, except for those that only serve other functions.
