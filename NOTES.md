@@ -2,24 +2,27 @@
 
 ## Open questions about the spec
 
-- **Is a controller's unused brake input an "unmatched brake cutoff"?** It may mean that a lever was
-  left off the bicycle's sheet, so the safer answer is taken: yes, until the mechanic marks that
-  input `spare`. A bicycle with no brake cutoff on its sheet is never complete either.
-- **Are ranges that only overlap compatible?** No. All that an output can give has to be within what
-  the input accepts, so 0-12 V is never paired with an input for 0-5 V.
-- **Should part of a function be wired when the rest can't be?** No, since a throttle without its
-  ground can read as full throttle. The other wires are held back, and the report says so.
+- **Is a connector that's named for a brake a lever, if all its wires are identified and none is a
+  cutoff's own?** It's taken not to be one of its own, since a lever can be spread over plugs. So a
+  `right brake` with only a `5V` wire is read as the left lever's supply, and one with only a
+  headlight's wires as a headlight. Either job can be complete.
+- **Is a plug with another name a lever, if it has a `brake 5V` or `brake GND` beside unknown spare
+  wires?** That wire goes to a lever that lacks one, and the job can then be complete.
 
 ## Rules that must always hold
 
 1. Two pins are paired only if the glossary says that they do the same job. A color never decides.
-2. Pins with incompatible voltage ranges or directions are never paired.
+2. Pins with incompatible voltage ranges or directions are never paired. An output's range has to lie
+   within its input's, so 0-12 V is never paired with an input for 0-5 V.
 3. No pin is used twice unless I declared it shareable.
 4. The result is never called complete while a brake cutoff is unmatched, or while anything still
    needs measuring.
 5. A function is wired whole or not at all.
 6. Every pin on both sheets is either paired or explained.
 7. A plug is said to fit directly only if pushing it in makes the listed connections and no others.
+8. The result is never complete while a lever that my sheet shows, by its connector's name or by its
+   labels, is unwired, whatever I marked spare. Nor is it if my sheet shows no lever.
+9. An unused brake input on the controller blocks "complete" until it's marked spare.
 
 ## Other rules
 
@@ -28,6 +31,8 @@
 - A general word such as "signal" is unidentified if its connector has it twice, or if it could belong
   to two of the connector's functions. Common wires are exempt.
 - A function's wires on separate connectors count as one part only if no wire repeats among them.
+- An unidentified lever's common wires aren't paired for it or as single wires, and never count as
+  another lever's. They may still be paired for another function on the same plug.
 - When terminals run short, brake cutoffs come first, then required functions, then the others, and
   then common wires that belong to no function.
 - Among equals, a measured pair is chosen first, then a plug that lines up, and then the sheets' order.

@@ -48,6 +48,17 @@ and every pair is measured on both sides. The controller's brake inputs and requ
 wired or marked spare, and any terminal that the glossary can't explain is spare. So to accept the
 loss of a feature, mark its wires spare. That never works for a brake lever.
 
+A bicycle's connector on which no wire is identified as a brake cutoff's, common wires aside, is an
+unmatched lever of its own in these cases. The command doesn't guess which wire is which, so label them.
+
+- Its name is a brake cutoff's, and a wire's label is blank, unclear or not in the glossary, whether
+  that wire is spare or not.
+- Its name is a brake cutoff's, no wire on it serves a brake, and a common wire of no function is spare.
+- A spare wire's label is a brake cutoff's name, such as `right brake`, and not one of its wires'.
+
+If neither a connector's name nor its labels show a brake, the command can't know that it's one, and
+lets you mark it spare. Names have to match the glossary's whole, so `right brake 2` shows nothing.
+
 ## What's proved, and what's only tested
 
 These are proved of every pairing, taking the pins as they were read:
@@ -59,13 +70,16 @@ These are proved of every pairing, taking the pins as they were read:
   to have different ranges.
 - A complete result has a brake cutoff on the bicycle, with every wire of every cutoff paired. It has
   no unused brake input or leftover wire that isn't marked spare, and no unmeasured pair.
+- If a bicycle's connector is named for a brake cutoff, and has an unidentified wire but none of a
+  cutoff's own, it counts as a cutoff with that wire in it. So the result isn't complete.
 - Every pin is either paired or on a list of leftovers, and never both.
 - If a plug fits directly, pushing it in makes all of its listed connections and no others.
 
-The rest is only tested: reading the files, working out from the labels what each pin does and which
-are brake cutoffs, comparing housings and pin numbers, that colors change nothing, that a function is
-wired whole or not at all, the reasons, and the printing of the report. So is finding a pairing when
-there is one, which is compared with trying every way on up to five plugs a side.
+The rest is only tested: reading the files, looking names up in the glossary, working out from the
+labels what each pin does, finding the other brake cutoffs, holding back an unidentified lever's common
+wires, comparing housings and pin numbers, that colors change nothing, that a function is wired whole
+or not at all, the reasons, and the printing of the report. So is finding a pairing when there is one,
+which is compared with trying every way on up to five plugs a side.
 
 The command knows only what the sheets say. It can't tell that a throttle's range is too narrow to
 reach full speed, or that a motor's phases need another order, so test the brakes with the wheel off

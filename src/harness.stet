@@ -172,6 +172,8 @@ fn Contact.may_serve_brake(self, glossary: Glossary) -> Bool {
 fn unidentified_brake(connector: Connector, wires: [Contact], glossary: Glossary) -> Function? {
   if wires.any(wire => wire.meaning is :known(job) and not job.is_common) { return none }
 
+  // A wire that's known to be a brake's is in a lever already, and a loose one is only overlooked
+  // if it's spare.
   spares = wires.filter(wire => wire.pin.usage == :spare)
   has_unknown = wires.any(wire => wire.meaning is not :known(_))
   are_all_loose = wires.all(wire => wire.is_loose())
