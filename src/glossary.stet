@@ -23,6 +23,16 @@ pub type Glossary {
   function_by_name: Map<Text, Text> = Map(),
   term_by_label: Map<Text, Term> = Map(),
 }
+  claim every name, function in @functions { function.name == name }
+
+  // A label never means a wire that its function lacks, since no part would gather such a wire.
+  claim every _, term in @term_by_label {
+    if term.function is some(name) { lists_wire(@functions, name, term.role) }
+  }
+
+pub spec fn lists_wire(functions: Map<Text, Function>, name: Str, role: Str) -> Bool {
+  functions.get(name) is some(function) and any each in function.roles { each.name == role }
+}
 
 pub fn Glossary.term(self, label: Str) -> Term? { @term_by_label.get(words.key(label)) }
 
@@ -60,8 +70,15 @@ data Entry { line: Int, function: Text, role: Text, labels: List<Text>, kind: Ki
 pub fn parse(text: Str) -> Glossary {
   entries = read_entries(text)
   var glossary = Glossary {}
-  for entry in entries { glossary.define(entry) }
+  for at, entry in entries {
+    invariant every done in 0..at { glossary.has_wire_of(entries[done]) }
+
+    glossary.define(entry)
+  }
+
   for entry in entries {
+    invariant every each in entries { glossary.has_wire_of(each) }
+
     if entry.function.is_empty() { continue }
     if glossary.functions[entry.function].roles.all(role => role.is_optional) {
       fail entry.mistake("{entry.function} needs a wire that isn't optional")
@@ -107,7 +124,18 @@ fn split_labels(cell: Str) -> List<Text> {
 
 fn Entry.mistake(self, message: Str) -> Mistake { Mistake { line: @line, message } }
 
+spec fn Glossary.has_wire_of(self, entry: Entry) -> Bool {
+  entry.function.is_empty()
+    or entry.role.is_empty()
+    or lists_wire(@functions, entry.function, entry.role)
+}
+
 fn Glossary.define(edit self, entry: Entry) {
+  claim if succeeds { @has_wire_of(entry) }
+  claim every other: Entry {
+    if (old self).has_wire_of(other) { @has_wire_of(other) }
+  }
+
   for word in [entry.function, entry.role] + entry.labels {
     if colors.is_only_color(word) {
       fail entry.mistake("\"{word}\" is only a color, and a color never establishes a match")
@@ -173,6 +201,9 @@ fn Glossary.define_role(edit self, entry: Entry) {
 
 // A function's name and a general word make a label, as 转把 and 信号 make 转把信号.
 fn Glossary.define_compounds(edit self, entry: Entry, entries: [Entry]) {
+  proved require lists_wire(@functions, entry.function, entry.role)
+  claim identical(@functions, old @functions)
+
   names = [entry.function] + labels_of(entries, entry.function, "")
   for name in names {
     for word in [entry.role] + labels_of(entries, "", entry.role) {
@@ -189,6 +220,9 @@ fn labels_of(entries: [Entry], function: Str, role: Str) -> List<Text> {
 
 // A label never has two meanings, so the order of the rows can't decide a match.
 fn Glossary.add_label(edit self, entry: Entry, label: Str, term: Term) {
+  proved require if term.function is some(name) { lists_wire(@functions, name, term.role) }
+  claim identical(@functions, old @functions)
+
   meaning = @term_by_label.get_or_insert(words.key(label), term)
   if meaning != term {
     fail entry.mistake("\"{label}\" would mean both {meaning.text()} and {term.text()}")
