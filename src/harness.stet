@@ -1,5 +1,5 @@
 // Reads one side's labels with the glossary, and gathers its pins into whole functions.
-import ./glossary { Function, Glossary, Term }
+import ./glossary { Function, Glossary, Term, lists_wire }
 import ./sheet { Connector, Pin, Sheet }
 
 // What a pin does. Only a common wire, such as a plug's one ground, can serve several functions or
@@ -63,28 +63,57 @@ spec fn Harness.has_its_lever(self, index: Int, parts: [Part], glossary: Glossar
   }
 }
 
+// The glossary lists the pin's wire for each function that the pin serves.
+spec fn is_listed(contact: Contact, glossary: Glossary) -> Bool {
+  if contact.meaning is :known(job) {
+    every name in job.functions { lists_wire(glossary.functions, name, job.role) }
+  } else {
+    true
+  }
+}
+
+pub spec fn serves_cutoff(contact: Contact, glossary: Glossary) -> Bool {
+  contact.meaning is :known(job) and any name in job.functions { is_cutoff(name, glossary) }
+}
+
+spec fn is_in_brake(at: Size, parts: [Part]) -> Bool {
+  any part in parts { part.is_brake() and part.pins.has(at) }
+}
+
+spec fn is_in_part(at: Size, parts: [Part]) -> Bool {
+  any part in parts { part.pins.has(at) }
+}
+
 pub fn Harness.new(side: Side, sheet: Sheet, glossary: Glossary) -> Harness {
+  // The verdict looks for brakes among the parts, so none of a cutoff's pins may be left out of
+  // them.
+  claim every at, contact in result.contacts {
+    if serves_cutoff(contact, glossary) { is_in_brake(at, result.parts) }
+  }
+
   // An unknown wire is never paired, so a lever that has one keeps the result from being complete.
   claim if side == :bicycle {
     every index in 0..result.connectors.size { result.has_its_lever(index, result.parts, glossary) }
   }
 
-  var contacts = sheet.pins.map(pin => Contact { pin, meaning: :not_in_glossary })
-  for index, connector in sheet.connectors {
-    pins = indexes_where(sheet.pins, pin => pin.connector == index)
-    terms = pins.map(at => glossary.term(sheet.pins[at].label))
-    carried = functions_carried(connector, terms, glossary)
-    for at, term in terms {
-      if term is some(known) {
-        contacts[pins[at]].meaning = meaning(known, terms, carried, glossary)
-      }
-    }
-  }
-
+  contacts = identify(sheet, glossary)
   var harness = Harness { connectors: sheet.connectors, contacts, parts: [] }
   if side == :bicycle { harness.parts = harness.unidentified_levers(glossary) }
   in_levers = Set.of(harness.parts.flat_map(lever => lever.pins))
   for name, function in glossary.functions {
+    invariant harness.contacts == contacts
+    invariant every at in 0..contacts.size {
+      if in_levers.has(at) { is_in_brake(at, harness.parts) }
+    }
+
+    invariant every at, contact in contacts {
+      if contact.meaning is :known(job) {
+        every each in job.functions {
+          if is_cutoff(each, glossary) and not _rest.has(each) { is_in_brake(at, harness.parts) }
+        }
+      }
+    }
+
     var serving = indexes_where(contacts, contact => contact.serves(name))
 
     // An unidentified lever's ground may serve a throttle on its plug, but never another lever.
@@ -100,6 +129,24 @@ pub fn Harness.new(side: Side, sheet: Sheet, glossary: Glossary) -> Harness {
 
   harness.parts.sort_by(part => part.pins[0])
   harness
+}
+
+fn identify(sheet: Sheet, glossary: Glossary) -> List<Contact> {
+  claim every contact in result { is_listed(contact, glossary) }
+
+  var contacts = sheet.pins.map(pin => Contact { pin, meaning: :not_in_glossary })
+  for index, connector in sheet.connectors {
+    pins = indexes_where(sheet.pins, pin => pin.connector == index)
+    terms = pins.map(at => glossary.term(sheet.pins[at].label))
+    carried = functions_carried(connector, terms, glossary)
+    for at, term in terms {
+      if term is some(known) {
+        contacts[pins[at]].meaning = meaning(known, terms, carried, glossary)
+      }
+    }
+  }
+
+  contacts
 }
 
 pub fn indexes_where<T>(items: [T], is_wanted: fn(T) -> Bool) -> List<Size> {
@@ -130,6 +177,11 @@ fn functions_carried(connector: Connector, terms: [Term?], glossary: Glossary) -
 
 // `terms` are those of all the pins on the same connector, including this one.
 fn meaning(term: Term, terms: [Term?], carried: [Text], glossary: Glossary) -> Meaning {
+  proved require if term.function is some(name) { lists_wire(glossary.functions, name, term.role) }
+  claim if result is :known(job) {
+    every name in job.functions { lists_wire(glossary.functions, name, job.role) }
+  }
+
   role = term.role
   is_common = glossary.is_common(role)
   if term.function is some(name) { return :known(Job { role, is_common, functions: [name] }) }
@@ -146,6 +198,7 @@ fn meaning(term: Term, terms: [Term?], carried: [Text], glossary: Glossary) -> M
 // that's spare or has no job, so it can never be wired.
 fn Harness.unidentified_levers(self, glossary: Glossary) -> List<Part> {
   claim every index in 0..@connectors.size { @has_its_lever(index, result, glossary) }
+  claim every lever in result { lever.is_brake() }
 
   var levers = List<Part>()
   for index, connector in @connectors {
@@ -183,34 +236,89 @@ fn unidentified_brake(connector: Connector, wires: [Contact], glossary: Glossary
     else spares.filter_map(wire => glossary.brake_named(wire.pin.label)).first()
 }
 
+spec fn Harness.has_role_in(self, at: Size, function: Function) -> Bool {
+  @contacts.get(at) is some(contact)
+    and contact.meaning is :known(job)
+    and any role in function.roles { role.name == job.role }
+}
+
 // Pieces on different connectors make one part if no role repeats among them, as with a motor's
 // three bullet connectors.
 fn Harness.parts_of(self, function: Function, serving: [Size]) -> List<Part> {
+  claim every part in result { part.function == function }
+  claim every at in serving {
+    if @has_role_in(at, function) { is_in_part(at, result) }
+  }
+
   var pieces = List<Part>()
-  for _, pins in serving.group_by(at => @contacts[at].pin.connector) {
+  by_connector = serving.group_by(at => @contacts[at].pin.connector)
+  for _, pins in by_connector {
+    invariant every at in serving {
+      if @has_role_in(at, function) and not _rest.has(@contacts[at].pin.connector) {
+        is_in_part(at, pieces)
+      }
+    }
+
     pieces += @pieces_on_connector(function, pins)
+  }
+
+  prove every at in serving {
+    if @has_role_in(at, function) { is_in_part(at, pieces) }
   }
 
   if @joined(pieces) is some(part) { return [part] }
   partial = @joined(pieces.filter(piece => not @is_whole(piece))) else return pieces
-  pieces.filter(piece => @is_whole(piece)) + [partial]
+  parts = pieces.filter(piece => @is_whole(piece)) + [partial]
+  prove every piece in pieces {
+    every at in piece.pins { is_in_part(at, parts) }
+  } by {
+    cases @is_whole(piece)
+  }
+
+  parts
 }
 
 // A connector that repeats a role, as one with both brake levers does, has a piece for each repeat.
 // Nothing says which of its common wires belongs to which piece, so each gets them all.
 fn Harness.pieces_on_connector(self, function: Function, pins: [Size]) -> List<Part> {
+  claim every part in result { part.function == function }
+  claim every at in pins {
+    if @has_role_in(at, function) { is_in_part(at, result) }
+  }
+
   common = pins.filter(at => @contacts[at].is_common())
   by_role = function.roles
     .map(role => pins.filter(at => @contacts[at].role() == role.name and not common.has(at)))
     .filter(same => not same.is_empty())
   count = by_role.map(same => same.size).max() else 1
-  List.filled_by(count, repeat => Part {
+  pieces = List.filled_by(count, repeat => Part {
     function,
     pins: (by_role.map(same => same[min(repeat, same.size - 1)]) + common).sorted(),
   })
+
+  prove count >= 1
+  prove every at in common { pieces[0].pins.has(at) }
+  prove every same in by_role { same.size <= count }
+  prove every same in by_role {
+    every repeat, at in same { pieces[repeat].pins.has(at) }
+  }
+
+  prove every at in pins {
+    if @has_role_in(at, function) and not common.has(at) {
+      any same in by_role { same.has(at) }
+    }
+  }
+
+  pieces
 }
 
 fn Harness.joined(self, pieces: [Part]) -> Part? {
+  claim if result is some(part) {
+    part.function == pieces[0].function and every piece in pieces {
+      every at in piece.pins { part.pins.has(at) }
+    }
+  }
+
   first = try pieces.first()
   pins = pieces.flat_map(piece => piece.pins).sorted()
   roles = Set.of(pins.filter_map(at => @contacts[at].role()))
