@@ -43,5 +43,6 @@
 - If a part has an optional wire, that wire needs a terminal like any other.
 - A common wire that belongs to no function is held back while its plug has an unidentified pin.
 - A common wire stays paired for one function even if another on the same plug is lost.
+- A pin's position is compared as a number if it's all digits, so `03` is `3`, and else as a label is.
 - A plug whose type or gender isn't given is never said to fit, but doesn't make a result incomplete.
 - Voltages are exact to a millivolt. An unknown column, or a cell that can't be read, refuses the file.

@@ -46,3 +46,9 @@ test "a plug that's split, or shares its socket, has to be spliced" {
 }
 
 test "a plug with no paired wire is unused" { expect first_fit(lever, "A,1,speed") == :unused }
+
+test "pin 03 touches pin 3" {
+  expect first_fit(lever + "L,03,speed,in,0-5,spare", input + "A,3,B+,out,48,spare")
+    == :repin(0, Repinning { moves: [], removals: [2] })
+  expect first_fit(lever.replace("L,", "L,0"), input) == :direct(0)
+}

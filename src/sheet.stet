@@ -44,8 +44,16 @@ pub fn Connector.housing(self) -> Text {
   if @gender is some(gender) { "{plug} {gender.name}" } else { plug }
 }
 
+// Where a pin is in its housing, however that's written. So 03 is 3, and a is A.
+type Slot = numbered(u64) | named(Text)
+
+fn slot_at(position: Str) -> Slot {
+  typed = words.key(position)
+  if typed.to_u64() is some(number) { :numbered(number) } else { :named(typed) }
+}
+
 // Whether two pins would touch if their connectors were pushed together.
-pub fn Pin.faces(self, other: Pin) -> Bool { words.key(@position) == words.key(other.position) }
+pub fn Pin.faces(self, other: Pin) -> Bool { slot_at(@position) == slot_at(other.position) }
 
 // The problem with one row, before its line number is added.
 data BadRow { message: Text }
@@ -85,7 +93,7 @@ pub fn parse(text: Str) -> Sheet {
 type Builder {
   sheet: Sheet = Sheet {},
   connector_by_name: Map<Text, Size> = Map(),
-  filled_positions: Set<(Size, Text)> = Set(),
+  filled_positions: Set<(Size, Slot)> = Set(),
 }
 
 fn Builder.add(edit self, cells: [Text]) {
@@ -97,7 +105,7 @@ fn Builder.add(edit self, cells: [Text]) {
   connector = @connector_by_name.get_or_insert(words.key(name), @sheet.connectors.size)
   if connector == @sheet.connectors.size { @sheet.connectors.push(Connector { name }) }
   @sheet.connectors[connector].note_housing(plug, gender)
-  if not @filled_positions.add((connector, words.key(position))) {
+  if not @filled_positions.add((connector, slot_at(position))) {
     fail BadRow { message: "pin {position} of {name} is listed twice" }
   }
 

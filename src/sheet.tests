@@ -44,11 +44,23 @@ test "a printed range reads back the same" (range: Range) {
   expect parse_range(range.text()) == range
 }
 
+test "two pins face each other only if they have the same number or name" {
+  spellings = ["0|00", "1|01|１| 001", "10|010", "11", "A|a|Ａ", "0A", "A1|a 1", "左"]
+  (first, second) = (each(0..spellings.size), each(0..spellings.size))
+  for a in spellings[first].split('|') {
+    for b in spellings[second].split('|') {
+      pins = parse("{headings}P,{a},x\nS,{b},x").pins
+      expect pins[0].faces(pins[1]) == (first == second)
+    }
+  }
+}
+
 test "a mistake names its line" {
   expect mistake_in("") == "1: the sheet lists no pins"
   expect mistake_in(",1,x") == "2: the connector has no name"
   expect mistake_in("A,,x") == "2: the pin has no number"
   expect mistake_in("A,1,x\na,１,y") == "3: pin １ of a is listed twice"
+  expect mistake_in("A,1,x\nA,01,y") == "3: pin 01 of A is listed twice"
   expect mistake_in("A,1,x,up") == `2: the direction "up" isn't in, out, both or ground`
   expect mistake_in("A,1,x,in,high")
     == `2: the voltage "high" isn't a number, or a range from low to high as in 0.8-4.2`
