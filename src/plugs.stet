@@ -1,6 +1,7 @@
 // Says what has to be done to each of the bicycle's plugs. A plug is one of the bicycle's
 // connectors, and a socket is one of the controller's.
 import ./harness { indexes_where }
+import ./sheet { are_mates, is_same_position }
 import ./wiring { Wiring }
 
 // A wire that has to move to the position that faces this terminal.
@@ -24,7 +25,7 @@ spec fn makes_just_its_links(wiring: Wiring, plug: Int, socket: Int) -> Bool {
         (any link in wiring.links { link.wire == w and link.terminal == t })
           == (wire.pin.connector == plug
             and terminal.pin.connector == socket
-            and wire.pin.faces(terminal.pin))
+            and is_same_position(wire.pin.position, terminal.pin.position))
       }
     }
   }
@@ -33,7 +34,7 @@ spec fn makes_just_its_links(wiring: Wiring, plug: Int, socket: Int) -> Bool {
 pub fn fit(wiring: Wiring, plug: Size) -> Fit {
   // The housings mate, and each wire touches a terminal if and only if it's paired with it.
   claim if result is :direct(socket) {
-    wiring.bike.connectors[plug].mates_with(wiring.controller.connectors[socket]) == true
+    are_mates(wiring.bike.connectors[plug], wiring.controller.connectors[socket])
   }
 
   claim if result is :direct(socket) { makes_just_its_links(wiring, plug, socket) }

@@ -31,8 +31,32 @@ pub data Pin {
 
 pub data Sheet { connectors: List<Connector> = [], pins: List<Pin> = [] }
 
+// Both housings are known to be of one type, and one is male and the other female.
+pub spec fn are_mates(a: Connector, b: Connector) -> Bool {
+  a.plug is some(first)
+    and b.plug is some(second)
+    and words.key(first) == words.key(second)
+    and ((a.gender == :male and b.gender == :female) or (a.gender == :female and b.gender == :male))
+}
+
+// What's known of the two housings already keeps them apart.
+pub spec fn are_misfits(a: Connector, b: Connector) -> Bool {
+  (a.plug is some(first) and b.plug is some(second) and words.key(first) != words.key(second))
+    or (a.gender == :male and b.gender == :male)
+    or (a.gender == :female and b.gender == :female)
+}
+
+// Both positions are the same word, or the same number.
+pub spec fn is_same_position(a: Str, b: Str) -> Bool {
+  (first, second) = (words.key(a), words.key(b))
+  first == second or (first.to_u64() is some(number) and second.to_u64() == number)
+}
+
 // Whether two housings push together, or none if the sheets don't say enough.
 pub fn Connector.mates_with(self, other: Connector) -> Bool? {
+  claim (result == true) == are_mates(self, other)
+  claim (result == false) == are_misfits(self, other)
+
   if @gender is not none and @gender == other.gender { return false }
   if words.key(try @plug) != words.key(try other.plug) { return false }
   if @gender is none or other.gender is none { none } else { true }
@@ -53,7 +77,11 @@ fn slot_at(position: Str) -> Slot {
 }
 
 // Whether two pins would touch if their connectors were pushed together.
-pub fn Pin.faces(self, other: Pin) -> Bool { slot_at(@position) == slot_at(other.position) }
+pub fn Pin.faces(self, other: Pin) -> Bool {
+  claim result == is_same_position(@position, other.position)
+
+  slot_at(@position) == slot_at(other.position)
+}
 
 // The problem with one row, before its line number is added.
 data BadRow { message: Text }
