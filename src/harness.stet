@@ -1,6 +1,6 @@
 // Reads one side's labels with the glossary, and gathers its pins into whole functions.
 import ./glossary { Function, Glossary, Term, lists_wire }
-import ./sheet { Connector, Pin, Sheet }
+import ./sheet { Connector, Pin, Sheet, is_same_pin }
 
 // What a pin does. Only a common wire, such as a plug's one ground, can serve several functions or
 // none.
@@ -15,7 +15,16 @@ pub data Contact { pin: Pin, meaning: Meaning }
 // `pins` are indexes into the harness's contacts. Only an unidentified lever has pins with no job.
 pub data Part { function: Function?, pins: List<Size> }
 
-pub data Harness { connectors: List<Connector>, contacts: List<Contact>, parts: List<Part> }
+pub type Harness {
+  pub readonly connectors: List<Connector>,
+  pub readonly contacts: List<Contact>,
+  pub readonly parts: List<Part>,
+}
+  claim every i, a in @contacts {
+    every j, b in @contacts {
+      if is_same_pin(a.pin, b.pin) { i == j }
+    }
+  }
 
 pub type Side = bicycle | controller
 
@@ -132,6 +141,8 @@ pub fn Harness.new(side: Side, sheet: Sheet, glossary: Glossary) -> Harness {
 }
 
 fn identify(sheet: Sheet, glossary: Glossary) -> List<Contact> {
+  claim result.size == sheet.pins.size
+  claim every at, contact in result { contact.pin == sheet.pins[at] }
   claim every contact in result { is_listed(contact, glossary) }
 
   var contacts = sheet.pins.map(pin => Contact { pin, meaning: :not_in_glossary })

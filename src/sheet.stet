@@ -19,17 +19,31 @@ pub table Usage | spellings: Str {
 // `plug` names the housing, such as SM-3.
 pub data Connector { name: Text, plug: Text? = none, gender: Gender? = none }
 
-// `connector` is an index into the sheet's connectors.
+// `connector` is an index into the sheet's connectors. `position` is printed, and its key compared.
 pub data Pin {
   connector: Size,
   position: Text,
+  position_key: Text,
   label: Text,
   color: Text,
   signal: Signal,
   usage: Usage,
 }
 
-pub data Sheet { connectors: List<Connector> = [], pins: List<Pin> = [] }
+pub type Sheet { pub readonly connectors: List<Connector> = [], pub readonly pins: List<Pin> = [] }
+  claim every pin in @pins { pin.connector < @connectors.size }
+  claim every pin in @pins { pin.position_key == words.key(pin.position) }
+
+  // No two pins of a connector have the same position.
+  claim every i, a in @pins {
+    every j, b in @pins {
+      if is_same_pin(a, b) { i == j }
+    }
+  }
+
+pub spec fn is_same_pin(a: Pin, b: Pin) -> Bool {
+  a.connector == b.connector and is_same_position(a.position_key, b.position_key)
+}
 
 // Both housings are known to be of one type, and one is male and the other female.
 pub spec fn are_mates(a: Connector, b: Connector) -> Bool {
@@ -46,10 +60,9 @@ pub spec fn are_misfits(a: Connector, b: Connector) -> Bool {
     or (a.gender == :female and b.gender == :female)
 }
 
-// Both positions are the same word, or the same number.
+// Two positions' keys are the same word, or the same number.
 pub spec fn is_same_position(a: Str, b: Str) -> Bool {
-  (first, second) = (words.key(a), words.key(b))
-  first == second or (first.to_u64() is some(number) and second.to_u64() == number)
+  a == b or (a.to_u64() is some(number) and b.to_u64() == number)
 }
 
 // Whether two housings push together, or none if the sheets don't say enough.
@@ -71,16 +84,15 @@ pub fn Connector.housing(self) -> Text {
 // Where a pin is in its housing, however that's written. So 03 is 3, and a is A.
 type Slot = numbered(u64) | named(Text)
 
-fn slot_at(position: Str) -> Slot {
-  typed = words.key(position)
-  if typed.to_u64() is some(number) { :numbered(number) } else { :named(typed) }
+fn slot_at(key: Str) -> Slot {
+  if key.to_u64() is some(number) { :numbered(number) } else { :named(key) }
 }
 
 // Whether two pins would touch if their connectors were pushed together.
 pub fn Pin.faces(self, other: Pin) -> Bool {
-  claim result == is_same_position(@position, other.position)
+  claim result == is_same_position(@position_key, other.position_key)
 
-  slot_at(@position) == slot_at(other.position)
+  slot_at(@position_key) == slot_at(other.position_key)
 }
 
 // The problem with one row, before its line number is added.
@@ -123,6 +135,10 @@ type Builder {
   connector_by_name: Map<Text, Size> = Map(),
   filled_positions: Set<(Size, Slot)> = Set(),
 }
+  claim every _, connector in @connector_by_name { connector < @sheet.connectors.size }
+  claim every pin in @sheet.pins {
+    @filled_positions.has((pin.connector, slot_at(pin.position_key)))
+  }
 
 fn Builder.add(edit self, cells: [Text]) {
   [name, position, label, direction, volts, plug, gender, color, use] =
@@ -133,14 +149,15 @@ fn Builder.add(edit self, cells: [Text]) {
   connector = @connector_by_name.get_or_insert(words.key(name), @sheet.connectors.size)
   if connector == @sheet.connectors.size { @sheet.connectors.push(Connector { name }) }
   @sheet.connectors[connector].note_housing(plug, gender)
-  if not @filled_positions.add((connector, slot_at(position))) {
+  position_key = words.key(position)
+  if not @filled_positions.add((connector, slot_at(position_key))) {
     fail BadRow { message: "pin {position} of {name} is listed twice" }
   }
 
   usage = Usage.all.first_where(each => words.is_one_of(use, each.spellings))
     else fail BadRow { message: "the use \"{use}\" isn't blank, shareable or spare" }
   signal = parse_signal(direction, volts)
-  @sheet.pins.push(Pin { connector, position, label, color, signal, usage })
+  @sheet.pins.push(Pin { connector, position, position_key, label, color, signal, usage })
 }
 
 // Any row of a connector may describe its housing, but those that do have to agree.
