@@ -346,7 +346,21 @@ pub fn Harness.missing_roles(self, part: Part) -> List<Text> {
     .map(role => role.name)
 }
 
-pub fn Harness.is_whole(self, part: Part) -> Bool { @missing_roles(part).is_empty() }
+// The part has a pin for each wire of its function that isn't optional.
+pub spec fn Harness.has_every_wire(self, part: Part) -> Bool {
+  function = part.function else return true
+  every role in function.roles {
+    role.is_optional or any at in part.pins {
+      @contacts.get(at)?.meaning is some(:known(job)) and job.role == role.name
+    }
+  }
+}
+
+pub fn Harness.is_whole(self, part: Part) -> Bool {
+  claim result == @has_every_wire(part)
+
+  @missing_roles(part).is_empty()
+}
 
 pub fn Harness.connector_of(self, at: Size) -> read Connector {
   @connectors[@contacts[at].pin.connector]

@@ -16,7 +16,70 @@ table Round   | needs_measured: Bool | needs_lined_up: Bool {
   last_resort | false                | false
 }
 
+// The link's wire is in a part that lacks no wire, and its offer has the same function. Only a
+// common wire goes to a terminal outside that offer.
+pub spec fn joins_like_parts(bike: Harness, controller: Harness, link: Link) -> Bool {
+  bike.parts.get(link.part) is some(part)
+    and part.pins.has(link.wire)
+    and bike.has_every_wire(part)
+    and is_offer_for(controller, part, link.offer)
+    and (bike.contacts.get(link.wire) is some(wire) and wire.is_common()
+      or is_in_offer(controller, link.terminal, link.offer))
+}
+
+spec fn is_offer_for(controller: Harness, part: Part, offer: Size?) -> Bool {
+  function = part.function else return offer is none
+  offer is some(at)
+    and controller.parts.get(at) is some(other)
+    and other.function?.name == function.name
+}
+
+spec fn is_in_offer(controller: Harness, terminal: Size, offer: Size?) -> Bool {
+  offer is some(at) and controller.parts.get(at) is some(part) and part.pins.has(terminal)
+}
+
+// Each of the part's wires has a link for this offer.
+pub spec fn is_wired_whole(wiring: Wiring, part: Size, offer: Size?) -> Bool {
+  wiring.bike.parts.get(part) is some(whole)
+    and every wire in whole.pins { has_link(wiring.links, wire, part, offer) }
+}
+
+spec fn has_link(links: [Link], wire: Size, part: Size, offer: Size?) -> Bool {
+  any link in links {
+    link.wire == wire and link.part == part and link.offer == offer
+  }
+}
+
+spec fn may_be_wired(bike: Harness, part: Size) -> Bool {
+  bike.parts.get(part) is some(whole) and bike.has_every_wire(whole)
+}
+
+// Only a part that a search is in the middle of connecting is half wired.
+spec fn is_whole_except(wiring: Wiring, moving: [Size]) -> Bool {
+  every link in wiring.links {
+    joins_like_parts(wiring.bike, wiring.controller, link)
+      and (moving.has(link.part) or is_wired_whole(wiring, link.part, link.offer))
+  }
+}
+
+// The parts in `moving` have lost no link, and have gained none but those in `added`.
+spec fn leaves_alone(before: Wiring, after: Wiring, moving: [Size], added: [Link]) -> Bool {
+  after.has_sides_of(before)
+    and (every link in before.links {
+      if moving.has(link.part) { after.links.has(link) }
+    })
+    and every link in after.links {
+      if moving.has(link.part) { before.links.has(link) or added.has(link) }
+    }
+}
+
 pub fn pair(take bike: Harness, take controller: Harness) -> Wiring {
+  claim result.bike == bike and result.controller == controller
+
+  // A function is wired whole or not at all, and so is each further offer that it feeds.
+  claim every link in result.links { is_wired_whole(result, link.part, link.offer) }
+  claim every link in result.links { joins_like_parts(result.bike, result.controller, link) }
+
   var wiring = Wiring(bike, controller)
   var tried = List<Size>()
   for stage in Stage.all {
@@ -51,6 +114,10 @@ fn stage_of(bike: Harness, part: Part) -> Stage? {
 
 // Returns true if it wired another part.
 fn place_waiting(edit wiring: Wiring, parts: [Size], round: Round) -> Bool {
+  proved require is_whole_except(wiring, []),
+    every part in parts { may_be_wired(wiring.bike, part) }
+  claim is_whole_except(wiring, []) and wiring.has_sides_of(old wiring)
+
   var has_placed = false
   for part in parts {
     var search = Search { round }
@@ -62,6 +129,9 @@ fn place_waiting(edit wiring: Wiring, parts: [Size], round: Round) -> Bool {
 
 // A part whose wires are shareable can serve a second offer, as one lever can two brake inputs.
 fn feed_unused_offers(edit wiring: Wiring) {
+  proved require is_whole_except(wiring, [])
+  claim is_whole_except(wiring, []) and wiring.has_sides_of(old wiring)
+
   var search = Search { round: :last_resort }
   for part in 0..wiring.bike.parts.size {
     if not wiring.is_wired(part) { continue }
@@ -88,6 +158,12 @@ type Search {
 
 // This and the next two methods leave the wiring as it was unless they return true.
 fn Search.place(edit self, edit wiring: Wiring, part: Size) -> Bool {
+  proved require is_whole_except(wiring, @moving),
+    may_be_wired(wiring.bike, part),
+    not @moving.has(part)
+  claim @moving == old @moving
+  claim is_whole_except(wiring, @moving) and leaves_alone(old wiring, wiring, @moving, [])
+
   offers = offers_for(wiring, part)
   for may_displace in [false, true] {
     for offer in offers {
@@ -105,10 +181,31 @@ fn Search.connect_part(
   offer: Size?,
   may_displace: Bool,
 ) -> Bool {
+  proved require is_whole_except(wiring, @moving),
+    may_be_wired(wiring.bike, part),
+    not @moving.has(part)
+  proved require is_offer_for(wiring.controller, wiring.bike.parts[part], offer)
+  claim @moving == old @moving
+  claim is_whole_except(wiring, @moving) and leaves_alone(old wiring, wiring, @moving, [])
+
   before = copy wiring
   @moving.push(part)
   var is_connected = true
-  for wire in before.bike.parts[part].pins {
+  for at, wire in before.bike.parts[part].pins {
+    invariant is_connected and @moving == old @moving + [part]
+    invariant is_whole_except(wiring, @moving) and leaves_alone(before, wiring, old @moving, [])
+    invariant every link in before.links {
+      if link.part == part { wiring.links.has(link) }
+    }
+
+    invariant every link in wiring.links {
+      if link.part == part { link.offer == offer or before.links.has(link) }
+    }
+
+    invariant every done in 0..at {
+      has_link(wiring.links, before.bike.parts[part].pins[done], part, offer)
+    }
+
     links = terminals_for(wiring, wire, offer)
       .map(terminal => Link { wire, terminal, part, offer })
       .filter(link => @round.allows(wiring, link))
@@ -127,6 +224,17 @@ fn Search.connect_one_of(
   links: [Link],
   may_displace: Bool,
 ) -> Bool {
+  proved require is_whole_except(wiring, @moving)
+  proved require every link in links {
+    @moving.has(link.part) and joins_like_parts(wiring.bike, wiring.controller, link)
+  }
+
+  claim @moving == old @moving
+  claim is_whole_except(wiring, @moving) and leaves_alone(old wiring, wiring, @moving, links)
+  claim if result {
+    any link in links { wiring.links.has(link) }
+  }
+
   for link in links {
     if wiring.connect(link) is none { return true }
   }
@@ -145,8 +253,20 @@ fn Search.connect_one_of(
 // Makes the link by moving the parts that are in its way. If that fails, the caller has to restore
 // the wiring.
 fn Search.displace(edit self, edit wiring: Wiring, link: Link) -> Bool {
+  proved require is_whole_except(wiring, @moving)
+  proved require @moving.has(link.part), joins_like_parts(wiring.bike, wiring.controller, link)
+  claim @moving == old @moving
+  claim if result {
+    is_whole_except(wiring, @moving)
+      and leaves_alone(old wiring, wiring, @moving, [link])
+      and wiring.links.has(link)
+  }
+
   var displaced = List<Size>()
   while wiring.connect(link) is some(obstacle) {
+    invariant is_whole_except(wiring, @moving) and leaves_alone(old wiring, wiring, @moving, [])
+    invariant every part in displaced { may_be_wired(wiring.bike, part) and not @moving.has(part) }
+
     :clash(_, other) = obstacle else return false
     if @moving.has(other.part) { return false }
     wiring.disconnect(other.part)
@@ -156,6 +276,9 @@ fn Search.displace(edit self, edit wiring: Wiring, link: Link) -> Bool {
   @move_count += 1
   if @move_count > exhaustive_moves { @contested.add(link.terminal) }
   for part in displaced {
+    invariant @moving == old @moving and wiring.links.has(link)
+    invariant is_whole_except(wiring, @moving) and leaves_alone(old wiring, wiring, @moving, [link])
+
     if not @place(edit wiring, part) { return false }
   }
 
@@ -164,6 +287,10 @@ fn Search.displace(edit self, edit wiring: Wiring, link: Link) -> Bool {
 
 // The offers with the part's function, with the unused ones first.
 pub fn offers_for(wiring: Wiring, part: Size) -> List<Size?> {
+  claim every offer in result {
+    is_offer_for(wiring.controller, wiring.bike.parts[part], offer)
+  }
+
   function = wiring.bike.parts[part].function else return [none]
   offers = wiring.controller.parts_with(function.name)
   offers.sorted_by(offer => wiring.is_offer_used(offer)).map(offer => some(offer))
@@ -175,6 +302,9 @@ type Source = own_offer | already_joined | same_plug | unwanted | shareable | wa
 // The terminals that could do the wire's job, with the best first. A common wire, such as a ground,
 // can go to any terminal of its kind, and any other only to the offer's.
 pub fn terminals_for(wiring: Wiring, wire: Size, offer: Size?) -> List<Size> {
+  claim wiring.bike.contacts[wire].is_common()
+    or every terminal in result { is_in_offer(wiring.controller, terminal, offer) }
+
   from = wiring.bike.contacts[wire]
   terminals = wiring.controller.contacts
   candidates = if from.is_common() {

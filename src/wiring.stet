@@ -64,6 +64,10 @@ spec fn is_sound_splice(near: [Contact], hub: Int, far: [Contact], a: Int, b: In
     and not signal.are_rival_outputs(first.pin.signal, second.pin.signal)
 }
 
+pub spec fn Wiring.has_sides_of(self, other: Wiring) -> Bool {
+  identical(@bike, other.bike) and identical(@controller, other.controller)
+}
+
 pub fn Wiring.new(take bike: Harness, take controller: Harness) -> Wiring {
   Wiring { bike: Frozen.of(bike), controller: Frozen.of(controller) }
 }
@@ -98,6 +102,8 @@ fn can_splice(a: Contact, b: Contact) -> Bool { signal.can_splice(a.pin.signal, 
 // Adds the link, or else returns what's in its way.
 pub fn Wiring.connect(edit self, link: Link) -> Obstacle? {
   claim @links == if result is none { old @links + [link] } else { old @links }
+  claim @has_sides_of(old self)
+  claim if result is some(:clash(_, other)) { @links.has(other) }
 
   if mismatch(@bike.contacts[link.wire], @controller.contacts[link.terminal]) is some(reason) {
     return :mismatch(reason)
@@ -111,7 +117,13 @@ pub fn Wiring.connect(edit self, link: Link) -> Obstacle? {
   none
 }
 
-pub fn Wiring.disconnect(edit self, part: Size) { @links.retain(link => link.part != part) }
+pub fn Wiring.disconnect(edit self, part: Size) {
+  claim every link in @links { link.part != part and (old @links).has(link) }
+  claim every link in old @links { link.part == part or @links.has(link) }
+  claim @has_sides_of(old self)
+
+  @links.retain(link => link.part != part)
+}
 
 pub fn Wiring.is_wired(self, part: Size) -> Bool { @links.any(link => link.part == part) }
 
