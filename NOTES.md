@@ -8,6 +8,9 @@
   headlight's wires as a headlight. Either job can be complete.
 - **Is a plug with another name a lever, if it has a `brake 5V` or `brake GND` beside unknown spare
   wires?** That wire goes to a lever that lacks one, and the job can then be complete.
+- **Is a spare wire that's labeled `right brake`, on an identified lever's plug, a second lever?** An
+  identified lever may have an extra spare wire, but rule 8 counts a lever that a label shows. The
+  safer reading is taken, so it's an unmatched lever until it's given another label.
 
 ## Rules that must always hold
 

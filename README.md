@@ -56,6 +56,8 @@ unmatched lever of its own in these cases. The command doesn't guess which wire 
 - Its name is a brake cutoff's, no wire on it serves a brake, and a common wire of no function is spare.
 - A spare wire's label is a brake cutoff's name, such as `right brake`, and not one of its wires'.
 
+That last wire is an unmatched lever even on a connector that has an identified one.
+
 If neither a connector's name nor its labels show a brake, the command can't know that it's one, and
 lets you mark it spare. Names have to match the glossary's whole, so `right brake 2` shows nothing.
 

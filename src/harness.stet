@@ -221,10 +221,19 @@ fn Harness.unidentified_levers(self, glossary: Glossary) -> List<Part> {
 
     if unidentified_brake(connector, pins.map(at => @contacts[at]), glossary) is some(function) {
       levers.push(Part { function, pins })
+    } else {
+      levers += pins.filter_map(at => @spare_lever(at, glossary))
     }
   }
 
   levers
+}
+
+// A spare wire whose label is a brake's name shows a lever, even on another lever's plug.
+fn Harness.spare_lever(self, at: Size, glossary: Glossary) -> Part? {
+  wire = @contacts[at]
+  if wire.pin.usage != :spare or wire.meaning is :known(_) { return none }
+  Part { function: try glossary.brake_named(wire.pin.label), pins: [at] }
 }
 
 fn Contact.may_serve_brake(self, glossary: Glossary) -> Bool {

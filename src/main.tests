@@ -233,6 +233,25 @@ test "an identified lever may have an extra spare wire" with scenarios {
     """)
 }
 
+test "a spare wire that names a second lever is unmatched, on the first one's plug too"
+    with scenarios {
+  levers = left_lever.replace("SM-2", "SM-3") + "left brake,,,3,right brake,,out,0,spare\n"
+  expect_report(levers, brake_input.replace("SM-2", "SM-3"), 1, """
+    Result: INCOMPLETE
+      Unmatched brake cutoff on the bicycle: brake (left brake)
+
+    {left_lever_wired}
+
+    Features that will be lost
+      brake (left brake), A BRAKE CUTOFF
+        no signal or ground wire was found for this brake
+
+    Bicycle wires left over
+      left brake:3 right brake: it's marked spare
+
+    """)
+}
+
 test "any other unknown plug may be marked spare" with scenarios {
   plug = "horn,SM-2,male,1,,yellow,?,?,spare\nhorn,,,2,,black,?,?,spare"
   expect_report(left_lever + plug, brake_input, 0, """
@@ -332,7 +351,7 @@ test "a lever that the sheet shows is wired or called unmatched, whatever is mar
     if not wires.any(wire => shows_lever(name, wire)) {
       is_settled = paired.size == wires.count(wire => not wire.is_spare)
       if name == :other { expect (result.exit_code == 0) == is_settled }
-    } else if not is_wired {
+    } else if not is_wired or wires.has(Wire { label: :lever_name, is_spare: true }) {
       expect result.exit_code == 1
       expect lines[1].starts_with("  Unmatched brake cutoff on the bicycle: ")
         and lines[1].contains(name.cell)
