@@ -20,6 +20,7 @@ pub type Harness {
   pub readonly contacts: List<Contact>,
   pub readonly parts: List<Part>,
 }
+  claim every contact in @contacts { contact.pin.connector < @connectors.size }
   claim every i, a in @contacts {
     every j, b in @contacts {
       if is_same_pin(a.pin, b.pin) { i == j }
@@ -46,8 +47,12 @@ pub fn Contact.is_unidentified(self) -> Bool { @meaning is not :known(_) and @pi
 
 pub fn Part.is_brake(self) -> Bool { @function?.importance == :brake_cutoff }
 
-spec fn is_cutoff(name: Str, glossary: Glossary) -> Bool {
+pub spec fn is_cutoff(name: Str, glossary: Glossary) -> Bool {
   glossary.functions.get(name) is some(function) and function.importance == :brake_cutoff
+}
+
+pub spec fn names_cutoff(text: Str, glossary: Glossary) -> Bool {
+  glossary.function_named(text) is some(name) and is_cutoff(name, glossary)
 }
 
 spec fn is_cutoff_wire(wire: Contact, glossary: Glossary) -> Bool {
@@ -61,24 +66,61 @@ spec fn is_cutoff_wire(wire: Contact, glossary: Glossary) -> Bool {
 spec fn Harness.has_its_lever(self, index: Int, parts: [Part], glossary: Glossary) -> Bool {
   every at, wire in @contacts {
     if @connectors.get(index) is some(connector)
-        and glossary.function_named(connector.name) is some(name)
-        and is_cutoff(name, glossary)
+        and names_cutoff(connector.name, glossary)
         and wire.pin.connector == index
         and wire.meaning is not :known(_) {
       (any other in @contacts {
         other.pin.connector == index and is_cutoff_wire(other, glossary)
-      }) or any part in parts { part.is_brake() and part.pins.has(at) }
+      }) or is_in_brake(at, parts)
     }
   }
 }
 
-// The glossary lists the pin's wire for each function that the pin serves.
-spec fn is_listed(contact: Contact, glossary: Glossary) -> Bool {
-  if contact.meaning is :known(job) {
-    every name in job.functions { lists_wire(glossary.functions, name, job.role) }
-  } else {
-    true
-  }
+spec fn is_spare_lever(wire: Contact, glossary: Glossary) -> Bool {
+  wire.pin.usage == :spare
+    and wire.meaning is not :known(_)
+    and names_cutoff(wire.pin.label, glossary)
+}
+
+// The job is the wire that the label means, in functions that have that wire. If the label names a
+// function, it's that one's alone.
+spec fn follows_term(meaning: Meaning, term: Term, glossary: Glossary) -> Bool {
+  :known(job) = meaning else return term.function is none
+  job.role == term.role
+    and job.is_common == glossary.is_common(term.role)
+    and (every name in job.functions { lists_wire(glossary.functions, name, job.role) })
+    and (term.function is none or term.function is some(name) and job.functions == [name])
+}
+
+spec fn follows_label(contact: Contact, glossary: Glossary) -> Bool {
+  term = glossary.term(contact.pin.label) else return contact.meaning == :not_in_glossary
+  follows_term(contact.meaning, term, glossary)
+}
+
+// A general word serves the function that its connector is named for, unless another of the
+// connector's pins is that wire by name.
+spec fn follows_connector(contact: Contact, sheet: Sheet, glossary: Glossary) -> Bool {
+  :known(job) = contact.meaning else return true
+  some(Term { function: none, role }) = glossary.term(contact.pin.label) else return true
+  connector = sheet.connectors.get(contact.pin.connector) else return false
+  name = glossary.function_named(connector.name) else return true
+  not lists_wire(glossary.functions, name, role)
+    or job.functions.has(name)
+    or any other in sheet.pins {
+      other.connector == contact.pin.connector
+        and glossary.term(other.label) == Term { function: name, role }
+    }
+}
+
+// It has just the sheet's pins, each with the meaning that the glossary gives it.
+pub spec fn Harness.is_reading_of(self, sheet: Sheet, glossary: Glossary) -> Bool {
+  @connectors == sheet.connectors
+    and @contacts.size == sheet.pins.size
+    and every at, contact in @contacts {
+      contact.pin == sheet.pins[at]
+        and follows_label(contact, glossary)
+        and follows_connector(contact, sheet, glossary)
+    }
 }
 
 pub spec fn serves_cutoff(contact: Contact, glossary: Glossary) -> Bool {
@@ -94,6 +136,8 @@ spec fn is_in_part(at: Size, parts: [Part]) -> Bool {
 }
 
 pub fn Harness.new(side: Side, sheet: Sheet, glossary: Glossary) -> Harness {
+  claim result.is_reading_of(sheet, glossary)
+
   // The verdict looks for brakes among the parts, so none of a cutoff's pins may be left out of
   // them.
   claim every at, contact in result.contacts {
@@ -103,6 +147,12 @@ pub fn Harness.new(side: Side, sheet: Sheet, glossary: Glossary) -> Harness {
   // An unknown wire is never paired, so a lever that has one keeps the result from being complete.
   claim if side == :bicycle {
     every index in 0..result.connectors.size { result.has_its_lever(index, result.parts, glossary) }
+  }
+
+  claim if side == :bicycle {
+    every at, wire in result.contacts {
+      if is_spare_lever(wire, glossary) { is_in_brake(at, result.parts) }
+    }
   }
 
   contacts = identify(sheet, glossary)
@@ -140,17 +190,41 @@ pub fn Harness.new(side: Side, sheet: Sheet, glossary: Glossary) -> Harness {
   harness
 }
 
+spec fn is_read_unless(
+  is_waiting: Bool,
+  contact: Contact,
+  sheet: Sheet,
+  glossary: Glossary,
+) -> Bool {
+  (is_waiting and contact.meaning == :not_in_glossary)
+    or (follows_label(contact, glossary) and follows_connector(contact, sheet, glossary))
+}
+
 fn identify(sheet: Sheet, glossary: Glossary) -> List<Contact> {
   claim result.size == sheet.pins.size
   claim every at, contact in result { contact.pin == sheet.pins[at] }
-  claim every contact in result { is_listed(contact, glossary) }
+  claim every contact in result { follows_label(contact, glossary) }
+  claim every contact in result { follows_connector(contact, sheet, glossary) }
 
   var contacts = sheet.pins.map(pin => Contact { pin, meaning: :not_in_glossary })
   for index, connector in sheet.connectors {
+    invariant every contact in contacts {
+      is_read_unless(contact.pin.connector >= index, contact, sheet, glossary)
+    }
+
     pins = indexes_where(sheet.pins, pin => pin.connector == index)
     terms = pins.map(at => glossary.term(sheet.pins[at].label))
     carried = functions_carried(connector, terms, glossary)
     for at, term in terms {
+      invariant every row, contact in contacts {
+        is_read_unless(
+          contact.pin.connector > index or pins[at..].has(row),
+          contact,
+          sheet,
+          glossary,
+        )
+      }
+
       if term is some(known) {
         contacts[pins[at]].meaning = meaning(known, terms, carried, glossary)
       }
@@ -177,6 +251,8 @@ pub fn indexes_where<T>(items: [T], is_wanted: fn(T) -> Bool) -> List<Size> {
 
 // A connector carries the function that it's named for, and any that its pins' labels name.
 fn functions_carried(connector: Connector, terms: [Term?], glossary: Glossary) -> List<Text> {
+  claim if glossary.function_named(connector.name) is some(name) { result.has(name) }
+
   var names = List<Text>()
   if glossary.function_named(connector.name) is some(name) { names.push(name) }
   for term in terms {
@@ -189,8 +265,13 @@ fn functions_carried(connector: Connector, terms: [Term?], glossary: Glossary) -
 // `terms` are those of all the pins on the same connector, including this one.
 fn meaning(term: Term, terms: [Term?], carried: [Text], glossary: Glossary) -> Meaning {
   proved require if term.function is some(name) { lists_wire(glossary.functions, name, term.role) }
-  claim if result is :known(job) {
-    every name in job.functions { lists_wire(glossary.functions, name, job.role) }
+  claim follows_term(result, term, glossary)
+  claim if result is :known(job) and term.function is none {
+    every name in carried {
+      if lists_wire(glossary.functions, name, term.role) {
+        job.functions.has(name) or terms.has(Term { function: name, role: term.role })
+      }
+    }
   }
 
   role = term.role
@@ -209,11 +290,18 @@ fn meaning(term: Term, terms: [Term?], carried: [Text], glossary: Glossary) -> M
 // that's spare or has no job, so it can never be wired.
 fn Harness.unidentified_levers(self, glossary: Glossary) -> List<Part> {
   claim every index in 0..@connectors.size { @has_its_lever(index, result, glossary) }
+  claim every at, wire in @contacts {
+    if is_spare_lever(wire, glossary) { is_in_brake(at, result) }
+  }
+
   claim every lever in result { lever.is_brake() }
 
   var levers = List<Part>()
   for index, connector in @connectors {
     invariant every done in 0..index { @has_its_lever(done, levers, glossary) }
+    invariant every at, wire in @contacts {
+      if wire.pin.connector < index and is_spare_lever(wire, glossary) { is_in_brake(at, levers) }
+    }
 
     pins = indexes_where(@contacts, wire => {
       wire.pin.connector == index and wire.may_serve_brake(glossary)

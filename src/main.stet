@@ -4,13 +4,11 @@
 import cli
 import io
 import system
+import ./assessment { Assessment }
 import ./glossary
 import ./grid { Mistake }
-import ./harness { Harness }
-import ./pairing
 import ./report
 import ./sheet
-import ./verdict
 
 // Pairs a bicycle's wires with a replacement controller's terminals, and explains what's left over.
 // Exits with 0 if the result is complete, 1 if it isn't, and 2 if a file can't be used.
@@ -38,24 +36,22 @@ fn load<T: Owned>(file: cli.File, parse: fn(Str) -> T fails Mistake) -> T {
   }
 }
 
-fn load_sides(options: Options) -> (Harness, Harness) {
+fn assess_files(options: Options) -> Assessment {
   bike = load(options.bicycle, sheet.parse)
   controller = load(options.controller, sheet.parse)
   terms = load(options.glossary, glossary.parse)
-  (Harness(:bicycle, bike, terms), Harness(:controller, controller, terms))
+  assessment.assess(bike, controller, terms)
 }
 
 fn main() -> u8 {
   options = cli.read<Options>("harness") catch e { return cli.report(e) }
-  (bike, controller) = load_sides(options) catch e {
+  Assessment { wiring, verdict } = assess_files(options) catch e {
     return io.report(2, "harness: {system.unquoted_line(e.message)}")
   }
 
-  wiring = pairing.pair(bike, controller)
-  outcome = verdict.judge(wiring)
-  io.with_stdout(add => add(report.write(wiring, outcome))) catch e {
+  io.with_stdout(add => add(report.write(wiring, verdict))) catch e {
     return io.report(3, "harness: the report was cut short: {e}")
   }
 
-  if outcome.is_complete() { 0 } else { 1 }
+  if verdict.is_complete() { 0 } else { 1 }
 }

@@ -76,8 +76,8 @@ test "a damaged file is refused or reported on, and never panics" (
 
   terms = glossary.parse(texts[2]) catch _ { return }
   (bike, other) = (sheet.parse(texts[0]), sheet.parse(texts[1])) catch _ { return }
-  wiring = pairing.pair(Harness(:bicycle, bike, terms), Harness(:controller, other, terms))
-  expect report.write(wiring, verdict.judge(wiring)).starts_with("Result: ")
+  Assessment { wiring, verdict } = assessment.assess(bike, other, terms)
+  expect report.write(wiring, verdict).starts_with("Result: ")
 }
 
 const lever_glossary = """
