@@ -1,11 +1,11 @@
 // Takes a job from its sheets to its verdict. The claims here speak of the sheets' rows and not of
 // parts, so they hold however the pins are gathered and paired.
-import ./glossary { Glossary, Term, lists_wire }
-import ./harness { Harness, is_cutoff, names_cutoff, serves_cutoff }
+import ./glossary { Function, Glossary, Term, lists_wire }
+import ./harness { Contact, Harness, is_cutoff, names_cutoff, serves_cutoff }
 import ./pairing
 import ./sheet { Pin, Sheet }
 import ./verdict { Verdict }
-import ./wiring { Wiring }
+import ./wiring { Link, Wiring }
 
 pub data Assessment { wiring: Wiring, verdict: Verdict }
 
@@ -28,6 +28,23 @@ spec fn connector_shows_cutoff(pin: Pin, side: Sheet, glossary: Glossary) -> Boo
   is_cutoff(name, glossary)
     and term.function is none
     and lists_wire(glossary.functions, name, term.role)
+}
+
+spec fn is_fed(wiring: Wiring, terminal: Int) -> Bool {
+  any link in wiring.links { link.terminal == terminal }
+}
+
+// The terminal is for a wire of a brake cutoff that's neither common nor optional.
+spec fn is_brake_input(terminal: Contact, glossary: Glossary) -> Bool {
+  any _, function in glossary.functions { is_input_of(terminal, function) }
+}
+
+spec fn is_input_of(terminal: Contact, function: Function) -> Bool {
+  function.importance == :brake_cutoff
+    and terminal.meaning is :known(job)
+    and not job.is_common
+    and job.functions.has(function.name)
+    and any role in function.roles { role.name == job.role and not role.is_optional }
 }
 
 // Both labels mean the same wire. Unless it's a common one, they don't name different functions.
@@ -77,7 +94,62 @@ pub fn assess(bike: Sheet, controller: Sheet, glossary: Glossary) -> Assessment 
     }
   }
 
+  // Each brake input is paired or marked spare, even one of several on a plug.
+  claim if result.verdict.is_complete() {
+    every at, terminal in result.wiring.controller.contacts {
+      if is_brake_input(terminal, glossary) {
+        terminal.pin.usage == :spare or is_fed(result.wiring, at)
+      }
+    }
+  }
+
   wiring =
     pairing.pair(Harness(:bicycle, bike, glossary), Harness(:controller, controller, glossary))
+  prove every link in wiring.links { feeds_its_offer(wiring, link) } by {
+    lever_feeds_its_offer(wiring, link, glossary)
+  }
+
   Assessment { wiring, verdict: verdict.judge(wiring) }
+}
+
+spec fn feeds_its_offer(wiring: Wiring, link: Link) -> Bool {
+  every at, terminal in wiring.controller.contacts {
+    if link.offer is some(offer)
+        and wiring.controller.parts.get(offer) is some(part)
+        and part.pins.has(at)
+        and part.function is some(function)
+        and is_input_of(terminal, function) {
+      is_fed(wiring, at)
+    }
+  }
+}
+
+// A wired lever has a wire for each input of its offer. That wire is paired inside the offer, which
+// has no other terminal for it.
+proof fn lever_feeds_its_offer(wiring: Wiring, link: Link, glossary: Glossary) {
+  require wiring.links.has(link), pairing.is_wired_whole(wiring, link.part, link.offer)
+  require every each in wiring.links {
+    pairing.joins_like_parts(wiring.bike, wiring.controller, each)
+  }
+
+  require every part in wiring.bike.parts { harness.has_listed_function(part, glossary) }
+  require every part in wiring.controller.parts {
+    harness.has_listed_function(part, glossary) and wiring.controller.repeats_no_wire(part.pins)
+  }
+
+  require every wire in wiring.bike.contacts { harness.follows_label(wire, glossary) }
+  require every terminal in wiring.controller.contacts { harness.follows_label(terminal, glossary) }
+  claim feeds_its_offer(wiring, link)
+
+  offer = link.offer else return
+  (lever, input) = (wiring.bike.parts[link.part], wiring.controller.parts[offer])
+  function = input.function else return
+  prove lever.function == function
+  prove every role in function.roles {
+    role.is_optional or any other in wiring.links {
+      other.offer == offer
+        and wiring.bike.contacts[other.wire].meaning is :known(job)
+        and job.role == role.name
+    }
+  }
 }

@@ -92,7 +92,7 @@ spec fn follows_term(meaning: Meaning, term: Term, glossary: Glossary) -> Bool {
     and (term.function is none or term.function is some(name) and job.functions == [name])
 }
 
-spec fn follows_label(contact: Contact, glossary: Glossary) -> Bool {
+pub spec fn follows_label(contact: Contact, glossary: Glossary) -> Bool {
   term = glossary.term(contact.pin.label) else return contact.meaning == :not_in_glossary
   follows_term(contact.meaning, term, glossary)
 }
@@ -135,6 +135,39 @@ spec fn is_in_part(at: Size, parts: [Part]) -> Bool {
   any part in parts { part.pins.has(at) }
 }
 
+// Each pin that serves the function is in one of that function's parts.
+spec fn Harness.gathers(self, function: Function, parts: [Part]) -> Bool {
+  every at, contact in @contacts {
+    if contact.meaning is :known(job) and job.functions.has(function.name) {
+      any part in parts { part.function == function and part.pins.has(at) }
+    }
+  }
+}
+
+pub spec fn has_listed_function(part: Part, glossary: Glossary) -> Bool {
+  function = part.function else return true
+  glossary.functions.get(function.name) == function
+}
+
+spec fn Harness.have_same_role(self, a: Size, b: Size) -> Bool {
+  @contacts.get(a)?.meaning is some(:known(first))
+    and @contacts.get(b)?.meaning is some(:known(second))
+    and first.role == second.role
+}
+
+spec fn Harness.is_common_at(self, at: Size) -> Bool {
+  @contacts.get(at)?.meaning is some(:known(job)) and job.is_common
+}
+
+// Common wires aside, no two of the pins are the same wire.
+pub spec fn Harness.repeats_no_wire(self, pins: [Size]) -> Bool {
+  every a in pins {
+    every b in pins {
+      if @have_same_role(a, b) { a == b or @is_common_at(a) or @is_common_at(b) }
+    }
+  }
+}
+
 pub fn Harness.new(side: Side, sheet: Sheet, glossary: Glossary) -> Harness {
   claim result.is_reading_of(sheet, glossary)
 
@@ -142,6 +175,15 @@ pub fn Harness.new(side: Side, sheet: Sheet, glossary: Glossary) -> Harness {
   // them.
   claim every at, contact in result.contacts {
     if serves_cutoff(contact, glossary) { is_in_brake(at, result.parts) }
+  }
+
+  claim if side == :controller {
+    every _, function in glossary.functions { result.gathers(function, result.parts) }
+  }
+
+  claim every part in result.parts { has_listed_function(part, glossary) }
+  claim if side == :controller {
+    every part in result.parts { result.repeats_no_wire(part.pins) }
   }
 
   // An unknown wire is never paired, so a lever that has one keeps the result from being complete.
@@ -161,6 +203,17 @@ pub fn Harness.new(side: Side, sheet: Sheet, glossary: Glossary) -> Harness {
   in_levers = Set.of(harness.parts.flat_map(lever => lever.pins))
   for name, function in glossary.functions {
     invariant harness.contacts == contacts
+    invariant every part in harness.parts { has_listed_function(part, glossary) }
+    invariant if side == :controller {
+      every part in harness.parts { harness.repeats_no_wire(part.pins) }
+    }
+
+    invariant if side == :controller {
+      every done, each in glossary.functions {
+        _rest.has(done) or harness.gathers(each, harness.parts)
+      }
+    }
+
     invariant every at in 0..contacts.size {
       if in_levers.has(at) { is_in_brake(at, harness.parts) }
     }
@@ -294,7 +347,7 @@ fn Harness.unidentified_levers(self, glossary: Glossary) -> List<Part> {
     if is_spare_lever(wire, glossary) { is_in_brake(at, result) }
   }
 
-  claim every lever in result { lever.is_brake() }
+  claim every lever in result { lever.is_brake() and has_listed_function(lever, glossary) }
 
   var levers = List<Part>()
   for index, connector in @connectors {
@@ -353,7 +406,7 @@ spec fn Harness.has_role_in(self, at: Size, function: Function) -> Bool {
 // Pieces on different connectors make one part if no role repeats among them, as with a motor's
 // three bullet connectors.
 fn Harness.parts_of(self, function: Function, serving: [Size]) -> List<Part> {
-  claim every part in result { part.function == function }
+  claim every part in result { part.function == function and @repeats_no_wire(part.pins) }
   claim every at in serving {
     if @has_role_in(at, function) { is_in_part(at, result) }
   }
@@ -389,21 +442,16 @@ fn Harness.parts_of(self, function: Function, serving: [Size]) -> List<Part> {
 // A connector that repeats a role, as one with both brake levers does, has a piece for each repeat.
 // Nothing says which of its common wires belongs to which piece, so each gets them all.
 fn Harness.pieces_on_connector(self, function: Function, pins: [Size]) -> List<Part> {
-  claim every part in result { part.function == function }
+  claim every part in result { part.function == function and @repeats_no_wire(part.pins) }
   claim every at in pins {
     if @has_role_in(at, function) { is_in_part(at, result) }
   }
 
   common = pins.filter(at => @contacts[at].is_common())
-  by_role = function.roles
-    .map(role => pins.filter(at => @contacts[at].role() == role.name and not common.has(at)))
-    .filter(same => not same.is_empty())
+  by_role = @own_pins_by_role(function, pins)
   count = by_role.map(same => same.size).max() else 1
-  pieces = List.filled_by(count, repeat => Part {
-    function,
-    pins: (by_role.map(same => same[min(repeat, same.size - 1)]) + common).sorted(),
-  })
-
+  pieces =
+    List.filled_by(count, repeat => Part { function, pins: @piece_pins(by_role, common, repeat) })
   prove count >= 1
   prove every at in common { pieces[0].pins.has(at) }
   prove every same in by_role { same.size <= count }
@@ -411,13 +459,45 @@ fn Harness.pieces_on_connector(self, function: Function, pins: [Size]) -> List<P
     every repeat, at in same { pieces[repeat].pins.has(at) }
   }
 
-  prove every at in pins {
-    if @has_role_in(at, function) and not common.has(at) {
-      any same in by_role { same.has(at) }
+  pieces
+}
+
+// No list is empty, and pins with the same role are in the same list.
+spec fn Harness.is_by_role(self, lists: [List<Size>]) -> Bool {
+  every same in lists {
+    not same.is_empty() and every other in lists {
+      every a in same {
+        every b in other {
+          if @have_same_role(a, b) { same == other }
+        }
+      }
+    }
+  }
+}
+
+fn Harness.own_pins_by_role(self, function: Function, pins: [Size]) -> List<List<Size>> {
+  claim @is_by_role(result)
+  claim every at in pins {
+    if @has_role_in(at, function) and not @contacts[at].is_common() {
+      any same in result { same.has(at) }
     }
   }
 
-  pieces
+  own = pins.filter(at => not @contacts[at].is_common())
+  function.roles
+    .map(role => own.filter(at => @contacts[at].role() == role.name))
+    .filter(same => not same.is_empty())
+}
+
+fn Harness.piece_pins(self, by_role: [List<Size>], common: [Size], repeat: Size) -> List<Size> {
+  proved require @is_by_role(by_role), every at in common { @is_common_at(at) }
+  claim @repeats_no_wire(result)
+  claim every at in common { result.has(at) }
+  claim every same in by_role {
+    if repeat < same.size { result.has(same[repeat]) }
+  }
+
+  (by_role.map(same => same[min(repeat, same.size - 1)]) + common).sorted()
 }
 
 fn Harness.joined(self, pieces: [Part]) -> Part? {
@@ -426,6 +506,8 @@ fn Harness.joined(self, pieces: [Part]) -> Part? {
       every at in piece.pins { part.pins.has(at) }
     }
   }
+
+  claim if result is some(part) { @repeats_no_wire(part.pins) }
 
   first = try pieces.first()
   pins = pieces.flat_map(piece => piece.pins).sorted()

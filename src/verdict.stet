@@ -63,6 +63,18 @@ pub fn judge(wiring: Wiring) -> Verdict {
     }
   }
 
+  // And unless they're spare, one of the bicycle's levers is wired to that very input.
+  claim if result.is_complete() {
+    every at, part in wiring.controller.parts {
+      if is_cutoff(part) {
+        (any link in wiring.links { link.offer == at }) or every terminal in part.pins {
+          wiring.controller.contacts.get(terminal) is some(contact)
+            and (contact.pin.usage == :spare or contact.meaning is :known(job) and job.is_common)
+        }
+      }
+    }
+  }
+
   // No wire is left over unless it's marked spare, so none can be a brake's that was mislabeled.
   claim if result.is_complete() {
     every at, wire in wiring.bike.contacts {
