@@ -177,8 +177,12 @@ pub fn Harness.new(side: Side, sheet: Sheet, glossary: Glossary) -> Harness {
     if serves_cutoff(contact, glossary) { is_in_brake(at, result.parts) }
   }
 
-  claim if side == :controller {
-    every _, function in glossary.functions { result.gathers(function, result.parts) }
+  // Nor may any other function's, or it could be wired without one of its wires. On the bicycle, a
+  // cutoff's common wire may be in an unidentified lever instead.
+  claim every _, function in glossary.functions {
+    if side == :controller or function.importance != :brake_cutoff {
+      result.gathers(function, result.parts)
+    }
   }
 
   claim every part in result.parts { has_listed_function(part, glossary) }
@@ -208,8 +212,8 @@ pub fn Harness.new(side: Side, sheet: Sheet, glossary: Glossary) -> Harness {
       every part in harness.parts { harness.repeats_no_wire(part.pins) }
     }
 
-    invariant if side == :controller {
-      every done, each in glossary.functions {
+    invariant every done, each in glossary.functions {
+      if side == :controller or each.importance != :brake_cutoff {
         _rest.has(done) or harness.gathers(each, harness.parts)
       }
     }
