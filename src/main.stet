@@ -44,6 +44,15 @@ fn assess_files(options: Options) -> Assessment {
 }
 
 fn main() -> u8 {
+  // A job exits with 0 only if it's complete, and its report is of that same wiring and verdict.
+  claim every assessment.assess(_, _, _) returned job {
+    if result == 0 { job.verdict.is_complete() }
+  }
+
+  claim before report.write(shown, judged) {
+    last assessment.assess returned job and identical(job.wiring, shown) and job.verdict == judged
+  }
+
   options = cli.read<Options>("harness") catch e { return cli.report(e) }
   Assessment { wiring, verdict } = assess_files(options) catch e {
     return io.report(2, "harness: {system.unquoted_line(e.message)}")

@@ -7,7 +7,13 @@ import ./plugs { Repinning }
 import ./verdict { Verdict }
 import ./wiring { Link, Wiring }
 
+spec fn first_line(verdict: Verdict) -> Str {
+  if verdict.is_complete() { "Result: complete\n" } else { "Result: INCOMPLETE\n" }
+}
+
 pub fn write(wiring: Wiring, verdict: Verdict) -> Text {
+  claim result.starts_with(first_line(verdict))
+
   work = PlugWork.of(wiring)
   sections = [
     heading(wiring, verdict),
@@ -38,6 +44,8 @@ fn block(title: Str, lines: [Text]) -> Text {
 }
 
 fn heading(wiring: Wiring, verdict: Verdict) -> Text {
+  claim result.starts_with(first_line(verdict))
+
   if verdict.is_complete() { return "Result: complete\n" }
 
   var lines = List<Text>()
