@@ -6,7 +6,7 @@ import ./sheet
 pub const glossary_text: Str = embed "../examples/glossary.csv"
 pub const headings = "connector,pin,label,direction,volts,use,plug,gender,color\n"
 
-const example_glossary = glossary.parse(glossary_text) catch e { panic("{e.message}") }
+pub const example_glossary = glossary.parse(glossary_text) catch e { panic("{e.message}") }
 
 // `rows` are a sheet's, under the headings above.
 pub fn bike_side(rows: Str) -> Harness {
