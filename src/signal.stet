@@ -115,10 +115,17 @@ pub spec fn are_rival_outputs(a: Signal, b: Signal) -> Bool {
     and x != y
 }
 
+// Whether `giver` is an output that's known to go beyond the range of a pin that's spliced to it.
+pub spec fn spills(giver: Signal, other: Signal) -> Bool {
+  giver.direction == :output and overdrives(giver, other)
+}
+
 // Pins that are spliced to one shareable pin are joined to each other too. Two inputs can't hurt
 // each other, but two outputs may only be joined if they work over the same range.
 pub fn can_splice(a: Signal, b: Signal) -> Bool {
-  claim if result { not are_rival_outputs(a, b) }
+  claim if result {
+    not are_rival_outputs(a, b) and not spills(a, b) and not spills(b, a)
+  }
 
   (some(first), some(second)) = (a.volts, b.volts) else return true
   (a.direction == :input or first.is_within(second))

@@ -27,7 +27,8 @@ pub type Wiring {
       and is_sound_pair(@bike.contacts[link.wire], @controller.contacts[link.terminal])
   }
 
-  // A wire goes to two terminals only if it's shareable, and never joins two different outputs.
+  // A wire goes to two terminals only if it's shareable, and never joins two different outputs, or
+  // an output to a pin that can't take its range.
   claim every a in @links {
     every b in @links {
       if a.wire == b.wire and a.terminal != b.terminal {
@@ -62,6 +63,7 @@ spec fn is_sound_splice(near: [Contact], hub: Int, far: [Contact], a: Int, b: In
     and far.get(b) is some(second)
     and middle.pin.usage == :shareable
     and not signal.are_rival_outputs(first.pin.signal, second.pin.signal)
+    and not signal.spills(first.pin.signal, second.pin.signal)
 }
 
 pub spec fn Wiring.has_sides_of(self, other: Wiring) -> Bool {

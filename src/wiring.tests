@@ -47,3 +47,23 @@ test "a shareable pin takes several, but not outputs with different ranges" {
   expect wiring.connect(link(1, 0)) is none
   expect wiring.connect(link(2, 0)) == :clash(:unsafe_splice, link(0, 0))
 }
+
+test "a shareable wire doesn't join two supplies with different voltages" {
+  var wiring = Wiring(
+    bike_side("L,1,5V,in,4-6,shareable"),
+    controller_side("A,1,5V,out,5\nB,1,5V,out,5\nC,1,5V,out,4.3"),
+  )
+  expect wiring.connect(link(0, 0)) is none
+  expect wiring.connect(link(0, 1)) is none
+  expect wiring.connect(link(0, 2)) == :clash(:unsafe_splice, link(0, 0))
+}
+
+test "an unmeasured shareable pin doesn't carry an output to an input that can't take it" {
+  var wiring = Wiring(
+    bike_side("L,1,brake,out,0-12\nR,1,brake,in,0-5"),
+    controller_side("A,1,brake,?,?,shareable"),
+  )
+  (first, second) = each((link(0, 0), link(1, 0)), (link(1, 0), link(0, 0)))
+  expect wiring.connect(first) is none
+  expect wiring.connect(second) == :clash(:unsafe_splice, first)
+}
