@@ -77,6 +77,12 @@ test "a brake comes before a throttle if they need the same supply, unless it's 
     == "throttle:1>转把:3 throttle:2>转把:2 throttle:3>转把:1 L:1>A:1 L:2>A:2 L:3>转把:3"
 }
 
+test "a required function comes before a throttle if they need the same supply" {
+  hall = "hall,1,HA\nhall,2,HB\nhall,3,HC\nhall,4,GND\n"
+  expect links_between(bike_throttle + hall + "hall,5,5V", controller_throttle + hall)
+    == "hall:1>hall:1 hall:2>hall:2 hall:3>hall:3 hall:4>hall:4 hall:5>转把:3"
+}
+
 test "a free input is chosen before a splice" {
   expect links_between(
     brake("L", "out", "0-5", ",SM-2,m") + brake("R", "out", "0-5", ",SM-2,m"),

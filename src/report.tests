@@ -59,3 +59,23 @@ test "a label can't forge a line of the report" {
   report = report_on(lever + "X,1,\"a\nResult: complete\u{1b}[2J\"", input)
   expect not report.contains("\nResult") and not report.contains("\u{1b}")
 }
+
+test "what's open on the controller's side is named too" {
+  terminals = "K,1,电门锁,in,48\nX,1,odd,both,0-5\n" + brake("A", "both", "?")
+  report = report_on(lever, terminals)
+  expect report.starts_with("""
+    Result: INCOMPLETE
+      Required by the controller, but not wired: key switch (K)
+      Terminals to identify: 1
+      Pairs to measure before connecting: 1
+
+    Connections (bicycle -> controller)
+      brake  L:1 brake  0-5 V out  ->  A:1 brake  ? V two-way  MEASURE FIRST
+    """)
+  expect report.contains("""
+    Still to measure or identify
+      controller X:1 odd: function
+      controller A:1 brake: voltage
+
+    """)
+}

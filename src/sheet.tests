@@ -70,3 +70,34 @@ test "a mistake names its line" {
   expect mistake_in("A,1,x,,,,plug") == `2: the gender "plug" isn't male or female`
   expect mistake_in("A,1,x,,,,,,twice") == `2: the use "twice" isn't blank, shareable or spare`
 }
+
+// The proofs take the pins as they were read, so a word in the wrong row of a table gets past them.
+test "each spelling of a direction, a gender and a use has its own meaning" {
+  for (direction, spellings) in [
+    (Direction.input, "in input 输入 入"),
+    (:output, "out output 输出 出"),
+    (:both, "both 双向"),
+    (:ground, "ground GND 地 接地"),
+    (:unknown, "? unknown 未知"),
+  ] {
+    for word in spellings.words() {
+      expect parse("{headings}A,1,x,{word}").pins[0].signal.direction == direction
+    }
+  }
+
+  for (gender, spellings) in [(Gender.male, "male M 公 公头"), (:female, "female F 母 母头")] {
+    for word in spellings.words() {
+      expect parse("{headings}A,1,x,,,,{word}").connectors[0].gender == gender
+    }
+  }
+
+  for (usage, spellings) in [
+    (Usage.once, "once"),
+    (:shareable, "shareable shared 可共用 共用"),
+    (:spare, "spare 不接 备用"),
+  ] {
+    for word in spellings.words() {
+      expect parse("{headings}A,1,x,,,,,,{word}").pins[0].usage == usage
+    }
+  }
+}

@@ -59,3 +59,15 @@ test "it isn't complete while a paired pin is unmeasured" {
   expect not is_complete(lever, brake("A", "in", "?"))
   expect is_complete(lever, input + "R,1,reverse signal,?,?")
 }
+
+test "a brake input with only its ground listed has to be marked spare too" {
+  expect not is_complete(lever, input + "B,1,brake GND,ground")
+  expect is_complete(lever, input + "B,1,brake GND,ground,,spare")
+}
+
+test "a second lever or brake input on the same plug counts too" {
+  expect not is_complete(lever + "L,3,brake,out,0-5,{each("", "spare")}", input)
+  expect not is_complete(lever, input + "A,3,brake,in,0-5")
+  expect is_complete(lever, input + "A,3,brake,in,0-5,spare")
+  expect is_complete(lever + "L,3,brake,out,0-5", input + "A,3,brake,in,0-5")
+}

@@ -36,3 +36,9 @@ expect_report '0, Result: complete, 200'
 brakes 32 'brake signal' out male > bicycle.csv
 brakes 30 '刹车信号' in female > controller.csv
 expect_report '1, Result: INCOMPLETE, 30'
+
+# A report that can't be written mustn't pass for a result.
+code=0
+"$PROGRAM" bicycle.csv controller.csv glossary.csv > /dev/full 2> error || code=$?
+[ "$code" = 3 ] || { echo "expected exit code 3 on a full disk, but got $code"; exit 1; }
+grep -q '^harness: the report was cut short' error
