@@ -24,6 +24,7 @@ pub type Glossary {
   term_by_label: Map<Text, Term> = Map(),
 }
   claim every name, function in @functions { function.name == name }
+  claim every _, name in @function_by_name { @functions.has(name) }
 
   // A label never means a wire that its function lacks, since no part would gather such a wire.
   claim every _, term in @term_by_label {
