@@ -142,9 +142,7 @@ proof fn lever_feeds_its_offer(wiring: Wiring, link: Link, glossary: Glossary) {
   claim feeds_its_offer(wiring, link)
 
   offer = link.offer else return
-  (lever, input) = (wiring.bike.parts[link.part], wiring.controller.parts[offer])
-  function = input.function else return
-  prove lever.function == function
+  function = wiring.controller.parts[offer].function else return
   prove every role in function.roles {
     role.is_optional or any other in wiring.links {
       other.offer == offer

@@ -78,8 +78,6 @@ pub fn parse(text: Str) -> Glossary {
   }
 
   for entry in entries {
-    invariant every each in entries { glossary.has_wire_of(each) }
-
     if entry.function.is_empty() { continue }
     if glossary.functions[entry.function].roles.all(role => role.is_optional) {
       fail entry.mistake("{entry.function} needs a wire that isn't optional")

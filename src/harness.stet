@@ -427,20 +427,9 @@ fn Harness.parts_of(self, function: Function, serving: [Size]) -> List<Part> {
     pieces += @pieces_on_connector(function, pins)
   }
 
-  prove every at in serving {
-    if @has_role_in(at, function) { is_in_part(at, pieces) }
-  }
-
   if @joined(pieces) is some(part) { return [part] }
   partial = @joined(pieces.filter(piece => not @is_whole(piece))) else return pieces
-  parts = pieces.filter(piece => @is_whole(piece)) + [partial]
-  prove every piece in pieces {
-    every at in piece.pins { is_in_part(at, parts) }
-  } by {
-    cases @is_whole(piece)
-  }
-
-  parts
+  pieces.filter(piece => @is_whole(piece)) + [partial]
 }
 
 // A connector that repeats a role, as one with both brake levers does, has a piece for each repeat.

@@ -269,7 +269,16 @@ fn Search.displace(edit self, edit wiring: Wiring, link: Link) -> Bool {
 
     :clash(_, other) = obstacle else return false
     if @moving.has(other.part) { return false }
+    spec before = wiring
     wiring.disconnect(other.part)
+
+    // A part is taken off whole, so the others keep all their links.
+    prove every each in wiring.links {
+      if is_wired_whole(before, each.part, each.offer) {
+        is_wired_whole(wiring, each.part, each.offer)
+      }
+    }
+
     displaced.push(other.part)
   }
 
