@@ -63,25 +63,60 @@ lets you mark it spare. Names have to match the glossary's whole, so `right brak
 
 ## What's proved, and what's only tested
 
-These are proved of every pairing, taking the pins as they were read:
+These are proved of every job that gets a report, taking the files' rows as they were read.
 
-- Paired pins have the same job, and neither is spare. Their known ranges are never disjoint, and an
-  output's range is within its input's. Two outputs or two inputs are never paired, and nor is a
-  ground with either.
-- A pin goes to more than one other only if it's shareable, and never to two outputs that are known
-  to have different ranges.
-- A complete result has a brake cutoff on the bicycle, with every wire of every cutoff paired. It has
-  no unused brake input or leftover wire that isn't marked spare, and no unmeasured pair.
-- If a bicycle's connector is named for a brake cutoff, and has an unidentified wire but none of a
-  cutoff's own, it counts as a cutoff with that wire in it. So the result isn't complete.
+**Pairs** (src/wiring.stet, src/pairing.stet, src/leftovers.stet and src/assessment.stet)
+
+- Paired pins have labels that the glossary gives the same job, and neither is spare. Their known
+  ranges are never disjoint, and an output's range is within its input's. Two outputs or two inputs
+  are never paired, and nor is a ground with either.
+- A pin goes to more than one other only if it's shareable. If one of those others is an output, it
+  isn't known to go beyond the range of any of the rest. Pins that are joined only through a chain of
+  several splices aren't compared at all.
+- Each instance of a function on the bicycle, such as one lever, is wired whole or not at all. It's
+  wired only if it has every wire that the glossary doesn't call optional, and its wires, common ones
+  aside, go together to an instance of the same function on the controller. A wire that two instances
+  share stays paired if either is wired.
 - Every pin is either paired or on a list of leftovers, and never both.
-- If a plug fits directly, pushing it in makes all of its listed connections and no others.
 
-The rest is only tested: reading the files, looking names up in the glossary, working out from the
-labels what each pin does, finding the other brake cutoffs, holding back an unidentified lever's common
-wires, comparing housings and pin numbers, that colors change nothing, that a function is wired whole
-or not at all, the reasons, and the printing of the report. So is finding a pairing when there is one,
-which is compared with trying every way on up to five plugs a side.
+**A complete result** (src/assessment.stet, src/verdict.stet, src/report.stet and src/main.stet)
+
+- The bicycle has a brake cutoff. Every wire that's identified as a cutoff's is paired, and so isn't
+  spare. That includes any whose label the glossary lists for a cutoff's wire, or only as a
+  cutoff's name.
+- If a bicycle's connector is named for a cutoff, and has an unknown label or a general word for one
+  of that cutoff's wires, then it has a cutoff's wire that's paired. That may be only a common wire,
+  as the first question in NOTES.md says.
+- Every terminal that's identified as a cutoff's is paired or spare, unless it's for a common or an
+  optional wire.
+- No wire is left over unless it's spare, and no pair is unmeasured.
+- Only such a job exits with 0, or gets a report that starts with `Result: complete`.
+
+**Plugs** (src/plugs.stet and src/sheet.stet)
+
+- A plug is said to fit, directly or once it's repinned, only if both housings are known to be of one
+  type, and one is male and the other female.
+- Following its steps, if it has any, and pushing it in makes all of its listed connections and no
+  others. The steps never leave two wires in one position. That holds for a plug to compare by eye too.
+  Pins are taken to touch if their positions are the same word or number, as `03` and `3` are.
+- A plug is left unconnected only if it has no pair. It's wired pin by pin only if it isn't paired one
+  to one with a socket of its own.
+
+These are only tested:
+
+- Reading the files' cells, and ignoring case, spaces and full-width forms in them. The proofs use the
+  same lookup of a label or a name in the glossary as the program does.
+- Which function a general word takes from its connector's other labels, and which instance of a
+  function each of its wires is in.
+- That a spare common wire makes a brake's connector a lever, and that an unidentified lever's common
+  wires are held back.
+- That the controller's required functions and unknown terminals keep a result from being complete, and
+  that a job with nothing open is called complete.
+- Finding a pairing when there is one, which is compared with trying every way on up to five plugs a
+  side, choosing among several, and that colors don't change the choice.
+- The reasons, the rest of the report and writing it out. On drawn jobs, a test follows the printed
+  steps and compares what would touch with the printed connections.
+- That the command ends, and doesn't crash.
 
 The command knows only what the sheets say. It can't tell that a throttle's range is too narrow to
 reach full speed, or that a motor's phases need another order, so test the brakes with the wheel off

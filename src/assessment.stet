@@ -1,5 +1,5 @@
 // Takes a job from its sheets to its verdict. The claims here speak of the sheets' rows and not of
-// parts, so they hold however the pins are gathered and paired.
+// parts, so a slip in gathering the pins into parts can't hide a brake from them.
 import ./glossary { Function, Glossary, Term, lists_wire }
 import ./harness { Contact, Harness, is_cutoff, names_cutoff, serves_cutoff }
 import ./pairing
