@@ -252,6 +252,29 @@ test "a spare wire that names a second lever is unmatched, on the first one's pl
     """)
 }
 
+test "a lever is unmatched though its spare wires' labels are another function's" with scenarios {
+  plug = "right brake,,,1,B+,,out,0,spare\nright brake,,,2,B-,,ground,,spare"
+  scenarios.run(main, autostart: false, () => {
+    result = run_job(left_lever + plug, brake_input, glossary_text)
+    expect result.exit_code == 1
+    expect result.stdout.contains("Unmatched brake cutoff on the bicycle: brake (right brake)\n")
+  })
+}
+
+test "a lever that only its supply's label shows is unmatched" with scenarios {
+  plug = """
+    J5,,,1,right brake 5V,,in,4-6,
+    J5,,,2,sw1,,out,0-5,spare
+    J5,,,3,sw2,,ground,,spare
+    """
+  scenarios.run(main, autostart: false, () => {
+    result = run_job(left_lever + plug, brake_input + "aux,,,1,5V,,out,5,")
+    expect result.exit_code == 1
+    expect result.stdout.contains("Unmatched brake cutoff on the bicycle: brake (J5)\n")
+    expect result.stdout.contains("Plugs to leave unconnected\n  J5\n")
+  })
+}
+
 test "any other unknown plug may be marked spare" with scenarios {
   plug = "horn,SM-2,male,1,,yellow,?,?,spare\nhorn,,,2,,black,?,?,spare"
   expect_report(left_lever + plug, brake_input, 0, """
