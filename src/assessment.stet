@@ -1,7 +1,7 @@
 // Takes a job from its sheets to its verdict. The claims here speak of the sheets' rows and not of
 // parts, so a slip in gathering the pins into parts can't hide a brake from them.
 import ./glossary { Function, Glossary, Term, lists_wire }
-import ./harness { Contact, Harness, is_cutoff, names_cutoff, serves_cutoff }
+import ./harness { Contact, Harness, is_cutoff, is_cutoff_wire, names_cutoff, serves_cutoff }
 import ./pairing
 import ./sheet { Pin, Sheet }
 import ./verdict { Verdict }
@@ -28,6 +28,12 @@ spec fn connector_shows_cutoff(pin: Pin, side: Sheet, glossary: Glossary) -> Boo
   is_cutoff(name, glossary)
     and term.function is none
     and lists_wire(glossary.functions, name, term.role)
+}
+
+// The connector's name, or the label of one of its pins, is a brake cutoff's.
+spec fn mentions_cutoff(index: Size, side: Sheet, glossary: Glossary) -> Bool {
+  (side.connectors.get(index) is some(connector) and names_cutoff(connector.name, glossary))
+    or any pin in side.pins { pin.connector == index and label_shows_cutoff(pin, glossary) }
 }
 
 spec fn is_fed(wiring: Wiring, terminal: Int) -> Bool {
@@ -88,6 +94,20 @@ pub fn assess(bike: Sheet, controller: Sheet, glossary: Glossary) -> Assessment 
         any at, wire in result.wiring.bike.contacts {
           wire.pin.connector == pin.connector
             and serves_cutoff(wire, glossary)
+            and is_paired(result.wiring, at)
+        }
+      }
+    }
+  }
+
+  // Any wire that's left out of a connector that mentions a brake could be the lever's signal,
+  // unless that connector has a signal that's paired.
+  claim if result.verdict.is_complete() {
+    every left, pin in bike.pins {
+      if mentions_cutoff(pin.connector, bike, glossary) and not is_paired(result.wiring, left) {
+        any at, wire in result.wiring.bike.contacts {
+          wire.pin.connector == pin.connector
+            and is_cutoff_wire(wire, glossary)
             and is_paired(result.wiring, at)
         }
       }

@@ -55,7 +55,7 @@ pub spec fn names_cutoff(text: Str, glossary: Glossary) -> Bool {
   glossary.function_named(text) is some(name) and is_cutoff(name, glossary)
 }
 
-spec fn is_cutoff_wire(wire: Contact, glossary: Glossary) -> Bool {
+pub spec fn is_cutoff_wire(wire: Contact, glossary: Glossary) -> Bool {
   wire.meaning is :known(job)
     and not job.is_common
     and any name in job.functions { is_cutoff(name, glossary) }
