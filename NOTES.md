@@ -2,12 +2,13 @@
 
 ## Open questions about the spec
 
-- **Is a connector that's named for a brake a lever, if all its wires are identified and none is a
-  cutoff's own?** It's taken not to be one of its own, since a lever can be spread over plugs. So a
-  `right brake` with only a `5V` wire is read as the left lever's supply, and one with only a
-  headlight's wires as a headlight. Either job can be complete.
-- **Is a plug with another name a lever, if it has a `brake 5V` or `brake GND` beside unknown spare
-  wires?** That wire goes to a lever that lacks one, and the job can then be complete.
+- **Is a connector that's named for a brake a lever, if all its wires are identified, none is spare
+  and none is a cutoff's own?** It's taken not to be one of its own, since a lever can be spread over
+  plugs. So a `right brake` with only a `5V` wire is read as the left lever's supply, and one with only
+  a headlight's wires as a headlight. Either job can be complete, once those wires are all paired.
+- **Is a plug with a `brake 5V` or `brake GND`, but no brake's signal, a lever if it has an unknown or
+  a spare wire too?** That wire could be the signal, so the safer reading is taken, and it's an
+  unmatched lever. If it only carries another lever's ground, list that pin as a connector of its own.
 - **Is a spare wire that's labeled `right brake`, on an identified lever's plug, a second lever?** An
   identified lever may have an extra spare wire, but rule 8 counts a lever that a label shows. The
   safer reading is taken, so it's an unmatched lever until it's given another label.

@@ -48,15 +48,15 @@ and every pair is measured on both sides. The controller's brake inputs and requ
 wired or marked spare, and any terminal that the glossary can't explain is spare. So to accept the
 loss of a feature, mark its wires spare. That never works for a brake lever.
 
-A bicycle's connector on which no wire is identified as a brake cutoff's, common wires aside, is an
-unmatched lever of its own in these cases. The command doesn't guess which wire is which, so label them.
+A bicycle's connector is an unmatched lever of its own if all of these hold. The command doesn't guess
+which wire is which, so label them.
 
-- Its name is a brake cutoff's, and a wire's label is blank, unclear or not in the glossary, whether
-  that wire is spare or not.
-- Its name is a brake cutoff's, no wire on it serves a brake, and a common wire of no function is spare.
-- A spare wire's label is a brake cutoff's name, such as `right brake`, and not one of its wires'.
+- Its name is a brake cutoff's, or so is a wire on it, such as `brake 5V`.
+- It has a wire that's spare, or whose label is blank, unclear or not in the glossary.
+- Common wires aside, none of its wires is identified as a brake cutoff's.
 
-That last wire is an unmatched lever even on a connector that has an identified one.
+A spare wire whose label is only a cutoff's name, such as `right brake`, is an unmatched lever on any
+connector, even one that has an identified lever.
 
 If neither a connector's name nor its labels show a brake, the command can't know that it's one, and
 lets you mark it spare. Names have to match the glossary's whole, so `right brake 2` shows nothing.

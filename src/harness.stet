@@ -12,7 +12,8 @@ pub type Meaning = known(Job) | not_in_glossary | unclear
 pub data Contact { pin: Pin, meaning: Meaning }
 
 // One instance of a function, such as the left brake lever, or else a common wire on its own.
-// `pins` are indexes into the harness's contacts. Only an unidentified lever has pins with no job.
+// `pins` are indexes into the harness's contacts. Only an unidentified lever has pins that don't
+// serve its function.
 pub data Part { function: Function?, pins: List<Size> }
 
 pub type Harness {
@@ -51,6 +52,10 @@ pub spec fn is_cutoff(name: Str, glossary: Glossary) -> Bool {
   glossary.functions.get(name) is some(function) and function.importance == :brake_cutoff
 }
 
+spec fn is_listed_cutoff(function: Function, glossary: Glossary) -> Bool {
+  function.importance == :brake_cutoff and glossary.functions.get(function.name) == function
+}
+
 pub spec fn names_cutoff(text: Str, glossary: Glossary) -> Bool {
   glossary.function_named(text) is some(name) and is_cutoff(name, glossary)
 }
@@ -61,14 +66,20 @@ pub spec fn is_cutoff_wire(wire: Contact, glossary: Glossary) -> Bool {
     and any name in job.functions { is_cutoff(name, glossary) }
 }
 
-// If the connector is named for a brake cutoff, it has a cutoff's own wire, or else each of its
-// unknown wires is in one of the levers among `parts`.
+spec fn Harness.shows_cutoff(self, index: Int, glossary: Glossary) -> Bool {
+  (@connectors.get(index) is some(connector) and names_cutoff(connector.name, glossary))
+    or any wire in @contacts {
+      wire.pin.connector == index and serves_cutoff(wire, glossary)
+    }
+}
+
+// If the connector shows a brake cutoff, it has a cutoff's own wire, or else each of its unknown or
+// spare wires is in one of the levers among `parts`.
 spec fn Harness.has_its_lever(self, index: Int, parts: [Part], glossary: Glossary) -> Bool {
   every at, wire in @contacts {
-    if @connectors.get(index) is some(connector)
-        and names_cutoff(connector.name, glossary)
+    if @shows_cutoff(index, glossary)
         and wire.pin.connector == index
-        and wire.meaning is not :known(_) {
+        and (wire.meaning is not :known(_) or wire.pin.usage == :spare) {
       (any other in @contacts {
         other.pin.connector == index and is_cutoff_wire(other, glossary)
       }) or is_in_brake(at, parts)
@@ -354,51 +365,85 @@ fn Harness.unidentified_levers(self, glossary: Glossary) -> List<Part> {
   claim every lever in result { lever.is_brake() and has_listed_function(lever, glossary) }
 
   var levers = List<Part>()
-  for index, connector in @connectors {
+  for index in 0..@connectors.size {
     invariant every done in 0..index { @has_its_lever(done, levers, glossary) }
     invariant every at, wire in @contacts {
       if wire.pin.connector < index and is_spare_lever(wire, glossary) { is_in_brake(at, levers) }
     }
 
-    pins = indexes_where(@contacts, wire => {
-      wire.pin.connector == index and wire.may_serve_brake(glossary)
-    })
-
-    if unidentified_brake(connector, pins.map(at => @contacts[at]), glossary) is some(function) {
-      levers.push(Part { function, pins })
-    } else {
-      levers += pins.filter_map(at => @spare_lever(at, glossary))
-    }
+    levers += @unidentified_levers_on(index, glossary)
   }
 
   levers
 }
 
+fn Harness.unidentified_levers_on(self, index: Size, glossary: Glossary) -> List<Part> {
+  claim @has_its_lever(index, result, glossary)
+  claim every at, wire in @contacts {
+    if wire.pin.connector == index and is_spare_lever(wire, glossary) { is_in_brake(at, result) }
+  }
+
+  claim every lever in result { lever.is_brake() and has_listed_function(lever, glossary) }
+
+  pins = indexes_where(@contacts, wire => {
+    wire.pin.connector == index and wire.may_serve_brake(glossary)
+  })
+
+  wires = pins.map(at => @contacts[at])
+  prove every wire in @contacts {
+    if wire.pin.connector == index and (wire.could_hide_lever() or serves_cutoff(wire, glossary)) {
+      wires.has(wire)
+    }
+  }
+
+  function = unidentified_brake(@connectors[index], wires, glossary)
+    else return pins.filter_map(at => @spare_lever(at, glossary))
+  [Part { function, pins }]
+}
+
 // A spare wire whose label is a brake's name shows a lever, even on another lever's plug.
 fn Harness.spare_lever(self, at: Size, glossary: Glossary) -> Part? {
-  wire = @contacts[at]
-  if wire.pin.usage != :spare or wire.meaning is :known(_) { return none }
-  Part { function: try glossary.brake_named(wire.pin.label), pins: [at] }
+  Part { function: try @contacts[at].spare_brake(glossary), pins: [at] }
 }
+
+fn Contact.spare_brake(self, glossary: Glossary) -> Function? {
+  claim (result is not none) == is_spare_lever(self, glossary)
+  claim if result is some(function) { is_listed_cutoff(function, glossary) }
+
+  if @pin.usage != :spare or @meaning is :known(_) { return none }
+  glossary.brake_named(@pin.label)
+}
+
+fn Contact.brake_served(self, glossary: Glossary) -> Function? {
+  claim (result is not none) == serves_cutoff(self, glossary)
+  claim if result is some(function) { is_listed_cutoff(function, glossary) }
+
+  :known(job) = @meaning else return none
+  glossary.functions[try job.functions.first_where(name => glossary.is_brake(name))]
+}
+
+// A wire that's never paired could be a lever's, since no terminal bears out its label.
+fn Contact.could_hide_lever(self) -> Bool { @meaning is not :known(_) or @pin.usage == :spare }
 
 fn Contact.may_serve_brake(self, glossary: Glossary) -> Bool {
-  :known(job) = @meaning else return true
-  @is_loose() or job.functions.any(name => glossary.is_brake(name))
+  @could_hide_lever() or @is_loose() or @brake_served(glossary) is not none
 }
 
-// `wires` are the connector's, except for those that only serve other functions.
+// `wires` are those of the connector's that may serve a brake.
 fn unidentified_brake(connector: Connector, wires: [Contact], glossary: Glossary) -> Function? {
-  if wires.any(wire => wire.meaning is :known(job) and not job.is_common) { return none }
+  claim if result is some(function) { is_listed_cutoff(function, glossary) }
+  claim if result is none and any wire in wires { wire.could_hide_lever() } {
+    (any wire in wires { is_cutoff_wire(wire, glossary) })
+      or not (names_cutoff(connector.name, glossary)
+        or any wire in wires { serves_cutoff(wire, glossary) })
+  }
 
-  // A wire that's known to be a brake's is in a lever already, and a loose one is only overlooked
-  // if it's spare.
-  spares = wires.filter(wire => wire.pin.usage == :spare)
-  has_unknown = wires.any(wire => wire.meaning is not :known(_))
-  are_all_loose = wires.all(wire => wire.is_loose())
-  if not has_unknown and (spares.is_empty() or not are_all_loose) { return none }
+  has_own_wire = wires.any(wire => not wire.is_common() and wire.brake_served(glossary) is not none)
+  if has_own_wire or not wires.any(wire => wire.could_hide_lever()) { return none }
 
   glossary.brake_named(connector.name)
-    else spares.filter_map(wire => glossary.brake_named(wire.pin.label)).first()
+    else wires.filter_map(wire => wire.spare_brake(glossary)).first()
+    else wires.filter_map(wire => wire.brake_served(glossary)).first()
 }
 
 spec fn Harness.has_role_in(self, at: Size, function: Function) -> Bool {
@@ -511,10 +556,11 @@ fn Harness.joined(self, pieces: [Part]) -> Part? {
 // The wires that the glossary says the part needs, and that the sheet doesn't show.
 pub fn Harness.missing_roles(self, part: Part) -> List<Text> {
   function = part.function else return []
+
+  // An unidentified lever may hold another function's spare wires.
+  found = part.pins.filter(at => @contacts[at].is_common() or @contacts[at].serves(function.name))
   function.roles
-    .filter(
-      role => not role.is_optional and not part.pins.any(at => @contacts[at].role() == role.name)
-    )
+    .filter(role => not role.is_optional and not found.any(at => @contacts[at].role() == role.name))
     .map(role => role.name)
 }
 
@@ -523,7 +569,9 @@ pub spec fn Harness.has_every_wire(self, part: Part) -> Bool {
   function = part.function else return true
   every role in function.roles {
     role.is_optional or any at in part.pins {
-      @contacts.get(at)?.meaning is some(:known(job)) and job.role == role.name
+      @contacts.get(at)?.meaning is some(:known(job))
+        and job.role == role.name
+        and (job.is_common or job.functions.has(function.name))
     }
   }
 }

@@ -71,15 +71,20 @@ test "a wire of any brake cutoff's identifies the lever" {
   expect parts_in("刹车,1,高刹\n刹车,2,sw") == ["high brake 刹车:1"]
 }
 
-test "a brake's name adds no lever to a connector whose wires are all identified" {
+test "a brake's name adds no lever to a connector whose wires are all identified and in use" {
   expect parts_in("L,1,brake\n刹车,1,GND") == ["brake L:1 刹车:1"]
-  expect parts_in("L,1,brake\n刹车,1,brake GND\n刹车,2,GND,,,spare")
-    == ["brake L:1 刹车:1", "loose 刹车:2"]
   expect parts_in("刹车,1,speed") == ["speedometer 刹车:1"]
 }
 
-test "a spare wire shows a lever if a brake's name is its label, or it's loose on a brake's plug" {
+test "a spare wire shows a lever if a brake's name is its label, or it's on a brake's plug" {
   expect parts_in("X,1,right brake,,,spare\nX,2,GND") == ["brake X:1 X:2"]
   expect parts_in("高电平刹车,1,GND,,,spare") == ["high brake 高电平刹车:1"]
+  expect parts_in("L,1,brake\n刹车,1,brake GND\n刹车,2,GND,,,spare")
+    == ["brake L:1", "brake 刹车:1 刹车:2"]
   expect parts_in("throttle,1,PAS,,,spare").is_empty()
+}
+
+test "another function's signal isn't taken for an unidentified lever's" {
+  harness = bike_side("刹车,1,speed,,,spare")
+  expect harness.missing_roles(harness.parts[0]) == ["signal", "ground"]
 }

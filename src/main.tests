@@ -304,7 +304,7 @@ test "an unidentified lever isn't wired even if it has every wire that it needs"
 }
 
 // What a wire's label says to someone who reads the sheet.
-type Hint = nothing | some_signal | cutoff | lever_name | common | other_function
+type Hint = nothing | some_signal | cutoff | lever_name | lever_supply | common | other_function
 
 table Label    | cell: Str      | signal: Str | hint: Hint {
   blank        | ""             | "?,?"       | :nothing
@@ -315,6 +315,7 @@ table Label    | cell: Str      | signal: Str | hint: Hint {
   lever_name   | "右刹车"       | "out,0"     | :lever_name
   ground       | "GND"          | "ground,"   | :common
   supply       | "5V"           | "in,5"      | :common
+  brake_supply | "brake 5V"     | "in,5"      | :lever_supply
   speed        | "speed"        | "in,5"      | :other_function
 }
 
@@ -334,14 +335,14 @@ const wider_glossary = lever_glossary + """
   speedometer,signal,speed,
   """
 
-fn shows_lever(name: PlugName, wire: Wire) -> Bool {
-  match wire.label.hint {
+fn shows_lever(name: PlugName, wires: [Wire]) -> Bool {
+  mentions_brake = name != :other or wires.any(wire => wire.label.hint == :lever_supply)
+  wires.any(wire => match wire.label.hint {
     :cutoff => true
-    :lever_name => name != :other or wire.is_spare
-    :nothing | :some_signal => name != :other
-    :common => name != :other and wire.is_spare
-    :other_function => false
-  }
+    :lever_name => mentions_brake or wire.is_spare
+    :nothing | :some_signal => mentions_brake
+    :lever_supply | :common | :other_function => mentions_brake and wire.is_spare
+  })
 }
 
 // This reads only the sheet and the report, so it doesn't rely on which levers the program found.
@@ -371,7 +372,7 @@ test "a lever that the sheet shows is wired or called unmatched, whatever is mar
     }
 
     is_wired = paired.any(hint => hint is :cutoff | :some_signal)
-    if not wires.any(wire => shows_lever(name, wire)) {
+    if not shows_lever(name, wires) {
       is_settled = paired.size == wires.count(wire => not wire.is_spare)
       if name == :other { expect (result.exit_code == 0) == is_settled }
     } else if not is_wired or wires.has(Wire { label: :lever_name, is_spare: true }) {
