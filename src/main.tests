@@ -303,6 +303,29 @@ test "an unidentified lever isn't wired even if it has every wire that it needs"
   })
 }
 
+test "a lever isn't matched by its ground alone" with scenarios {
+  terms = lever_glossary.replace("brake,signal,,", "brake,signal,,optional")
+  scenarios.run(main, autostart: false, () => {
+    result =
+      run_job("left brake,,,2,GND,,ground,,", brake_input.replace("0-5,", "0-5,spare"), terms)
+    expect result.exit_code == 1
+    expect result.stdout.contains("Unmatched brake cutoff on the bicycle: brake (left brake)\n")
+  })
+}
+
+test "a lever isn't matched with another function's input, even if signals are common"
+    with scenarios {
+  terms = glossary_text.replace("信号线,,", "信号线,common,")
+  terminals = brake_input.replace("0-5,", "0-5,spare") + "倒车,,,1,信号,,in,0-5,"
+  scenarios.run(main, autostart: false, () => {
+    result = run_job(left_lever, terminals, terms)
+    expect result.exit_code == 1
+    expect result.stdout.contains(
+      "left brake:1 signal: only common wires were found for this brake\n"
+    )
+  })
+}
+
 // What a wire's label says to someone who reads the sheet.
 type Hint = nothing | some_signal | cutoff | lever_name | lever_supply | common | other_function
 
