@@ -87,6 +87,18 @@ pub fn assess(bike: Sheet, controller: Sheet, glossary: Glossary) -> Assessment 
     }
   }
 
+  // Each lever reaches a terminal that's a brake cutoff's own, and not just a ground or a supply.
+  claim if result.verdict.is_complete() {
+    every lever in result.wiring.bike.parts {
+      if lever.is_brake() {
+        any link in result.wiring.links {
+          lever.pins.has(link.wire)
+            and is_cutoff_wire(result.wiring.controller.contacts[link.terminal], glossary)
+        }
+      }
+    }
+  }
+
   // A connector that's named for a lever has a cutoff's wire paired, though it may have spares too.
   claim if result.verdict.is_complete() {
     every pin in bike.pins {
