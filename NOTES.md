@@ -37,6 +37,7 @@
 - A function's wires on separate connectors count as one part only if no wire repeats among them.
 - An unidentified lever's common wires aren't paired for it or as single wires, and never count as
   another lever's. They may still be paired for another function on the same plug.
+- A lever isn't wired unless it has a wire that isn't common, even if the glossary calls that optional.
 - When terminals run short, brake cutoffs come first, then required functions, then the others, and
   then common wires that belong to no function.
 - Among equals, a measured pair is chosen first, then a plug that lines up, and then the sheets' order.

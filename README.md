@@ -84,6 +84,9 @@ These are proved of every job that gets a report, taking the files' rows as they
 - The bicycle has a brake cutoff. Every wire that's identified as a cutoff's is paired, and so isn't
   spare. That includes any whose label the glossary lists for a cutoff's wire, or only as a
   cutoff's name.
+- Each lever has a wire that's paired with one of a cutoff's own terminals, and not a common one.
+- If a bicycle's connector mentions a cutoff, in its name or in a label, then either a cutoff's own
+  wire on it is paired, or all its wires are.
 - If a bicycle's connector is named for a cutoff, and has an unknown label or a general word for one
   of that cutoff's wires, then it has a cutoff's wire that's paired. That may be only a common wire,
   as the first question in NOTES.md says.
@@ -108,8 +111,7 @@ These are only tested:
   same lookup of a label or a name in the glossary as the program does.
 - Which function a general word takes from its connector's other labels, and which instance of a
   function each of its wires is in.
-- That a spare common wire makes a brake's connector a lever, and that an unidentified lever's common
-  wires are held back.
+- That an unidentified lever's common wires are held back.
 - That the controller's required functions and unknown terminals keep a result from being complete, and
   that a job with nothing open is called complete.
 - Finding a pairing when there is one, which is compared with trying every way on up to five plugs a

@@ -36,6 +36,17 @@ spec fn mentions_cutoff(index: Size, side: Sheet, glossary: Glossary) -> Bool {
     or any pin in side.pins { pin.connector == index and label_shows_cutoff(pin, glossary) }
 }
 
+spec fn levers_reach_inputs(wiring: Wiring, glossary: Glossary) -> Bool {
+  every lever in wiring.bike.parts {
+    if lever.is_brake() {
+      any link in wiring.links {
+        lever.pins.has(link.wire)
+          and is_cutoff_wire(wiring.controller.contacts[link.terminal], glossary)
+      }
+    }
+  }
+}
+
 spec fn is_fed(wiring: Wiring, terminal: Int) -> Bool {
   any link in wiring.links { link.terminal == terminal }
 }
@@ -88,16 +99,7 @@ pub fn assess(bike: Sheet, controller: Sheet, glossary: Glossary) -> Assessment 
   }
 
   // Each lever reaches a terminal that's a brake cutoff's own, and not just a ground or a supply.
-  claim if result.verdict.is_complete() {
-    every lever in result.wiring.bike.parts {
-      if lever.is_brake() {
-        any link in result.wiring.links {
-          lever.pins.has(link.wire)
-            and is_cutoff_wire(result.wiring.controller.contacts[link.terminal], glossary)
-        }
-      }
-    }
-  }
+  claim if result.verdict.is_complete() { levers_reach_inputs(result.wiring, glossary) }
 
   // A connector that's named for a lever has a cutoff's wire paired, though it may have spares too.
   claim if result.verdict.is_complete() {
@@ -141,7 +143,77 @@ pub fn assess(bike: Sheet, controller: Sheet, glossary: Glossary) -> Assessment 
     lever_feeds_its_offer(wiring, link, glossary)
   }
 
-  Assessment { wiring, verdict: verdict.judge(wiring) }
+  judged = verdict.judge(wiring)
+  prove if judged.is_complete() { levers_reach_inputs(wiring, glossary) } by {
+    own_wires_reach_inputs(wiring, glossary)
+  }
+
+  prove if judged.is_complete() { has_cutoff_wires(wiring.bike, bike, glossary) } by {
+    connectors_have_cutoff_wires(wiring.bike, bike, glossary)
+  }
+
+  Assessment { wiring, verdict: judged }
+}
+
+// A wire that isn't common has one function, and is only paired with a terminal that has it too.
+proof fn own_wires_reach_inputs(wiring: Wiring, glossary: Glossary) {
+  require every wire in wiring.bike.contacts { harness.follows_label(wire, glossary) }
+  require every terminal in wiring.controller.contacts { harness.follows_label(terminal, glossary) }
+  require every part in wiring.bike.parts { harness.has_listed_function(part, glossary) }
+  require every part in wiring.bike.parts {
+    if part.is_brake() {
+      wiring.bike.has_every_wire(part) and every wire in part.pins { is_paired(wiring, wire) }
+    }
+  }
+
+  claim levers_reach_inputs(wiring, glossary)
+}
+
+spec fn has_cutoff_wires(side: Harness, rows: Sheet, glossary: Glossary) -> Bool {
+  (every pin in rows.pins {
+    if connector_shows_cutoff(pin, rows, glossary) {
+      any wire in side.contacts {
+        wire.pin.connector == pin.connector and serves_cutoff(wire, glossary)
+      }
+    }
+  })
+    and every pin in rows.pins {
+      if mentions_cutoff(pin.connector, rows, glossary) and pin.usage == :spare {
+        any wire in side.contacts {
+          wire.pin.connector == pin.connector and is_cutoff_wire(wire, glossary)
+        }
+      }
+    }
+}
+
+// An identified wire on a lever's connector is a cutoff's, or else another there has its job. An
+// unknown or spare one would be in a lever, unless the connector has a cutoff's own wire.
+proof fn connectors_have_cutoff_wires(side: Harness, rows: Sheet, glossary: Glossary) {
+  require side.is_reading_of(rows, glossary)
+  require every index in 0..side.connectors.size { side.has_its_lever(index, side.parts, glossary) }
+  require every part in side.parts {
+    if part.is_brake() {
+      every at in part.pins {
+        side.contacts.get(at) is some(wire)
+          and wire.meaning is :known(_)
+          and wire.pin.usage != :spare
+      }
+    }
+  }
+
+  require every wire in side.contacts {
+    if label_shows_cutoff(wire.pin, glossary) { wire.meaning is :known(_) }
+  }
+
+  claim has_cutoff_wires(side, rows, glossary)
+
+  prove every at, pin in rows.pins {
+    if label_shows_cutoff(pin, glossary) { serves_cutoff(side.contacts[at], glossary) }
+  }
+
+  prove every pin in rows.pins {
+    if mentions_cutoff(pin.connector, rows, glossary) { side.shows_cutoff(pin.connector, glossary) }
+  }
 }
 
 spec fn feeds_its_offer(wiring: Wiring, link: Link) -> Bool {

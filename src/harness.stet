@@ -66,7 +66,7 @@ pub spec fn is_cutoff_wire(wire: Contact, glossary: Glossary) -> Bool {
     and any name in job.functions { is_cutoff(name, glossary) }
 }
 
-spec fn Harness.shows_cutoff(self, index: Int, glossary: Glossary) -> Bool {
+pub spec fn Harness.shows_cutoff(self, index: Int, glossary: Glossary) -> Bool {
   (@connectors.get(index) is some(connector) and names_cutoff(connector.name, glossary))
     or any wire in @contacts {
       wire.pin.connector == index and serves_cutoff(wire, glossary)
@@ -75,7 +75,7 @@ spec fn Harness.shows_cutoff(self, index: Int, glossary: Glossary) -> Bool {
 
 // If the connector shows a brake cutoff, it has a cutoff's own wire, or else each of its unknown or
 // spare wires is in one of the levers among `parts`.
-spec fn Harness.has_its_lever(self, index: Int, parts: [Part], glossary: Glossary) -> Bool {
+pub spec fn Harness.has_its_lever(self, index: Int, parts: [Part], glossary: Glossary) -> Bool {
   every at, wire in @contacts {
     if @shows_cutoff(index, glossary)
         and wire.pin.connector == index
@@ -99,6 +99,7 @@ spec fn follows_term(meaning: Meaning, term: Term, glossary: Glossary) -> Bool {
   :known(job) = meaning else return term.function is none
   job.role == term.role
     and job.is_common == glossary.is_common(term.role)
+    and (job.is_common or job.functions.size == 1)
     and (every name in job.functions { lists_wire(glossary.functions, name, job.role) })
     and (term.function is none or term.function is some(name) and job.functions == [name])
 }
@@ -564,22 +565,33 @@ pub fn Harness.missing_roles(self, part: Part) -> List<Text> {
     .map(role => role.name)
 }
 
-// The part has a pin for each wire of its function that isn't optional.
+// The part has a pin for each wire of its function that isn't optional. A lever also needs one that
+// isn't common, since a common wire may go to any function's terminal.
 pub spec fn Harness.has_every_wire(self, part: Part) -> Bool {
   function = part.function else return true
-  every role in function.roles {
-    role.is_optional or any at in part.pins {
-      @contacts.get(at)?.meaning is some(:known(job))
-        and job.role == role.name
-        and (job.is_common or job.functions.has(function.name))
+  (not part.is_brake() or any at in part.pins { @is_own_wire_at(at, function) })
+    and every role in function.roles {
+      role.is_optional or any at in part.pins {
+        @contacts.get(at)?.meaning is some(:known(job))
+          and job.role == role.name
+          and (job.is_common or job.functions.has(function.name))
+      }
     }
-  }
+}
+
+spec fn Harness.is_own_wire_at(self, at: Size, function: Function) -> Bool {
+  @contacts.get(at)?.meaning is some(:known(job))
+    and not job.is_common
+    and job.functions.has(function.name)
 }
 
 pub fn Harness.is_whole(self, part: Part) -> Bool {
   claim result == @has_every_wire(part)
 
-  @missing_roles(part).is_empty()
+  function = part.function else return true
+  has_own_wire =
+    part.pins.any(at => not @contacts[at].is_common() and @contacts[at].serves(function.name))
+  @missing_roles(part).is_empty() and (has_own_wire or not part.is_brake())
 }
 
 pub fn Harness.connector_of(self, at: Size) -> read Connector {

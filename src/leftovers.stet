@@ -86,6 +86,10 @@ pub fn snags(wiring: Wiring, at: Size) -> List<Snag> {
       return whole_part("no {missing} wire was found for this {function.name}")
     }
 
+    if not wiring.bike.is_whole(part) {
+      return whole_part("only common wires were found for this {function.name}")
+    }
+
     if wiring.controller.parts_with(function.name).is_empty() {
       return whole_part("the controller's sheet shows no {function.name}")
     }

@@ -39,7 +39,7 @@ pub fn judge(wiring: Wiring) -> Verdict {
   claim if result.is_complete() {
     every part in wiring.bike.parts {
       if is_cutoff(part) {
-        every wire in part.pins {
+        wiring.bike.has_every_wire(part) and every wire in part.pins {
           any link in wiring.links { link.wire == wire }
         }
       }
