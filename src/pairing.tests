@@ -120,6 +120,17 @@ test "a shareable lever serves a second input, and another lever doesn't" {
     == "L:1>A:1 L:1>B:1 L:2>A:2 L:2>B:2"
 }
 
+test "two splices don't carry a 48 V lever to a 12 V input" {
+  expect links_between(
+    "R,1,高刹,out,?,shareable\nL,1,高刹,out,48",
+    "A,1,高刹,in,?,shareable\nB,1,高刹,in,10-14",
+  ) == "R:1>A:1 L:1>A:1"
+}
+
+test "inputs with no voltage in common don't share an unmeasured supply" {
+  expect links_between("X,1,5V,in,3-3.6\nY,1,5V,in,4.5-6", "A,1,5V,out,?,shareable") == "X:1>A:1"
+}
+
 test "a combined plug's one ground goes to one terminal, and serves both functions from there" {
   expect links_between(
     "X,1,brake,out,0-5\nX,2,throttle sig,out,1-4\nX,3,5V,in,4-6\nX,4,GND,ground",
