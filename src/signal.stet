@@ -120,6 +120,13 @@ pub spec fn spills(giver: Signal, other: Signal) -> Bool {
   giver.direction == :output and overdrives(giver, other)
 }
 
+// The harms of being on one conductor, however many splices lie between the two pins.
+pub spec fn are_safe_together(a: Signal, b: Signal) -> Bool {
+  not spills(a, b)
+    and not spills(b, a)
+    and not (a.volts is some(x) and b.volts is some(y) and (x.high < y.low or y.high < x.low))
+}
+
 // Pins that are spliced to one shareable pin are joined to each other too. Two inputs can't hurt
 // each other, but two outputs may only be joined if they work over the same range.
 pub fn can_splice(a: Signal, b: Signal) -> Bool {

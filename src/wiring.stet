@@ -46,6 +46,36 @@ pub type Wiring {
     }
   }
 
+  // Nor does any chain of splices join two pins whose known ranges are incompatible.
+  claim every chain: [Link] {
+    if is_chain(chain, @links) {
+      are_safe_together(@bike, @controller, chain[0], chain[chain.size - 1])
+    }
+  }
+
+// Each of the chain's links has a pin in common with the one before it.
+spec fn is_chain(chain: [Link], links: [Link]) -> Bool {
+  not chain.is_empty()
+    and (every link in chain { links.has(link) })
+    and every at in 1..chain.size { share_a_pin(chain[at - 1], chain[at]) }
+}
+
+spec fn share_a_pin(a: Link, b: Link) -> Bool { a.wire == b.wire or a.terminal == b.terminal }
+
+// Each pin of one link is safe with each pin of the other.
+spec fn are_safe_together(bike: Harness, controller: Harness, a: Link, b: Link) -> Bool {
+  are_safe_pins(bike, a.wire, bike, b.wire)
+    and are_safe_pins(bike, a.wire, controller, b.terminal)
+    and are_safe_pins(bike, b.wire, controller, a.terminal)
+    and are_safe_pins(controller, a.terminal, controller, b.terminal)
+}
+
+spec fn are_safe_pins(near: Harness, a: Int, far: Harness, b: Int) -> Bool {
+  near.contacts.get(a) is some(first)
+    and far.contacts.get(b) is some(second)
+    and signal.are_safe_together(first.pin.signal, second.pin.signal)
+}
+
 // The glossary gives both pins the same job, neither is spare, and neither can harm the other.
 pub spec fn is_sound_pair(wire: Contact, terminal: Contact) -> Bool {
   wire.meaning is :known(a)
