@@ -17,7 +17,7 @@
 
 1. Two pins are paired only if the glossary says that they do the same job. A color never decides.
 2. Pins with incompatible voltage ranges or directions are never paired. An output's range has to lie
-   within its input's, so 0-12 V is never paired with an input for 0-5 V.
+   within its input's, so 0-12 V is never paired with an input for 0-5 V, or joined to one by splices.
 3. No pin is used twice unless I declared it shareable.
 4. The result is never called complete while a brake cutoff is unmatched, or while anything still
    needs measuring.
@@ -44,7 +44,8 @@
   A splice, or a common wire from another function's plug, is the last resort.
 - A pair with an unknown direction or voltage is proposed, and marked MEASURE FIRST, unless what is
   known already rules it out.
-- Two-way pins need equal ranges, and so do outputs that are spliced together. A ground is at 0 V.
+- Two-way pins need equal ranges, and so do outputs that are spliced together. Spliced inputs need a
+  voltage in common. A ground is at 0 V.
 - If a part has an optional wire, that wire needs a terminal like any other.
 - A common wire that belongs to no function is held back while its plug has an unidentified pin.
 - A common wire stays paired for one function even if another on the same plug is lost.

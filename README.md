@@ -70,9 +70,8 @@ These are proved of every job that gets a report, taking the files' rows as they
 - Paired pins have labels that the glossary gives the same job, and neither is spare. Their known
   ranges are never disjoint, and an output's range is within its input's. Two outputs or two inputs
   are never paired, and nor is a ground with either.
-- A pin goes to more than one other only if it's shareable. If one of those others is an output, it
-  isn't known to go beyond the range of any of the rest. Pins that are joined only through a chain of
-  several splices aren't compared at all.
+- A pin goes to more than one other only if it's shareable. Of pins that are joined through any number
+  of splices, no two have disjoint ranges, and no output is known to go beyond another's range.
 - Each instance of a function on the bicycle, such as one lever, is wired whole or not at all. It's
   wired only if it has every wire that the glossary doesn't call optional, and its wires, common ones
   aside, go together to an instance of the same function on the controller. A wire that two instances

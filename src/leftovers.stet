@@ -147,5 +147,13 @@ fn describe(wiring: Wiring, link: Link, obstacle: Obstacle) -> Text {
       "it would join {terminal} to {wiring.controller.place(other.terminal)}, whose voltage differs"
     :clash(:unsafe_splice, other) =>
       "sharing {terminal} would join it to {wiring.bike.place(other.wire)}, whose voltage differs"
+    :clash(:unsafe_chain(first), second) => {
+      pairs = "{pair_name(wiring, first)} to {pair_name(wiring, second)}"
+      "a chain of splices would join {pairs}, and their pins are incompatible"
+    }
   }
+}
+
+fn pair_name(wiring: Wiring, link: Link) -> Text {
+  "{wiring.bike.place(link.wire)} -> {wiring.controller.place(link.terminal)}"
 }

@@ -52,6 +52,19 @@ test "a terminal that's in use names the wire that has it" {
     == "sharing the controller's A:1 would join it to L:1, whose voltage differs"
 }
 
+test "an unsafe chain names the pairs at its ends" {
+  var wiring = Wiring(
+    bike_side("X,1,5V,in,4-14,shareable\nY,1,5V,in,4-6"),
+    controller_side("A,1,5V,out,?,shareable\nB,1,5V,out,12"),
+  )
+  for terminal in 0..2 {
+    expect wiring.connect(Link { wire: 0, terminal, part: 0, offer: none }) is none
+  }
+
+  expect wires(wiring)[0].reason
+    == "a chain of splices would join Y:1 -> A:1 to X:1 -> B:1, and their pins are incompatible"
+}
+
 test "a terminal says why the bicycle has nothing for it" {
   (lever, input) = (brake("L", "out", "0-5"), brake("A", "in", "0-5"))
   expect terminal_reasons(bike_throttle, input)[0] == "the bicycle's sheet shows no brake"

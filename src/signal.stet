@@ -39,6 +39,8 @@ table flow(first: Direction, second: Direction) -> Flow {
 
 fn Range.is_within(self, other: Range) -> Bool { other.low <= @low and @high <= other.high }
 
+fn Range.overlaps(self, other: Range) -> Bool { @low <= other.high and other.low <= @high }
+
 pub fn Range.text(self) -> Text {
   (low, high) = (@low.text().without_trailing_zeros(), @high.text().without_trailing_zeros())
   if @low == @high { "{low} V" } else if @low < 0 { "{low} to {high} V" } else { "{low}-{high} V" }
@@ -127,14 +129,13 @@ pub spec fn are_safe_together(a: Signal, b: Signal) -> Bool {
     and not (a.volts is some(x) and b.volts is some(y) and (x.high < y.low or y.high < x.low))
 }
 
-// Pins that are spliced to one shareable pin are joined to each other too. Two inputs can't hurt
-// each other, but two outputs may only be joined if they work over the same range.
+// Pins that are spliced to one shareable pin are joined to each other too. Two inputs only need
+// a voltage that both accept, but two outputs may only be joined if they work over the same range.
 pub fn can_splice(a: Signal, b: Signal) -> Bool {
-  claim if result {
-    not are_rival_outputs(a, b) and not spills(a, b) and not spills(b, a)
-  }
+  claim if result { not are_rival_outputs(a, b) and are_safe_together(a, b) }
 
   (some(first), some(second)) = (a.volts, b.volts) else return true
-  (a.direction == :input or first.is_within(second))
+  first.overlaps(second)
+    and (a.direction == :input or first.is_within(second))
     and (b.direction == :input or second.is_within(first))
 }

@@ -11,8 +11,8 @@ pub data Link { wire: Size, terminal: Size, part: Size, offer: Size? }
 // Why two pins can't be joined, whatever else is.
 pub type Mismatch = other_job | spare | electrical(signal.Conflict)
 
-// Why one link rules out another.
-pub type Clash = wire_in_use | terminal_in_use | unsafe_splice
+// Why one link rules out another. An unsafe chain would join it to the link that the case holds.
+pub type Clash = wire_in_use | terminal_in_use | unsafe_splice | unsafe_chain(Link)
 
 pub type Obstacle = mismatch(Mismatch) | clash(Clash, Link)
 
@@ -145,8 +145,93 @@ pub fn Wiring.connect(edit self, link: Link) -> Obstacle? {
     if @clash(link, other) is some(reason) { return :clash(reason, other) }
   }
 
+  net = @net_of(link)
+  if @find_unsafe_chain(net, link) is some(obstacle) { return obstacle }
+
+  // A chain lies wholly inside the net, or else it was there before.
+  prove every chain: [Link] {
+    if is_chain(chain, @links + [link]) {
+      is_chain(chain, @links) or (net.has(chain[0]) and net.has(chain[chain.size - 1]))
+    }
+  } by {
+    chain_stays_in_net(chain, @links + [link], net)
+  }
+
   @links.push(link)
   none
+}
+
+// No link outside the net shares a pin with one inside it.
+spec fn is_closed(net: [Link], links: [Link]) -> Bool {
+  every a in net {
+    every b in links {
+      if share_a_pin(a, b) { net.has(b) }
+    }
+  }
+}
+
+proof fn chain_stays_in_net(chain: [Link], links: [Link], net: [Link]) {
+  require is_chain(chain, links), is_closed(net, links)
+  claim every link in chain { net.has(link) == net.has(chain[0]) }
+
+  if chain.size > 1 { chain_stays_in_net(chain[..chain.size - 1], links, net) }
+}
+
+// The link, and all those that would be one conductor with it.
+fn Wiring.net_of(self, link: Link) -> List<Link> {
+  claim result.has(link) and is_closed(result, @links)
+  claim every each in result { each == link or @links.has(each) }
+
+  var net = List<Link>(), waiting: List<Link> = [link], outside = copy @links
+  while waiting.pop() is some(next) {
+    invariant net.has(link) or waiting.has(link)
+    invariant every each in @links { net.has(each) or waiting.has(each) or outside.has(each) }
+    invariant every each in net + waiting + outside { each == link or @links.has(each) }
+    invariant every a in net {
+      every b in outside { not share_a_pin(a, b) }
+    }
+
+    net.push(next)
+    waiting += outside.filter(other => other.touches(next))
+    outside.retain(other => not other.touches(next))
+  }
+
+  net
+}
+
+fn Link.touches(self, other: Link) -> Bool { @wire == other.wire or @terminal == other.terminal }
+
+// `added` is the net's one link that isn't made yet, so it's never the one to be moved.
+fn Wiring.find_unsafe_chain(self, net: [Link], added: Link) -> Obstacle? {
+  claim if result is some(:clash(_, other)) { net.has(other) and other != added }
+  claim if result is none {
+    every a in net {
+      every b in net {
+        (a == added and b == added) or are_safe_together(@bike, @controller, a, b)
+      }
+    }
+  }
+
+  for other in net {
+    if other != added and net.first_where(each => not @can_chain(each, other)) is some(end) {
+      return :clash(:unsafe_chain(end), other)
+    }
+  }
+
+  none
+}
+
+// On one conductor, each wire is in effect paired with each terminal, and spliced to each wire.
+fn Wiring.can_chain(self, a: Link, b: Link) -> Bool {
+  claim if result {
+    are_safe_together(@bike, @controller, a, b) and are_safe_together(@bike, @controller, b, a)
+  }
+
+  (wires, terminals) = (@bike.contacts[..], @controller.contacts[..])
+  can_splice(wires[a.wire], wires[b.wire])
+    and can_splice(terminals[a.terminal], terminals[b.terminal])
+    and signal.conflict(wires[a.wire].pin.signal, terminals[b.terminal].pin.signal) is none
+    and signal.conflict(wires[b.wire].pin.signal, terminals[a.terminal].pin.signal) is none
 }
 
 pub fn Wiring.disconnect(edit self, part: Size) {

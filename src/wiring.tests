@@ -67,3 +67,16 @@ test "an unmeasured shareable pin doesn't carry an output to an input that can't
   expect wiring.connect(first) is none
   expect wiring.connect(second) == :clash(:unsafe_splice, first)
 }
+
+test "a chain of splices is refused just if its ends are incompatible, whichever link is last" {
+  (volts, is_safe) = each(("5", true), ("12", false))
+  var wiring = Wiring(
+    bike_side("X,1,5V,in,4-6\nY,1,5V,in,4-14,shareable"),
+    controller_side("A,1,5V,out,?,shareable\nB,1,5V,out,{volts}"),
+  )
+  var links: List<Link> = [link(0, 0), link(1, 0), link(1, 1)]
+  last = links.remove(each(0..3))
+  for other in links { expect wiring.connect(other) is none }
+  obstacle = wiring.connect(last)
+  expect if is_safe { obstacle is none } else { obstacle is some(:clash(:unsafe_chain(_), _)) }
+}
