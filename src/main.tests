@@ -326,6 +326,22 @@ test "a lever isn't matched with another function's input, even if signals are c
   })
 }
 
+test "a lever's ground doesn't push the battery's off its own terminal" with scenarios {
+  terms = glossary_text.replace("battery,negative,", "battery,ground,")
+  wires = "battery,XT60,f,1,B+,,out,48,\nbattery,,,2,B-,,ground,,\nreverse,,,1,sig,,out,0,spare"
+  terminals = """
+    电源,XT60,m,1,B+,,in,36-60,
+    电源,,,2,B-,,ground,,
+    刹车,,,1,信号,,in,0-5,
+    倒车,,,2,GND,,ground,,
+    """
+  scenarios.run(main, autostart: false, () => {
+    result = run_job(left_lever + wires, terminals, terms)
+    expect result.exit_code == 0
+    expect result.stdout.contains("Plugs that fit directly\n  battery -> 电源\n")
+  })
+}
+
 // What a wire's label says to someone who reads the sheet.
 type Hint = nothing | some_signal | cutoff | lever_name | lever_supply | common | other_function
 

@@ -83,6 +83,15 @@ test "a required function comes before a throttle if they need the same supply" 
     == "hall:1>hall:1 hall:2>hall:2 hall:3>hall:3 hall:4>hall:4 hall:5>转把:3"
 }
 
+test "a lever's supply isn't taken from a function that then has to borrow one" {
+  hall = "hall,1,HA\nhall,2,HB\nhall,3,5V\nhall,4,GND\nhall,5,HC\n"
+  links = links_between(
+    hall + hall_lever + bike_throttle,
+    hall + brake("A", "in", "0-5") + controller_throttle,
+  )
+  expect links.contains("hall:3>hall:3") and links.ends_with("L:1>A:1 L:2>A:2 L:3>转把:3")
+}
+
 test "a free input is chosen before a splice" {
   expect links_between(
     brake("L", "out", "0-5", ",SM-2,m") + brake("R", "out", "0-5", ",SM-2,m"),
