@@ -221,6 +221,27 @@ test "the search agrees with trying every way" (bike: Plugs, controller: Plugs) 
   }
 }
 
+test "a wire passes over its own socket's terminal only for another that belongs there" (
+  bike: Plugs,
+  controller: Plugs,
+) {
+  (wires, terminals) = (bike_leads(bike), controller_leads(controller))
+  wiring =
+    pair(bike_side(rows(wires, is_bike: true)), controller_side(rows(terminals, is_bike: false)))
+
+  // A plug's own socket is the one that its signal goes to.
+  signals = wiring.links.filter(link => wires[link.wire].duty is :signal(_, _))
+  sockets = Map.of(signals, link => (wires[link.wire].plug, terminals[link.terminal].plug))
+  for link in wiring.links {
+    wire = wires[link.wire]
+    socket = sockets[wire.plug]
+    own = terminals.find_where(each => each.plug == socket and each.duty == wire.duty) else continue
+    expect wiring.links.any(
+      each => each.terminal == own and sockets[wires[each.wire].plug] == socket
+    )
+  }
+}
+
 table Color | word: Str {
   red       | "red"
   black     | "黑"
