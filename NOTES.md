@@ -42,6 +42,7 @@
   then common wires that belong to no function.
 - Among equals, a measured pair is chosen first, then a plug that lines up, and then the sheets' order.
   A splice, or a common wire from another function's plug, is the last resort.
+- A function doesn't give up its own ground or supply to one that could simply swap with it.
 - A pair with an unknown direction or voltage is proposed, and marked MEASURE FIRST, unless what is
   known already rules it out.
 - Two-way pins need equal ranges, and so do outputs that are spliced together. Spliced inputs need a

@@ -94,6 +94,7 @@ pub fn pair(take bike: Harness, take controller: Harness) -> Wiring {
     while has_placed { has_placed = place_waiting(edit wiring, tried, :last_resort) }
   }
 
+  while return_borrowed(wiring) is some(better) { wiring = better }
   feed_unused_offers(edit wiring)
   wiring
 }
@@ -125,6 +126,45 @@ fn place_waiting(edit wiring: Wiring, parts: [Size], round: Round) -> Bool {
   }
 
   has_placed
+}
+
+// A part may have borrowed a terminal whose owner then had to borrow another. This returns the
+// wiring with one such owner back on its own terminal, and so with fewer terminals borrowed.
+fn return_borrowed(wiring: Wiring) -> Wiring? {
+  proved require is_whole_except(wiring, [])
+  claim if result is some(better) { is_whole_except(better, []) and better.has_sides_of(wiring) }
+
+  borrowed = wiring.links.filter(link => is_borrowed(wiring, link))
+  terminals = wiring.controller.contacts[..]
+  for owner in borrowed {
+    for own in pins_of(wiring, owner.offer) {
+      if terminals[own].role() != terminals[owner.terminal].role() { continue }
+      better = exchange(wiring, owner, own) else continue
+      if better.links.count(link => is_borrowed(better, link)) < borrowed.size { return better }
+    }
+  }
+
+  none
+}
+
+fn is_borrowed(wiring: Wiring, link: Link) -> Bool {
+  not pins_of(wiring, link.offer).has(link.terminal)
+}
+
+// Moves the owner's wire to `own`, and any wire that's there to the terminal that the owner leaves.
+fn exchange(wiring: Wiring, owner: Link, own: Size) -> Wiring? {
+  proved require is_whole_except(wiring, [])
+  claim if result is some(after) { is_whole_except(after, []) and after.has_sides_of(wiring) }
+
+  links =
+    wiring.links.map(link => Link { ..link, terminal: terminal_after(wiring, link, owner, own) })
+  wiring.with_links(links)
+}
+
+fn terminal_after(wiring: Wiring, link: Link, owner: Link, own: Size) -> Size {
+  if not wiring.bike.contacts[link.wire].is_common() { return link.terminal }
+  if link.wire == owner.wire and link.terminal == owner.terminal { return own }
+  if link.terminal == own { owner.terminal } else { link.terminal }
 }
 
 // A part whose wires are shareable can serve a second offer, as one lever can two brake inputs.

@@ -234,6 +234,20 @@ fn Wiring.can_chain(self, a: Link, b: Link) -> Bool {
     and signal.conflict(wires[b.wire].pin.signal, terminals[a.terminal].pin.signal) is none
 }
 
+// The same two sides with just these links, or none if one of them is refused.
+pub fn Wiring.with_links(self, links: [Link]) -> Wiring? {
+  claim if result is some(other) { other.links == links and other.has_sides_of(self) }
+
+  var other = Wiring { bike: @bike, controller: @controller }
+  for at, link in links {
+    invariant other.links == links[..at] and other.has_sides_of(self)
+
+    if other.connect(link) is not none { return none }
+  }
+
+  other
+}
+
 pub fn Wiring.disconnect(edit self, part: Size) {
   claim every link in @links { link.part != part and (old @links).has(link) }
   claim every link in old @links { link.part == part or @links.has(link) }
