@@ -92,6 +92,11 @@ test "a lever's supply isn't taken from a function that then has to borrow one" 
   expect links.contains("hall:3>hall:3") and links.ends_with("L:1>A:1 L:2>A:2 L:3>转把:3")
 }
 
+test "a lever borrows a measured supply before an unmeasured one" {
+  expect links_between(hall_lever, brake("A", "in", "0-5") + "S,1,5V,out,?\nT,1,5V,out,5")
+    == "L:1>A:1 L:2>A:2 L:3>T:1"
+}
+
 test "a free input is chosen before a splice" {
   expect links_between(
     brake("L", "out", "0-5", ",SM-2,m") + brake("R", "out", "0-5", ",SM-2,m"),
