@@ -247,6 +247,32 @@ test "a wire passes over its own socket's terminal only for another that belongs
   }
 }
 
+data Candidate { is_measured: Bool, mates: Bool }
+type Candidates = List<Candidate> where 1 <= it.size <= 4
+
+// A wire at L:1 chooses among sockets that differ only as their candidates do.
+table Need         | wires: Str                              | terminal: Str | other_terminals: Str {
+  input            | "L,1,高刹,out,5,,SM,m"                  | "高刹,in"     | ""
+  groundless_input | "L,1,brake,out,5,,SM,m\nL,2,GND,ground" | "brake,in"    | "X,1,GND,ground"
+  borrowed_supply  | "L,1,5V,in,5,,SM,m\nL,2,brake\nL,3,GND" | "5V,out"      | "X,1,brake\nX,2,GND"
+  single_wire      | "L,1,5V,in,5,,SM,m"                     | "5V,out"      | ""
+}
+
+test "among equals, a measured pair comes first, then a plug that lines up, then the sheet's order" (
+  need: Need,
+  candidates: Candidates,
+) {
+  var sockets = ""
+  for at, candidate in candidates {
+    volts = if candidate.is_measured { "5" } else { "?" }
+    sockets += "S{at},1,{need.terminal},{volts},,{if candidate.mates { "SM" } else { "JST" }},f\n"
+  }
+
+  best = candidates.find_min_by(each => (not each.is_measured, not each.mates))
+    else panic("there's a candidate")
+  expect links_between(need.wires, sockets + need.other_terminals).starts_with("L:1>S{best}:1")
+}
+
 table Color | word: Str {
   red       | "red"
   black     | "黑"
