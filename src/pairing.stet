@@ -334,7 +334,7 @@ fn Search.displace(edit self, edit wiring: Wiring, link: Link) -> Bool {
   true
 }
 
-// The offers with the part's function, with the unused ones first.
+// The offers with the part's function, with the best first.
 pub fn offers_for(wiring: Wiring, part: Size) -> List<Size?> {
   claim every offer in result {
     is_offer_for(wiring.controller, wiring.bike.parts[part], offer)
@@ -342,7 +342,21 @@ pub fn offers_for(wiring: Wiring, part: Size) -> List<Size?> {
 
   function = wiring.bike.parts[part].function else return [none]
   offers = wiring.controller.parts_with(function.name)
-  offers.sorted_by(offer => wiring.is_offer_used(offer)).map(offer => some(offer))
+  ranked = offers.map(offer => (offer_rank(wiring, part, offer), offer))
+  ranked.sorted().map(rank => some(rank.1))
+}
+
+// An unused offer is best, then one whose pairs are measured, and then one that lines up.
+fn offer_rank(wiring: Wiring, part: Size, offer: Size) -> (Bool, Bool, Bool) {
+  pairs = wiring.bike.parts[part].pins.flat_map(wire => {
+    offered_terminals(wiring, wire, offer).map(terminal => (wire, terminal))
+  })
+
+  (
+    wiring.is_offer_used(offer),
+    not pairs.all(((wire, terminal)) => wiring.is_measured(wire, terminal)),
+    not pairs.all(((wire, terminal)) => lines_up(wiring, wire, terminal)),
+  )
 }
 
 // Where a terminal is, from the best place to take one from to the worst.
@@ -359,18 +373,31 @@ pub fn terminals_for(wiring: Wiring, wire: Size, offer: Size?) -> List<Size> {
   candidates = if from.is_common() {
     indexes_where(terminals, to => to.role() == from.role())
   } else {
-    pins_of(wiring, offer).filter(at => terminals[at].role() == from.role())
+    offered_terminals(wiring, wire, offer)
   }
 
   ranked = candidates.map(
     at => (
       Int(source(wiring, wire, at, offer)),
       needs_splice(wiring, wire, at),
+      not wiring.is_measured(wire, at),
+      not lines_up(wiring, wire, at),
       not from.pin.faces(terminals[at].pin),
       at,
     )
   )
-  ranked.sorted().map(rank => rank.3)
+  ranked.sorted().map(rank => rank.5)
+}
+
+// The offer's terminals for the wire's job.
+fn offered_terminals(wiring: Wiring, wire: Size, offer: Size?) -> List<Size> {
+  role = wiring.bike.contacts[wire].role()
+  pins_of(wiring, offer).filter(at => wiring.controller.contacts[at].role() == role)
+}
+
+fn lines_up(wiring: Wiring, wire: Size, terminal: Size) -> Bool {
+  wiring.bike.contacts[wire].pin.faces(wiring.controller.contacts[terminal].pin)
+    and wiring.bike.connector_of(wire).mates_with(wiring.controller.connector_of(terminal)) == true
 }
 
 fn pins_of(wiring: Wiring, offer: Size?) -> [Size] {
@@ -406,10 +433,8 @@ fn Round.allows(self, wiring: Wiring, link: Link) -> Bool {
   if self == :last_resort { return true }
 
   Link { wire, terminal, offer, .. } = link
-  (from, to) = (wiring.bike.contacts[wire].pin, wiring.controller.contacts[terminal].pin)
-  (plug, socket) = (wiring.bike.connector_of(wire), wiring.controller.connector_of(terminal))
   pins_of(wiring, offer).has(terminal)
     and not needs_splice(wiring, wire, terminal)
-    and (not @needs_measured or (from.signal.is_measured() and to.signal.is_measured()))
-    and (not @needs_lined_up or (from.faces(to) and plug.mates_with(socket) == true))
+    and (not @needs_measured or wiring.is_measured(wire, terminal))
+    and (not @needs_lined_up or lines_up(wiring, wire, terminal))
 }

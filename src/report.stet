@@ -95,7 +95,7 @@ fn connections(wiring: Wiring) -> List<Text> {
         + pin_cells(wiring.bike, link.wire)
         + ["->"]
         + pin_cells(wiring.controller, link.terminal)
-      if not wiring.is_measured(link) { row.push("MEASURE FIRST") }
+      if not wiring.is_measured(link.wire, link.terminal) { row.push("MEASURE FIRST") }
       rows.push(row)
     }
   }
@@ -130,7 +130,8 @@ fn PlugWork.of(wiring: Wiring) -> PlugWork {
   var work = PlugWork {}
   for at, plug in bike.connectors {
     needs_measuring = wiring.links.any(link => {
-      bike.contacts[link.wire].pin.connector == at and not wiring.is_measured(link)
+      bike.contacts[link.wire].pin.connector == at
+        and not wiring.is_measured(link.wire, link.terminal)
     })
 
     from = if needs_measuring { "{plug.name} (MEASURE FIRST)" } else { plug.name }

@@ -71,7 +71,10 @@ pub fn Connector.mates_with(self, other: Connector) -> Bool? {
   claim (result == false) == are_misfits(self, other)
 
   if @gender is not none and @gender == other.gender { return false }
-  if words.key(try @plug) != words.key(try other.plug) { return false }
+
+  // The search asks this very often, and keys are slow to make.
+  (first, second) = (try @plug, try other.plug)
+  if first != second and words.key(first) != words.key(second) { return false }
   if @gender is none or other.gender is none { none } else { true }
 }
 

@@ -115,7 +115,7 @@ pub fn judge(wiring: Wiring) -> Verdict {
       controller.contacts,
       contact => contact.is_unidentified(),
     ),
-    unmeasured_links: wiring.links.filter(link => not wiring.is_measured(link)),
+    unmeasured_links: wiring.links.filter(link => not wiring.is_measured(link.wire, link.terminal)),
   }
 }
 

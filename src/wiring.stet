@@ -270,9 +270,9 @@ pub fn Wiring.is_terminal_used(self, terminal: Size) -> Bool {
   @links.any(link => link.terminal == terminal)
 }
 
-// Whether both ends' directions and voltages are known. Until they are, the link is only a
-// proposal.
-pub fn Wiring.is_measured(self, link: Link) -> Bool {
-  @bike.contacts[link.wire].pin.signal.is_measured()
-    and @controller.contacts[link.terminal].pin.signal.is_measured()
+// Whether both pins' directions and voltages are known. Until they are, a link between them is only
+// a proposal.
+pub fn Wiring.is_measured(self, wire: Size, terminal: Size) -> Bool {
+  @bike.contacts[wire].pin.signal.is_measured()
+    and @controller.contacts[terminal].pin.signal.is_measured()
 }
