@@ -39,6 +39,11 @@ test "a color can't be a label, a wire or a function" {
   ) == `2: "red" is only a color, and a color never establishes a match`
 }
 
+test "nor can the usual name of a two-colored wire" {
+  expect mistake_in(",ground,黄绿双色线,common")
+    == `2: "黄绿双色线" is only a color, and a color never establishes a match`
+}
+
 test "a label can't mean two things" {
   expect mistake_in("horn,,,\nhorn,plus,+,\nlamp,,,\nlamp,plus,+,")
     == `5: "+" would mean both horn plus and lamp plus`
