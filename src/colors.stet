@@ -35,6 +35,37 @@ test "a color is recognized however it's written" {
   )
 }
 
+test "any color is recognized in any of the usual phrases" {
+  color = each(
+    "red",
+    "grey",
+    "cyan",
+    "magenta",
+    "beige",
+    "red/black",
+    "红",
+    "黄绿",
+    "天蓝",
+    "大红",
+    "米白",
+    "透明",
+  )
+  phrase = each(
+    "#",
+    "# color",
+    "colour: #",
+    "#-colored wire",
+    "# coloured",
+    "#色的线",
+    "#双色线",
+    "#色电线",
+    "#色導線",
+    "#条",
+  )
+  expect is_only_color(phrase.replace("#", color))
+}
+
 test "a label that also says what the wire does isn't just a color" {
   expect not is_only_color(each("phase yellow", "霍尔黄", "light", "stand", "red 5V", "+", "地线"))
+  expect not is_only_color(each("BK", "蓝牙", "大灯", "天线", "电线", "红外", "colored"))
 }
