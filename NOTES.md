@@ -31,7 +31,8 @@
 ## Other rules
 
 - Labels match whole, ignoring case, spaces and full-width forms. Nothing is guessed from a near miss.
-- A glossary is refused if a label has two meanings, or if a label or a name is only a color.
+- A glossary is refused if a label has two meanings, or if a label or a name is only a color. Colors
+  are known from a list of words, which has no codes of one or two letters, since `BK` may be a brake.
 - A general word such as "signal" is unidentified if its connector has it twice, or if it could belong
   to two of the connector's functions. Common wires are exempt.
 - A function's wires on separate connectors count as one part only if no wire repeats among them.

@@ -5,19 +5,20 @@ import ./words
 // Longer words come before the words that they contain.
 const color_words = """
   black white red green blue yellow orange brown purple violet pink gray grey silver gold tan
-  blk wht grn blu yel ylw org brn pur pnk gry
-  黑 白 红 紅 绿 綠 蓝 藍 兰 黄 黃 橙 橘 棕 褐 咖啡 紫 粉 灰 青 银 銀 金
+  cyan magenta beige blk wht grn blu yel ylw org brn pur pnk gry
+  黑 白 红 紅 绿 綠 蓝 藍 兰 黄 黃 橙 橘 棕 褐 咖啡 紫 粉 灰 青 银 銀 金 米 透明
   """
 
 // These only describe a color, or the wire that has it.
 const filler_words = """
-  light dark striped stripe thick thin wires wire cable lead plug with and
-  色 线 線 浅 淺 深 粗 细 細 条纹 相间 插头
+  light dark striped stripe thick thin wires wire cable lead plug with and color colour
+  色 线 線 浅 淺 深 粗 细 細 条纹 条 相间 插头 天 大 双 雙 的 电 電 导 導
   """
 
 // Whether `label` is only colors, as "red", "Yellow/green wire" and "红色线" are.
 pub fn is_only_color(label: Str) -> Bool {
-  typed = words.key(label)
+  // These end in "red", so they have to go before the colors do.
+  typed = without(words.key(label), "colored coloured")
   rest = without(typed, color_words)
   rest != typed
     and not without(rest, filler_words).chars.any(c => unicode.is_letter(c) or unicode.is_digit(c))
