@@ -12,6 +12,13 @@
 - **Is a spare wire that's labeled `right brake`, on an identified lever's plug, a second lever?** An
   identified lever may have an extra spare wire, but rule 8 counts a lever that a label shows. The
   safer reading is taken, so it's an unmatched lever until it's given another label.
+- **May an optional wire be marked spare, and its function still be wired?** It may not, since a
+  Hall-effect lever is dead without its supply. So a motor's optional temperature wire takes its Hall
+  sensors with it, unless the glossary makes it a function of its own.
+- **Should a plug that needs an adapter also say that its pins are in another order?** Its line says
+  only that the housings don't mate. A straight adapter could be wrong, as the connections show.
+- **Should a name that contains a brake's, such as `right brake 2`, show a lever?** It doesn't, since
+  `brake light` would too. If its labels show no brake either, it can be spare in a complete job.
 
 ## Rules that must always hold
 
@@ -44,6 +51,9 @@
 - Among equals, a measured pair is chosen first, then a plug that lines up, and then the sheets' order.
   A splice, or a common wire from another function's plug, is the last resort.
 - A function doesn't give up its own ground or supply to one that could simply swap with it.
+- A wired function whose wires are shareable also feeds any unused instance on the controller. A
+  shareable common wire goes to each of its functions' sockets.
+- If the controller has a required function twice, only one has to be wired.
 - A pair with an unknown direction or voltage is proposed, and marked MEASURE FIRST, unless what is
   known already rules it out.
 - Two-way pins need equal ranges, and so do outputs that are spliced together. Spliced inputs need a

@@ -41,6 +41,9 @@ Start from [examples/glossary.csv](examples/glossary.csv). Its columns are `func
 A function's name and a general word make a label too, as in `转把信号`. A general word by itself
 takes its function from the connector's name, or from the connector's other labels.
 
+The command knows nothing of currents, and a common wire may go to any terminal of its kind. So give
+the battery's negative a wire of its own, as the example does, and don't call it a common ground.
+
 ## When it's complete
 
 The bicycle has a brake cutoff, and every one is wired. Every other wire is paired or marked spare,
@@ -88,7 +91,7 @@ These are proved of every job that gets a report, taking the files' rows as they
   wire on it is paired, or all its wires are.
 - If a bicycle's connector is named for a cutoff, and has an unknown label or a general word for one
   of that cutoff's wires, then it has a cutoff's wire that's paired. That may be only a common wire,
-  as the first question in NOTES.md says.
+  if all its wires are paired, as the first question in NOTES.md says.
 - Every terminal that's identified as a cutoff's is paired or spare, unless it's for a common or an
   optional wire.
 - No wire is left over unless it's spare, and no pair is unmeasured.
@@ -118,6 +121,9 @@ These are only tested:
 - The reasons, the rest of the report and writing it out. On drawn jobs, a test follows the printed
   steps and compares what would touch with the printed connections.
 - That the command ends, and doesn't crash.
+
+The search can miss a pairing that needs splices, and then calls the job incomplete. For example, it
+doesn't move one lever so that a shareable one can feed a second input.
 
 The command knows only what the sheets say. It can't tell that a throttle's range is too narrow to
 reach full speed, or that a motor's phases need another order, so test the brakes with the wheel off
