@@ -129,6 +129,8 @@ fn indexes_below(count: Size, is_wanted: fn(Size) -> Bool) -> List<Size> {
 }
 
 fn is_fully_wired(wiring: Wiring, at: Size) -> Bool {
+  claim if result { wiring.bike.has_every_wire(wiring.bike.parts[at]) }
+
   part = wiring.bike.parts[at]
   wiring.bike.is_whole(part)
     and part.pins.all(wire => wiring.links.any(link => link.part == at and link.wire == wire))

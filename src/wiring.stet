@@ -239,9 +239,7 @@ pub fn Wiring.with_links(self, links: [Link]) -> Wiring? {
   claim if result is some(other) { other.links == links and other.has_sides_of(self) }
 
   var other = Wiring { bike: @bike, controller: @controller }
-  for at, link in links {
-    invariant other.links == links[..at] and other.has_sides_of(self)
-
+  for link in links {
     if other.connect(link) is not none { return none }
   }
 
