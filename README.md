@@ -74,7 +74,7 @@ These are proved of every job that gets a report, taking the files' rows as they
   ranges are never disjoint, and an output's range is within its input's. Two outputs or two inputs
   are never paired, and nor is a ground with either.
 - A pin goes to more than one other only if it's shareable. Of pins that are joined through any number
-  of splices, no two have disjoint ranges, and no output is known to go beyond another's range.
+  of splices, no two have known ranges that are disjoint, and no output's goes beyond another's.
 - Each instance of a function on the bicycle, such as one lever, is wired whole or not at all. It's
   wired only if it has every wire that the glossary doesn't call optional, and its wires, common ones
   aside, go together to an instance of the same function on the controller. A wire that two instances
@@ -86,9 +86,9 @@ These are proved of every job that gets a report, taking the files' rows as they
 - The bicycle has a brake cutoff. Every wire that's identified as a cutoff's is paired, and so isn't
   spare. That includes any whose label the glossary lists for a cutoff's wire, or only as a
   cutoff's name.
-- Each lever has a wire that's paired with one of a cutoff's own terminals, and not a common one.
-- If a bicycle's connector mentions a cutoff, in its name or in a label, then either a cutoff's own
-  wire on it is paired, or all its wires are.
+- Each lever that's found has a wire that's paired with a cutoff's own terminal, and not a common one.
+- If the glossary gives a cutoff the name of a bicycle's connector, or one of its labels, then either a
+  cutoff's own wire on it is paired, or all its wires are.
 - If a bicycle's connector is named for a cutoff, and has an unknown label or a general word for one
   of that cutoff's wires, then it has a cutoff's wire that's paired. That may be only a common wire,
   if all its wires are paired, as the first question in NOTES.md says.

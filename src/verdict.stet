@@ -39,10 +39,17 @@ pub fn judge(wiring: Wiring) -> Verdict {
   claim if result.is_complete() {
     every part in wiring.bike.parts {
       if is_cutoff(part) {
-        wiring.bike.has_every_wire(part) and every wire in part.pins {
+        every wire in part.pins {
           any link in wiring.links { link.wire == wire }
         }
       }
+    }
+  }
+
+  // No cutoff lacks a wire that it needs.
+  claim if result.is_complete() {
+    every part in wiring.bike.parts {
+      if is_cutoff(part) { wiring.bike.has_every_wire(part) }
     }
   }
 
@@ -93,11 +100,18 @@ pub fn judge(wiring: Wiring) -> Verdict {
   }
 
   (bike, controller) = (wiring.bike, wiring.controller)
+  unwired_brakes = indexes_below(bike.parts.size, at => {
+    bike.parts[at].is_brake() and not is_fully_wired(wiring, at)
+  })
+
+  // Stated here, this is proved without looking at the verdict's other lists.
+  prove every at, part in bike.parts {
+    if is_cutoff(part) { unwired_brakes.has(at) or bike.has_every_wire(part) }
+  }
+
   Verdict {
     lacks_brake: not bike.parts.any(part => part.is_brake()),
-    unwired_brakes: indexes_below(bike.parts.size, at => {
-      bike.parts[at].is_brake() and not is_fully_wired(wiring, at)
-    }),
+    unwired_brakes,
     unused_brake_inputs: indexes_below(controller.parts.size, at => {
       controller.parts[at].is_brake() and not is_fed(wiring, at) and not is_given_up(controller, at)
     }),
