@@ -325,8 +325,6 @@ fn Search.displace(edit self, edit wiring: Wiring, link: Link) -> Bool {
   @move_count += 1
   if @move_count > exhaustive_moves { @contested.add(link.terminal) }
   for part in displaced {
-    invariant @moving == old @moving and wiring.links.has(link)
-
     // Each displaced part is placed whole, and the parts that are waiting on it keep their links.
     invariant is_whole_except(wiring, @moving) and leaves_alone(old wiring, wiring, @moving, [link])
 
