@@ -92,6 +92,32 @@ const lever_glossary = """
 
   """
 
+const bicycle_glossary = """
+  function,wire,labels,kind
+  ,ground,GND|地线,common
+  ,+5V,5V,common
+  ,signal,信号,
+  ,positive,+|正极,
+  ,negative,-|负极,
+  brake,,left brake|right brake|刹车,brake cutoff
+  brake,signal,,
+  brake,ground,,
+  brake,+5V,,optional
+  battery,,电源,required
+  battery,positive,,
+  battery,negative,,
+  throttle,,转把,
+  throttle,+5V,,
+  throttle,signal,,
+  throttle,ground,,
+  headlight,,大灯,
+  headlight,positive,,
+  headlight,negative,,
+  speedometer,,,
+  speedometer,signal,速度信号,
+
+  """
+
 const left_lever = "left brake,SM-2,male,1,signal,,out,0,\nleft brake,,,2,GND,,ground,,\n"
 const brake_input = "刹车,SM-2,female,1,信号,,in,0-5,\n刹车,,,2,地线,,ground,,\n"
 
@@ -112,9 +138,15 @@ fn run_job(wires: Str, terminals: Str, terms: Str = lever_glossary) -> CommandRe
   run_command("b c g")
 }
 
-fn expect_report(wires: Str, terminals: Str, exit_code: u8, stdout: Str) {
+fn expect_report(
+  wires: Str,
+  terminals: Str,
+  exit_code: u8,
+  stdout: Str,
+  terms: Str = lever_glossary,
+) {
   scenarios.run(main, autostart: false, () => {
-    expect run_job(wires, terminals) == CommandResult { exit_code, stdout }
+    expect run_job(wires, terminals, terms) == CommandResult { exit_code, stdout }
   })
 }
 
@@ -273,6 +305,124 @@ test "a lever that only its supply's label shows is unmatched" with scenarios {
     expect result.stdout.contains("Unmatched brake cutoff on the bicycle: brake (J5)\n")
     expect result.stdout.contains("Plugs to leave unconnected\n  J5\n")
   })
+}
+
+test "a brake's plug that lists only a supply is an unmatched lever" with scenarios {
+  plug = "right brake,SM-1,male,1,5V,,in,5,"
+  expect_report(
+    left_lever + plug,
+    brake_input + "aux,SM-1,female,1,5V,,out,5,",
+    1,
+    """
+      Result: INCOMPLETE
+        Unmatched brake cutoff on the bicycle: brake (right brake)
+        Wires left over, and not marked spare: 1
+
+      {left_lever_wired}
+
+      Plugs to leave unconnected
+        right brake
+
+      Features that will be lost
+        brake (right brake), A BRAKE CUTOFF
+          no signal or ground wire was found for this brake
+
+      Bicycle wires left over
+        right brake:1 5V: no signal or ground wire was found for this brake
+
+      Controller terminals left over
+        aux:1 5V: no wire goes to it
+
+      """,
+    bicycle_glossary,
+  )
+}
+
+test "a brake's plug with only a headlight's wires is an unmatched lever too" with scenarios {
+  plug = "right brake,SM-2,male,1,headlight+,,in,48,\nright brake,,,2,headlight-,,ground,,"
+  socket = "大灯,SM-2,female,1,正极,,out,48,\n大灯,,,2,负极,,ground,,"
+  expect_report(
+    left_lever + plug,
+    brake_input + socket,
+    1,
+    """
+      Result: INCOMPLETE
+        Unmatched brake cutoff on the bicycle: brake (right brake)
+
+      Connections (bicycle -> controller)
+        brake      left brake:1 signal       0 V out  ->  刹车:1 信号  0-5 V in
+                   left brake:2 GND          ground   ->  刹车:2 地线  ground
+        headlight  right brake:1 headlight+  48 V in  ->  大灯:1 正极  48 V out
+                   right brake:2 headlight-  ground   ->  大灯:2 负极  ground
+
+      Plugs that fit directly
+        left brake -> 刹车
+        right brake -> 大灯
+
+      Features that will be lost
+        brake (right brake), A BRAKE CUTOFF
+          no signal or ground wire was found for this brake
+
+      """,
+    bicycle_glossary,
+  )
+}
+
+test "a ground on one brake's plug doesn't complete another's lever" with scenarios {
+  plugs = "left brake,SM-1,male,1,signal,,out,0,\nright brake,SM-1,male,1,GND,,ground,,"
+  expect_report(
+    plugs,
+    brake_input,
+    1,
+    """
+      Result: INCOMPLETE
+        Unmatched brake cutoff on the bicycle: brake (left brake); brake (right brake)
+        Unmatched brake cutoff on the controller: brake (刹车)
+        Wires left over, and not marked spare: 2
+
+      Plugs to leave unconnected
+        left brake
+        right brake
+
+      Features that will be lost
+        brake (left brake), A BRAKE CUTOFF
+          no ground wire was found for this brake
+        brake (right brake), A BRAKE CUTOFF
+          no signal wire was found for this brake
+
+      Bicycle wires left over
+        left brake:1 signal: no ground wire was found for this brake
+        right brake:1 GND: no signal wire was found for this brake
+
+      Controller terminals left over
+        刹车:1 信号: the bicycle's brake (left brake) can't be wired
+        刹车:2 地线: the bicycle's brake (left brake) can't be wired
+
+      """,
+    bicycle_glossary,
+  )
+}
+
+test "a lever's ground may be on a plug that isn't named for a brake" with scenarios {
+  plugs = "left brake,SM-1,male,1,signal,,out,0,\nbullet,SM-1,male,1,brake GND,,ground,,"
+  expect_report(
+    plugs,
+    brake_input,
+    0,
+    """
+      Result: complete
+
+      Connections (bicycle -> controller)
+        brake  left brake:1 signal  0 V out  ->  刹车:1 信号  0-5 V in
+               bullet:1 brake GND   ground   ->  刹车:2 地线  ground
+
+      Plugs that need an adapter or a splice
+        left brake -> 刹车: wire it pin by pin, along with bullet
+        bullet -> 刹车: wire it pin by pin, along with left brake
+
+      """,
+    bicycle_glossary,
+  )
 }
 
 test "any other unknown plug may be marked spare" with scenarios {
