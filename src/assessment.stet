@@ -101,6 +101,19 @@ pub fn assess(bike: Sheet, controller: Sheet, glossary: Glossary) -> Assessment 
   // Each lever reaches a terminal that's a brake cutoff's own, and not just a ground or a supply.
   claim if result.verdict.is_complete() { levers_reach_inputs(result.wiring, glossary) }
 
+  // Each connector that's named for a lever has a cutoff's own wire paired, whatever else is on it.
+  claim if result.verdict.is_complete() {
+    every index, connector in bike.connectors {
+      if names_cutoff(connector.name, glossary) {
+        any at, wire in result.wiring.bike.contacts {
+          wire.pin.connector == index
+            and is_cutoff_wire(wire, glossary)
+            and is_paired(result.wiring, at)
+        }
+      }
+    }
+  }
+
   // A connector that's named for a lever has a cutoff's wire paired, though it may have spares too.
   claim if result.verdict.is_complete() {
     every pin in bike.pins {

@@ -525,8 +525,8 @@ const wider_glossary = lever_glossary + """
   """
 
 fn shows_lever(name: PlugName, wires: [Wire]) -> Bool {
-  mentions_brake = name != :other or wires.any(wire => wire.label.hint == :lever_supply)
-  wires.any(wire => match wire.label.hint {
+  mentions_brake = wires.any(wire => wire.label.hint == :lever_supply)
+  name != :other or wires.any(wire => match wire.label.hint {
     :cutoff => true
     :lever_name => mentions_brake or wire.is_spare
     :nothing | :some_signal => mentions_brake
@@ -563,11 +563,17 @@ test "a lever that the sheet shows is wired or called unmatched, whatever is mar
     is_wired = paired.any(hint => hint is :cutoff | :some_signal)
     if not shows_lever(name, wires) {
       is_settled = paired.size == wires.count(wire => not wire.is_spare)
-      if name == :other { expect (result.exit_code == 0) == is_settled }
+      expect (result.exit_code == 0) == is_settled
     } else if not is_wired or wires.has(Wire { label: :lever_name, is_spare: true }) {
       expect result.exit_code == 1
       expect lines[1].starts_with("  Unmatched brake cutoff on the bicycle: ")
         and lines[1].contains(name.cell)
+    }
+
+    // With no signal, a brake's plug lends nothing to the left lever, but its speedometer is wired.
+    if name != :other and not wires.any(wire => wire.label.hint is :cutoff | :some_signal) {
+      in_use = wires.filter(wire => not wire.is_spare).map(wire => wire.label.hint)
+      expect paired == in_use.filter(hint => hint == :other_function)
     }
   })
 }
