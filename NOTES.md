@@ -2,10 +2,6 @@
 
 ## Open questions about the spec
 
-- **Is a connector that's named for a brake a lever, if all its wires are identified, none is spare
-  and none is a cutoff's own?** It's taken not to be one of its own, since a lever can be spread over
-  plugs. So a `right brake` with only a `5V` wire is read as the left lever's supply, and one with only
-  a headlight's wires as a headlight. Either job can be complete, once those wires are all paired.
 - **Is a plug with a `brake 5V` or `brake GND`, but no brake's signal, a lever if it has an unknown or
   a spare wire too?** That wire could be the signal, so the safer reading is taken, and it's an
   unmatched lever. If it only carries another lever's ground, list that pin as a connector of its own.
@@ -34,6 +30,8 @@
 8. The result is never complete while a lever that my sheet shows, by its connector's name or by its
    labels, is unwired, whatever I marked spare. Nor is it if my sheet shows no lever.
 9. An unused brake input on the controller blocks "complete" until it's marked spare.
+10. The result is never complete unless each of the bicycle's connectors that's named for a brake has
+    a cutoff's own wire paired.
 
 ## Other rules
 

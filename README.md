@@ -51,12 +51,16 @@ and every pair is measured on both sides. The controller's brake inputs and requ
 wired or marked spare, and any terminal that the glossary can't explain is spare. So to accept the
 loss of a feature, mark its wires spare. That never works for a brake lever.
 
-A bicycle's connector is an unmatched lever of its own if all of these hold. The command doesn't guess
-which wire is which, so label them.
+A cutoff's own wire is one that isn't common, such as its signal. If none of a bicycle's connector's
+wires is identified as any cutoff's own, it's an unmatched lever in either of these cases. The command
+doesn't guess which wire is which, so label them.
 
-- Its name is a brake cutoff's, or so is a wire on it, such as `brake 5V`.
-- It has a wire that's spare, or whose label is blank, unclear or not in the glossary.
-- Common wires aside, none of its wires is identified as a brake cutoff's.
+- Its name is a brake cutoff's, whatever else is on it.
+- It has a cutoff's common wire, such as `brake 5V`, and also a wire that's spare, or whose label is
+  blank, unclear or not in the glossary.
+
+Another function on that plug is still wired. If a lever is spread over plugs, give the plug without
+the signal a name that isn't a brake's, and a label such as `brake GND`.
 
 A spare wire whose label is only a cutoff's name, such as `right brake`, is an unmatched lever on any
 connector, even one that has an identified lever.
@@ -87,11 +91,8 @@ These are proved of every job that gets a report, taking the files' rows as they
   spare. That includes any whose label the glossary lists for a cutoff's wire, or only as a
   cutoff's name.
 - Each lever that's found has a wire that's paired with a cutoff's own terminal, and not a common one.
-- If the glossary gives a cutoff the name of a bicycle's connector, or one of its labels, then either a
-  cutoff's own wire on it is paired, or all its wires are.
-- If a bicycle's connector is named for a cutoff, and has an unknown label or a general word for one
-  of that cutoff's wires, then it has a cutoff's wire that's paired. That may be only a common wire,
-  if all its wires are paired, as the first question in NOTES.md says.
+- Each of the bicycle's connectors that's named for a cutoff has a cutoff's own wire that's paired.
+- So does any other that has a label that the glossary gives a cutoff, unless all its wires are paired.
 - Every terminal that's identified as a cutoff's is paired or spare, unless it's for a common or an
   optional wire.
 - No wire is left over unless it's spare, and no pair is unmeasured.
@@ -113,7 +114,7 @@ These are only tested:
   same lookup of a label or a name in the glossary as the program does.
 - Which function a general word takes from its connector's other labels, and which instance of a
   function each of its wires is in.
-- That an unidentified lever's common wires are held back.
+- That an unidentified lever's common wires are held back, and its plug's other functions are wired.
 - That the controller's required functions and unknown terminals keep a result from being complete, and
   that a job with nothing open is called complete.
 - Finding a pairing when there is one, which is compared with trying every way on up to five plugs a

@@ -19,17 +19,6 @@ spec fn label_shows_cutoff(pin: Pin, glossary: Glossary) -> Bool {
   term.function is some(name) and is_cutoff(name, glossary)
 }
 
-// The pin's connector is named for a brake cutoff, and its label is unknown or is a general word
-// for one of that cutoff's wires.
-spec fn connector_shows_cutoff(pin: Pin, side: Sheet, glossary: Glossary) -> Bool {
-  connector = side.connectors.get(pin.connector) else return false
-  name = glossary.function_named(connector.name) else return false
-  term = glossary.term(pin.label) else return is_cutoff(name, glossary)
-  is_cutoff(name, glossary)
-    and term.function is none
-    and lists_wire(glossary.functions, name, term.role)
-}
-
 // The connector's name, or the label of one of its pins, is a brake cutoff's.
 spec fn mentions_cutoff(index: Size, side: Sheet, glossary: Glossary) -> Bool {
   (side.connectors.get(index) is some(connector) and names_cutoff(connector.name, glossary))
@@ -114,19 +103,6 @@ pub fn assess(bike: Sheet, controller: Sheet, glossary: Glossary) -> Assessment 
     }
   }
 
-  // A connector that's named for a lever has a cutoff's wire paired, though it may have spares too.
-  claim if result.verdict.is_complete() {
-    every pin in bike.pins {
-      if connector_shows_cutoff(pin, bike, glossary) {
-        any at, wire in result.wiring.bike.contacts {
-          wire.pin.connector == pin.connector
-            and serves_cutoff(wire, glossary)
-            and is_paired(result.wiring, at)
-        }
-      }
-    }
-  }
-
   // Any wire that's left out of a connector that mentions a brake could be the lever's signal,
   // unless that connector has a signal that's paired.
   claim if result.verdict.is_complete() {
@@ -183,30 +159,29 @@ proof fn own_wires_reach_inputs(wiring: Wiring, glossary: Glossary) {
 }
 
 spec fn has_cutoff_wires(side: Harness, rows: Sheet, glossary: Glossary) -> Bool {
-  (every pin in rows.pins {
-    if connector_shows_cutoff(pin, rows, glossary) {
-      any wire in side.contacts {
-        wire.pin.connector == pin.connector and serves_cutoff(wire, glossary)
-      }
-    }
+  (every index, connector in rows.connectors {
+    if names_cutoff(connector.name, glossary) { side.has_cutoff_wire_on(index, glossary) }
   })
     and every pin in rows.pins {
       if mentions_cutoff(pin.connector, rows, glossary) and pin.usage == :spare {
-        any wire in side.contacts {
-          wire.pin.connector == pin.connector and is_cutoff_wire(wire, glossary)
-        }
+        side.has_cutoff_wire_on(pin.connector, glossary)
       }
     }
 }
 
-// An identified wire on a lever's connector is a cutoff's, or else another there has its job. An
-// unknown or spare one would be in a lever, unless the connector has a cutoff's own wire.
+// A brake's connector without a cutoff's own wire would have a lever that isn't whole, or one with
+// a wire that's unknown or spare.
 proof fn connectors_have_cutoff_wires(side: Harness, rows: Sheet, glossary: Glossary) {
   require side.is_reading_of(rows, glossary)
   require every index in 0..side.connectors.size { side.has_its_lever(index, side.parts, glossary) }
+  require every index in 0..side.connectors.size {
+    side.has_its_named_lever(index, side.parts, glossary)
+  }
+
+  require every part in side.parts { harness.has_listed_function(part, glossary) }
   require every part in side.parts {
     if part.is_brake() {
-      every at in part.pins {
+      side.has_every_wire(part) and every at in part.pins {
         side.contacts.get(at) is some(wire)
           and wire.meaning is :known(_)
           and wire.pin.usage != :spare

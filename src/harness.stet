@@ -13,8 +13,8 @@ pub data Contact { pin: Pin, meaning: Meaning }
 
 // One instance of a function, such as the left brake lever, or else a common wire on its own.
 // `pins` are indexes into the harness's contacts. Only an unidentified lever has pins that don't
-// serve its function.
-pub data Part { function: Function?, pins: List<Size> }
+// serve its function. It may even have no pins, so `shown_by` is the connector that shows it.
+pub data Part { function: Function?, pins: List<Size>, shown_by: Size? = none }
 
 pub type Harness {
   pub readonly connectors: List<Connector>,
@@ -73,6 +73,12 @@ pub spec fn Harness.shows_cutoff(self, index: Int, glossary: Glossary) -> Bool {
     }
 }
 
+pub spec fn Harness.has_cutoff_wire_on(self, index: Int, glossary: Glossary) -> Bool {
+  any wire in @contacts {
+    wire.pin.connector == index and is_cutoff_wire(wire, glossary)
+  }
+}
+
 // If the connector shows a brake cutoff, it has a cutoff's own wire, or else each of its unknown or
 // spare wires is in one of the levers among `parts`.
 pub spec fn Harness.has_its_lever(self, index: Int, parts: [Part], glossary: Glossary) -> Bool {
@@ -80,9 +86,22 @@ pub spec fn Harness.has_its_lever(self, index: Int, parts: [Part], glossary: Glo
     if @shows_cutoff(index, glossary)
         and wire.pin.connector == index
         and (wire.meaning is not :known(_) or wire.pin.usage == :spare) {
-      (any other in @contacts {
-        other.pin.connector == index and is_cutoff_wire(other, glossary)
-      }) or is_in_brake(at, parts)
+      @has_cutoff_wire_on(index, glossary) or is_in_brake(at, parts)
+    }
+  }
+}
+
+// If the connector is named for a brake cutoff, it has a cutoff's own wire, or else one of the
+// levers among `parts` has no pin anywhere else.
+pub spec fn Harness.has_its_named_lever(
+  self,
+  index: Int,
+  parts: [Part],
+  glossary: Glossary,
+) -> Bool {
+  if @connectors.get(index) is some(connector) and names_cutoff(connector.name, glossary) {
+    @has_cutoff_wire_on(index, glossary) or any part in parts {
+      part.is_brake() and every at in part.pins { @contacts.get(at)?.pin.connector == index }
     }
   }
 }
@@ -207,6 +226,13 @@ pub fn Harness.new(side: Side, sheet: Sheet, glossary: Glossary) -> Harness {
     every index in 0..result.connectors.size { result.has_its_lever(index, result.parts, glossary) }
   }
 
+  // So does a lever that has no wire of its own.
+  claim if side == :bicycle {
+    every index in 0..result.connectors.size {
+      result.has_its_named_lever(index, result.parts, glossary)
+    }
+  }
+
   claim if side == :bicycle {
     every at, wire in result.contacts {
       if is_spare_lever(wire, glossary) { is_in_brake(at, result.parts) }
@@ -255,8 +281,15 @@ pub fn Harness.new(side: Side, sheet: Sheet, glossary: Glossary) -> Harness {
     }
   }
 
-  harness.parts.sort_by(part => part.pins[0])
+  harness.parts.sort_by(part => first_row(part, contacts))
   harness
+}
+
+// Where the part starts on the sheet. A lever with no pins starts where its connector does.
+fn first_row(part: Part, contacts: [Contact]) -> Size {
+  part.pins.first()
+    else contacts.find_where(contact => contact.pin.connector == part.shown_by)
+    else panic("a connector has a pin")
 }
 
 spec fn is_read_unless(
@@ -355,10 +388,11 @@ fn meaning(term: Term, terms: [Term?], carried: [Text], glossary: Glossary) -> M
   if is_clear { :known(Job { role, is_common, functions }) } else { :unclear }
 }
 
-// The levers on connectors that show a brake cutoff, but not which wire is its own. Each has a wire
-// that's spare or has no job, so it can never be wired.
+// The levers on connectors that show a brake cutoff, but not which wire is its own. None has a
+// cutoff's own wire, so none can ever be wired.
 fn Harness.unidentified_levers(self, glossary: Glossary) -> List<Part> {
   claim every index in 0..@connectors.size { @has_its_lever(index, result, glossary) }
+  claim every index in 0..@connectors.size { @has_its_named_lever(index, result, glossary) }
   claim every at, wire in @contacts {
     if is_spare_lever(wire, glossary) { is_in_brake(at, result) }
   }
@@ -368,6 +402,7 @@ fn Harness.unidentified_levers(self, glossary: Glossary) -> List<Part> {
   var levers = List<Part>()
   for index in 0..@connectors.size {
     invariant every done in 0..index { @has_its_lever(done, levers, glossary) }
+    invariant every done in 0..index { @has_its_named_lever(done, levers, glossary) }
     invariant every at, wire in @contacts {
       if wire.pin.connector < index and is_spare_lever(wire, glossary) { is_in_brake(at, levers) }
     }
@@ -380,6 +415,7 @@ fn Harness.unidentified_levers(self, glossary: Glossary) -> List<Part> {
 
 fn Harness.unidentified_levers_on(self, index: Size, glossary: Glossary) -> List<Part> {
   claim @has_its_lever(index, result, glossary)
+  claim @has_its_named_lever(index, result, glossary)
   claim every at, wire in @contacts {
     if wire.pin.connector == index and is_spare_lever(wire, glossary) { is_in_brake(at, result) }
   }
@@ -399,7 +435,7 @@ fn Harness.unidentified_levers_on(self, index: Size, glossary: Glossary) -> List
 
   function = unidentified_brake(@connectors[index], wires, glossary)
     else return pins.filter_map(at => @spare_lever(at, glossary))
-  [Part { function, pins }]
+  [Part { function, pins, shown_by: index }]
 }
 
 // A spare wire whose label is a brake's name shows a lever, even on another lever's plug.
@@ -433,17 +469,19 @@ fn Contact.may_serve_brake(self, glossary: Glossary) -> Bool {
 // `wires` are those of the connector's that may serve a brake.
 fn unidentified_brake(connector: Connector, wires: [Contact], glossary: Glossary) -> Function? {
   claim if result is some(function) { is_listed_cutoff(function, glossary) }
-  claim if result is none and any wire in wires { wire.could_hide_lever() } {
-    (any wire in wires { is_cutoff_wire(wire, glossary) })
-      or not (names_cutoff(connector.name, glossary)
-        or any wire in wires { serves_cutoff(wire, glossary) })
+  claim if result is none and not any wire in wires { is_cutoff_wire(wire, glossary) } {
+    not names_cutoff(connector.name, glossary)
+      and not ((any wire in wires { wire.could_hide_lever() })
+        and any wire in wires { serves_cutoff(wire, glossary) })
   }
 
   has_own_wire = wires.any(wire => not wire.is_common() and wire.brake_served(glossary) is not none)
-  if has_own_wire or not wires.any(wire => wire.could_hide_lever()) { return none }
+  if has_own_wire { return none }
+  if glossary.brake_named(connector.name) is some(function) { return function }
 
-  glossary.brake_named(connector.name)
-    else wires.filter_map(wire => wire.spare_brake(glossary)).first()
+  // A plug of another name may only carry the ground or the supply of a lever that's elsewhere.
+  if not wires.any(wire => wire.could_hide_lever()) { return none }
+  wires.filter_map(wire => wire.spare_brake(glossary)).first()
     else wires.filter_map(wire => wire.brake_served(glossary)).first()
 }
 
@@ -618,6 +656,7 @@ pub fn Harness.place(self, at: Size) -> Text {
 // Names a part as in "brake (left lever)".
 pub fn Harness.part_name(self, part: Part) -> Text {
   var names = List<Text>()
+  if part.shown_by is some(connector) { names.push(@connectors[connector].name) }
   for at in part.pins { names.push_unique(@connector_of(at).name) }
 
   title =

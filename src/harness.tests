@@ -71,9 +71,18 @@ test "a wire of any brake cutoff's identifies the lever" {
   expect parts_in("刹车,1,高刹\n刹车,2,sw") == ["high brake 刹车:1"]
 }
 
-test "a brake's name adds no lever to a connector whose wires are all identified and in use" {
-  expect parts_in("L,1,brake\n刹车,1,GND") == ["brake L:1 刹车:1"]
-  expect parts_in("刹车,1,speed") == ["speedometer 刹车:1"]
+test "a brake's name is a lever of its own, though the wires are all identified and in use" {
+  rows = "L,1,brake\n刹车,1,{each("GND", "brake GND")}"
+  expect parts_in(rows) == ["brake L:1", "brake 刹车:1"]
+  expect controller_side(rows).parts.map(part => part.pins) == [[0, 1]]
+  expect parts_in("刹车,1,throttle sig\n刹车,2,throttle 5V\n刹车,3,GND")
+    == ["throttle 刹车:1 刹车:2 刹车:3", "brake 刹车:3"]
+}
+
+test "a lever with no pins has its connector's name and place on the sheet" {
+  harness = bike_side("L,1,brake\n刹车,1,speed\nR,1,brake")
+  expect harness.parts.map(part => (harness.part_name(part), part.pins))
+    == [("brake (L)", [0]), ("brake (刹车)", []), ("speedometer (刹车)", [1]), ("brake (R)", [2])]
 }
 
 test "a spare wire shows a lever if a brake's name is its label, or it's on a brake's plug" {

@@ -31,6 +31,11 @@ test "a function may be missing from the controller, or a wire from the function
     == ["no +5V or ground wire was found for this throttle"]
 }
 
+test "another function on a brake's plug has its own reason for being left over" {
+  expect wire_reasons("刹车,1,speed", controller_throttle)
+    == ["the controller's sheet shows no speedometer"]
+}
+
 test "a pin that isn't understood says what's wrong with its label" {
   plug = "X,1,\nX,2,red\nX,3,signal\nX,4,odd,,,spare\nX,5,GND"
   reasons: List<Text> = [
