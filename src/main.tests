@@ -492,6 +492,145 @@ test "a lever's ground doesn't push the battery's off its own terminal" with sce
   })
 }
 
+test "a straight adapter that would reverse the battery is warned of" with scenarios {
+  plug = "battery,XT60,female,1,+,red,out,39-54.6,\nbattery,,,2,-,black,ground,,"
+  socket = "电源,XT90,male,1,负极,黑,ground,,\n电源,,,2,正极,红,in,36-60,"
+  expect_report(
+    left_lever + plug,
+    brake_input + socket,
+    0,
+    """
+      Result: complete
+
+      Connections (bicycle -> controller)
+        brake    left brake:1 signal  0 V out        ->  刹车:1 信号       0-5 V in
+                 left brake:2 GND     ground         ->  刹车:2 地线       ground
+        battery  battery:1 + (red)    39-54.6 V out  ->  电源:2 正极 (红)  36-60 V in
+                 battery:2 - (black)  ground         ->  电源:1 负极 (黑)  ground
+
+      Plugs that fit directly
+        left brake -> 刹车
+
+      Plugs that need an adapter or a splice
+        battery -> 电源: XT60 female doesn't mate with XT90 male
+          a straight adapter would be wrong, so wire it as the connections show
+
+      """,
+    bicycle_glossary,
+  )
+}
+
+const throttle_with_gauge = """
+  throttle,SM-4,male,1,5V,,in,4-5.5,
+  throttle,,,2,signal,,out,0.8-4.2,
+  throttle,,,3,GND,,ground,,
+  throttle,,,4,gauge,,in,36-60,spare
+  """
+
+test "a straight adapter is wrong if an unpaired wire would reach a terminal" with scenarios {
+  socket = """
+    转把,DJ-4,female,1,5V,,out,5,
+    转把,,,2,信号,,in,0-5,
+    转把,,,3,地线,,ground,,
+    转把,,,4,速度信号,,out,0-12,
+    """
+  expect_report(
+    left_lever + throttle_with_gauge,
+    brake_input + socket,
+    0,
+    """
+      Result: complete
+
+      Connections (bicycle -> controller)
+        brake     left brake:1 signal  0 V out        ->  刹车:1 信号  0-5 V in
+                  left brake:2 GND     ground         ->  刹车:2 地线  ground
+        throttle  throttle:1 5V        4-5.5 V in     ->  转把:1 5V    5 V out
+                  throttle:2 signal    0.8-4.2 V out  ->  转把:2 信号  0-5 V in
+                  throttle:3 GND       ground         ->  转把:3 地线  ground
+
+      Plugs that fit directly
+        left brake -> 刹车
+
+      Plugs that need an adapter or a splice
+        throttle -> 转把: SM-4 male doesn't mate with DJ-4 female
+          a straight adapter would be wrong, so wire it as the connections show
+
+      Bicycle wires left over
+        throttle:4 gauge: it's marked spare
+
+      Controller terminals left over
+        转把:4 速度信号: the bicycle's sheet shows no speedometer
+
+      """,
+    bicycle_glossary,
+  )
+}
+
+test "a straight adapter will do if an unpaired wire faces nothing, and 01 is 1" with scenarios {
+  socket = "转把,DJ-3,female,01,5V,,out,5,\n转把,,,02,信号,,in,0-5,\n转把,,,03,地线,,ground,,"
+  expect_report(
+    left_lever + throttle_with_gauge,
+    brake_input + socket,
+    0,
+    """
+      Result: complete
+
+      Connections (bicycle -> controller)
+        brake     left brake:1 signal  0 V out        ->  刹车:1 信号   0-5 V in
+                  left brake:2 GND     ground         ->  刹车:2 地线   ground
+        throttle  throttle:1 5V        4-5.5 V in     ->  转把:01 5V    5 V out
+                  throttle:2 signal    0.8-4.2 V out  ->  转把:02 信号  0-5 V in
+                  throttle:3 GND       ground         ->  转把:03 地线  ground
+
+      Plugs that fit directly
+        left brake -> 刹车
+
+      Plugs that need an adapter or a splice
+        throttle -> 转把: SM-4 male doesn't mate with DJ-3 female
+
+      Bicycle wires left over
+        throttle:4 gauge: it's marked spare
+
+      """,
+    bicycle_glossary,
+  )
+}
+
+test "a straight adapter is wrong for a combined plug whose lever is wired alone" with scenarios {
+  plug = """
+    main,J-4,male,1,throttle 5V,,in,4-5.5,spare
+    main,,,2,GND,,ground,,
+    main,,,3,throttle signal,,out,0.8-4.2,spare
+    main,,,4,brake signal,,out,0,
+    """
+  expect_report(
+    plug,
+    brake_input,
+    0,
+    """
+      Result: complete
+
+      Connections (bicycle -> controller)
+        brake  main:2 GND           ground   ->  刹车:2 地线  ground
+               main:4 brake signal  0 V out  ->  刹车:1 信号  0-5 V in
+
+      Plugs that need an adapter or a splice
+        main -> 刹车: J-4 male doesn't mate with SM-2 female
+          a straight adapter would be wrong, so wire it as the connections show
+
+      Features that will be lost
+        throttle (main)
+          the controller's sheet shows no throttle
+
+      Bicycle wires left over
+        main:1 throttle 5V: it's marked spare
+        main:3 throttle signal: it's marked spare
+
+      """,
+    bicycle_glossary,
+  )
+}
+
 // What a wire's label says to someone who reads the sheet.
 type Hint = nothing | some_signal | cutoff | lever_name | lever_supply | common | other_function
 
