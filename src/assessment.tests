@@ -113,6 +113,17 @@ fn Bench.connections(self) -> Set<(Text, Text)> {
 // A plug that's to be pushed in, with the positions of the wires that its steps leave in it.
 data Pushed { plug: Text, socket: Socket, positions: Map<Text, Int> }
 
+fn Bench.as_it_is(self, plug: Str, socket: Str) -> Pushed {
+  Pushed {
+    plug,
+    socket: Socket.from_name(socket) else panic("it's a socket"),
+    positions: Map.of(
+      @wires.filter(row => row.connector == plug),
+      row => (row.place, row.position),
+    ),
+  }
+}
+
 fn Bench.follow(self, heading: Str) -> List<Pushed> {
   var plugs = List<Pushed>()
   for line in @section(heading) {
@@ -121,14 +132,7 @@ fn Bench.follow(self, heading: Str) -> List<Pushed> {
         expect plugs[plugs.size - 1].positions.swap_remove(place) is not none
       ["move", place, .., position] =>
         plugs[plugs.size - 1].positions[place] = position.to_int() else panic("it's a number")
-      [plug, "->", socket] => plugs.push(Pushed {
-        plug,
-        socket: Socket.from_name(socket) else panic("it's a socket"),
-        positions: Map.of(
-          @wires.filter(row => row.connector == plug),
-          row => (row.place, row.position),
-        ),
-      })
+      [plug, "->", socket] => plugs.push(@as_it_is(plug, socket))
       else => panic("the line is a plug or a step")
     }
   }
@@ -136,7 +140,7 @@ fn Bench.follow(self, heading: Str) -> List<Pushed> {
   plugs
 }
 
-fn Bench.expect_just_its_connections(self, pushed: Pushed) {
+fn Bench.makes_just_its_connections(self, pushed: Pushed) -> Bool {
   var made = Set<(Text, Text)>()
   for wire, position in pushed.positions {
     for terminal in @terminals {
@@ -151,8 +155,7 @@ fn Bench.expect_just_its_connections(self, pushed: Pushed) {
     ((wire, terminal)) => wire.cut(':').0 == pushed.plug
       or terminal.cut(':').0 == pushed.socket.name
   )
-  expect made == listed
-  expect Set.of(pushed.positions.values()).size == pushed.positions.size
+  made == listed
 }
 
 test "following the printed steps and pushing a plug in makes just the printed connections" (
@@ -166,7 +169,25 @@ test "following the printed steps and pushing a plug in makes just the printed c
   ] {
     for pushed in bench.follow(heading) {
       expect pushed.socket.mates == mates
-      bench.expect_just_its_connections(pushed)
+      expect bench.makes_just_its_connections(pushed)
+      expect Set.of(pushed.positions.values()).size == pushed.positions.size
+    }
+  }
+}
+
+test "a straight adapter is warned of just if it wouldn't make the printed connections" (
+  fittings: Fittings,
+) {
+  bench = Bench(fittings)
+  lines = bench.section("Plugs that need an adapter")
+  for at, line in lines {
+    is_warned = lines.get(at + 1) is some(["a", "straight", "adapter", ..])
+    if line is [plug, "->", socket, ..] and line.has("mate") {
+      adapted = bench.as_it_is(plug, socket.trim_suffix(":"))
+      expect adapted.socket.mates == false
+      expect is_warned != bench.makes_just_its_connections(adapted)
+    } else {
+      expect not is_warned
     }
   }
 }
