@@ -11,8 +11,9 @@
 - **May an optional wire be marked spare, and its function still be wired?** It may not, since a
   Hall-effect lever is dead without its supply. So a motor's optional temperature wire takes its Hall
   sensors with it, unless the glossary makes it a function of its own.
-- **Should a plug that needs an adapter also say that its pins are in another order?** Its line says
-  only that the housings don't mate. A straight adapter could be wrong, as the connections show.
+- **Should a plug that's wired pin by pin get the warning about a straight adapter, if its housing
+  doesn't mate either?** It doesn't, since it has no "doesn't mate with" line, and the ticket's case 4
+  shows none. Its own line already says to wire it pin by pin. So rule 11 leaves those plugs out.
 - **Should a name that contains a brake's, such as `right brake 2`, show a lever?** It doesn't, since
   `brake light` would too. If its labels show no brake either, it can be spare in a complete job.
 
@@ -32,6 +33,8 @@
 9. An unused brake input on the controller blocks "complete" until it's marked spare.
 10. The result is never complete unless each of the bicycle's connectors that's named for a brake has
     a cutoff's own wire paired.
+11. A plug whose housing doesn't mate goes without the warning only if a straight adapter makes its
+    listed connections and no others.
 
 ## Other rules
 

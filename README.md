@@ -68,6 +68,16 @@ connector, even one that has an identified lever.
 If neither a connector's name nor its labels show a brake, the command can't know that it's one, and
 lets you mark it spare. Names have to match the glossary's whole, so `right brake 2` shows nothing.
 
+## Adapters
+
+A straight adapter joins each position to the same position. If a plug's line says that it doesn't mate
+with its socket, and such an adapter would make anything but that plug's listed connections, the next
+line warns of it. That includes an unpaired wire that would reach a terminal, but not one that would
+face nothing. The warning doesn't change the result.
+
+    battery -> 电源: XT60 female doesn't mate with XT90 male
+      a straight adapter would be wrong, so wire it as the connections show
+
 ## What's proved, and what's only tested
 
 These are proved of every job that gets a report, taking the files' rows as they were read.
@@ -105,6 +115,9 @@ These are proved of every job that gets a report, taking the files' rows as they
 - Following its steps, if it has any, and pushing it in makes all of its listed connections and no
   others. The steps never leave two wires in one position. That holds for a plug to compare by eye too.
   Pins are taken to touch if their positions are the same word or number, as `03` and `3` are.
+- Unless it's wired pin by pin, a plug that's known not to mate is given an adapter. A straight one is
+  judged to do if and only if it makes all of the plug's listed connections and no others. Printing the
+  warning is only tested.
 - A plug is left unconnected only if it has no pair. It's wired pin by pin only if it isn't paired one
   to one with a socket of its own.
 
@@ -120,7 +133,7 @@ These are only tested:
 - Finding a pairing when there is one, which is compared with trying every way on up to five plugs a
   side, choosing among several, and that colors don't change the choice.
 - The reasons, the rest of the report and writing it out. On drawn jobs, a test follows the printed
-  steps and compares what would touch with the printed connections.
+  steps, or fits a straight adapter, and compares what would touch with the printed connections.
 - That the command ends, and doesn't crash.
 
 The search can miss a pairing that needs splices, and then calls the job incomplete. For example, it

@@ -1,6 +1,6 @@
 // Says what has to be done to each of the bicycle's plugs. A plug is one of the bicycle's
 // connectors, and a socket is one of the controller's.
-import ./sheet { are_mates, is_same_position }
+import ./sheet { are_mates, are_misfits, is_same_position }
 import ./wiring { Wiring }
 
 // A wire that has to move to the position that faces this terminal.
@@ -9,12 +9,13 @@ pub data Move { wire: Size, terminal: Size }
 // `removals` are unpaired wires that would touch a terminal if they stayed in the plug.
 pub data Repinning { moves: List<Move>, removals: List<Size> }
 
+// `is_straight` says whether an adapter that joins each position to the same one would do.
 pub type Fit =
   | unused
   | direct(socket: Size)
   | repin(socket: Size, Repinning)
   | unknown_housing(socket: Size, Repinning)
-  | other_housing(socket: Size)
+  | other_housing(socket: Size, is_straight: Bool)
   | spliced(sockets: List<Size>, other_plugs: List<Size>)
 
 const no_steps = Repinning { moves: [], removals: [] }
@@ -81,6 +82,16 @@ pub fn fit(wiring: Wiring, plug: Size) -> Fit {
     makes_just_its_links(wiring, plug, socket, steps) and can_be_done(wiring, plug, steps)
   }
 
+  // A straight adapter is said to do just if it makes the plug's links and no others. Housings that
+  // are known not to mate are never left to be compared by eye.
+  claim if result is :other_housing(socket, is_straight) {
+    is_straight == makes_just_its_links(wiring, plug, socket, no_steps)
+  }
+
+  claim if result is :unknown_housing(socket, _) {
+    not are_misfits(wiring.bike.connectors[plug], wiring.controller.connectors[socket])
+  }
+
   // A plug is left out only if it has no pair, and spliced only if repinning couldn't do.
   claim (result is :unused)
     == every link in wiring.links { wiring.bike.contacts[link.wire].pin.connector != plug }
@@ -116,10 +127,11 @@ pub fn fit(wiring: Wiring, plug: Size) -> Fit {
     return :spliced(sockets, Set.of(others).keys().sorted())
   }
 
+  steps = repinning(wiring, plug, socket)
   match mates {
-    some(true) => :repin(socket, repinning(wiring, plug, socket))
-    some(false) => :other_housing(socket)
-    none => :unknown_housing(socket, repinning(wiring, plug, socket))
+    some(true) => :repin(socket, steps)
+    some(false) => :other_housing(socket, steps == no_steps)
+    none => :unknown_housing(socket, steps)
   }
 }
 
@@ -170,6 +182,7 @@ fn repinning(wiring: Wiring, plug: Size, socket: Size) -> Repinning {
   proved require is_one_to_one(wiring, plug, socket)
   claim makes_just_its_links(wiring, plug, socket, result)
   claim can_be_done(wiring, plug, result)
+  claim if makes_just_its_links(wiring, plug, socket, no_steps) { result == no_steps }
 
   terminals = wiring.controller.contacts[..]
   var moves = List<Move>(), removals = List<Size>()

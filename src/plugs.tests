@@ -30,7 +30,13 @@ test "wires in another order have to move" {
 
 test "another housing, or the same gender, doesn't fit" {
   expect first_fit(lever, brake("A", "in", "0-5", each(",JST-3,f", ",SM-3,m", ",,m", ",JST-3")))
-    == :other_housing(0)
+    == :other_housing(0, true)
+}
+
+test "a straight adapter won't do if wires are in another order, or one would have to come out" {
+  expect first_fit(lever, "A,1,GND,ground,,,JST-3,f\nA,2,brake,in,0-5") == :other_housing(0, false)
+  expect first_fit(lever + "L,03,speed,in,0-5", input.replace("sm", "JST") + "A,3,B+,out,48")
+    == :other_housing(0, false)
 }
 
 test "a housing that isn't described is never said to fit" {

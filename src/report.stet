@@ -146,9 +146,14 @@ fn PlugWork.of(wiring: Wiring) -> PlugWork {
         work.compare += ["{from} -> {controller.connectors[socket].name}"][..]
           + steps(wiring, changes)
       }
-      :other_housing(socket) => {
+      :other_housing(socket, is_straight) => {
         to = controller.connectors[socket]
         work.rebuild.push("{from} -> {to.name}: {plug.housing()} doesn't mate with {to.housing()}")
+        if not is_straight {
+          work.rebuild.push(
+            "  a straight adapter would be wrong, so wire it as the connections show"
+          )
+        }
       }
       :spliced(sockets, others) => {
         var line = "{from} -> {connector_names(controller, sockets)}: wire it pin by pin"
