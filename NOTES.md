@@ -2,20 +2,9 @@
 
 ## Open questions about the spec
 
-- **Is a plug with a `brake 5V` or `brake GND`, but no brake's signal, a lever if it has an unknown or
-  a spare wire too?** That wire could be the signal, so the safer reading is taken, and it's an
-  unmatched lever. If it only carries another lever's ground, list that pin as a connector of its own.
-- **Is a spare wire that's labeled `right brake`, on an identified lever's plug, a second lever?** An
-  identified lever may have an extra spare wire, but rule 8 counts a lever that a label shows. The
-  safer reading is taken, so it's an unmatched lever until it's given another label.
-- **May an optional wire be marked spare, and its function still be wired?** It may not, since a
-  Hall-effect lever is dead without its supply. So a motor's optional temperature wire takes its Hall
-  sensors with it, unless the glossary makes it a function of its own.
 - **Should a plug that's wired pin by pin get the warning about a straight adapter, if its housing
   doesn't mate either?** It doesn't, since it has no "doesn't mate with" line, and the ticket's case 4
   shows none. Its own line already says to wire it pin by pin. So rule 11 leaves those plugs out.
-- **Should a name that contains a brake's, such as `right brake 2`, show a lever?** It doesn't, since
-  `brake light` would too. If its labels show no brake either, it can be spare in a complete job.
 
 ## Rules that must always hold
 

@@ -51,6 +51,14 @@ and every pair is measured on both sides. The controller's brake inputs and requ
 wired or marked spare, and any terminal that the glossary can't explain is spare. So to accept the
 loss of a feature, mark its wires spare. That never works for a brake lever.
 
+A spare wire loses its function even if it's optional, since a Hall-effect lever is dead without its
+supply. There are two ways around that:
+
+- On a plug that a throttle shares with a switch lever, label the supply `throttle 5V` and not `5V`, so
+  that the lever doesn't need it.
+- Give a motor's temperature wire a function of its own in the glossary, so that the Hall sensors don't
+  need it.
+
 A cutoff's own wire is one that isn't common, such as its signal. If none of a bicycle's connector's
 wires is identified as any cutoff's own, it's an unmatched lever in either of these cases. The command
 doesn't guess which wire is which, so label them.

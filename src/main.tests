@@ -476,6 +476,20 @@ test "a lever isn't matched with another function's input, even if signals are c
   })
 }
 
+test "a spare temperature wire loses the Hall sensors, unless it's a function of its own"
+    with scenarios {
+  sensors = lever_glossary + "hall,,,\nhall,signal,,\n"
+  wires = left_lever + "hall,,,1,signal,,out,0-5,\nhall,,,2,T,,out,0-5,spare"
+  terminals = brake_input + "hall,,,1,signal,,in,0-5,"
+  scenarios.run(main, autostart: false, () => {
+    together = run_job(wires, terminals, sensors + "hall,temperature,T,optional")
+    expect together.exit_code == 1
+    expect together.stdout.contains("Not wired, and not marked spare: hall\n")
+    expect run_job(wires, terminals, sensors + "temperature,,,\ntemperature,signal,T,").exit_code
+      == 0
+  })
+}
+
 test "a lever's ground doesn't push the battery's off its own terminal" with scenarios {
   terms = glossary_text.replace("battery,negative,", "battery,ground,")
   wires = "battery,XT60,f,1,B+,,out,48,\nbattery,,,2,B-,,ground,,\nreverse,,,1,sig,,out,0,spare"

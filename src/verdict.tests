@@ -37,6 +37,23 @@ test "a lever is matched without the input's optional supply" {
   expect is_complete(lever, input + "A,3,5V,out,5")
 }
 
+test "a spare supply loses a lever that it serves, but not one that only shares its plug" {
+  throttle = "L,3,throttle signal,out,1-4,spare\n"
+  expect verdict_on(lever + throttle + "L,4,5V,in,5,spare", input).unwired_brakes == [0]
+  expect is_complete(lever + throttle + "L,4,throttle 5V,in,5,spare", input)
+}
+
+test "a plug with a lever's ground is a lever itself once it has a spare or unknown wire" {
+  spread = "L,1,brake,out,0-5\nX,1,brake GND,ground\n"
+  expect is_complete(spread, input)
+  extra = each("X,2,mystery", "X,2,mystery,,,spare", "X,2,speed,in,0-5,spare")
+  expect verdict_on(spread + extra, input).unwired_brakes == [0, 1]
+}
+
+test "a name that only contains a brake's shows no lever" {
+  expect is_complete(lever + "right brake 2,1,,,,spare", input)
+}
+
 test "a lost feature, or an unknown pin, has to be marked spare" {
   row = each("X,1,speed,in,0-5", "X,1,mystery,,")
   expect not is_complete(lever + row, input) and is_complete("{lever}{row},spare", input)
