@@ -1,6 +1,6 @@
 // Takes a job from its sheets to its verdict. The claims here speak of the sheets' rows and not of
 // parts, so a slip in gathering the pins into parts can't hide a brake from them.
-import ./glossary { Function, Glossary, Term, lists_wire }
+import ./glossary { Function, Glossary }
 import ./harness { Contact, Harness, is_cutoff, is_cutoff_wire, names_cutoff, serves_cutoff }
 import ./pairing
 import ./sheet { Pin, Sheet }
