@@ -5,6 +5,9 @@
 - **Should a plug that's wired pin by pin get the warning about a straight adapter, if its housing
   doesn't mate either?** It doesn't, since it has no "doesn't mate with" line, and the ticket's case 4
   shows none. Its own line already says to wire it pin by pin. So rule 11 leaves those plugs out.
+- **May one lever be spread over two plugs that are both named for a brake?** It may, if the glossary
+  gives the cutoff two wires of its own and each plug lists a different one. Each plug then has an own
+  wire paired, as rule 10 asks, so the job can be complete, though they could be halves of two levers.
 
 ## Rules that must always hold
 
