@@ -401,7 +401,6 @@ fn Harness.unidentified_levers(self, glossary: Glossary) -> List<Part> {
 
   var levers = List<Part>()
   for index in 0..@connectors.size {
-    invariant every done in 0..index { @has_its_lever(done, levers, glossary) }
     invariant every done in 0..index { @has_its_named_lever(done, levers, glossary) }
     invariant every at, wire in @contacts {
       if wire.pin.connector < index and is_spare_lever(wire, glossary) { is_in_brake(at, levers) }
