@@ -123,9 +123,9 @@ These are proved of every job that gets a report, taking the files' rows as they
 - Following its steps, if it has any, and pushing it in makes all of its listed connections and no
   others. The steps never leave two wires in one position. That holds for a plug to compare by eye too.
   Pins are taken to touch if their positions are the same word or number, as `03` and `3` are.
-- Unless it's wired pin by pin, a plug that's known not to mate is given an adapter. A straight one is
-  judged to do if and only if it makes all of the plug's listed connections and no others. Printing the
-  warning is only tested.
+- A plug that's known not to mate with its socket needs an adapter, unless it's wired pin by pin. A
+  straight one is accepted if and only if it makes all of the plug's listed connections and no others.
+  Printing the warning is only tested.
 - A plug is left unconnected only if it has no pair. It's wired pin by pin only if it isn't paired one
   to one with a socket of its own.
 
