@@ -2,18 +2,19 @@
 
 ## Open questions about the spec
 
-- **Should a plug that's wired pin by pin get the warning about a straight adapter, if its housing
-  doesn't mate either?** It doesn't, since it has no "doesn't mate with" line, and the ticket's case 4
-  shows none. Its own line already says to wire it pin by pin. So rule 11 leaves those plugs out.
-- **May one lever be spread over two plugs that are both named for a brake?** It may, if the glossary
-  gives the cutoff two wires of its own and each plug lists a different one. Each plug then has an own
-  wire paired, as rule 10 asks, so the job can be complete, though they could be halves of two levers.
+- **May a converter share an output with a pin whose voltage isn't measured?** It may, since the ticket
+  asks only that the converter's own two pins are measured. That other pair is marked MEASURE FIRST, so
+  the job isn't complete, and rule 12 is applied to the pin once its range is known.
+- **Which socket does a function get, if converters could wire it to several?** The one that takes the
+  fewest converters, and then the usual choice among equals. The file's order only chooses the
+  converter for that socket.
 
 ## Rules that must always hold
 
 1. Two pins are paired only if the glossary says that they do the same job. A color never decides.
-2. Pins with incompatible voltage ranges or directions are never paired. An output's range has to lie
-   within its input's, so 0-12 V is never paired with an input for 0-5 V, or joined to one by splices.
+2. Pins with incompatible directions are never paired, and pins with incompatible voltage ranges only
+   through a converter. An output's range has to lie within its input's, so 0-12 V is never paired
+   directly with an input for 0-5 V, or joined to one by splices.
 3. No pin is used twice unless I declared it shareable.
 4. The result is never called complete while a brake cutoff is unmatched, or while anything still
    needs measuring.
@@ -24,9 +25,14 @@
    labels, is unwired, whatever I marked spare. Nor is it if my sheet shows no lever.
 9. An unused brake input on the controller blocks "complete" until it's marked spare.
 10. The result is never complete unless each of the bicycle's connectors that's named for a brake has
-    a cutoff's own wire paired.
+    a cutoff's own wire paired. Two such connectors are never one lever.
 11. A plug whose housing doesn't mate goes without the warning only if a straight adapter makes its
-    listed connections and no others.
+    listed connections and no others, or if it's wired pin by pin.
+12. A converter never gets a voltage that it doesn't accept, and never gives one beyond the range of a
+    pin that it reaches. The pin that it feeds takes nothing else.
+13. I'm never told to fit more converters than I have, or one in a brake cutoff's wire.
+14. A plug with a converted wire is never said to fit, even after repinning, and always has its warning.
+15. Every pair that's made without converters stays as it is with them.
 
 ## Other rules
 
@@ -57,3 +63,9 @@
 - A pin's position is compared as a number if it's all digits, so `03` is `3`, and else as a label is.
 - A plug whose type or gender isn't given is never said to fit, but doesn't make a result incomplete.
 - Voltages are exact to a millivolt. An unknown column, or a cell that can't be read, refuses the file.
+- Converters' names are compared as labels are. A file with headings and no rows is an empty drawer.
+- A converter's input is spliced as any input is. So it has to accept the whole range of a two-way pin,
+  or one of unknown direction, that shares its output.
+- A pair that two instances of a function share has one converter, and one line in "Converters to fit".
+- A converter is never fitted just to feed a further instance on the controller.
+- A wire that can't share a pin because a converter feeds it gets the reason of any unsafe splice.
