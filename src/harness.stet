@@ -243,6 +243,7 @@ pub fn Harness.new(side: Side, sheet: Sheet, glossary: Glossary) -> Harness {
   var harness = Harness { connectors: sheet.connectors, contacts, parts: [] }
   if side == :bicycle { harness.parts = harness.unidentified_levers(glossary) }
   in_levers = Set.of(harness.parts.flat_map(lever => lever.pins))
+  brake_plugs = indexes_where(sheet.connectors, plug => glossary.brake_named(plug.name) is not none)
   for name, function in glossary.functions {
     invariant harness.contacts == contacts
     invariant every part in harness.parts { has_listed_function(part, glossary) }
@@ -272,7 +273,8 @@ pub fn Harness.new(side: Side, sheet: Sheet, glossary: Glossary) -> Harness {
 
     // An unidentified lever's ground may serve a throttle on its plug, but never another lever.
     if glossary.is_brake(name) { serving.retain(at => not in_levers.has(at)) }
-    harness.parts += harness.parts_of(function, serving)
+    lever_plugs = if side == :bicycle and glossary.is_brake(name) { brake_plugs } else { [] }
+    harness.parts += harness.parts_of(function, serving, lever_plugs)
   }
 
   for at, contact in contacts {
@@ -491,8 +493,8 @@ spec fn Harness.has_role_in(self, at: Size, function: Function) -> Bool {
 }
 
 // Pieces on different connectors make one part if no role repeats among them, as with a motor's
-// three bullet connectors.
-fn Harness.parts_of(self, function: Function, serving: [Size]) -> List<Part> {
+// three bullet connectors. But no part is on two of the connectors in `apart`.
+fn Harness.parts_of(self, function: Function, serving: [Size], apart: [Size]) -> List<Part> {
   claim every part in result { part.function == function and @repeats_no_wire(part.pins) }
   claim every at in serving {
     if @has_role_in(at, function) { is_in_part(at, result) }
@@ -510,8 +512,8 @@ fn Harness.parts_of(self, function: Function, serving: [Size]) -> List<Part> {
     pieces += @pieces_on_connector(function, pins)
   }
 
-  if @joined(pieces) is some(part) { return [part] }
-  partial = @joined(pieces.filter(piece => not @is_whole(piece))) else return pieces
+  if @joined(pieces, apart) is some(part) { return [part] }
+  partial = @joined(pieces.filter(piece => not @is_whole(piece)), apart) else return pieces
   pieces.filter(piece => @is_whole(piece)) + [partial]
 }
 
@@ -576,7 +578,7 @@ fn Harness.piece_pins(self, by_role: [List<Size>], common: [Size], repeat: Size)
   (by_role.map(same => same[min(repeat, same.size - 1)]) + common).sorted()
 }
 
-fn Harness.joined(self, pieces: [Part]) -> Part? {
+fn Harness.joined(self, pieces: [Part], apart: [Size]) -> Part? {
   claim if result is some(part) {
     part.function == pieces[0].function and every piece in pieces {
       every at in piece.pins { part.pins.has(at) }
@@ -587,6 +589,9 @@ fn Harness.joined(self, pieces: [Part]) -> Part? {
 
   first = try pieces.first()
   pins = pieces.flat_map(piece => piece.pins).sorted()
+  plugs = pins.map(at => @contacts[at].pin.connector).filter(plug => apart.has(plug))
+  if plugs.any(plug => plug != plugs[0]) { return none }
+
   roles = Set.of(pins.filter_map(at => @contacts[at].role()))
   if roles.size == pins.size { Part { function: first.function, pins } } else { none }
 }

@@ -43,6 +43,19 @@ test "a function can be spread over connectors, if there's only one way to gathe
   expect parts_in("P,1,B+\nN,1,B-\nX,1,B+") == ["battery P:1", "battery N:1", "battery X:1"]
 }
 
+test "two of the bicycle's connectors that are named for brakes are never one lever" {
+  terms = glossary.parse(samples.glossary_text + "brake,return,,\n")
+  other = each("right brake", "high brake", "J5")
+  rows = sheet.parse(samples.headings + "left brake,1,brake\n{other},1,brake return")
+  expect Harness(:bicycle, rows, terms).parts.size == if other == "J5" { 1 } else { 2 }
+  expect Harness(:controller, rows, terms).parts.size == 1
+}
+
+test "another function may still be spread over two brakes' plugs" {
+  expect parts_in("left brake,1,brake\nleft brake,2,大灯+\n右刹车,1,brake\n右刹车,2,大灯-")
+    == ["brake left brake:1", "headlight left brake:2 右刹车:2", "brake 右刹车:1"]
+}
+
 test "a part is whole without its optional wires, but not without the others" {
   harness = bike_side("L,1,brake\nL,2,GND\nT,1,throttle signal")
   expect harness.parts.map(part => harness.missing_roles(part)) == [[], ["+5V", "ground"]]

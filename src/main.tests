@@ -403,6 +403,45 @@ test "a ground on one brake's plug doesn't complete another's lever" with scenar
   )
 }
 
+test "two brakes' plugs that each have half a lever stay apart" with scenarios {
+  expect_report(
+    "left brake,SM-2,male,1,brake feed,,in,0-12,\nright brake,SM-2,male,2,brake return,,out,0-12,",
+    "cutoff,SM-2,female,1,brake feed,,out,12,\ncutoff,,,2,brake return,,in,0-12,",
+    1,
+    """
+      Result: INCOMPLETE
+        Unmatched brake cutoff on the bicycle: brake (left brake); brake (right brake)
+        Unmatched brake cutoff on the controller: brake (cutoff)
+        Wires left over, and not marked spare: 2
+
+      Plugs to leave unconnected
+        left brake
+        right brake
+
+      Features that will be lost
+        brake (left brake), A BRAKE CUTOFF
+          no return wire was found for this brake
+        brake (right brake), A BRAKE CUTOFF
+          no feed wire was found for this brake
+
+      Bicycle wires left over
+        left brake:1 brake feed: no return wire was found for this brake
+        right brake:2 brake return: no feed wire was found for this brake
+
+      Controller terminals left over
+        cutoff:1 brake feed: the bicycle's brake (left brake) can't be wired
+        cutoff:2 brake return: the bicycle's brake (left brake) can't be wired
+
+      """,
+    """
+      function,wire,labels,kind
+      brake,,left brake|right brake,brake cutoff
+      brake,feed,,
+      brake,return,,
+      """,
+  )
+}
+
 test "a lever's ground may be on a plug that isn't named for a brake" with scenarios {
   plugs = "left brake,SM-1,male,1,signal,,out,0,\nbullet,SM-1,male,1,brake GND,,ground,,"
   expect_report(
