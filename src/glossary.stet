@@ -116,7 +116,7 @@ fn read_entries(text: Str) -> List<Entry> {
   entries
 }
 
-fn split_labels(cell: Str) -> List<Text> {
+pub fn split_labels(cell: Str) -> List<Text> {
   labels = unicode.split_where(cell, c => c is '|' | '｜' | '、').map(unicode.trim)
   labels.filter(label => not label.is_empty()).map(label => copy label)
 }

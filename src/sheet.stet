@@ -195,10 +195,7 @@ fn parse_signal(direction_text: Str, volts_text: Str) -> Signal {
     return Signal { direction, volts: if direction == :ground { zero } else { none } }
   }
 
-  volts = parse_range(volts_text) else fail BadRow {
-    message: "the voltage \"{volts_text}\" isn't a number, or a range from low to high as in 0.8-4.2",
-  }
-
+  volts = parse_range(volts_text) else fail BadRow { message: bad_voltage(volts_text) }
   if direction == :ground and volts != zero {
     fail BadRow { message: "a ground is at 0 V, not {volts.text()}" }
   }
@@ -206,8 +203,12 @@ fn parse_signal(direction_text: Str, volts_text: Str) -> Signal {
   Signal { direction, volts }
 }
 
+pub fn bad_voltage(text: Str) -> Text {
+  "the voltage \"{text}\" isn't a number, or a range from low to high as in 0.8-4.2"
+}
+
 // Reads "5", "5V", "0.8-4.2", "0.8V~4.2V" or "-5..5".
-fn parse_range(text: Str) -> Range? {
+pub fn parse_range(text: Str) -> Range? {
   plain = unicode.nfkc(text)
   (low_text, high_text) = cut_range(plain)
   (low, high) = (try parse_volts(low_text), try parse_volts(high_text))
