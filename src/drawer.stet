@@ -3,11 +3,22 @@ import unicode
 import ./glossary { Glossary, Term, split_labels }
 import ./grid { Column, Mistake, Row }
 import ./sheet
-import ./signal { Range }
+import ./signal { Range, Signal }
 import ./words
 
 // `count` is how many of this kind there are.
 pub data Converter { name: Text, wires: List<Term>, accepts: Range, gives: Range, count: u64 }
+
+pub fn Converter.is_for(self, function: Str, role: Str) -> Bool {
+  @wires.any(wire => wire.function == function and wire.role == role)
+}
+
+// `from` is an output that the converter accepts, and `to` an input that accepts the converter.
+pub fn Converter.can_feed(self, from: Signal, to: Signal) -> Bool {
+  Signal { direction: :output, volts: some(given) } = from else return false
+  Signal { direction: :input, volts: some(accepted) } = to else return false
+  given.is_within(@accepts) and @gives.is_within(accepted)
+}
 
 // Returns the converters in the file's order, which is the order that they're tried in.
 pub fn parse(text: Str, glossary: Glossary) -> List<Converter> {

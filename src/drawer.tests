@@ -1,15 +1,13 @@
-import ./samples { example_glossary }
+import ./samples { drawer_headings, example_glossary }
 
-const headings = "converter,for,accepts,gives,count\n"
-
-fn mistake_in(rows: Str, first_row: Str = headings) -> Text {
+fn mistake_in(rows: Str, first_row: Str = drawer_headings) -> Text {
   _ = parse(first_row + rows, example_glossary) catch e { return "{e.line}: {e.message}" }
   "none"
 }
 
 test "a drawer is read in Chinese or English, with its columns in any order" {
   text = each(
-    headings + "step-down,headlight +|throttle signal,20-72,6,2",
+    drawer_headings + "step-down,headlight +|throttle signal,20-72,6,2",
     "数量,用于,备注,输出电压,输入电压,转换器\n２,大灯正极｜ 转把信号,top,6V,20V~72V,step-down",
   )
   expect parse(text, example_glossary) == [
@@ -27,8 +25,8 @@ test "a drawer is read in Chinese or English, with its columns in any order" {
 }
 
 test "a drawer may be empty, or have none of a converter" {
-  expect parse(headings, example_glossary).is_empty()
-  expect parse(headings + "a,B+,48,12,0", example_glossary)[0].count == 0
+  expect parse(drawer_headings, example_glossary).is_empty()
+  expect parse(drawer_headings + "a,B+,48,12,0", example_glossary)[0].count == 0
 }
 
 test "no cell may be blank or unknown, and no column missing" {
@@ -39,7 +37,7 @@ test "no cell may be blank or unknown, and no column missing" {
   cells[column] = each("", "?", "？")
   expect mistake_in(cells.join(",")).starts_with("2: ")
 
-  var names = headings.trim().split(',').list()
+  var names = drawer_headings.trim().split(',').list()
   missing = names.remove(column)
   expect mistake_in("", names.join(",")) == "1: the column \"{missing}\" is missing"
 }

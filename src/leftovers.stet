@@ -135,6 +135,7 @@ fn describe(wiring: Wiring, link: Link, obstacle: Obstacle) -> Text {
   terminal = "the controller's {wiring.controller.place(link.terminal)}"
   match obstacle {
     :mismatch(:other_job) => panic("a wire is only offered terminals with its job")
+    :mismatch(:unsuitable_converter) | :converter_used_up => panic("only direct links are tried")
     :mismatch(:spare) => "{terminal} is marked spare"
     :mismatch(:electrical(:directions)) =>
       "the directions clash: it's {from.direction.words}, and {terminal} is {to.direction.words}"

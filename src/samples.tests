@@ -1,4 +1,5 @@
 // Builds harnesses for tests from the example glossary.
+import ./drawer { Converter }
 import ./glossary
 import ./harness { Harness }
 import ./sheet
@@ -15,6 +16,12 @@ pub fn bike_side(rows: Str) -> Harness {
 
 pub fn controller_side(rows: Str) -> Harness {
   Harness(:controller, sheet.parse(headings + rows), example_glossary)
+}
+
+pub const drawer_headings = "converter,for,accepts,gives,count\n"
+
+pub fn converters(rows: Str) -> List<Converter> {
+  drawer.parse(drawer_headings + rows, example_glossary)
 }
 
 // The rows of a two-wire brake plug.

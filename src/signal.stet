@@ -37,7 +37,7 @@ table flow(first: Direction, second: Direction) -> Flow {
   _        | _                   => :either_way
 }
 
-fn Range.is_within(self, other: Range) -> Bool { other.low <= @low and @high <= other.high }
+pub fn Range.is_within(self, other: Range) -> Bool { other.low <= @low and @high <= other.high }
 
 fn Range.overlaps(self, other: Range) -> Bool { @low <= other.high and other.low <= @high }
 

@@ -1,20 +1,27 @@
 // The connections between the bicycle and the controller. The rules about them are claims on
 // Wiring, so no search, however it's written, can break one.
+import ./drawer { Converter }
 import ./harness { Contact, Harness }
-import ./signal
+import ./signal { Signal }
 
 // Joins a bicycle's wire to a controller's terminal. `part` is the bicycle's part that needs it,
 // and `offer` is the controller's part that it's paired with, unless the wire is on its own. Parts
-// that have a wire in common each have a link for it.
-pub data Link { wire: Size, terminal: Size, part: Size, offer: Size? }
+// that have a wire in common each have a link for it, and share its converter if it has one.
+pub data Link {
+  wire: Size,
+  terminal: Size,
+  part: Size,
+  offer: Size?,
+  converter: Frozen<Converter>? = none,
+}
 
 // Why two pins can't be joined, whatever else is.
-pub type Mismatch = other_job | spare | electrical(signal.Conflict)
+pub type Mismatch = other_job | spare | electrical(signal.Conflict) | unsuitable_converter
 
 // Why one link rules out another. An unsafe chain would join it to the link that the case holds.
 pub type Clash = wire_in_use | terminal_in_use | unsafe_splice | unsafe_chain(Link)
 
-pub type Obstacle = mismatch(Mismatch) | clash(Clash, Link)
+pub type Obstacle = mismatch(Mismatch) | clash(Clash, Link) | converter_used_up
 
 pub type Wiring {
   pub readonly bike: Frozen<Harness>,
@@ -24,7 +31,11 @@ pub type Wiring {
   claim every link in @links {
     link.wire < @bike.contacts.size
       and link.terminal < @controller.contacts.size
-      and is_sound_pair(@bike.contacts[link.wire], @controller.contacts[link.terminal])
+      and is_sound_pair(
+        @bike.contacts[link.wire],
+        @controller.contacts[link.terminal],
+        link.converter,
+      )
   }
 
   // A wire goes to two terminals only if it's shareable, and never joins two different outputs, or
@@ -62,29 +73,53 @@ spec fn is_chain(chain: [Link], links: [Link]) -> Bool {
 
 spec fn share_a_pin(a: Link, b: Link) -> Bool { a.wire == b.wire or a.terminal == b.terminal }
 
-// Each pin of one link is safe with each pin of the other.
+// Each end of one link is safe with each end of the other.
 spec fn are_safe_together(bike: Harness, controller: Harness, a: Link, b: Link) -> Bool {
-  are_safe_pins(bike, a.wire, bike, b.wire)
-    and are_safe_pins(bike, a.wire, controller, b.terminal)
-    and are_safe_pins(bike, b.wire, controller, a.terminal)
-    and are_safe_pins(controller, a.terminal, controller, b.terminal)
+  are_safe_ends(end_of(a, bike, a.wire), end_of(b, bike, b.wire))
+    and are_safe_ends(end_of(a, bike, a.wire), end_of(b, controller, b.terminal))
+    and are_safe_ends(end_of(b, bike, b.wire), end_of(a, controller, a.terminal))
+    and are_safe_ends(end_of(a, controller, a.terminal), end_of(b, controller, b.terminal))
 }
 
-spec fn are_safe_pins(near: Harness, a: Int, far: Harness, b: Int) -> Bool {
-  near.contacts.get(a) is some(first)
-    and far.contacts.get(b) is some(second)
-    and signal.are_safe_together(first.pin.signal, second.pin.signal)
+// What's on the link's conductor at this pin. It ends at a converter, and not at the pin that's
+// fed.
+spec fn end_of(link: Link, side: Harness, pin: Int) -> Signal? {
+  own = (try side.contacts.get(pin)).pin.signal
+  converter = link.converter else return own
+  if own.direction == :input { Signal { ..own, volts: converter.accepts } } else { own }
 }
 
-// The glossary gives both pins the same job, neither is spare, and neither can harm the other.
-pub spec fn is_sound_pair(wire: Contact, terminal: Contact) -> Bool {
+spec fn are_safe_ends(a: Signal?, b: Signal?) -> Bool {
+  a is some(first) and b is some(second) and signal.are_safe_together(first, second)
+}
+
+// The glossary gives both pins the same job, neither is spare, and neither can harm the other,
+// directly or through the converter.
+pub spec fn is_sound_pair(wire: Contact, terminal: Contact, via: Frozen<Converter>?) -> Bool {
   wire.meaning is :known(a)
     and terminal.meaning is :known(b)
     and a.role == b.role
     and (a.is_common or any name in a.functions { b.functions.has(name) })
     and wire.pin.usage != :spare
     and terminal.pin.usage != :spare
-    and signal.is_harmless(wire.pin.signal, terminal.pin.signal)
+    and match via {
+      none => signal.is_harmless(wire.pin.signal, terminal.pin.signal)
+      some(converter) => is_sound_conversion(wire.pin.signal, converter, terminal.pin.signal)
+        or is_sound_conversion(terminal.pin.signal, converter, wire.pin.signal)
+    }
+}
+
+// Both pins are measured, and the converter is safe with each, though they aren't with each other.
+spec fn is_sound_conversion(from: Signal, converter: Converter, to: Signal) -> Bool {
+  from.direction == :output
+    and to.direction == :input
+    and from.volts is some(given)
+    and to.volts is some(accepted)
+    and converter.accepts.low <= given.low
+    and given.high <= converter.accepts.high
+    and accepted.low <= converter.gives.low
+    and converter.gives.high <= accepted.high
+    and signal.overdrives(from, to)
 }
 
 spec fn is_sound_splice(near: [Contact], hub: Int, far: [Contact], a: Int, b: Int) -> Bool {
@@ -104,32 +139,61 @@ pub fn Wiring.new(take bike: Harness, take controller: Harness) -> Wiring {
   Wiring { bike: Frozen.of(bike), controller: Frozen.of(controller) }
 }
 
-pub fn mismatch(wire: Contact, terminal: Contact) -> Mismatch? {
-  claim if result is none { is_sound_pair(wire, terminal) }
+pub fn mismatch(wire: Contact, terminal: Contact, converter: Frozen<Converter>?) -> Mismatch? {
+  claim if result is none { is_sound_pair(wire, terminal, converter) }
 
   (:known(a), :known(b)) = (wire.meaning, terminal.meaning) else return :other_job
   if a.role != b.role { return :other_job }
   if not a.is_common and not a.functions.any(name => b.functions.has(name)) { return :other_job }
   if wire.pin.usage == :spare or terminal.pin.usage == :spare { return :spare }
-  :electrical(try signal.conflict(wire.pin.signal, terminal.pin.signal))
+
+  (near, far) = (wire.pin.signal, terminal.pin.signal)
+  conflict = signal.conflict(near, far)
+  fitted = converter else return :electrical(try conflict)
+  suits = conflict == :voltages
+    and not a.is_common
+    and a.functions.any(name => fitted.is_for(name, a.role))
+    and (fitted.can_feed(near, far) or fitted.can_feed(far, near))
+  if suits { none } else { :unsuitable_converter }
 }
 
 pub fn Wiring.clash(self, a: Link, b: Link) -> Clash? {
   (wires, terminals) = (@bike.contacts[..], @controller.contacts[..])
   if a.wire == b.wire and a.terminal != b.terminal {
     if wires[a.wire].pin.usage != :shareable { return :wire_in_use }
-    if not can_splice(terminals[a.terminal], terminals[b.terminal]) { return :unsafe_splice }
+    if a.feeds(wires[a.wire]) or b.feeds(wires[a.wire]) { return :unsafe_splice }
+    if not signal.can_splice(a.end(terminals[a.terminal]), b.end(terminals[b.terminal])) {
+      return :unsafe_splice
+    }
   }
 
   if a.terminal == b.terminal and a.wire != b.wire {
     if terminals[a.terminal].pin.usage != :shareable { return :terminal_in_use }
-    if not can_splice(wires[a.wire], wires[b.wire]) { return :unsafe_splice }
+    if a.feeds(terminals[a.terminal]) or b.feeds(terminals[a.terminal]) { return :unsafe_splice }
+    if not signal.can_splice(a.end(wires[a.wire]), b.end(wires[b.wire])) { return :unsafe_splice }
+  }
+
+  // A pair has room for one converter.
+  if a.wire == b.wire and a.terminal == b.terminal and a.converter != b.converter {
+    return :wire_in_use
   }
 
   none
 }
 
-fn can_splice(a: Contact, b: Contact) -> Bool { signal.can_splice(a.pin.signal, b.pin.signal) }
+// Whether the link has a converter that feeds this one of its two pins.
+pub fn Link.feeds(self, contact: Contact) -> Bool {
+  @converter is not none and contact.pin.signal.direction == :input
+}
+
+// To whatever shares its output, a converter's input takes the place of the pin that it feeds.
+fn Link.end(self, contact: Contact) -> Signal {
+  if @feeds(contact) {
+    Signal { direction: :input, volts: @converter?.accepts }
+  } else {
+    contact.pin.signal
+  }
+}
 
 // Adds the link, or else returns what's in its way.
 pub fn Wiring.connect(edit self, link: Link) -> Obstacle? {
@@ -137,8 +201,11 @@ pub fn Wiring.connect(edit self, link: Link) -> Obstacle? {
   claim @has_sides_of(old self)
   claim if result is some(:clash(_, other)) { @links.has(other) }
 
-  if mismatch(@bike.contacts[link.wire], @controller.contacts[link.terminal]) is some(reason) {
-    return :mismatch(reason)
+  (wire, terminal) = (@bike.contacts[link.wire], @controller.contacts[link.terminal])
+  if mismatch(wire, terminal, link.converter) is some(reason) { return :mismatch(reason) }
+  if link.converter is some(converter)
+      and pairs_via(converter, @links + [link]).size > converter.count {
+    return :converter_used_up
   }
 
   for other in @links {
@@ -159,6 +226,10 @@ pub fn Wiring.connect(edit self, link: Link) -> Obstacle? {
 
   @links.push(link)
   none
+}
+
+fn pairs_via(converter: Frozen<Converter>, links: [Link]) -> Set<(Size, Size)> {
+  Set.of(links.filter(link => link.converter == converter).map(link => (link.wire, link.terminal)))
 }
 
 // No link outside the net shares a pin with one inside it.
@@ -228,10 +299,12 @@ fn Wiring.can_chain(self, a: Link, b: Link) -> Bool {
   }
 
   (wires, terminals) = (@bike.contacts[..], @controller.contacts[..])
-  can_splice(wires[a.wire], wires[b.wire])
-    and can_splice(terminals[a.terminal], terminals[b.terminal])
-    and signal.conflict(wires[a.wire].pin.signal, terminals[b.terminal].pin.signal) is none
-    and signal.conflict(wires[b.wire].pin.signal, terminals[a.terminal].pin.signal) is none
+  (a_wire, a_terminal) = (a.end(wires[a.wire]), a.end(terminals[a.terminal]))
+  (b_wire, b_terminal) = (b.end(wires[b.wire]), b.end(terminals[b.terminal]))
+  signal.can_splice(a_wire, b_wire)
+    and signal.can_splice(a_terminal, b_terminal)
+    and signal.conflict(a_wire, b_terminal) is none
+    and signal.conflict(b_wire, a_terminal) is none
 }
 
 // The same two sides with just these links, or none if one of them is refused.

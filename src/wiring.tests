@@ -1,4 +1,4 @@
-import ./samples { bike_side, controller_side }
+import ./samples { bike_side, controller_side, converters }
 
 fn link(wire: Size, terminal: Size) -> Link { Link { wire, terminal, part: wire, offer: none } }
 
@@ -79,4 +79,103 @@ test "a chain of splices is refused just if its ends are incompatible, whichever
   for other in links { expect wiring.connect(other) is none }
   obstacle = wiring.connect(last)
   expect if is_safe { obstacle is none } else { obstacle is some(:clash(:unsafe_chain(_), _)) }
+}
+
+// `row` is the converter's, in the drawer's file.
+fn via(row: Str, wire: Size = 0, terminal: Size = 0) -> Link {
+  Link { ..link(wire, terminal), converter: Frozen.of(converters(row)[0]) }
+}
+
+// Tries the converter with the output on either side.
+fn suits(output: Str, row: Str, input: Str) -> Bool {
+  (wire, terminal) = each((output, input), (input, output))
+  var wiring = Wiring(bike_side("W,1,大灯+,{wire}"), controller_side("T,1,大灯+,{terminal}"))
+  wiring.connect(via(row)) is none
+}
+
+test "a converter has to accept all of the output, and give only what the input accepts" {
+  (ranges, is_suitable) = each(
+    ("39-54.6,5.5-7", true),
+    ("39.001-54.6,6", false),
+    ("39-54.599,6", false),
+    ("20-72,5.499-6", false),
+    ("20-72,6-7.001", false),
+  )
+  expect suits("out,39-54.6", "a,大灯+,{ranges},1", "in,5.5-7") == is_suitable
+}
+
+const step_down = "step-down,大灯+,20-72,6,1"
+
+test "a converter goes only from a measured output to a measured input that can't take it" {
+  (output, input) = each(
+    ("out,?", "in,6"),
+    ("out,48", "in,?"),
+    ("?,48", "in,6"),
+    ("out,48", "?,6"),
+    ("both,48", "in,6"),
+    ("out,48", "both,6"),
+    ("out,48", "out,6"),
+    ("out,48", "in,0-60"),
+    ("out,48,spare", "in,6"),
+    ("out,48", "in,6,spare"),
+  )
+  expect not suits(output, step_down, input)
+}
+
+test "a converter goes only in a wire that it's for" {
+  expect not suits("out,48", "a,{each("大灯-", "B+")},20-72,6,1", "in,6")
+}
+
+test "a converter's output pin may be shared, if the converter accepts all that's on it" {
+  (other, is_safe) =
+    each(("in,12-80", true), ("in,?", true), ("both,20-72", true), ("both,0-60", false))
+  var wiring = Wiring(
+    bike_side("X,1,大灯+,in,6\nY,1,大灯+,{other}"),
+    controller_side("A,1,大灯+,out,48,shareable"),
+  )
+  (first, second) = each((via(step_down), link(1, 0)), (link(1, 0), via(step_down)))
+  expect wiring.connect(first) is none
+  expect wiring.connect(second) == if is_safe { none } else { :clash(:unsafe_splice, first) }
+}
+
+test "a chain of splices can't bring a converter what it doesn't accept" {
+  (volts, is_safe) = each(("20-72", true), ("0-60", false))
+  var wiring = Wiring(
+    bike_side("X,1,大灯+,in,6\nY,1,大灯+,?,?,shareable\nZ,1,大灯+,both,{volts}"),
+    controller_side("A,1,大灯+,out,48,shareable\nB,1,大灯+,?,?,shareable"),
+  )
+  var links: List<Link> = [via(step_down), link(1, 0), link(1, 1), link(2, 1)]
+  last = links.remove(each(0..4))
+  for other in links { expect wiring.connect(other) is none }
+  obstacle = wiring.connect(last)
+  expect if is_safe { obstacle is none } else { obstacle is some(:clash(:unsafe_chain(_), _)) }
+}
+
+test "the pin that a converter feeds takes nothing else, though it's shareable" {
+  (input, outputs) =
+    ("X,1,大灯+,in,6,shareable", "A,1,大灯+,out,48\nB,1,大灯+,out,{each("6", "?")}")
+  is_wire_fed = each(true, false)
+  var wiring = if is_wire_fed {
+    Wiring(bike_side(input), controller_side(outputs))
+  } else {
+    Wiring(bike_side(outputs), controller_side(input))
+  }
+
+  direct = if is_wire_fed { link(0, 1) } else { link(1, 0) }
+  (first, second) = each((via(step_down), direct), (direct, via(step_down)))
+  expect wiring.connect(first) is none
+  expect wiring.connect(second) == :clash(:unsafe_splice, first)
+}
+
+test "each pair uses up one converter, however many parts have that pair" {
+  var wiring = Wiring(
+    bike_side("X,1,大灯+,in,6\nY,1,大灯+,in,6"),
+    controller_side("A,1,大灯+,out,48,shareable"),
+  )
+  expect wiring.connect(via("sold out,大灯+,20-72,6,0")) == :converter_used_up
+  expect wiring.connect(via(step_down)) is none
+  expect wiring.connect(Link { ..via(step_down), part: 1 }) is none
+  expect wiring.connect(via("other,大灯+,20-72,6,1")) == :clash(:wire_in_use, via(step_down))
+  expect wiring.connect(via(step_down, wire: 1)) == :converter_used_up
+  expect wiring.connect(via("other,大灯+,20-72,6,1", wire: 1)) is none
 }
