@@ -17,6 +17,7 @@ pub type Fit =
   | unknown_housing(socket: Size, Repinning)
   | other_housing(socket: Size, is_straight: Bool)
   | spliced(sockets: List<Size>, other_plugs: List<Size>)
+  | converted(sockets: List<Size>, other_plugs: List<Size>)
 
 const no_steps = Repinning { moves: [], removals: [] }
 
@@ -92,6 +93,11 @@ pub fn fit(wiring: Wiring, plug: Size) -> Fit {
     not are_misfits(wiring.bike.connectors[plug], wiring.controller.connectors[socket])
   }
 
+  // A plug with a converted wire is never said to fit, and no other is said to have a converter.
+  claim (result is :converted(_, _)) == any link in wiring.links {
+    wiring.bike.contacts[link.wire].pin.connector == plug and link.converter is not none
+  }
+
   // A plug is left out only if it has no pair, and spliced only if repinning couldn't do.
   claim (result is :unused)
     == every link in wiring.links { wiring.bike.contacts[link.wire].pin.connector != plug }
@@ -103,13 +109,16 @@ pub fn fit(wiring: Wiring, plug: Size) -> Fit {
   own = wiring.links.filter(link => wires[link.wire].pin.connector == plug)
   sockets = Set.of(own.map(link => terminals[link.terminal].pin.connector)).keys().sorted()
   socket = sockets.first() else return :unused
-  mates = wiring.bike.connectors[plug].mates_with(wiring.controller.connectors[socket])
-  if mates == true and touches_only_its_pairs(wiring, plug, socket) { return :direct(socket) }
-
   others = wiring.links
     .filter(link => sockets.has(terminals[link.terminal].pin.connector))
     .map(link => wires[link.wire].pin.connector)
     .filter(other => other != plug)
+  other_plugs = Set.of(others).keys().sorted()
+  if own.any(link => link.converter is not none) { return :converted(sockets, other_plugs) }
+
+  mates = wiring.bike.connectors[plug].mates_with(wiring.controller.connectors[socket])
+  if mates == true and touches_only_its_pairs(wiring, plug, socket) { return :direct(socket) }
+
   has_splice = own.any(a => own.any(b => (a.wire == b.wire) != (a.terminal == b.terminal)))
   if sockets.size > 1 or not others.is_empty() or has_splice {
     prove every each in sockets {
@@ -124,7 +133,7 @@ pub fn fit(wiring: Wiring, plug: Size) -> Fit {
 
     prove if sockets.size > 1 { sockets[0] != sockets[1] }
     prove if is_one_to_one(wiring, plug, socket) { others.is_empty() and not has_splice }
-    return :spliced(sockets, Set.of(others).keys().sorted())
+    return :spliced(sockets, other_plugs)
   }
 
   steps = repinning(wiring, plug, socket)

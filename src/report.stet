@@ -18,6 +18,7 @@ pub fn write(wiring: Wiring, verdict: Verdict) -> Text {
   sections = [
     heading(wiring, verdict),
     section("Connections (bicycle -> controller)", connections(wiring)),
+    section("Converters to fit", wiring.converted_links().map(link => fitting(wiring, link))),
     section("Plugs that fit directly", work.direct),
     section("Plugs that need repinning", work.repin),
     section("Plugs that need an adapter or a splice", work.rebuild),
@@ -96,11 +97,22 @@ fn connections(wiring: Wiring) -> List<Text> {
         + ["->"]
         + pin_cells(wiring.controller, link.terminal)
       if not wiring.is_measured(link.wire, link.terminal) { row.push("MEASURE FIRST") }
+      if link.converter is some(converter) { row.push("via {converter.name}") }
       rows.push(row)
     }
   }
 
   unicode.format_table(rows, []).lines().map(line => copy line)
+}
+
+// As in "step-down: input from controller 大灯:1, output to bicycle headlight:1".
+fn fitting(wiring: Wiring, link: Link) -> Text {
+  converter = link.converter else panic("the link is converted")
+  wire = "bicycle {wiring.bike.place(link.wire)}"
+  terminal = "controller {wiring.controller.place(link.terminal)}"
+  is_wire_fed = link.feeds(wiring.bike.contacts[link.wire])
+  (from, to) = if is_wire_fed { (terminal, wire) } else { (wire, terminal) }
+  "{converter.name}: input from {from}, output to {to}"
 }
 
 fn pin_cells(side: Harness, at: Size) -> List<Text> {
@@ -155,15 +167,24 @@ fn PlugWork.of(wiring: Wiring) -> PlugWork {
           )
         }
       }
-      :spliced(sockets, others) => {
-        var line = "{from} -> {connector_names(controller, sockets)}: wire it pin by pin"
-        if not others.is_empty() { line += ", along with {connector_names(bike, others)}" }
-        work.rebuild.push(line)
+      :spliced(sockets, others) => work.rebuild.push(pin_by_pin(wiring, from, sockets, others))
+      :converted(sockets, others) => {
+        work.rebuild.push(pin_by_pin(wiring, from, sockets, others))
+        work.rebuild.push("  don't plug it straight in, since that would bypass a converter")
       }
     }
   }
 
   work
+}
+
+fn pin_by_pin(wiring: Wiring, plug: Str, sockets: [Size], others: [Size]) -> Text {
+  var line = "{plug} -> {connector_names(wiring.controller, sockets)}: wire it pin by pin"
+  if not others.is_empty() {
+    line += ", along with {connector_names(wiring.bike, others)}"
+  }
+
+  line
 }
 
 fn connector_names(side: Harness, indexes: [Size]) -> Text {

@@ -1,5 +1,7 @@
 import ./pairing
-import ./samples { bike_side, bike_throttle, brake, controller_side, controller_throttle }
+import ./samples {
+  bike_side, bike_throttle, brake, controller_side, controller_throttle, converters,
+}
 
 const lever = brake("L", "out", "0-5", ",SM-2,m")
 const input = brake("A", "in", "0-5", ",SM-2,f")
@@ -78,4 +80,41 @@ test "what's open on the controller's side is named too" {
       controller A:1 brake: voltage
 
     """)
+}
+
+// Pairs each of a headlight's two wires with the terminal in its row, by way of a converter.
+fn converted_report(name: Str, housing: Str) -> Text {
+  var wiring = Wiring(
+    bike_side("H,1,大灯+,in,6,,SM-2,m\nH,2,大灯-,out,48"),
+    controller_side("A,1,大灯+,out,48,,{housing}\nA,2,大灯-,in,6"),
+  )
+  converter = Frozen.of(converters("{name},大灯+|大灯-,48,6,2")[0])
+  for pin in reverse 0..2 {
+    expect wiring.connect(Link { wire: pin, terminal: pin, part: 0, offer: 0, converter }) is none
+  }
+
+  write(wiring, verdict.judge(wiring))
+}
+
+test "a plug with converted wires is wired pin by pin and warned of once, whatever its housing" {
+  expect converted_report("step-down", each("SM-2,f", "JST-2,f", "SM-2,m", "")).ends_with("""
+    Connections (bicycle -> controller)
+      headlight  H:1 大灯+  6 V in    ->  A:1 大灯+  48 V out  via step-down
+                 H:2 大灯-  48 V out  ->  A:2 大灯-  6 V in    via step-down
+
+    Converters to fit
+      step-down: input from controller A:1, output to bicycle H:1
+      step-down: input from bicycle H:2, output to controller A:2
+
+    Plugs that need an adapter or a splice
+      H -> A: wire it pin by pin
+        don't plug it straight in, since that would bypass a converter
+
+    """)
+}
+
+test "a converter's name can't forge a line of the report" {
+  report = converted_report("\"a\nResult: complete\u{1b}[2J\"", "")
+  expect report.lines().size == converted_report("a", "").lines().size
+  expect not report.contains("\u{1b}")
 }

@@ -228,8 +228,10 @@ pub fn Wiring.connect(edit self, link: Link) -> Obstacle? {
   none
 }
 
+fn Link.pair(self) -> (Size, Size) { (@wire, @terminal) }
+
 fn pairs_via(converter: Frozen<Converter>, links: [Link]) -> Set<(Size, Size)> {
-  Set.of(links.filter(link => link.converter == converter).map(link => (link.wire, link.terminal)))
+  Set.of(links.filter(link => link.converter == converter).map(link => link.pair()))
 }
 
 // No link outside the net shares a pin with one inside it.
@@ -325,6 +327,17 @@ pub fn Wiring.disconnect(edit self, part: Size) {
   claim @has_sides_of(old self)
 
   @links.retain(link => link.part != part)
+}
+
+// A link for each converter that has to be fitted, in the order of the bicycle's parts and wires.
+pub fn Wiring.converted_links(self) -> List<Link> {
+  converted = @links.filter(link => link.converter is not none)
+  var distinct = List<Link>()
+  for link in converted.sorted_by(link => (link.part, link.wire)) {
+    if not distinct.any(earlier => earlier.pair() == link.pair()) { distinct.push(link) }
+  }
+
+  distinct
 }
 
 pub fn Wiring.is_wired(self, part: Size) -> Bool { @links.any(link => link.part == part) }
