@@ -1,7 +1,8 @@
 // Chooses a controller's part, called an offer, for each of the bicycle's parts, and a terminal
 // for each wire. A part is wired whole or not at all.
+import ./drawer { Drawer }
 import ./harness { Harness, Part, indexes_where }
-import ./wiring { Link, Wiring }
+import ./wiring { Link, Wiring, mismatch }
 
 // Each stage's parts are wired before the next stage's, and may move later but are never dropped.
 type Stage = brake_cutoffs | required_functions | other_functions | single_wires
@@ -94,9 +95,70 @@ pub fn pair(take bike: Harness, take controller: Harness) -> Wiring {
     while has_placed { has_placed = place_waiting(edit wiring, tried, :last_resort) }
   }
 
-  while return_borrowed(wiring) is some(better) { wiring = better }
+  while return_borrowed(wiring, kept: 0) is some(better) { wiring = better }
   feed_unused_offers(edit wiring)
   wiring
+}
+
+// Tries each function that `pair` left out with the drawer's converters, and moves no link.
+pub fn fit_converters(edit wiring: Wiring, drawer: Drawer) {
+  if drawer.is_empty() { return }
+
+  kept = wiring.links.size
+  for stage in [Stage.required_functions, :other_functions] {
+    parts = indexes_where(wiring.bike.parts, part => stage_of(wiring.bike, part) == stage)
+    for part in parts {
+      if not wiring.is_wired(part) and convert_part(wiring, part, drawer) is some(after) {
+        wiring = after
+      }
+    }
+  }
+
+  while return_borrowed(wiring, kept) is some(better) { wiring = better }
+}
+
+// Returns the wiring with the whole part added, at the offer that takes the fewest converters.
+fn convert_part(wiring: Wiring, part: Size, drawer: Drawer) -> Wiring? {
+  offers = offers_for(wiring, part).sorted_by(offer => count_mismatches(wiring, part, offer))
+  for offer in offers {
+    if convert_at_offer(copy wiring, part, offer, drawer) is some(after) { return after }
+  }
+
+  none
+}
+
+// How many of the part's wires, common ones aside, can't go directly to the offer.
+fn count_mismatches(wiring: Wiring, part: Size, offer: Size?) -> Int {
+  wiring.bike.parts[part].pins.count(wire => {
+    from = wiring.bike.contacts[wire]
+    not from.is_common() and offered_terminals(wiring, wire, offer).all(terminal => {
+      mismatch(from, wiring.controller.contacts[terminal], none) is not none
+    })
+  })
+}
+
+fn convert_at_offer(take wiring: Wiring, part: Size, offer: Size?, drawer: Drawer) -> Wiring? {
+  for wire in copy wiring.bike.parts[part].pins {
+    links = terminals_for(wiring, wire, offer).map(terminal => Link { wire, terminal, part, offer })
+    if not connect_or_convert(edit wiring, links, drawer) { return none }
+  }
+
+  wiring
+}
+
+// Makes one of the links directly if it can, and else by the first converter that will do.
+fn connect_or_convert(edit wiring: Wiring, links: [Link], drawer: Drawer) -> Bool {
+  for link in links {
+    if wiring.connect(link) is none { return true }
+  }
+
+  for converter in drawer {
+    for link in links {
+      if wiring.connect(Link { ..link, converter }) is none { return true }
+    }
+  }
+
+  false
 }
 
 // Returns none for a part that mustn't be wired.
@@ -129,8 +191,9 @@ fn place_waiting(edit wiring: Wiring, parts: [Size], round: Round) -> Bool {
 }
 
 // A part may have borrowed a terminal whose owner then had to borrow another. This returns the
-// wiring with one such owner back on its own terminal, and so with fewer terminals borrowed.
-fn return_borrowed(wiring: Wiring) -> Wiring? {
+// wiring with one such owner back on its own terminal, and so with fewer terminals borrowed. The
+// first `kept` links stay as they are.
+fn return_borrowed(wiring: Wiring, kept: Size) -> Wiring? {
   proved require is_whole_except(wiring, [])
   claim if result is some(better) { is_whole_except(better, []) and better.has_sides_of(wiring) }
 
@@ -140,6 +203,7 @@ fn return_borrowed(wiring: Wiring) -> Wiring? {
     for own in pins_of(wiring, owner.offer) {
       if terminals[own].role() != terminals[owner.terminal].role() { continue }
       better = exchange(wiring, owner, own) else continue
+      if better.links[..kept] != wiring.links[..kept] { continue }
       if better.links.count(link => is_borrowed(better, link)) < borrowed.size { return better }
     }
   }

@@ -1,12 +1,17 @@
-import ./samples { bike_side, bike_throttle, brake, controller_side, controller_throttle }
+import ./samples {
+  bike_side, bike_throttle, brake, controller_side, controller_throttle, converters,
+}
 import ./worlds { Lead, Plugs, bike_leads, controller_leads, rows }
 
-fn links_between(bike: Str, controller: Str) -> Text {
-  wiring = pair(bike_side(bike), controller_side(controller))
-  links = wiring.links.map(link => (link.wire, link.terminal)).sorted()
+fn links_between(bike: Str, controller: Str, in_drawer: Str = "") -> Text {
+  var wiring = pair(bike_side(bike), controller_side(controller))
+  fit_converters(edit wiring, converters(in_drawer))
   var texts = List<Text>()
-  for (wire, terminal) in links {
-    texts.push_unique("{wiring.bike.place(wire)}>{wiring.controller.place(terminal)}")
+  for link in wiring.links.sorted_by(link => (link.wire, link.terminal)) {
+    via = link.converter.map(converter => "/{converter.name}") else ""
+    texts.push_unique(
+      "{wiring.bike.place(link.wire)}>{wiring.controller.place(link.terminal)}{via}"
+    )
   }
 
   texts.join(" ")
@@ -162,6 +167,83 @@ test "a wire on its own gets only what whole functions leave" {
 test "nothing is powered on a plug whose function is unknown" {
   plug = "X,1,5V,in,5\nX,2,signal,out,1-4\nX,3,GND,ground"
   expect links_between(plug, "Y,1,5V,out,5\nY,2,signal,in,0-5\nY,3,GND,ground") == ""
+}
+
+fn lamp(name: Str, direction: Str, volts: Str, more: Str = "") -> Text {
+  "{name},1,大灯+,{direction},{volts},{more}\n{name},2,大灯-,ground,,{more}\n"
+}
+
+const step_down = "down,大灯+,20-72,6,9\n"
+
+test "a wire takes the first converter that suits and isn't used up" {
+  expect links_between(
+    lamp("X", "in", "6") + lamp("Y", "in", "6") + lamp("Z", "in", "6"),
+    lamp("A", "out", "48", "shareable"),
+    "wrong,大灯+,20-72,12,9\nfirst,大灯+,20-72,6,1\nsecond,大灯+,48,6,1",
+  ) == "X:1>A:1/first X:2>A:2 Y:1>A:1/second Y:2>A:2"
+}
+
+test "no pair moves to make room for a converter" {
+  expect links_between(
+    lamp("X", "in", "6") + lamp("Y", "in", "12-80"),
+    lamp("A", "out", "48") + lamp("B", "out", "12"),
+    step_down,
+  ) == "Y:1>A:1 Y:2>A:2"
+}
+
+test "a converter isn't fitted just to get around a splice" {
+  expect links_between(
+    "X,1,speed,out,0-5\nY,1,speed,out,0-12",
+    "A,1,speed,in,0-12,shareable",
+    "divider,speed,0-12,0-5,9",
+  ) == "X:1>A:1"
+}
+
+test "a function takes the socket that needs the fewest converters" {
+  hall = "H,1,HA,out,0-5\nH,2,HB,out,0-5\nH,3,HC,out,0-5\nH,4,5V\nH,5,GND\n"
+  socket = hall.replace("out", "in")
+  expect links_between(
+    hall,
+    socket.replace("H,", "A,").replace("0-5", "0-3")
+      + socket.replace("H,", "B,").replace("HB,in,0-5", "HB,in,0-3"),
+    "divider,HA|HB|HC,0-5,0-3,9",
+  ) == "H:1>B:1 H:2>B:2/divider H:3>B:3 H:4>B:4 H:5>B:5"
+}
+
+test "a function goes on to another socket if no converter suits the first" {
+  expect links_between(
+    lamp("X", "in", "6"),
+    lamp("A", "out", "12") + lamp("B", "out", "48"),
+    step_down,
+  ) == "X:1>B:1/down X:2>B:2"
+}
+
+test "a function that lacks a wire gets no converter" {
+  expect links_between("X,1,大灯+,in,6", lamp("A", "out", "48"), step_down) == ""
+}
+
+test "two lamps with one supply wire need one converter" {
+  expect links_between(
+    lamp("X", "in", "6") + "X,3,大灯-,ground",
+    lamp("A", "out", "48", "shareable"),
+    "down,大灯+,20-72,6,1",
+  ) == "X:1>A:1/down X:2>A:2 X:3>A:2"
+}
+
+test "a converted function may borrow a ground, but not one whose owner could swap with it" {
+  expect links_between(
+    "R,1,倒车信号,out,0-12\nR,2,GND\n" + bike_throttle.replace("1-4", "0-12") + "P,1,PAS sig",
+    "A,1,倒车信号,in,0-5\n" + controller_throttle + "B,1,PAS GND",
+    "divider,倒车信号|转把信号,0-12,0-5,2",
+  ) == "R:1>A:1/divider R:2>B:1 throttle:1>转把:3 throttle:2>转把:2/divider throttle:3>转把:1"
+}
+
+test "a ground that was borrowed without converters isn't given back with them" {
+  expect links_between(
+    "R,1,倒车信号,out,0-5\nR,2,GND\n" + bike_throttle.replace("1-4", "0-12") + "P,1,PAS sig",
+    "A,1,倒车信号,in,0-5\n" + controller_throttle + "B,1,PAS GND",
+    "divider,转把信号,0-12,0-5,1",
+  ) == "R:1>A:1 R:2>转把:1 throttle:1>转把:3 throttle:2>转把:2/divider throttle:3>B:1"
 }
 
 // The model: whether `wire` may go to `terminal`, given the wires that are on it already.

@@ -83,7 +83,7 @@ test "a chain of splices is refused just if its ends are incompatible, whichever
 
 // `row` is the converter's, in the drawer's file.
 fn via(row: Str, wire: Size = 0, terminal: Size = 0) -> Link {
-  Link { ..link(wire, terminal), converter: Frozen.of(converters(row)[0]) }
+  Link { ..link(wire, terminal), converter: converters(row)[0] }
 }
 
 // Tries the converter with the output on either side.
