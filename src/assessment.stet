@@ -1,5 +1,6 @@
 // Takes a job from its sheets to its verdict. The claims here speak of the sheets' rows and not of
 // parts, so a slip in gathering the pins into parts can't hide a brake from them.
+import ./drawer { Drawer }
 import ./glossary { Function, Glossary }
 import ./harness { Contact, Harness, is_cutoff, is_cutoff_wire, names_cutoff, serves_cutoff }
 import ./pairing
@@ -64,7 +65,12 @@ spec fn labels_agree(wire: Pin, terminal: Pin, glossary: Glossary) -> Bool {
       or a.function == b.function)
 }
 
-pub fn assess(bike: Sheet, controller: Sheet, glossary: Glossary) -> Assessment {
+pub fn assess(
+  bike: Sheet,
+  controller: Sheet,
+  glossary: Glossary,
+  drawer: Drawer = [],
+) -> Assessment {
   // The wiring's pins are the sheets' rows, so none is dropped or changed on the way.
   claim result.wiring.bike.is_reading_of(bike, glossary)
   claim result.wiring.controller.is_reading_of(controller, glossary)
@@ -126,8 +132,9 @@ pub fn assess(bike: Sheet, controller: Sheet, glossary: Glossary) -> Assessment 
     }
   }
 
-  wiring =
+  var wiring =
     pairing.pair(Harness(:bicycle, bike, glossary), Harness(:controller, controller, glossary))
+  pairing.fit_converters(edit wiring, drawer)
   prove every link in wiring.links { feeds_its_offer(wiring, link) } by {
     lever_feeds_its_offer(wiring, link, glossary)
   }

@@ -1,10 +1,11 @@
-// harness BICYCLE CONTROLLER GLOSSARY
+// harness BICYCLE CONTROLLER GLOSSARY [--converters FILE]
 //
-// Reads the three files and prints the report. Only this module uses files or the terminal.
+// Reads the files and prints the report. Only this module uses files or the terminal.
 import cli
 import io
 import system
 import ./assessment { Assessment }
+import ./drawer { Drawer }
 import ./glossary
 import ./grid { Mistake }
 import ./report
@@ -13,13 +14,17 @@ import ./sheet
 // Pairs a bicycle's wires with a replacement controller's terminals, and explains what's left over.
 // Exits with 0 if the result is complete, 1 if it isn't, and 2 if a file can't be used.
 data Options {
-  bicycle: cli.File,     // CSV sheet of the bicycle's wires
-  controller: cli.File,  // CSV sheet of the controller's terminals
-  glossary: cli.File,    // CSV glossary of functions and labels
+  bicycle: cli.File,      // CSV sheet of the bicycle's wires
+  controller: cli.File,   // CSV sheet of the controller's terminals
+  glossary: cli.File,     // CSV glossary of functions and labels
+  converters: cli.File?,  // CSV list of the voltage converters that may be fitted
 }
 
 Options is cli.Cli {
-  bicycle as "BICYCLE", controller as "CONTROLLER", glossary as "GLOSSARY"
+  bicycle as "BICYCLE",
+  controller as "CONTROLLER",
+  glossary as "GLOSSARY",
+  converters as "--converters FILE"
 }
 
 data BadInput { message: Text }
@@ -40,12 +45,17 @@ fn assess_files(options: Options) -> Assessment {
   bike = load(options.bicycle, sheet.parse)
   controller = load(options.controller, sheet.parse)
   terms = load(options.glossary, glossary.parse)
-  assessment.assess(bike, controller, terms)
+  converters: Drawer = match options.converters {
+    some(file) => load(file, text => drawer.parse(text, terms))
+    none => []
+  }
+
+  assessment.assess(bike, controller, terms, converters)
 }
 
 fn main() -> u8 {
   // A job exits with 0 only if it's complete, and its report is of that same wiring and verdict.
-  claim every assessment.assess(_, _, _) returned job {
+  claim every assessment.assess(_, _, _, _) returned job {
     if result == 0 { job.verdict.is_complete() }
   }
 
