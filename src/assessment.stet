@@ -1,6 +1,6 @@
 // Takes a job from its sheets to its verdict. The claims here speak of the sheets' rows and not of
 // parts, so a slip in gathering the pins into parts can't hide a brake from them.
-import ./drawer { Drawer }
+import ./drawer { Converter }
 import ./glossary { Function, Glossary }
 import ./harness { Contact, Harness, is_cutoff, is_cutoff_wire, names_cutoff, serves_cutoff }
 import ./pairing
@@ -69,7 +69,7 @@ pub fn assess(
   bike: Sheet,
   controller: Sheet,
   glossary: Glossary,
-  drawer: Drawer = [],
+  drawer: [Converter] = [],
 ) -> Assessment {
   // The wiring's pins are the sheets' rows, so none is dropped or changed on the way.
   claim result.wiring.bike.is_reading_of(bike, glossary)
@@ -132,9 +132,12 @@ pub fn assess(
     }
   }
 
-  var wiring =
-    pairing.pair(Harness(:bicycle, bike, glossary), Harness(:controller, controller, glossary))
-  pairing.fit_converters(edit wiring, drawer)
+  var wiring = pairing.pair(
+    Harness(:bicycle, bike, glossary),
+    Harness(:controller, controller, glossary),
+    drawer,
+  )
+  pairing.fit_converters(edit wiring)
   prove every link in wiring.links { feeds_its_offer(wiring, link) } by {
     lever_feeds_its_offer(wiring, link, glossary)
   }

@@ -9,9 +9,6 @@ import ./words
 // `count` is how many of this kind there are.
 pub data Converter { name: Text, wires: List<Term>, accepts: Range, gives: Range, count: u64 }
 
-// The file's order is the order that they're tried in. Links share them, so they're frozen.
-pub type Drawer = List<Frozen<Converter>>
-
 pub fn Converter.is_for(self, function: Str, role: Str) -> Bool {
   @wires.any(wire => wire.function == function and wire.role == role)
 }
@@ -23,7 +20,8 @@ pub fn Converter.can_feed(self, from: Signal, to: Signal) -> Bool {
   given.is_within(@accepts) and @gives.is_within(accepted)
 }
 
-pub fn parse(text: Str, glossary: Glossary) -> Drawer {
+// Returns the converters in the file's order, which is the order that they're tried in.
+pub fn parse(text: Str, glossary: Glossary) -> List<Converter> {
   rows = grid.read(text, [
     Column { headings: "converter|转换器", is_required: true },
     Column { headings: "for|用于", is_required: true },
@@ -32,14 +30,14 @@ pub fn parse(text: Str, glossary: Glossary) -> Drawer {
     Column { headings: "count|数量", is_required: true },
   ])
 
-  var converters = List<Frozen<Converter>>(), names = Set<Text>()
+  var converters = List<Converter>(), names = Set<Text>()
   for row in rows {
     converter = parse_row(row, glossary)
     if not names.add(words.key(converter.name)) {
       fail Mistake { line: row.line, message: "{converter.name} is listed twice" }
     }
 
-    converters.push(Frozen.of(converter))
+    converters.push(converter)
   }
 
   converters

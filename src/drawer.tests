@@ -10,7 +10,7 @@ test "a drawer is read in Chinese or English, with its columns in any order" {
     drawer_headings + "step-down,headlight +|throttle signal,20-72,6,2",
     "数量,用于,备注,输出电压,输入电压,转换器\n２,大灯正极｜ 转把信号,top,6V,20V~72V,step-down",
   )
-  expect parse(text, example_glossary).map(converter => converter.value) == [
+  expect parse(text, example_glossary) == [
     Converter {
       name: "step-down",
       wires: [

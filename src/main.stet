@@ -5,7 +5,7 @@ import cli
 import io
 import system
 import ./assessment { Assessment }
-import ./drawer { Drawer }
+import ./drawer { Converter }
 import ./glossary
 import ./grid { Mistake }
 import ./report
@@ -45,7 +45,7 @@ fn assess_files(options: Options) -> Assessment {
   bike = load(options.bicycle, sheet.parse)
   controller = load(options.controller, sheet.parse)
   terms = load(options.glossary, glossary.parse)
-  converters: Drawer = match options.converters {
+  converters: List<Converter> = match options.converters {
     some(file) => load(file, text => drawer.parse(text, terms))
     none => []
   }

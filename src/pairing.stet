@@ -1,6 +1,6 @@
 // Chooses a controller's part, called an offer, for each of the bicycle's parts, and a terminal
 // for each wire. A part is wired whole or not at all.
-import ./drawer { Drawer }
+import ./drawer { Converter }
 import ./harness { Harness, Part, indexes_where }
 import ./wiring { Link, Wiring, mismatch }
 
@@ -74,14 +74,19 @@ spec fn leaves_alone(before: Wiring, after: Wiring, moving: [Size], added: [Link
     }
 }
 
-pub fn pair(take bike: Harness, take controller: Harness) -> Wiring {
-  claim result.bike == bike and result.controller == controller
+// Makes the pairs that need no converter. The drawer is kept for `fit_converters`.
+pub fn pair(
+  take bike: Harness,
+  take controller: Harness,
+  take drawer: List<Converter> = [],
+) -> Wiring {
+  claim result.bike == bike and result.controller == controller and result.drawer.value == drawer
 
   // A function is wired whole or not at all, and so is each further offer that it feeds.
   claim every link in result.links { is_wired_whole(result, link.part, link.offer) }
   claim every link in result.links { joins_like_parts(result.bike, result.controller, link) }
 
-  var wiring = Wiring(bike, controller)
+  var wiring = Wiring(bike, controller, drawer)
   var tried = List<Size>()
   for stage in Stage.all {
     parts = indexes_where(bike.parts, part => stage_of(bike, part) == stage)
@@ -101,16 +106,14 @@ pub fn pair(take bike: Harness, take controller: Harness) -> Wiring {
 }
 
 // Tries each function that `pair` left out with the drawer's converters, and moves no link.
-pub fn fit_converters(edit wiring: Wiring, drawer: Drawer) {
-  if drawer.is_empty() { return }
+pub fn fit_converters(edit wiring: Wiring) {
+  if wiring.drawer.is_empty() { return }
 
   kept = wiring.links.size
   for stage in [Stage.required_functions, :other_functions] {
     parts = indexes_where(wiring.bike.parts, part => stage_of(wiring.bike, part) == stage)
     for part in parts {
-      if not wiring.is_wired(part) and convert_part(wiring, part, drawer) is some(after) {
-        wiring = after
-      }
+      if not wiring.is_wired(part) and convert_part(wiring, part) is some(after) { wiring = after }
     }
   }
 
@@ -118,10 +121,10 @@ pub fn fit_converters(edit wiring: Wiring, drawer: Drawer) {
 }
 
 // Returns the wiring with the whole part added, at the offer that takes the fewest converters.
-fn convert_part(wiring: Wiring, part: Size, drawer: Drawer) -> Wiring? {
+fn convert_part(wiring: Wiring, part: Size) -> Wiring? {
   offers = offers_for(wiring, part).sorted_by(offer => count_mismatches(wiring, part, offer))
   for offer in offers {
-    if convert_at_offer(copy wiring, part, offer, drawer) is some(after) { return after }
+    if convert_at_offer(copy wiring, part, offer) is some(after) { return after }
   }
 
   none
@@ -137,22 +140,22 @@ fn count_mismatches(wiring: Wiring, part: Size, offer: Size?) -> Int {
   })
 }
 
-fn convert_at_offer(take wiring: Wiring, part: Size, offer: Size?, drawer: Drawer) -> Wiring? {
+fn convert_at_offer(take wiring: Wiring, part: Size, offer: Size?) -> Wiring? {
   for wire in copy wiring.bike.parts[part].pins {
     links = terminals_for(wiring, wire, offer).map(terminal => Link { wire, terminal, part, offer })
-    if not connect_or_convert(edit wiring, links, drawer) { return none }
+    if not connect_or_convert(edit wiring, links) { return none }
   }
 
   wiring
 }
 
 // Makes one of the links directly if it can, and else by the first converter that will do.
-fn connect_or_convert(edit wiring: Wiring, links: [Link], drawer: Drawer) -> Bool {
+fn connect_or_convert(edit wiring: Wiring, links: [Link]) -> Bool {
   for link in links {
     if wiring.connect(link) is none { return true }
   }
 
-  for converter in drawer {
+  for converter in 0..wiring.drawer.size {
     for link in links {
       if wiring.connect(Link { ..link, converter }) is none { return true }
     }

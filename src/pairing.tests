@@ -4,11 +4,11 @@ import ./samples {
 import ./worlds { Lead, Plugs, bike_leads, controller_leads, rows }
 
 fn links_between(bike: Str, controller: Str, in_drawer: Str = "") -> Text {
-  var wiring = pair(bike_side(bike), controller_side(controller))
-  fit_converters(edit wiring, converters(in_drawer))
+  var wiring = pair(bike_side(bike), controller_side(controller), converters(in_drawer))
+  fit_converters(edit wiring)
   var texts = List<Text>()
   for link in wiring.links.sorted_by(link => (link.wire, link.terminal)) {
-    via = link.converter.map(converter => "/{converter.name}") else ""
+    via = wiring.converter_of(link).map(converter => "/{converter.name}") else ""
     texts.push_unique(
       "{wiring.bike.place(link.wire)}>{wiring.controller.place(link.terminal)}{via}"
     )

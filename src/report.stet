@@ -97,7 +97,7 @@ fn connections(wiring: Wiring) -> List<Text> {
         + ["->"]
         + pin_cells(wiring.controller, link.terminal)
       if not wiring.is_measured(link.wire, link.terminal) { row.push("MEASURE FIRST") }
-      if link.converter is some(converter) { row.push("via {converter.name}") }
+      if wiring.converter_of(link) is some(converter) { row.push("via {converter.name}") }
       rows.push(row)
     }
   }
@@ -107,7 +107,7 @@ fn connections(wiring: Wiring) -> List<Text> {
 
 // As in "step-down: input from controller 大灯:1, output to bicycle headlight:1".
 fn fitting(wiring: Wiring, link: Link) -> Text {
-  converter = link.converter else panic("the link is converted")
+  converter = wiring.converter_of(link) else panic("the link is converted")
   wire = "bicycle {wiring.bike.place(link.wire)}"
   terminal = "controller {wiring.controller.place(link.terminal)}"
   is_wire_fed = link.feeds(wiring.bike.contacts[link.wire])

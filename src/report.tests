@@ -87,10 +87,11 @@ fn converted_report(name: Str, housing: Str) -> Text {
   var wiring = Wiring(
     bike_side("H,1,大灯+,in,6,,SM-2,m\nH,2,大灯-,out,48"),
     controller_side("A,1,大灯+,out,48,,{housing}\nA,2,大灯-,in,6"),
+    converters("{name},大灯+|大灯-,48,6,2"),
   )
-  converter = converters("{name},大灯+|大灯-,48,6,2")[0]
   for pin in reverse 0..2 {
-    expect wiring.connect(Link { wire: pin, terminal: pin, part: 0, offer: 0, converter }) is none
+    expect wiring.connect(Link { wire: pin, terminal: pin, part: 0, offer: 0, converter: 0 })
+      is none
   }
 
   write(wiring, verdict.judge(wiring))

@@ -1,5 +1,5 @@
 // Builds harnesses for tests from the example glossary.
-import ./drawer { Drawer }
+import ./drawer { Converter }
 import ./glossary
 import ./harness { Harness }
 import ./sheet
@@ -20,7 +20,9 @@ pub fn controller_side(rows: Str) -> Harness {
 
 pub const drawer_headings = "converter,for,accepts,gives,count\n"
 
-pub fn converters(rows: Str) -> Drawer { drawer.parse(drawer_headings + rows, example_glossary) }
+pub fn converters(rows: Str) -> List<Converter> {
+  drawer.parse(drawer_headings + rows, example_glossary)
+}
 
 // The rows of a two-wire brake plug.
 pub fn brake(name: Str, direction: Str, volts: Str, more: Str = "") -> Text {

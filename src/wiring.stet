@@ -6,14 +6,9 @@ import ./signal { Signal }
 
 // Joins a bicycle's wire to a controller's terminal. `part` is the bicycle's part that needs it,
 // and `offer` is the controller's part that it's paired with, unless the wire is on its own. Parts
-// that have a wire in common each have a link for it, and share its converter if it has one.
-pub data Link {
-  wire: Size,
-  terminal: Size,
-  part: Size,
-  offer: Size?,
-  converter: Frozen<Converter>? = none,
-}
+// that have a wire in common each have a link for it, and share its converter, which is an index
+// into the drawer.
+pub data Link { wire: Size, terminal: Size, part: Size, offer: Size?, converter: Size? = none }
 
 // Why two pins can't be joined, whatever else is.
 pub type Mismatch = other_job | spare | electrical(signal.Conflict) | unsuitable_converter
@@ -26,15 +21,17 @@ pub type Obstacle = mismatch(Mismatch) | clash(Clash, Link) | converter_used_up
 pub type Wiring {
   pub readonly bike: Frozen<Harness>,
   pub readonly controller: Frozen<Harness>,
+  pub readonly drawer: Frozen<List<Converter>>,
   pub readonly links: List<Link> = [],
 }
   claim every link in @links {
     link.wire < @bike.contacts.size
       and link.terminal < @controller.contacts.size
+      and (link.converter is none or link.converter is some(at) and at < @drawer.size)
       and is_sound_pair(
         @bike.contacts[link.wire],
         @controller.contacts[link.terminal],
-        link.converter,
+        converter_in(@drawer, link),
       )
   }
 
@@ -60,7 +57,7 @@ pub type Wiring {
   // Nor does any chain of splices join two pins whose known ranges are incompatible.
   claim every chain: [Link] {
     if is_chain(chain, @links) {
-      are_safe_together(@bike, @controller, chain[0], chain[chain.size - 1])
+      are_safe_together(@bike, @controller, @drawer, chain[0], chain[chain.size - 1])
     }
   }
 
@@ -74,18 +71,30 @@ spec fn is_chain(chain: [Link], links: [Link]) -> Bool {
 spec fn share_a_pin(a: Link, b: Link) -> Bool { a.wire == b.wire or a.terminal == b.terminal }
 
 // Each end of one link is safe with each end of the other.
-spec fn are_safe_together(bike: Harness, controller: Harness, a: Link, b: Link) -> Bool {
-  are_safe_ends(end_of(a, bike, a.wire), end_of(b, bike, b.wire))
-    and are_safe_ends(end_of(a, bike, a.wire), end_of(b, controller, b.terminal))
-    and are_safe_ends(end_of(b, bike, b.wire), end_of(a, controller, a.terminal))
-    and are_safe_ends(end_of(a, controller, a.terminal), end_of(b, controller, b.terminal))
+spec fn are_safe_together(
+  bike: Harness,
+  controller: Harness,
+  drawer: [Converter],
+  a: Link,
+  b: Link,
+) -> Bool {
+  (a_via, b_via) = (converter_in(drawer, a), converter_in(drawer, b))
+  (a_wire, a_terminal) = (end_at(bike, a.wire, a_via), end_at(controller, a.terminal, a_via))
+  (b_wire, b_terminal) = (end_at(bike, b.wire, b_via), end_at(controller, b.terminal, b_via))
+  are_safe_ends(a_wire, b_wire)
+    and are_safe_ends(a_wire, b_terminal)
+    and are_safe_ends(b_wire, a_terminal)
+    and are_safe_ends(a_terminal, b_terminal)
 }
 
-// What's on the link's conductor at this pin. It ends at a converter, and not at the pin that's
-// fed.
-spec fn end_of(link: Link, side: Harness, pin: Int) -> Signal? {
+spec fn converter_in(drawer: [Converter], link: Link) -> Converter? {
+  drawer.get(try link.converter)
+}
+
+// What's on a link's conductor at this pin. It ends at a converter, and not at the pin that's fed.
+spec fn end_at(side: Harness, pin: Int, via: Converter?) -> Signal? {
   own = (try side.contacts.get(pin)).pin.signal
-  converter = link.converter else return own
+  converter = via else return own
   if own.direction == :input { Signal { ..own, volts: converter.accepts } } else { own }
 }
 
@@ -95,7 +104,7 @@ spec fn are_safe_ends(a: Signal?, b: Signal?) -> Bool {
 
 // The glossary gives both pins the same job, neither is spare, and neither can harm the other,
 // directly or through the converter.
-pub spec fn is_sound_pair(wire: Contact, terminal: Contact, via: Frozen<Converter>?) -> Bool {
+pub spec fn is_sound_pair(wire: Contact, terminal: Contact, via: Converter?) -> Bool {
   wire.meaning is :known(a)
     and terminal.meaning is :known(b)
     and a.role == b.role
@@ -132,14 +141,20 @@ spec fn is_sound_splice(near: [Contact], hub: Int, far: [Contact], a: Int, b: In
 }
 
 pub spec fn Wiring.has_sides_of(self, other: Wiring) -> Bool {
-  identical(@bike, other.bike) and identical(@controller, other.controller)
+  identical(@bike, other.bike)
+    and identical(@controller, other.controller)
+    and identical(@drawer, other.drawer)
 }
 
-pub fn Wiring.new(take bike: Harness, take controller: Harness) -> Wiring {
-  Wiring { bike: Frozen.of(bike), controller: Frozen.of(controller) }
+pub fn Wiring.new(
+  take bike: Harness,
+  take controller: Harness,
+  take drawer: List<Converter> = [],
+) -> Wiring {
+  Wiring { bike: Frozen.of(bike), controller: Frozen.of(controller), drawer: Frozen.of(drawer) }
 }
 
-pub fn mismatch(wire: Contact, terminal: Contact, converter: Frozen<Converter>?) -> Mismatch? {
+pub fn mismatch(wire: Contact, terminal: Contact, converter: read Converter?) -> Mismatch? {
   claim if result is none { is_sound_pair(wire, terminal, converter) }
 
   (:known(a), :known(b)) = (wire.meaning, terminal.meaning) else return :other_job
@@ -162,7 +177,7 @@ pub fn Wiring.clash(self, a: Link, b: Link) -> Clash? {
   if a.wire == b.wire and a.terminal != b.terminal {
     if wires[a.wire].pin.usage != :shareable { return :wire_in_use }
     if a.feeds(wires[a.wire]) or b.feeds(wires[a.wire]) { return :unsafe_splice }
-    if not signal.can_splice(a.end(terminals[a.terminal]), b.end(terminals[b.terminal])) {
+    if not signal.can_splice(@end(a, terminals[a.terminal]), @end(b, terminals[b.terminal])) {
       return :unsafe_splice
     }
   }
@@ -170,7 +185,9 @@ pub fn Wiring.clash(self, a: Link, b: Link) -> Clash? {
   if a.terminal == b.terminal and a.wire != b.wire {
     if terminals[a.terminal].pin.usage != :shareable { return :terminal_in_use }
     if a.feeds(terminals[a.terminal]) or b.feeds(terminals[a.terminal]) { return :unsafe_splice }
-    if not signal.can_splice(a.end(wires[a.wire]), b.end(wires[b.wire])) { return :unsafe_splice }
+    if not signal.can_splice(@end(a, wires[a.wire]), @end(b, wires[b.wire])) {
+      return :unsafe_splice
+    }
   }
 
   // A pair has room for one converter.
@@ -186,10 +203,12 @@ pub fn Link.feeds(self, contact: Contact) -> Bool {
   @converter is not none and contact.pin.signal.direction == :input
 }
 
+pub fn Wiring.converter_of(self, link: Link) -> read Converter? { @drawer[try link.converter] }
+
 // To whatever shares its output, a converter's input takes the place of the pin that it feeds.
-fn Link.end(self, contact: Contact) -> Signal {
-  if @feeds(contact) {
-    Signal { direction: :input, volts: @converter?.accepts }
+fn Wiring.end(self, link: Link, contact: Contact) -> Signal {
+  if link.feeds(contact) {
+    Signal { direction: :input, volts: @converter_of(link)?.accepts }
   } else {
     contact.pin.signal
   }
@@ -202,14 +221,13 @@ pub fn Wiring.connect(edit self, link: Link) -> Obstacle? {
   claim if result is some(:clash(_, other)) { @links.has(other) }
 
   (wire, terminal) = (@bike.contacts[link.wire], @controller.contacts[link.terminal])
-  if mismatch(wire, terminal, link.converter) is some(reason) { return :mismatch(reason) }
-  if link.converter is some(converter)
-      and pairs_via(converter, @links + [link]).size > converter.count {
+  if mismatch(wire, terminal, @converter_of(link)) is some(reason) { return :mismatch(reason) }
+  if link.converter is some(at) and pairs_via(at, @links + [link]).size > @drawer[at].count {
     return :converter_used_up
   }
 
   for other in @links {
-    if @clash(link, other) is some(reason) { return :clash(reason, other) }
+    if link.touches(other) and @clash(link, other) is some(reason) { return :clash(reason, other) }
   }
 
   net = @net_of(link)
@@ -230,7 +248,7 @@ pub fn Wiring.connect(edit self, link: Link) -> Obstacle? {
 
 fn Link.pair(self) -> (Size, Size) { (@wire, @terminal) }
 
-fn pairs_via(converter: Frozen<Converter>, links: [Link]) -> Set<(Size, Size)> {
+fn pairs_via(converter: Size, links: [Link]) -> Set<(Size, Size)> {
   Set.of(links.filter(link => link.converter == converter).map(link => link.pair()))
 }
 
@@ -280,7 +298,7 @@ fn Wiring.find_unsafe_chain(self, net: [Link], added: Link) -> Obstacle? {
   claim if result is none {
     every a in net {
       every b in net {
-        (a == added and b == added) or are_safe_together(@bike, @controller, a, b)
+        (a == added and b == added) or are_safe_together(@bike, @controller, @drawer, a, b)
       }
     }
   }
@@ -297,23 +315,24 @@ fn Wiring.find_unsafe_chain(self, net: [Link], added: Link) -> Obstacle? {
 // On one conductor, each wire is in effect paired with each terminal, and spliced to each wire.
 fn Wiring.can_chain(self, a: Link, b: Link) -> Bool {
   claim if result {
-    are_safe_together(@bike, @controller, a, b) and are_safe_together(@bike, @controller, b, a)
+    are_safe_together(@bike, @controller, @drawer, a, b)
+      and are_safe_together(@bike, @controller, @drawer, b, a)
   }
 
   (wires, terminals) = (@bike.contacts[..], @controller.contacts[..])
-  (a_wire, a_terminal) = (a.end(wires[a.wire]), a.end(terminals[a.terminal]))
-  (b_wire, b_terminal) = (b.end(wires[b.wire]), b.end(terminals[b.terminal]))
+  (a_wire, a_terminal) = (@end(a, wires[a.wire]), @end(a, terminals[a.terminal]))
+  (b_wire, b_terminal) = (@end(b, wires[b.wire]), @end(b, terminals[b.terminal]))
   signal.can_splice(a_wire, b_wire)
     and signal.can_splice(a_terminal, b_terminal)
     and signal.conflict(a_wire, b_terminal) is none
     and signal.conflict(b_wire, a_terminal) is none
 }
 
-// The same two sides with just these links, or none if one of them is refused.
+// The same two sides and drawer with just these links, or none if one of them is refused.
 pub fn Wiring.with_links(self, links: [Link]) -> Wiring? {
   claim if result is some(other) { other.links == links and other.has_sides_of(self) }
 
-  var other = Wiring { bike: @bike, controller: @controller }
+  var other = Wiring { bike: @bike, controller: @controller, drawer: @drawer }
   for link in links {
     if other.connect(link) is not none { return none }
   }

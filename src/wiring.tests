@@ -81,16 +81,15 @@ test "a chain of splices is refused just if its ends are incompatible, whichever
   expect if is_safe { obstacle is none } else { obstacle is some(:clash(:unsafe_chain(_), _)) }
 }
 
-// `row` is the converter's, in the drawer's file.
-fn via(row: Str, wire: Size = 0, terminal: Size = 0) -> Link {
-  Link { ..link(wire, terminal), converter: converters(row)[0] }
-}
+// A link to the first terminal through one of the drawer's converters.
+fn via(converter: Size, wire: Size = 0) -> Link { Link { ..link(wire, 0), converter } }
 
-// Tries the converter with the output on either side.
+// Tries the converter in `row` with the output on either side.
 fn suits(output: Str, row: Str, input: Str) -> Bool {
   (wire, terminal) = each((output, input), (input, output))
-  var wiring = Wiring(bike_side("W,1,大灯+,{wire}"), controller_side("T,1,大灯+,{terminal}"))
-  wiring.connect(via(row)) is none
+  var wiring =
+    Wiring(bike_side("W,1,大灯+,{wire}"), controller_side("T,1,大灯+,{terminal}"), converters(row))
+  wiring.connect(via(0)) is none
 }
 
 test "a converter has to accept all of the output, and give only what the input accepts" {
@@ -132,8 +131,9 @@ test "a converter's output pin may be shared, if the converter accepts all that'
   var wiring = Wiring(
     bike_side("X,1,大灯+,in,6\nY,1,大灯+,{other}"),
     controller_side("A,1,大灯+,out,48,shareable"),
+    converters(step_down),
   )
-  (first, second) = each((via(step_down), link(1, 0)), (link(1, 0), via(step_down)))
+  (first, second) = each((via(0), link(1, 0)), (link(1, 0), via(0)))
   expect wiring.connect(first) is none
   expect wiring.connect(second) == if is_safe { none } else { :clash(:unsafe_splice, first) }
 }
@@ -143,8 +143,9 @@ test "a chain of splices can't bring a converter what it doesn't accept" {
   var wiring = Wiring(
     bike_side("X,1,大灯+,in,6\nY,1,大灯+,?,?,shareable\nZ,1,大灯+,both,{volts}"),
     controller_side("A,1,大灯+,out,48,shareable\nB,1,大灯+,?,?,shareable"),
+    converters(step_down),
   )
-  var links: List<Link> = [via(step_down), link(1, 0), link(1, 1), link(2, 1)]
+  var links: List<Link> = [via(0), link(1, 0), link(1, 1), link(2, 1)]
   last = links.remove(each(0..4))
   for other in links { expect wiring.connect(other) is none }
   obstacle = wiring.connect(last)
@@ -156,13 +157,13 @@ test "the pin that a converter feeds takes nothing else, though it's shareable" 
     ("X,1,大灯+,in,6,shareable", "A,1,大灯+,out,48\nB,1,大灯+,out,{each("6", "?")}")
   is_wire_fed = each(true, false)
   var wiring = if is_wire_fed {
-    Wiring(bike_side(input), controller_side(outputs))
+    Wiring(bike_side(input), controller_side(outputs), converters(step_down))
   } else {
-    Wiring(bike_side(outputs), controller_side(input))
+    Wiring(bike_side(outputs), controller_side(input), converters(step_down))
   }
 
   direct = if is_wire_fed { link(0, 1) } else { link(1, 0) }
-  (first, second) = each((via(step_down), direct), (direct, via(step_down)))
+  (first, second) = each((via(0), direct), (direct, via(0)))
   expect wiring.connect(first) is none
   expect wiring.connect(second) == :clash(:unsafe_splice, first)
 }
@@ -171,11 +172,12 @@ test "each pair uses up one converter, however many parts have that pair" {
   var wiring = Wiring(
     bike_side("X,1,大灯+,in,6\nY,1,大灯+,in,6"),
     controller_side("A,1,大灯+,out,48,shareable"),
+    converters("{step_down}\nother,大灯+,20-72,6,1\nsold out,大灯+,20-72,6,0"),
   )
-  expect wiring.connect(via("sold out,大灯+,20-72,6,0")) == :converter_used_up
-  expect wiring.connect(via(step_down)) is none
-  expect wiring.connect(Link { ..via(step_down), part: 1 }) is none
-  expect wiring.connect(via("other,大灯+,20-72,6,1")) == :clash(:wire_in_use, via(step_down))
-  expect wiring.connect(via(step_down, wire: 1)) == :converter_used_up
-  expect wiring.connect(via("other,大灯+,20-72,6,1", wire: 1)) is none
+  expect wiring.connect(via(2)) == :converter_used_up
+  expect wiring.connect(via(0)) is none
+  expect wiring.connect(Link { ..via(0), part: 1 }) is none
+  expect wiring.connect(via(1)) == :clash(:wire_in_use, via(0))
+  expect wiring.connect(via(0, wire: 1)) == :converter_used_up
+  expect wiring.connect(via(1, wire: 1)) is none
 }
