@@ -1,6 +1,6 @@
 // Takes a job from its sheets to its verdict. The claims here speak of the sheets' rows and not of
 // parts, so a slip in gathering the pins into parts can't hide a brake from them.
-import ./drawer { Converter }
+import ./drawer { Converter, spares_brakes }
 import ./glossary { Function, Glossary }
 import ./harness { Contact, Harness, is_cutoff, is_cutoff_wire, names_cutoff, serves_cutoff }
 import ./pairing
@@ -71,9 +71,24 @@ pub fn assess(
   glossary: Glossary,
   drawer: [Converter] = [],
 ) -> Assessment {
+  proved require every converter in drawer { spares_brakes(converter, glossary) }
+
   // The wiring's pins are the sheets' rows, so none is dropped or changed on the way.
   claim result.wiring.bike.is_reading_of(bike, glossary)
   claim result.wiring.controller.is_reading_of(controller, glossary)
+
+  claim result.wiring.drawer.value == drawer
+
+  // No converter is in a wire that a brake cutoff needs, on either side.
+  claim every link in result.wiring.links {
+    link.converter is none
+      or every pin in [
+        result.wiring.bike.contacts[link.wire],
+        result.wiring.controller.contacts[link.terminal],
+      ] {
+        not serves_cutoff(pin, glossary) and not pin.is_common()
+      }
+  }
 
   // Every pair rests on its labels, and so never on color alone.
   claim every link in result.wiring.links {
@@ -124,13 +139,7 @@ pub fn assess(
   }
 
   // Each brake input is paired or marked spare, even one of several on a plug.
-  claim if result.verdict.is_complete() {
-    every at, terminal in result.wiring.controller.contacts {
-      if is_brake_input(terminal, glossary) {
-        terminal.pin.usage == :spare or is_fed(result.wiring, at)
-      }
-    }
-  }
+  claim if result.verdict.is_complete() { feeds_brake_inputs(result.wiring, glossary) }
 
   var wiring = pairing.pair(
     Harness(:bicycle, bike, glossary),
@@ -142,7 +151,19 @@ pub fn assess(
     lever_feeds_its_offer(wiring, link, glossary)
   }
 
+  prove every link in wiring.links {
+    wiring.bike.contacts[link.wire].meaning is :known(_)
+      and wiring.bike.contacts[link.wire].pin.usage != :spare
+  }
+
   judged = verdict.judge(wiring)
+  prove if judged.is_complete() {
+    every at, wire in wiring.bike.contacts {
+      wire.meaning is :known(_)
+        or (wire.pin.usage == :spare and not harness.is_in_brake(at, wiring.bike.parts))
+    }
+  }
+
   prove if judged.is_complete() { levers_reach_inputs(wiring, glossary) } by {
     own_wires_reach_inputs(wiring, glossary)
   }
@@ -151,7 +172,36 @@ pub fn assess(
     connectors_have_cutoff_wires(wiring.bike, bike, glossary)
   }
 
+  prove if judged.is_complete() { feeds_brake_inputs(wiring, glossary) } by {
+    used_offers_feed_inputs(wiring, glossary)
+  }
+
   Assessment { wiring, verdict: judged }
+}
+
+spec fn feeds_brake_inputs(wiring: Wiring, glossary: Glossary) -> Bool {
+  every at, terminal in wiring.controller.contacts {
+    if is_brake_input(terminal, glossary) { terminal.pin.usage == :spare or is_fed(wiring, at) }
+  }
+}
+
+// Each brake input is in one of the controller's parts, which is either used or given up.
+proof fn used_offers_feed_inputs(wiring: Wiring, glossary: Glossary) {
+  require every _, function in glossary.functions {
+    wiring.controller.gathers(function, wiring.controller.parts)
+  }
+
+  require every link in wiring.links { feeds_its_offer(wiring, link) }
+  require every at, part in wiring.controller.parts {
+    if part.is_brake() {
+      (any link in wiring.links { link.offer == at }) or every terminal in part.pins {
+        wiring.controller.contacts.get(terminal) is some(contact)
+          and (contact.pin.usage == :spare or contact.meaning is :known(job) and job.is_common)
+      }
+    }
+  }
+
+  claim feeds_brake_inputs(wiring, glossary)
 }
 
 // A wire that isn't common has one function, and is only paired with a terminal that has it too.

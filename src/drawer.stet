@@ -2,6 +2,7 @@
 import unicode
 import ./glossary { Glossary, Term, split_labels }
 import ./grid { Column, Mistake, Row }
+import ./harness { is_cutoff }
 import ./sheet
 import ./signal { Range, Signal }
 import ./words
@@ -20,8 +21,18 @@ pub fn Converter.can_feed(self, from: Signal, to: Signal) -> Bool {
   given.is_within(@accepts) and @gives.is_within(accepted)
 }
 
+pub spec fn spares_brakes(converter: Converter, glossary: Glossary) -> Bool {
+  every wire in converter.wires {
+    wire.function is some(name) and not is_cutoff(name, glossary)
+  }
+}
+
 // Returns the converters in the file's order, which is the order that they're tried in.
 pub fn parse(text: Str, glossary: Glossary) -> List<Converter> {
+  claim if succeeds {
+    every converter in result { spares_brakes(converter, glossary) }
+  }
+
   rows = grid.read(text, [
     Column { headings: "converter|转换器", is_required: true },
     Column { headings: "for|用于", is_required: true },
@@ -32,6 +43,8 @@ pub fn parse(text: Str, glossary: Glossary) -> List<Converter> {
 
   var converters = List<Converter>(), names = Set<Text>()
   for row in rows {
+    invariant every converter in converters { spares_brakes(converter, glossary) }
+
     converter = parse_row(row, glossary)
     if not names.add(words.key(converter.name)) {
       fail Mistake { line: row.line, message: "{converter.name} is listed twice" }
@@ -44,6 +57,8 @@ pub fn parse(text: Str, glossary: Glossary) -> List<Converter> {
 }
 
 fn parse_row(row: Row, glossary: Glossary) -> Converter {
+  claim if succeeds { spares_brakes(result, glossary) }
+
   line = row.line
   [name, labels, accepts, gives, count] = row.cells else panic("a row has a cell for each column")
   if words.is_one_of(name, "?|") { fail Mistake { line, message: "the converter has no name" } }
@@ -66,6 +81,10 @@ fn parse_row(row: Row, glossary: Glossary) -> Converter {
 // A converter can fail, so it's kept out of a brake cutoff's wires, and out of the common ones that
 // a cutoff may rely on.
 fn parse_wire(label: Str, line: Int, glossary: Glossary) -> Term {
+  claim if succeeds {
+    result.function is some(name) and not is_cutoff(name, glossary)
+  }
+
   some(Term { function: some(function), role }) = glossary.term(label)
     else fail Mistake { line, message: "\"{label}\" doesn't name one function's wire" }
   if glossary.is_brake(function) {

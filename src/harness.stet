@@ -158,7 +158,7 @@ pub spec fn serves_cutoff(contact: Contact, glossary: Glossary) -> Bool {
   contact.meaning is :known(job) and any name in job.functions { is_cutoff(name, glossary) }
 }
 
-spec fn is_in_brake(at: Size, parts: [Part]) -> Bool {
+pub spec fn is_in_brake(at: Size, parts: [Part]) -> Bool {
   any part in parts { part.is_brake() and part.pins.has(at) }
 }
 
@@ -167,7 +167,7 @@ spec fn is_in_part(at: Size, parts: [Part]) -> Bool {
 }
 
 // Each pin that serves the function is in one of that function's parts.
-spec fn Harness.gathers(self, function: Function, parts: [Part]) -> Bool {
+pub spec fn Harness.gathers(self, function: Function, parts: [Part]) -> Bool {
   every at, contact in @contacts {
     if contact.meaning is :known(job) and job.functions.has(function.name) {
       any part in parts { part.function == function and part.pins.has(at) }
@@ -195,6 +195,44 @@ pub spec fn Harness.repeats_no_wire(self, pins: [Size]) -> Bool {
   every a in pins {
     every b in pins {
       if @have_same_role(a, b) { a == b or @is_common_at(a) or @is_common_at(b) }
+    }
+  }
+}
+
+spec fn Harness.keeps_levers_apart(self, glossary: Glossary) -> Bool {
+  every part in @parts {
+    if part.is_brake() { @is_on_one_brake_plug(part, glossary) }
+  }
+}
+
+spec fn Harness.is_on_one_brake_plug(self, part: Part, glossary: Glossary) -> Bool {
+  every a in part.pins {
+    every b in part.pins {
+      if @is_on_brake_plug(a, glossary) and @is_on_brake_plug(b, glossary) {
+        @plug_of(a) == @plug_of(b)
+      }
+    }
+  }
+}
+
+spec fn Harness.is_on_brake_plug(self, at: Size, glossary: Glossary) -> Bool {
+  @plug_of(at) is some(index)
+    and @connectors.get(index) is some(connector)
+    and names_cutoff(connector.name, glossary)
+}
+
+spec fn Harness.plug_of(self, at: Size) -> Size? { @contacts.get(at)?.pin.connector }
+
+// The part has pins on at most one of these connectors.
+spec fn Harness.keeps_apart(self, part: Part, plugs: [Size]) -> Bool {
+  every a in part.pins {
+    every b in part.pins {
+      if @plug_of(a) is some(first)
+          and @plug_of(b) is some(second)
+          and plugs.has(first)
+          and plugs.has(second) {
+        first == second
+      }
     }
   }
 }
@@ -239,6 +277,9 @@ pub fn Harness.new(side: Side, sheet: Sheet, glossary: Glossary) -> Harness {
     }
   }
 
+  // Two connectors that are named for brakes are never one lever.
+  claim if side == :bicycle { result.keeps_levers_apart(glossary) }
+
   contacts = identify(sheet, glossary)
   var harness = Harness { connectors: sheet.connectors, contacts, parts: [] }
   if side == :bicycle { harness.parts = harness.unidentified_levers(glossary) }
@@ -251,6 +292,7 @@ pub fn Harness.new(side: Side, sheet: Sheet, glossary: Glossary) -> Harness {
       every part in harness.parts { harness.repeats_no_wire(part.pins) }
     }
 
+    invariant if side == :bicycle { harness.keeps_levers_apart(glossary) }
     invariant every done, each in glossary.functions {
       if side == :controller or each.importance != :brake_cutoff {
         _rest.has(done) or harness.gathers(each, harness.parts)
@@ -278,6 +320,8 @@ pub fn Harness.new(side: Side, sheet: Sheet, glossary: Glossary) -> Harness {
   }
 
   for at, contact in contacts {
+    invariant if side == :bicycle { harness.keeps_levers_apart(glossary) }
+
     if contact.is_loose() and not in_levers.has(at) {
       harness.parts.push(Part { function: none, pins: [at] })
     }
@@ -400,6 +444,7 @@ fn Harness.unidentified_levers(self, glossary: Glossary) -> List<Part> {
   }
 
   claim every lever in result { lever.is_brake() and has_listed_function(lever, glossary) }
+  claim every lever in result { @is_on_one_brake_plug(lever, glossary) }
 
   var levers = List<Part>()
   for index in 0..@connectors.size {
@@ -422,6 +467,7 @@ fn Harness.unidentified_levers_on(self, index: Size, glossary: Glossary) -> List
   }
 
   claim every lever in result { lever.is_brake() and has_listed_function(lever, glossary) }
+  claim every lever in result { @is_on_one_brake_plug(lever, glossary) }
 
   pins = indexes_where(@contacts, wire => {
     wire.pin.connector == index and wire.may_serve_brake(glossary)
@@ -496,6 +542,7 @@ spec fn Harness.has_role_in(self, at: Size, function: Function) -> Bool {
 // three bullet connectors. But no part is on two of the connectors in `apart`.
 fn Harness.parts_of(self, function: Function, serving: [Size], apart: [Size]) -> List<Part> {
   claim every part in result { part.function == function and @repeats_no_wire(part.pins) }
+  claim every part in result { @keeps_apart(part, apart) }
   claim every at in serving {
     if @has_role_in(at, function) { is_in_part(at, result) }
   }
@@ -521,6 +568,10 @@ fn Harness.parts_of(self, function: Function, serving: [Size], apart: [Size]) ->
 // Nothing says which of its common wires belongs to which piece, so each gets them all.
 fn Harness.pieces_on_connector(self, function: Function, pins: [Size]) -> List<Part> {
   claim every part in result { part.function == function and @repeats_no_wire(part.pins) }
+  claim every part in result {
+    every at in part.pins { pins.has(at) }
+  }
+
   claim every at in pins {
     if @has_role_in(at, function) { is_in_part(at, result) }
   }
@@ -555,6 +606,10 @@ spec fn Harness.is_by_role(self, lists: [List<Size>]) -> Bool {
 
 fn Harness.own_pins_by_role(self, function: Function, pins: [Size]) -> List<List<Size>> {
   claim @is_by_role(result)
+  claim every same in result {
+    every at in same { pins.has(at) }
+  }
+
   claim every at in pins {
     if @has_role_in(at, function) and not @contacts[at].is_common() {
       any same in result { same.has(at) }
@@ -571,6 +626,10 @@ fn Harness.piece_pins(self, by_role: [List<Size>], common: [Size], repeat: Size)
   proved require @is_by_role(by_role), every at in common { @is_common_at(at) }
   claim @repeats_no_wire(result)
   claim every at in common { result.has(at) }
+  claim every at in result {
+    common.has(at) or any same in by_role { same.has(at) }
+  }
+
   claim every same in by_role {
     if repeat < same.size { result.has(same[repeat]) }
   }
@@ -585,7 +644,7 @@ fn Harness.joined(self, pieces: [Part], apart: [Size]) -> Part? {
     }
   }
 
-  claim if result is some(part) { @repeats_no_wire(part.pins) }
+  claim if result is some(part) { @repeats_no_wire(part.pins) and @keeps_apart(part, apart) }
 
   first = try pieces.first()
   pins = pieces.flat_map(piece => piece.pins).sorted()

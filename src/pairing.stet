@@ -74,6 +74,10 @@ spec fn leaves_alone(before: Wiring, after: Wiring, moving: [Size], added: [Link
     }
 }
 
+spec fn adds_to(before: Wiring, after: Wiring) -> Bool {
+  after.has_sides_of(before) and after.links.starts_with(before.links)
+}
+
 // Makes the pairs that need no converter. The drawer is kept for `fit_converters`.
 pub fn pair(
   take bike: Harness,
@@ -107,6 +111,9 @@ pub fn pair(
 
 // Tries each function that `pair` left out with the drawer's converters, and moves no link.
 pub fn fit_converters(edit wiring: Wiring) {
+  proved require is_whole_except(wiring, [])
+  claim is_whole_except(wiring, []) and adds_to(old wiring, wiring)
+
   if wiring.drawer.is_empty() { return }
 
   kept = wiring.links.size
@@ -122,6 +129,9 @@ pub fn fit_converters(edit wiring: Wiring) {
 
 // Returns the wiring with the whole part added, at the offer that takes the fewest converters.
 fn convert_part(wiring: Wiring, part: Size) -> Wiring? {
+  proved require is_whole_except(wiring, []), may_be_wired(wiring.bike, part)
+  claim if result is some(after) { is_whole_except(after, []) and adds_to(wiring, after) }
+
   offers = offers_for(wiring, part).sorted_by(offer => count_mismatches(wiring, part, offer))
   for offer in offers {
     if convert_at_offer(copy wiring, part, offer) is some(after) { return after }
@@ -141,7 +151,20 @@ fn count_mismatches(wiring: Wiring, part: Size, offer: Size?) -> Int {
 }
 
 fn convert_at_offer(take wiring: Wiring, part: Size, offer: Size?) -> Wiring? {
-  for wire in copy wiring.bike.parts[part].pins {
+  proved require is_whole_except(wiring, []), may_be_wired(wiring.bike, part)
+  proved require is_offer_for(wiring.controller, wiring.bike.parts[part], offer)
+  claim if result is some(after) { is_whole_except(after, []) and adds_to(old wiring, after) }
+
+  wires = copy wiring.bike.parts[part].pins
+  for at, wire in wires {
+    invariant adds_to(old wiring, wiring)
+    invariant every link in wiring.links {
+      joins_like_parts(wiring.bike, wiring.controller, link)
+        and ((old wiring).links.has(link) or (link.part == part and link.offer == offer))
+    }
+
+    invariant every done in 0..at { has_link(wiring.links, wires[done], part, offer) }
+
     links = terminals_for(wiring, wire, offer).map(terminal => Link { wire, terminal, part, offer })
     if not connect_or_convert(edit wiring, links) { return none }
   }
@@ -151,6 +174,13 @@ fn convert_at_offer(take wiring: Wiring, part: Size, offer: Size?) -> Wiring? {
 
 // Makes one of the links directly if it can, and else by the first converter that will do.
 fn connect_or_convert(edit wiring: Wiring, links: [Link]) -> Bool {
+  claim wiring.has_sides_of(old wiring)
+  claim if result {
+    wiring.links.last() is some(made)
+      and wiring.links == old wiring.links + [made]
+      and any link in links { made == Link { ..link, converter: made.converter } }
+  }
+
   for link in links {
     if wiring.connect(link) is none { return true }
   }
@@ -197,8 +227,9 @@ fn place_waiting(edit wiring: Wiring, parts: [Size], round: Round) -> Bool {
 // wiring with one such owner back on its own terminal, and so with fewer terminals borrowed. The
 // first `kept` links stay as they are.
 fn return_borrowed(wiring: Wiring, kept: Size) -> Wiring? {
-  proved require is_whole_except(wiring, [])
+  proved require is_whole_except(wiring, []), kept <= wiring.links.size
   claim if result is some(better) { is_whole_except(better, []) and better.has_sides_of(wiring) }
+  claim if result is some(better) { better.links.starts_with(wiring.links[..kept]) }
 
   borrowed = wiring.links.filter(link => is_borrowed(wiring, link))
   terminals = wiring.controller.contacts[..]

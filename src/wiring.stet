@@ -1,6 +1,7 @@
 // The connections between the bicycle and the controller. The rules about them are claims on
 // Wiring, so no search, however it's written, can break one.
 import ./drawer { Converter }
+import ./glossary { Term }
 import ./harness { Contact, Harness }
 import ./signal { Signal }
 
@@ -54,12 +55,43 @@ pub type Wiring {
     }
   }
 
-  // Nor does any chain of splices join two pins whose known ranges are incompatible.
+  // Nor does any chain of splices join two pins whose known ranges are incompatible, or bring a
+  // converter a range that it doesn't accept.
   claim every chain: [Link] {
     if is_chain(chain, @links) {
       are_safe_together(@bike, @controller, @drawer, chain[0], chain[chain.size - 1])
     }
   }
+
+  // The pin that a converter feeds takes nothing else, and a pair has only one converter.
+  claim every a in @links {
+    every b in @links {
+      if takes_fed_pin(@bike, @controller, a, b) {
+        a.pair() == b.pair() and a.converter == b.converter
+      }
+    }
+  }
+
+  // However pairs are counted, no more have a converter than there are of it in the drawer.
+  claim every at, converter in @drawer.value {
+    every chosen: [Link] {
+      if are_pairs_via(at, chosen, @links) { chosen.size <= converter.count }
+    }
+  }
+
+// `b` goes to the pin that the converter of `a` feeds.
+spec fn takes_fed_pin(bike: Harness, controller: Harness, a: Link, b: Link) -> Bool {
+  a.converter is not none
+    and ((a.wire == b.wire and bike.contacts.get(a.wire)?.pin.signal.direction == :input)
+      or (a.terminal == b.terminal
+        and controller.contacts.get(a.terminal)?.pin.signal.direction == :input))
+}
+
+// The chosen links all have this converter, and are all for different pairs.
+spec fn are_pairs_via(converter: Int, chosen: [Link], links: [Link]) -> Bool {
+  chosen.all_distinct(link => link.pair())
+    and every link in chosen { links.has(link) and link.converter == converter }
+}
 
 // Each of the chain's links has a pin in common with the one before it.
 spec fn is_chain(chain: [Link], links: [Link]) -> Bool {
@@ -85,6 +117,15 @@ spec fn are_safe_together(
     and are_safe_ends(a_wire, b_terminal)
     and are_safe_ends(b_wire, a_terminal)
     and are_safe_ends(a_terminal, b_terminal)
+    and accepts(a_via, b_wire)
+    and accepts(a_via, b_terminal)
+}
+
+// Any pin but an input may put its whole range on the converter.
+spec fn accepts(via: Converter?, end: Signal?) -> Bool {
+  (some(converter), some(Signal { direction, volts: some(range) })) = (via, end) else return true
+  direction == :input
+    or (converter.accepts.low <= range.low and range.high <= converter.accepts.high)
 }
 
 spec fn converter_in(drawer: [Converter], link: Link) -> Converter? {
@@ -113,8 +154,10 @@ pub spec fn is_sound_pair(wire: Contact, terminal: Contact, via: Converter?) -> 
     and terminal.pin.usage != :spare
     and match via {
       none => signal.is_harmless(wire.pin.signal, terminal.pin.signal)
-      some(converter) => is_sound_conversion(wire.pin.signal, converter, terminal.pin.signal)
-        or is_sound_conversion(terminal.pin.signal, converter, wire.pin.signal)
+      some(converter) => not a.is_common
+        and (any name in a.functions { converter.wires.has(Term { function: name, role: a.role }) })
+        and (is_sound_conversion(wire.pin.signal, converter, terminal.pin.signal)
+          or is_sound_conversion(terminal.pin.signal, converter, wire.pin.signal))
     }
 }
 
@@ -242,6 +285,11 @@ pub fn Wiring.connect(edit self, link: Link) -> Obstacle? {
     chain_stays_in_net(chain, @links + [link], net)
   }
 
+  // Pairs that have the link's converter are among those that were just counted.
+  if link.converter is some(at) {
+    proof pairs_are_counted(at, @links + [link])
+  }
+
   @links.push(link)
   none
 }
@@ -250,6 +298,14 @@ fn Link.pair(self) -> (Size, Size) { (@wire, @terminal) }
 
 fn pairs_via(converter: Size, links: [Link]) -> Set<(Size, Size)> {
   Set.of(links.filter(link => link.converter == converter).map(link => link.pair()))
+}
+
+proof fn pairs_are_counted(converter: Size, links: [Link]) {
+  claim every chosen: [Link] {
+    if are_pairs_via(converter, chosen, links) { chosen.size <= pairs_via(converter, links).size }
+  } by {
+    pigeonhole(chosen, link => link.pair(), pairs_via(converter, links).keys())
+  }
 }
 
 // No link outside the net shares a pin with one inside it.
@@ -292,8 +348,13 @@ fn Wiring.net_of(self, link: Link) -> List<Link> {
 
 fn Link.touches(self, other: Link) -> Bool { @wire == other.wire or @terminal == other.terminal }
 
+spec fn Wiring.feeds_a_pin_if_converted(self, link: Link) -> Bool {
+  link.converter is none or takes_fed_pin(@bike, @controller, link, link)
+}
+
 // `added` is the net's one link that isn't made yet, so it's never the one to be moved.
 fn Wiring.find_unsafe_chain(self, net: [Link], added: Link) -> Obstacle? {
+  proved require every link in net { @feeds_a_pin_if_converted(link) }
   claim if result is some(:clash(_, other)) { net.has(other) and other != added }
   claim if result is none {
     every a in net {
@@ -314,6 +375,7 @@ fn Wiring.find_unsafe_chain(self, net: [Link], added: Link) -> Obstacle? {
 
 // On one conductor, each wire is in effect paired with each terminal, and spliced to each wire.
 fn Wiring.can_chain(self, a: Link, b: Link) -> Bool {
+  proved require @feeds_a_pin_if_converted(a), @feeds_a_pin_if_converted(b)
   claim if result {
     are_safe_together(@bike, @controller, @drawer, a, b)
       and are_safe_together(@bike, @controller, @drawer, b, a)
@@ -350,13 +412,39 @@ pub fn Wiring.disconnect(edit self, part: Size) {
 
 // A link for each converter that has to be fitted, in the order of the bicycle's parts and wires.
 pub fn Wiring.converted_links(self) -> List<Link> {
+  claim every link in result { @links.has(link) and link.converter is not none }
+  claim every link in @links {
+    link.converter is none or any listed in result {
+      listed.pair() == link.pair() and listed.converter == link.converter
+    }
+  }
+
+  claim every at, converter in @drawer.value {
+    result.count(link => link.converter == at) <= converter.count
+  }
+
   converted = @links.filter(link => link.converter is not none)
   var distinct = List<Link>()
   for link in converted.sorted_by(link => (link.part, link.wire)) {
+    invariant distinct.all_distinct(each => each.pair())
+
     if not distinct.any(earlier => earlier.pair() == link.pair()) { distinct.push(link) }
   }
 
+  proof stays_within_counts(self, distinct)
+
   distinct
+}
+
+proof fn stays_within_counts(wiring: Wiring, listed: [Link]) {
+  require listed.all_distinct(link => link.pair()), every link in listed { wiring.links.has(link) }
+  claim every at, converter in wiring.drawer.value {
+    listed.count(link => link.converter == at) <= converter.count
+  } by {
+    spec chosen = listed.filter(link => link.converter == at)
+    prove are_pairs_via(at, chosen, wiring.links)
+    prove chosen.size <= converter.count
+  }
 }
 
 pub fn Wiring.is_wired(self, part: Size) -> Bool { @links.any(link => link.part == part) }
