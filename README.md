@@ -44,6 +44,48 @@ takes its function from the connector's name, or from the connector's other labe
 The command knows nothing of currents, and a common wire may go to any terminal of its kind. So give
 the battery's negative a wire of its own, as the example does, and don't call it a common ground.
 
+## Converters
+
+`--converters FILE` lists the voltage converters in your drawer, so that a feature needn't be lost to
+its voltage. [examples/drawer.csv](examples/drawer.csv) saves the example's headlight:
+
+    converter,for,accepts,gives,count
+    6 V step-down,headlight +,20-72,6,1
+
+    tmp/main examples/bicycle.csv examples/controller.csv examples/glossary.csv \
+      --converters examples/drawer.csv
+
+| Column | Holds |
+|-|-|
+| `converter` `转换器` | Its name, which no other row has. |
+| `for` `用于` | The wires that it may go in, as the glossary's labels separated by `\|`. Each names one function's wire, and never a common wire or a brake cutoff's. |
+| `accepts` `输入电压` | The voltages that it accepts, written as on a sheet. |
+| `gives` `输出电压` | The voltages that it can give. |
+| `count` `数量` | How many you have, a whole number from 0. |
+
+None of those cells may be blank or `?`.
+
+A converter goes in one pair, from an `out` pin to an `in` pin, whichever side each is on. Both are
+measured, and only their voltages keep them apart. The output's range lies within `accepts`, and `gives`
+lies within the input's. Converters are never chained. The output pin may also go elsewhere if it's
+shareable, but the pin that a converter feeds takes nothing else.
+
+Converters are a last resort, so every pair that's made without them stays as it is. Then each function
+that's still unwired is tried, required ones first, and otherwise in the order of the bicycle's sheet.
+Its wires go directly where they can, and each other one takes the file's first converter that suits and
+isn't used up. A function that still can't be wired whole uses none. This order can miss a better use of
+the drawer, as when one wire takes the only converter that would have suited a later one.
+
+A converted pair counts as paired, and its line in the connections ends with `via` and the converter's
+name. Its plug is always wired pin by pin, whatever its housing:
+
+    Converters to fit
+      6 V step-down: input from controller 大灯:1, output to bicycle headlight:1
+
+    Plugs that need an adapter or a splice
+      headlight -> 大灯: wire it pin by pin
+        don't plug it straight in, since that would bypass a converter
+
 ## When it's complete
 
 The bicycle has a brake cutoff, and every one is wired. Every other wire is paired or marked spare,
@@ -68,7 +110,8 @@ doesn't guess which wire is which, so label them.
   blank, unclear or not in the glossary.
 
 Another function on that plug is still wired. If a lever is spread over plugs, give the plug without
-the signal a name that isn't a brake's, and a label such as `brake GND`.
+the signal a name that isn't a brake's, and a label such as `brake GND`. Two of the bicycle's connectors
+that are both named for a brake are never one lever.
 
 A spare wire whose label is only a cutoff's name, such as `right brake`, is an unmatched lever on any
 connector, even one that has an identified lever.
@@ -81,7 +124,7 @@ lets you mark it spare. Names have to match the glossary's whole, so `right brak
 A straight adapter joins each position to the same position. If a plug's line says that it doesn't mate
 with its socket, and such an adapter would make anything but that plug's listed connections, the next
 line warns of it. That includes an unpaired wire that would reach a terminal, but not one that would
-face nothing. The warning doesn't change the result.
+face nothing. The warning doesn't change the result, and a plug that's wired pin by pin never gets it.
 
     battery -> 电源: XT60 female doesn't mate with XT90 male
       a straight adapter would be wrong, so wire it as the connections show
@@ -92,9 +135,9 @@ These are proved of every job that gets a report, taking the files' rows as they
 
 **Pairs** (src/wiring.stet, src/pairing.stet, src/leftovers.stet and src/assessment.stet)
 
-- Paired pins have labels that the glossary gives the same job, and neither is spare. Their known
-  ranges are never disjoint, and an output's range is within its input's. Two outputs or two inputs
-  are never paired, and nor is a ground with either.
+- Paired pins have labels that the glossary gives the same job, and neither is spare. Unless a
+  converter is between them, their known ranges are never disjoint, and an output's range is within its
+  input's. Two outputs or two inputs are never paired, and nor is a ground with either.
 - A pin goes to more than one other only if it's shareable. Of pins that are joined through any number
   of splices, no two have known ranges that are disjoint, and no output's goes beyond another's.
 - Each instance of a function on the bicycle, such as one lever, is wired whole or not at all. It's
@@ -103,7 +146,18 @@ These are proved of every job that gets a report, taking the files' rows as they
   share stays paired if either is wired.
 - Every pin is either paired or on a list of leftovers, and never both.
 
-**A complete result** (src/assessment.stet, src/verdict.stet, src/report.stet and src/main.stet)
+**Converters** (src/wiring.stet, src/pairing.stet, src/drawer.stet and src/assessment.stet)
+
+- A converter is one of your drawer's, in a wire that its row lists. It goes from a measured output that
+  it accepts to a measured input that accepts all that it gives, and that couldn't take the output.
+- The pin that it feeds takes nothing else, and a pair has only one converter. It accepts the known range
+  of each pin that any number of splices join to its input, other inputs aside.
+- It's never in a brake cutoff's wire, or a common one.
+- The list of converters to fit has each converted pair, and no more of a converter than you have.
+  Printing the list is only tested.
+- Fitting converters changes none of the pairs that were made before it.
+
+**A complete result** (src/assessment.stet, src/harness.stet, src/verdict.stet, src/report.stet and src/main.stet)
 
 - The bicycle has a brake cutoff. Every wire that's identified as a cutoff's is paired, and so isn't
   spare. That includes any whose label the glossary lists for a cutoff's wire, or only as a
@@ -111,6 +165,7 @@ These are proved of every job that gets a report, taking the files' rows as they
 - Each lever that's found has a wire that's paired with a cutoff's own terminal, and not a common one.
 - Each of the bicycle's connectors that's named for a cutoff has a cutoff's own wire that's paired.
 - So does any other that has a label that the glossary gives a cutoff, unless all its wires are paired.
+- No lever has wires on two of the bicycle's connectors that are named for cutoffs.
 - Every terminal that's identified as a cutoff's is paired or spare, unless it's for a common or an
   optional wire.
 - No wire is left over unless it's spare, and no pair is unmeasured.
@@ -126,8 +181,10 @@ These are proved of every job that gets a report, taking the files' rows as they
 - A plug that's known not to mate with its socket needs an adapter, unless it's wired pin by pin. A
   straight one is accepted if and only if it makes all of the plug's listed connections and no others.
   Printing the warning is only tested.
-- A plug is left unconnected only if it has no pair. It's wired pin by pin only if it isn't paired one
-  to one with a socket of its own.
+- A plug is left unconnected only if it has no pair. It's wired pin by pin only if it has a converted
+  wire, or isn't paired one to one with a socket of its own.
+- A plug with a converted wire is always wired pin by pin, and so is never said to fit. Just those plugs
+  are picked for the warning about a converter. Printing it is only tested.
 
 These are only tested:
 
@@ -140,6 +197,8 @@ These are only tested:
   that a job with nothing open is called complete.
 - Finding a pairing when there is one, which is compared with trying every way on up to five plugs a
   side, choosing among several, and that colors don't change the choice.
+- That the drawer doesn't change the pairs that are made first, that a converter is fitted when one
+  suits, and which function gets which. Drawn jobs are compared with a plain reading of the rules.
 - The reasons, the rest of the report and writing it out. On drawn jobs, a test follows the printed
   steps, or fits a straight adapter, and compares what would touch with the printed connections.
 - That the command ends, and doesn't crash.

@@ -4,6 +4,7 @@ import ./samples { glossary_text }
 
 const bicycle: Str = embed "../examples/bicycle.csv"
 const controller: Str = embed "../examples/controller.csv"
+const example_drawer: Str = embed "../examples/drawer.csv"
 const example_report: Str = embed "../examples/report.txt"
 
 fn with_examples(scene: fn()) {
@@ -37,6 +38,20 @@ test "once the example's questions are settled, it's complete, and exits with 0"
   })
 }
 
+test "the example's drawer saves its headlight, and an empty one changes nothing" with scenarios {
+  with_examples(() => {
+    write_file("d", example_drawer)
+    report = run_command("b c g --converters d").stdout
+    expect report.contains(
+      "\n  6 V step-down: input from controller 大灯:1, output to bicycle headlight:1\n"
+    )
+    expect not report.contains("Features that will be lost")
+
+    write_file("d", samples.drawer_headings)
+    expect run_command("b c g --converters d") == run_command("b c g")
+  })
+}
+
 test "a file that can't be used is named, and exits with 2" with scenarios {
   with_examples(() => {
     expect run_command("b x g") == refusal("x: no such file or folder")
@@ -67,8 +82,8 @@ test "a damaged file is refused or reported on, and never panics" (
   source: u16,
   noise: Text?,
 ) {
-  var texts = [bicycle, controller, glossary_text].map(text => copy text)
-  edit text = texts[Int(file) % 3]
+  var texts = [bicycle, controller, glossary_text, example_drawer].map(text => copy text)
+  edit text = texts[Int(file) % texts.size]
   var rows = text.lines().map(row => row.split(',').map(cell => copy cell))
   cells = rows.flat_map(row => row)
   edit row = rows[Int(line) % rows.size]
@@ -77,7 +92,10 @@ test "a damaged file is refused or reported on, and never panics" (
 
   terms = glossary.parse(texts[2]) catch _ { return }
   (bike, other) = (sheet.parse(texts[0]), sheet.parse(texts[1])) catch _ { return }
-  Assessment { wiring, verdict } = assessment.assess(bike, other, terms)
+
+  // The sheets are still reported on if the drawer is refused.
+  converters = drawer.parse(texts[3], terms) catch _ { [] }
+  Assessment { wiring, verdict } = assessment.assess(bike, other, terms, converters)
   expect report.write(wiring, verdict).starts_with("Result: ")
 }
 

@@ -9,6 +9,9 @@ function,wire,labels,kind
 brake,,刹车,brake cutoff
 brake,signal,刹车信号,
 brake,ground,,
+reverse,,,
+reverse,signal,,
+reverse,ground,,
 END
 
 # Prints a sheet of two-pin brake plugs, given their count, label, direction and gender.
@@ -36,6 +39,16 @@ expect_report '0, Result: complete, 200'
 brakes 32 'brake signal' out male > bicycle.csv
 brakes 30 '刹车信号' in female > controller.csv
 expect_report '1, Result: INCOMPLETE, 30'
+
+# Each plug needs a converter, and takes the first of a long drawer's that isn't used up.
+brakes 200 'reverse signal' out male > bicycle.csv
+brakes 200 'reverse signal' in female | sed 's/0-5$/0-3.3/' > controller.csv
+echo 'converter,for,accepts,gives,count' > drawer.csv
+for n in $(seq 300); do echo "D$n,reverse signal,0-5,0-3.3,1"; done >> drawer.csv
+code=0
+"$PROGRAM" bicycle.csv controller.csv glossary.csv --converters drawer.csv > report || code=$?
+fitted=$(grep -c '^  D\([0-9]*\): input from bicycle P\1:1, output to controller P\1:1$' report)
+[ "$code, $fitted" = '1, 200' ] || { echo "expected '1, 200', but got '$code, $fitted'"; exit 1; }
 
 # A report that can't be written mustn't pass for a result.
 code=0
