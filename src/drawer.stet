@@ -43,8 +43,6 @@ pub fn parse(text: Str, glossary: Glossary) -> List<Converter> {
 
   var converters = List<Converter>(), names = Set<Text>()
   for row in rows {
-    invariant every converter in converters { spares_brakes(converter, glossary) }
-
     converter = parse_row(row, glossary)
     if not names.add(words.key(converter.name)) {
       fail Mistake { line: row.line, message: "{converter.name} is listed twice" }

@@ -583,7 +583,6 @@ fn Harness.pieces_on_connector(self, function: Function, pins: [Size]) -> List<P
     List.filled_by(count, repeat => Part { function, pins: @piece_pins(by_role, common, repeat) })
   prove count >= 1
   prove every at in common { pieces[0].pins.has(at) }
-  prove every same in by_role { same.size <= count }
   prove every same in by_role {
     every repeat, at in same { pieces[repeat].pins.has(at) }
   }

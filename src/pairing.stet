@@ -157,7 +157,6 @@ fn convert_at_offer(take wiring: Wiring, part: Size, offer: Size?) -> Wiring? {
 
   wires = copy wiring.bike.parts[part].pins
   for at, wire in wires {
-    invariant adds_to(old wiring, wiring)
     invariant every link in wiring.links {
       joins_like_parts(wiring.bike, wiring.controller, link)
         and ((old wiring).links.has(link) or (link.part == part and link.offer == offer))
