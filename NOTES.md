@@ -2,12 +2,11 @@
 
 ## Open questions about the spec
 
-- **May a converter share an output with a pin whose voltage isn't measured?** It may, since the ticket
-  asks only that the converter's own two pins are measured. That other pair is marked MEASURE FIRST, so
-  the job isn't complete, and rule 12 is applied to the pin once its range is known.
-- **Which socket does a function get, if converters could wire it to several?** The one that takes the
-  fewest converters, and then the usual choice among equals. The file's order only chooses the
-  converter for that socket.
+- **May `--without` accept the loss of a brake lever?** It may not, since rules 4, 8 and 10 outrank the
+  ticket. A cutoff that's left out is unwired and listed as lost, but if the bicycle has such a lever,
+  it's unmatched and the job isn't complete. An input that only the controller has is settled.
+- **Could a wire that's left out be a lever's signal?** It's taken to be, wherever a spare wire is. So a
+  plug with `brake GND` and a left-out wire, but no cutoff's own wire, is an unmatched lever (rule 8).
 
 ## Rules that must always hold
 
@@ -22,8 +21,9 @@
 6. Every pin on both sheets is either paired or explained.
 7. A plug is said to fit directly only if pushing it in makes the listed connections and no others.
 8. The result is never complete while a lever that my sheet shows, by its connector's name or by its
-   labels, is unwired, whatever I marked spare. Nor is it if my sheet shows no lever.
-9. An unused brake input on the controller blocks "complete" until it's marked spare.
+   labels, is unwired, whatever I marked spare or left out. Nor is it if my sheet shows no lever.
+9. An unused brake input on the controller blocks "complete" until it's marked spare, or its function is
+   left out by `--without`.
 10. The result is never complete unless each of the bicycle's connectors that's named for a brake has
     a cutoff's own wire paired. Two such connectors are never one lever.
 11. A plug whose housing doesn't mate goes without the warning only if a straight adapter makes its
@@ -33,6 +33,8 @@
 13. I'm never told to fit more converters than I have, or one in a brake cutoff's wire.
 14. A plug with a converted wire is never said to fit, even after repinning, and always has its warning.
 15. Every pair that's made without converters stays as it is with them.
+16. A function that's left out is never in the connections, and never uses up a converter.
+17. A function that's left out of the bicycle is always listed as lost.
 
 ## Other rules
 
@@ -69,3 +71,12 @@
 - A pair that two instances of a function share has one converter, and one line in "Converters to fit".
 - A converter is never fitted just to feed a further instance on the controller.
 - A wire that can't share a pin because a converter feeds it gets the reason of any unsafe splice.
+- A converter may share an output with an unmeasured pin. That other pair is marked MEASURE FIRST, so the
+  job isn't complete, and rule 12 is applied to the pin once its range is known.
+- If converters could wire a function to several sockets, it takes the one that needs the fewest, and then
+  the usual choice among equals. The file's order only chooses the converter for that socket.
+- A pin is left out only if every function that it serves is. One that it shares with a function that's
+  kept is counted and explained as that function's, if it's left over.
+- `--without` doesn't change how labels are read. A pin that's unidentified, or a common wire that belongs
+  to no function, isn't left out with the rest of its plug. A plug's name alone is no feature to lose.
+- A left-out function's common terminals are borrowed as readily as those of one that the bicycle lacks.
