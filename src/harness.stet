@@ -16,10 +16,12 @@ pub data Contact { pin: Pin, meaning: Meaning }
 // serve its function. It may even have no pins, so `shown_by` is the connector that shows it.
 pub data Part { function: Function?, pins: List<Size>, shown_by: Size? = none }
 
+// `left_out` names the functions that this job does without. Their parts are gathered as usual.
 pub type Harness {
   pub readonly connectors: List<Connector>,
   pub readonly contacts: List<Contact>,
   pub readonly parts: List<Part>,
+  pub readonly left_out: List<Text>,
 }
   claim every contact in @contacts { contact.pin.connector < @connectors.size }
   claim every i, a in @contacts {
@@ -47,6 +49,10 @@ pub fn Contact.serves(self, function: Str) -> Bool {
 pub fn Contact.is_unidentified(self) -> Bool { @meaning is not :known(_) and @pin.usage != :spare }
 
 pub fn Part.is_brake(self) -> Bool { @function?.importance == :brake_cutoff }
+
+pub fn Part.is_left_out(self, left_out: [Text]) -> Bool {
+  @function is some(function) and left_out.has(function.name)
+}
 
 pub spec fn is_cutoff(name: Str, glossary: Glossary) -> Bool {
   glossary.functions.get(name) is some(function) and function.importance == :brake_cutoff
@@ -237,7 +243,7 @@ spec fn Harness.keeps_apart(self, part: Part, plugs: [Size]) -> Bool {
   }
 }
 
-pub fn Harness.new(side: Side, sheet: Sheet, glossary: Glossary) -> Harness {
+pub fn Harness.new(side: Side, sheet: Sheet, glossary: Glossary, left_out: [Text] = []) -> Harness {
   claim result.is_reading_of(sheet, glossary)
 
   // The verdict looks for brakes among the parts, so none of a cutoff's pins may be left out of
@@ -281,7 +287,7 @@ pub fn Harness.new(side: Side, sheet: Sheet, glossary: Glossary) -> Harness {
   claim if side == :bicycle { result.keeps_levers_apart(glossary) }
 
   contacts = identify(sheet, glossary)
-  var harness = Harness { connectors: sheet.connectors, contacts, parts: [] }
+  var harness = Harness { connectors: sheet.connectors, contacts, parts: [], left_out }
   if side == :bicycle { harness.parts = harness.unidentified_levers(glossary) }
   in_levers = Set.of(harness.parts.flat_map(lever => lever.pins))
   brake_plugs = indexes_where(sheet.connectors, plug => glossary.brake_named(plug.name) is not none)

@@ -99,7 +99,7 @@ pub fn pair(
       if place_waiting(edit wiring, parts, round) { has_placed = true }
     }
 
-    // Wiring a part may have moved others, and so made room for one that was left out.
+    // Wiring a part may have moved others, and so made room for one that was left unwired.
     tried += parts
     while has_placed { has_placed = place_waiting(edit wiring, tried, :last_resort) }
   }
@@ -109,7 +109,7 @@ pub fn pair(
   wiring
 }
 
-// Tries each function that `pair` left out with the drawer's converters, and moves no link.
+// Tries each function that `pair` left unwired with the drawer's converters, and moves no link.
 pub fn fit_converters(edit wiring: Wiring) {
   proved require is_whole_except(wiring, [])
   claim is_whole_except(wiring, []) and adds_to(old wiring, wiring)
@@ -199,7 +199,7 @@ fn stage_of(bike: Harness, part: Part) -> Stage? {
     return if bike.is_beside_unidentified(part.pins[0]) { none } else { :single_wires }
   }
 
-  if not bike.is_whole(part) { return none }
+  if part.is_left_out(bike.left_out) or not bike.is_whole(part) { return none }
   match function.importance {
     :brake_cutoff => :brake_cutoffs
     :required => :required_functions
@@ -513,8 +513,12 @@ fn source(wiring: Wiring, wire: Size, terminal: Size, offer: Size?) -> Source {
 
   if is_same_plug { return :same_plug }
 
-  is_wanted = wiring.is_terminal_used(terminal)
-    or wiring.bike.parts.any(part => part.function is some(function) and to.serves(function.name))
+  is_wanted = wiring.is_terminal_used(terminal) or wiring.bike.parts.any(part => {
+    part.function is some(function)
+      and to.serves(function.name)
+      and not part.is_left_out(wiring.bike.left_out)
+  })
+
   if not is_wanted { :unwanted } else if to.pin.usage == :shareable { :shareable } else { :wanted }
 }
 

@@ -3,8 +3,9 @@ import ./samples {
 }
 import ./worlds { Lead, Plugs, bike_leads, controller_leads, rows }
 
-fn links_between(bike: Str, controller: Str, in_drawer: Str = "") -> Text {
-  var wiring = pair(bike_side(bike), controller_side(controller), converters(in_drawer))
+fn links_between(bike: Str, controller: Str, in_drawer: Str = "", without: [Text] = []) -> Text {
+  var wiring =
+    pair(bike_side(bike, without), controller_side(controller, without), converters(in_drawer))
   fit_converters(edit wiring)
   var texts = List<Text>()
   for link in wiring.links.sorted_by(link => (link.wire, link.terminal)) {
@@ -244,6 +245,36 @@ test "a ground that was borrowed without converters isn't given back with them" 
     "A,1,倒车信号,in,0-5\n" + controller_throttle + "B,1,PAS GND",
     "divider,转把信号,0-12,0-5,1",
   ) == "R:1>A:1 R:2>转把:1 throttle:1>转把:3 throttle:2>转把:2/divider throttle:3>B:1"
+}
+
+test "a function that's left out isn't wired, and its common wires aren't paired on their own" {
+  expect links_between(bike_throttle, controller_throttle, without: ["throttle"]) == ""
+}
+
+test "a ground that's shared with a function that's left out serves only the other" {
+  expect links_between(
+    "X,1,brake,out,0-5\nX,2,throttle sig,out,1-4\nX,3,throttle 5V,in,4-6\nX,4,GND,ground,,shareable",
+    controller_throttle + brake("A", "in", "0-5"),
+    without: ["throttle"],
+  ) == "X:1>A:1 X:4>A:2"
+}
+
+test "a left-out function's supply is borrowed before a splice is made" {
+  pedal_assist = "PAS,1,5V\nPAS,2,sig\nPAS,3,GND\n"
+  expect links_between(
+    hall_lever + bike_throttle + pedal_assist,
+    brake("A", "in", "0-5")
+      + controller_throttle.replace("out,5", "out,5,shareable")
+      + pedal_assist,
+    without: ["pedal assist"],
+  ) == "L:1>A:1 L:2>A:2 L:3>PAS:1 throttle:1>转把:3 throttle:2>转把:2 throttle:3>转把:1"
+}
+
+test "a function that's left out leaves its converter for the next" {
+  (bike, controller) = ("K,1,ignition,out,48\nS,1,speed,out,48", "A,1,锁线,in,12\nB,1,speed,in,12")
+  in_drawer = "down,ignition|speed,48,12,1"
+  expect links_between(bike, controller, in_drawer) == "K:1>A:1/down"
+  expect links_between(bike, controller, in_drawer, without: ["key switch"]) == "S:1>B:1/down"
 }
 
 // The model: whether `wire` may go to `terminal`, given the wires that are on it already.

@@ -10,12 +10,12 @@ pub const headings = "connector,pin,label,direction,volts,use,plug,gender,color\
 pub const example_glossary = glossary.parse(glossary_text) catch e { panic("{e.message}") }
 
 // `rows` are a sheet's, under the headings above.
-pub fn bike_side(rows: Str) -> Harness {
-  Harness(:bicycle, sheet.parse(headings + rows), example_glossary)
+pub fn bike_side(rows: Str, without: [Text] = []) -> Harness {
+  Harness(:bicycle, sheet.parse(headings + rows), example_glossary, without)
 }
 
-pub fn controller_side(rows: Str) -> Harness {
-  Harness(:controller, sheet.parse(headings + rows), example_glossary)
+pub fn controller_side(rows: Str, without: [Text] = []) -> Harness {
+  Harness(:controller, sheet.parse(headings + rows), example_glossary, without)
 }
 
 pub const drawer_headings = "converter,for,accepts,gives,count\n"
