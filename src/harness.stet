@@ -48,6 +48,13 @@ pub fn Contact.serves(self, function: Str) -> Bool {
 
 pub fn Contact.is_unidentified(self) -> Bool { @meaning is not :known(_) and @pin.usage != :spare }
 
+// The pin serves only functions that are left out.
+pub fn Contact.is_left_out(self, left_out: [Text]) -> Bool {
+  @meaning is :known(job)
+    and not job.functions.is_empty()
+    and job.functions.all(name => left_out.has(name))
+}
+
 pub fn Part.is_brake(self) -> Bool { @function?.importance == :brake_cutoff }
 
 pub fn Part.is_left_out(self, left_out: [Text]) -> Bool {
@@ -709,6 +716,12 @@ pub fn Harness.connector_of(self, at: Size) -> read Connector {
 pub fn Harness.is_beside_unidentified(self, at: Size) -> Bool {
   connector = @contacts[at].pin.connector
   @contacts.any(other => other.pin.connector == connector and other.is_unidentified())
+}
+
+// The first part that has the pin. A part that's left out comes after any that's kept.
+pub fn Harness.owner_of(self, pin: Size) -> Size? {
+  @parts.find_where(part => part.pins.has(pin) and not part.is_left_out(@left_out))
+    else @parts.find_where(part => part.pins.has(pin))
 }
 
 // The indexes of the parts that have this function.

@@ -1,5 +1,5 @@
 // Explains every pin that wasn't paired, and every part that wasn't wired.
-import ./harness { Contact }
+import ./harness { Harness }
 import ./pairing
 import ./wiring { Link, Obstacle, Wiring }
 
@@ -7,6 +7,8 @@ pub data Leftover { pin: Size, reason: Text }
 
 // One thing that keeps a part from being wired. `wire` is none if it's about the whole part.
 pub data Snag { wire: Size?, reason: Text }
+
+const left_out_reason = "it's left out by --without"
 
 pub fn wires(wiring: Wiring) -> List<Leftover> {
   claim every at in 0..wiring.bike.contacts.size {
@@ -39,8 +41,10 @@ pub fn terminals(wiring: Wiring) -> List<Leftover> {
 }
 
 // Why a pin can't be paired with anything, on either side.
-pub fn own_reason(contact: Contact) -> Text? {
+pub fn own_reason(side: Harness, at: Size) -> Text? {
+  contact = side.contacts[at]
   if contact.pin.usage == :spare { return "it's marked spare" }
+  if contact.is_left_out(side.left_out) { return left_out_reason }
   match contact.meaning {
     :known(_) => none
     :not_in_glossary if contact.pin.label.is_empty() => "it has no label"
@@ -50,9 +54,8 @@ pub fn own_reason(contact: Contact) -> Text? {
 }
 
 fn wire_reason(wiring: Wiring, wire: Size) -> Text {
-  if own_reason(wiring.bike.contacts[wire]) is some(reason) { return reason }
-  part = wiring.bike.parts.find_where(each => each.pins.has(wire))
-    else panic("a wire with a job is in a part")
+  if own_reason(wiring.bike, wire) is some(reason) { return reason }
+  part = wiring.bike.owner_of(wire) else panic("a wire with a job is in a part")
   all = snags(wiring, part)
   snag = all.first_where(each => each.wire is none or each.wire == wire) else {
     causes = all.filter_map(each => each.wire).map(at => wiring.bike.place(at))
@@ -63,11 +66,9 @@ fn wire_reason(wiring: Wiring, wire: Size) -> Text {
 }
 
 fn terminal_reason(wiring: Wiring, terminal: Size) -> Text {
-  contact = wiring.controller.contacts[terminal]
-  if own_reason(contact) is some(reason) { return reason }
-  part = wiring.controller.parts.first_where(each => each.pins.has(terminal))
-    else panic("a terminal with a job is in a part")
-  function = part.function else return "no wire goes to it"
+  if own_reason(wiring.controller, terminal) is some(reason) { return reason }
+  part = wiring.controller.owner_of(terminal) else panic("a terminal with a job is in a part")
+  function = wiring.controller.parts[part].function else return "no wire goes to it"
   partners = wiring.bike.parts_with(function.name)
   if partners.is_empty() { return "the bicycle's sheet shows no {function.name}" }
   if partners.first_where(at => not wiring.is_wired(at)) is some(lost) {
@@ -80,6 +81,7 @@ fn terminal_reason(wiring: Wiring, terminal: Size) -> Text {
 // Why one of the bicycle's parts isn't wired. Of several offers, this describes the closest.
 pub fn snags(wiring: Wiring, at: Size) -> List<Snag> {
   part = wiring.bike.parts[at]
+  if part.is_left_out(wiring.bike.left_out) { return whole_part(left_out_reason) }
   if part.function is some(function) {
     missing = wiring.bike.missing_roles(part).join(" or ")
     if not missing.is_empty() {
@@ -117,7 +119,7 @@ fn snags_at_offer(take wiring: Wiring, part: Size, offer: Size?) -> List<Snag> {
 
 // Connects the wire, or returns why its best terminal won't take it.
 fn try_wire(edit wiring: Wiring, wire: Size, part: Size, offer: Size?) -> Text? {
-  if own_reason(wiring.bike.contacts[wire]) is some(reason) { return reason }
+  if own_reason(wiring.bike, wire) is some(reason) { return reason }
   var first_reason: Text? = none
   for terminal in pairing.terminals_for(wiring, wire, offer) {
     link = Link { wire, terminal, part, offer }

@@ -1,12 +1,14 @@
 import ./samples { bike_side, bike_throttle, brake, controller_side, controller_throttle }
 import ./worlds { Plugs, bike_leads, controller_leads, rows }
 
-fn wire_reasons(bike: Str, controller: Str) -> List<Text> {
-  wires(pairing.pair(bike_side(bike), controller_side(controller))).map(left => left.reason)
+fn wire_reasons(bike: Str, controller: Str, without: [Text] = []) -> List<Text> {
+  wiring = pairing.pair(bike_side(bike, without), controller_side(controller, without))
+  wires(wiring).map(left => left.reason)
 }
 
-fn terminal_reasons(bike: Str, controller: Str) -> List<Text> {
-  terminals(pairing.pair(bike_side(bike), controller_side(controller))).map(left => left.reason)
+fn terminal_reasons(bike: Str, controller: Str, without: [Text] = []) -> List<Text> {
+  wiring = pairing.pair(bike_side(bike, without), controller_side(controller, without))
+  terminals(wiring).map(left => left.reason)
 }
 
 test "the wire at fault says why, and the function's other wires point to it" {
@@ -86,4 +88,29 @@ test "a part that isn't wired always has a snag" (bike: Plugs, controller: Plugs
   for part in 0..wiring.bike.parts.size {
     expect wiring.is_wired(part) or not snags(wiring, part).is_empty()
   }
+}
+
+const left_out = "it's left out by --without"
+
+test "a left-out function's own pins say so, unless they're spare or unidentified" {
+  plug = "throttle,1,5V,,,spare\nthrottle,2,sig\nthrottle,3,odd"
+  reasons: List<Text> = ["it's marked spare", left_out, "its label isn't in the glossary"]
+  expect wire_reasons(plug, plug, ["throttle"]) == reasons
+  expect terminal_reasons(plug, plug, ["throttle"]) == reasons
+}
+
+test "a shared pin is explained by the function that's kept, if there is one" {
+  (plug, other) = ("X,1,reverse sig\nX,2,throttle sig\nX,3,5V\nX,4,GND", "Y,1,speed")
+  expect wire_reasons(plug, other, ["reverse"])[3] == "the controller's sheet shows no throttle"
+  expect terminal_reasons(other, plug, ["reverse"])[3] == "the bicycle's sheet shows no throttle"
+  expect wire_reasons(plug, other, ["reverse", "throttle"]) == List<Text>.filled(4, left_out)
+  expect terminal_reasons(other, plug, ["reverse", "throttle"]) == List<Text>.filled(4, left_out)
+}
+
+test "a part that's left out has no other reason, even if it lacks a wire or a socket" {
+  wiring = pairing.pair(
+    bike_side("throttle,1,sig", ["throttle"]),
+    controller_side("Y,1,speed", ["throttle"]),
+  )
+  expect snags(wiring, 0) == [Snag { wire: none, reason: left_out }]
 }
