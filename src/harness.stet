@@ -483,17 +483,18 @@ fn Harness.unidentified_levers_on(self, index: Size, glossary: Glossary) -> List
   claim every lever in result { @is_on_one_brake_plug(lever, glossary) }
 
   pins = indexes_where(@contacts, wire => {
-    wire.pin.connector == index and wire.may_serve_brake(glossary)
+    wire.pin.connector == index and wire.may_serve_brake(glossary, @left_out)
   })
 
   wires = pins.map(at => @contacts[at])
   prove every wire in @contacts {
-    if wire.pin.connector == index and (wire.could_hide_lever() or serves_cutoff(wire, glossary)) {
+    if wire.pin.connector == index
+        and (wire.could_hide_lever(glossary, @left_out) or serves_cutoff(wire, glossary)) {
       wires.has(wire)
     }
   }
 
-  function = unidentified_brake(@connectors[index], wires, glossary)
+  function = unidentified_brake(@connectors[index], wires, glossary, @left_out)
     else return pins.filter_map(at => @spare_lever(at, glossary))
   [Part { function, pins, shown_by: index }]
 }
@@ -519,19 +520,29 @@ fn Contact.brake_served(self, glossary: Glossary) -> Function? {
   glossary.functions[try job.functions.first_where(name => glossary.is_brake(name))]
 }
 
-// A wire that's never paired could be a lever's, since no terminal bears out its label.
-fn Contact.could_hide_lever(self) -> Bool { @meaning is not :known(_) or @pin.usage == :spare }
+// A wire that's never paired could be a lever's, since no terminal bears out its label. A
+// cutoff's wire that's left out hides nothing, since its own lever is unmatched.
+fn Contact.could_hide_lever(self, glossary: Glossary, left_out: [Text]) -> Bool {
+  @meaning is not :known(_)
+    or @pin.usage == :spare
+    or (@is_left_out(left_out) and @brake_served(glossary) is none)
+}
 
-fn Contact.may_serve_brake(self, glossary: Glossary) -> Bool {
-  @could_hide_lever() or @is_loose() or @brake_served(glossary) is not none
+fn Contact.may_serve_brake(self, glossary: Glossary, left_out: [Text]) -> Bool {
+  @could_hide_lever(glossary, left_out) or @is_loose() or @brake_served(glossary) is not none
 }
 
 // `wires` are those of the connector's that may serve a brake.
-fn unidentified_brake(connector: Connector, wires: [Contact], glossary: Glossary) -> Function? {
+fn unidentified_brake(
+  connector: Connector,
+  wires: [Contact],
+  glossary: Glossary,
+  left_out: [Text],
+) -> Function? {
   claim if result is some(function) { is_listed_cutoff(function, glossary) }
   claim if result is none and not any wire in wires { is_cutoff_wire(wire, glossary) } {
     not names_cutoff(connector.name, glossary)
-      and not ((any wire in wires { wire.could_hide_lever() })
+      and not ((any wire in wires { wire.could_hide_lever(glossary, left_out) })
         and any wire in wires { serves_cutoff(wire, glossary) })
   }
 
@@ -540,7 +551,7 @@ fn unidentified_brake(connector: Connector, wires: [Contact], glossary: Glossary
   if glossary.brake_named(connector.name) is some(function) { return function }
 
   // A plug of another name may only carry the ground or the supply of a lever that's elsewhere.
-  if not wires.any(wire => wire.could_hide_lever()) { return none }
+  if not wires.any(wire => wire.could_hide_lever(glossary, left_out)) { return none }
   wires.filter_map(wire => wire.spare_brake(glossary)).first()
     else wires.filter_map(wire => wire.brake_served(glossary)).first()
 }

@@ -123,7 +123,9 @@ pub fn judge(wiring: Wiring) -> Verdict {
       not bike.parts[at].is_brake() and not is_fully_wired(wiring, at) and not is_given_up(bike, at)
     }),
     leftover_wires: indexes_below(bike.contacts.size, at => {
-      not wiring.is_wire_used(at) and bike.contacts[at].pin.usage != :spare
+      not wiring.is_wire_used(at)
+        and bike.contacts[at].pin.usage != :spare
+        and not bike.contacts[at].is_left_out(bike.left_out)
     }),
     unidentified_terminals: indexes_where(
       controller.contacts,
@@ -160,6 +162,8 @@ fn is_fed(wiring: Wiring, at: Size) -> Bool {
 
 // Marking only a supply or a ground as spare doesn't give up the function that it belongs to.
 fn is_given_up(side: Harness, part: Size) -> Bool {
+  if side.parts[part].is_left_out(side.left_out) { return true }
+
   pins = side.parts[part].pins
   pins.any(at => side.contacts[at].pin.usage == :spare)
     and pins.all(at => side.contacts[at].pin.usage == :spare or side.contacts[at].is_common())

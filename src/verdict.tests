@@ -4,11 +4,13 @@ import ./samples { bike_side, bike_throttle, brake, controller_side, controller_
 const lever = brake("L", "out", "0-5")
 const input = brake("A", "in", "0-5")
 
-fn verdict_on(bike: Str, controller: Str) -> Verdict {
-  judge(pairing.pair(bike_side(bike), controller_side(controller)))
+fn verdict_on(bike: Str, controller: Str, without: [Text] = []) -> Verdict {
+  judge(pairing.pair(bike_side(bike, without), controller_side(controller, without)))
 }
 
-fn is_complete(bike: Str, controller: Str) -> Bool { verdict_on(bike, controller).is_complete() }
+fn is_complete(bike: Str, controller: Str, without: [Text] = []) -> Bool {
+  verdict_on(bike, controller, without).is_complete()
+}
 
 test "it's complete when every wire is paired and measured, though the controller can do more" {
   expect is_complete(lever + bike_throttle, input + controller_throttle)
@@ -87,4 +89,45 @@ test "a second lever or brake input on the same plug counts too" {
   expect not is_complete(lever, input + "A,3,brake,in,0-5")
   expect is_complete(lever, input + "A,3,brake,in,0-5,spare")
   expect is_complete(lever + "L,3,brake,out,0-5", input + "A,3,brake,in,0-5")
+}
+
+test "leaving a function out settles its wires, and its terminals even if it's required" {
+  (wire, terminal) = ("K,1,ignition,out,48", "K,1,锁线,in,12")
+  (bike, controller) = each(
+    (lever + wire, input + terminal),
+    (lever + wire, copy input),
+    (copy lever, input + terminal),
+  )
+  expect not is_complete(bike, controller)
+  expect is_complete(bike, controller, ["key switch"])
+}
+
+test "leaving a cutoff out settles an unused input, but never a lever" {
+  inputs = input + "H,1,高刹,in,12-60"
+  expect is_complete(lever, inputs, ["high brake"])
+
+  second = each("R,1,高刹,out,48", "R,1,高刹,out,48,spare", "high brake,1,odd,out,48,spare")
+  verdict = verdict_on(lever + second, inputs, ["high brake"])
+  expect verdict.unwired_brakes == [1] and not verdict.is_complete()
+}
+
+test "a lever that's spread over plugs is still one lever when it's left out" {
+  expect verdict_on("L,1,brake,out,0-5\nX,1,brake GND,ground", input, ["brake"]).unwired_brakes
+    == [0]
+}
+
+test "a left-out wire beside only a cutoff's common wire could be a lever's, as a spare one could" {
+  (bike, controller) =
+    (lever + "X,1,brake 5V,in,5\nX,2,speed,out,0-5", input + "Y,1,5V,out,5\nY,2,speed,in,0-5")
+  expect is_complete(bike, controller)
+  expect verdict_on(bike + ",spare", controller).unwired_brakes == [1]
+  expect verdict_on(bike, controller, ["speedometer"]).unwired_brakes == [1]
+
+  // Beside a lever's own wire, it hides nothing.
+  expect is_complete(lever + "L,3,speed,out,0-5", input, ["speedometer"])
+}
+
+test "a shared wire is still left over if the function that's kept isn't wired" {
+  plug = "X,1,reverse sig\nX,2,throttle sig\nX,3,5V\nX,4,GND"
+  expect verdict_on(plug, input, ["reverse"]).leftover_wires == [1, 2, 3]
 }
