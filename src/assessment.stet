@@ -65,11 +65,13 @@ spec fn labels_agree(wire: Pin, terminal: Pin, glossary: Glossary) -> Bool {
       or a.function == b.function)
 }
 
+// `left_out` names the functions to do without, each by its first name in the glossary.
 pub fn assess(
   bike: Sheet,
   controller: Sheet,
   glossary: Glossary,
   drawer: [Converter] = [],
+  left_out: [Text] = [],
 ) -> Assessment {
   proved require every converter in drawer { spares_brakes(converter, glossary) }
 
@@ -142,8 +144,8 @@ pub fn assess(
   claim if result.verdict.is_complete() { feeds_brake_inputs(result.wiring, glossary) }
 
   var wiring = pairing.pair(
-    Harness(:bicycle, bike, glossary),
-    Harness(:controller, controller, glossary),
+    Harness(:bicycle, bike, glossary, left_out),
+    Harness(:controller, controller, glossary, left_out),
     drawer,
   )
   pairing.fit_converters(edit wiring)

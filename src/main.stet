@@ -1,4 +1,4 @@
-// harness BICYCLE CONTROLLER GLOSSARY [--converters FILE]
+// harness BICYCLE CONTROLLER GLOSSARY [--converters FILE] [--without NAME]...
 //
 // Reads the files and prints the report. Only this module uses files or the terminal.
 import cli
@@ -12,19 +12,21 @@ import ./report
 import ./sheet
 
 // Pairs a bicycle's wires with a replacement controller's terminals, and explains what's left over.
-// Exits with 0 if the result is complete, 1 if it isn't, and 2 if a file can't be used.
+// Exits with 0 if the result is complete, 1 if it isn't, and 2 if a file or a name can't be used.
 data Options {
   bicycle: cli.File,      // CSV sheet of the bicycle's wires
   controller: cli.File,   // CSV sheet of the controller's terminals
   glossary: cli.File,     // CSV glossary of functions and labels
   converters: cli.File?,  // CSV list of the voltage converters that may be fitted
+  without: List<Text>,    // a function to leave unwired, by any of its names in the glossary
 }
 
 Options is cli.Cli {
   bicycle as "BICYCLE",
   controller as "CONTROLLER",
   glossary as "GLOSSARY",
-  converters as "--converters FILE"
+  converters as "--converters FILE",
+  without as "--without NAME"
 }
 
 data BadInput { message: Text }
@@ -50,12 +52,18 @@ fn assess_files(options: Options) -> Assessment {
     none => []
   }
 
-  assessment.assess(bike, controller, terms, converters)
+  left_out = options.without.map(name => {
+    terms.function_named(name) else fail BadInput {
+      message: "--without: \"{name}\" isn't a function's name in the glossary",
+    }
+  })
+
+  assessment.assess(bike, controller, terms, converters, left_out)
 }
 
 fn main() -> u8 {
   // A job exits with 0 only if it's complete, and its report is of that same wiring and verdict.
-  claim every assessment.assess(_, _, _, _) returned job {
+  claim every assessment.assess(_, _, _, _, _) returned job {
     if result == 0 { job.verdict.is_complete() }
   }
 
