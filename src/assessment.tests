@@ -89,8 +89,11 @@ fn rows_of(fittings: [Fitting], is_bike: Bool) -> List<Row> {
 data Bench { wires: List<Row>, terminals: List<Row>, report: Text }
 
 fn Bench.new(fittings: [Fitting]) -> Bench {
-  (wires, terminals) = (rows_of(fittings, is_bike: true), rows_of(fittings, is_bike: false))
-  job = assess(sheet_of(wires), sheet_of(terminals), example_glossary)
+  Bench.of(rows_of(fittings, is_bike: true), rows_of(fittings, is_bike: false))
+}
+
+fn Bench.of(wires: [Row], terminals: [Row], without: [Text] = []) -> Bench {
+  job = assess(sheet_of(wires), sheet_of(terminals), example_glossary, left_out: without)
   Bench { wires, terminals, report: report.write(job.wiring, job.verdict) }
 }
 
@@ -237,6 +240,46 @@ test "a printed device has all its wires, and a complete report has every brake"
   }
 }
 
+test "leaving a function out is like not having it, except that it's explained and listed as lost" (
+  fittings: Fittings,
+) {
+  function: Text = each("brake", "throttle", "reverse")
+  (wires, terminals) = (rows_of(fittings, is_bike: true), rows_of(fittings, is_bike: false))
+  bench = Bench.of(wires, terminals, [function])
+  kept = wires.filter(row => fittings[row.fitting].device.function != function)
+  is_complete = bench.report.starts_with("Result: complete")
+  if kept.is_empty() {
+    expect bench.connections().is_empty() and not is_complete
+  } else {
+    bare = Bench.of(kept, terminals)
+    expect bench.connections() == bare.connections()
+    expect is_complete == bare.report.starts_with("Result: complete")
+  }
+
+  expect not (is_complete and function == "brake")
+
+  reason = "it's left out by --without"
+  for (heading, rows) in [
+    ("Bicycle wires left over", wires),
+    ("Controller terminals left over", terminals),
+  ] {
+    for line in bench.section(heading) {
+      row = rows.first_where(each => each.place == line[0]) else panic("it's a pin")
+      is_own = fittings[row.fitting].device.function == function
+      expect line.join(" ").ends_with(reason) == (is_own and row.use != :spare)
+    }
+  }
+
+  lost = bench.section("Features that will be lost")
+  expect lost.any(line => line[0] == function) == (kept.size < wires.size)
+  for at, line in lost {
+    if line[0] != function { continue }
+    expect lost[at + 1].join(" ") == reason
+    next = lost.get(at + 2) else continue
+    expect next[0] is "brake" | "throttle" | "reverse"
+  }
+}
+
 // The rest draws jobs with converters, and compares the report with a plain reading of the rules.
 
 table Gadget | function: Str | wires: Str          | is_required: Bool {
@@ -269,7 +312,7 @@ data Stall { loads: Loads, outlets: [Outlet; 4], modules: Modules }
 // One wire of a load goes to the same position of its gadget's outlet.
 data Joint { load: Size, pin: Size, module: Size? }
 
-fn Stall.bench(self, has_drawer: Bool) -> Bench {
+fn Stall.bench(self, has_drawer: Bool, without: Gadget?) -> Bench {
   var wires: Text = headings, terminals: Text = headings, stock = ""
   for at, load in @loads {
     direction = if @outlets[Int(load.gadget)].is_output { "in" } else { "out" }
@@ -299,7 +342,14 @@ fn Stall.bench(self, has_drawer: Bool) -> Bench {
     }
   }
 
-  job = assess(sheet.parse(wires), sheet.parse(terminals), example_glossary, converters(stock))
+  left_out: List<Text> = if without is some(gadget) { [gadget.function] } else { [] }
+  job = assess(
+    sheet.parse(wires),
+    sheet.parse(terminals),
+    example_glossary,
+    converters(stock),
+    left_out,
+  )
   Bench { wires: [], terminals: [], report: report.write(job.wiring, job.verdict) }
 }
 
@@ -335,10 +385,11 @@ fn Stall.joint(self, at: Size, pin: Size, made: [Joint]) -> Joint? {
 }
 
 // Starts from the pairs that are made without a drawer.
-fn Stall.joints(self) -> List<Joint> {
-  direct = @bench(has_drawer: false).connections()
+fn Stall.joints(self, without: Gadget?) -> List<Joint> {
+  direct = @bench(has_drawer: false, without: without).connections()
   var made = List<Joint>(), waiting = List<Size>()
   for at, load in @loads {
+    if load.gadget == without { continue }
     if direct.any(pair => pair.0 == "L{at}:0") {
       for pin in 0..load.gadget.wires.words().count() {
         made.push(Joint { load: at, pin, module: none })
@@ -363,8 +414,12 @@ fn Stall.joints(self) -> List<Joint> {
   made.sorted_by(joint => (joint.load, joint.pin))
 }
 
-test "converters are fitted as the rules say, and just their plugs are warned of" (stall: Stall) {
-  (bench, joints) = (stall.bench(has_drawer: true), stall.joints())
+test "converters are fitted as the rules say, and just their plugs are warned of" (
+  stall: Stall,
+  unwanted: Gadget,
+) {
+  without: Gadget? = each(none, some(unwanted))
+  (bench, joints) = (stall.bench(has_drawer: true, without: without), stall.joints(without))
   connections = bench.section("Connections")
   expect connections.size == joints.size
 

@@ -50,6 +50,13 @@ code=0
 fitted=$(grep -c '^  D\([0-9]*\): input from bicycle P\1:1, output to controller P\1:1$' report)
 [ "$code, $fitted" = '1, 200' ] || { echo "expected '1, 200', but got '$code, $fitted'"; exit 1; }
 
+# Left out, the same plugs are all lost, and take no converter.
+code=0
+"$PROGRAM" bicycle.csv controller.csv glossary.csv --converters drawer.csv --without reverse \
+  > report || code=$?
+actual="$code, $(grep -c '^  reverse (P[0-9]*)$' report), $(grep -c -e '->' -e '^  D' report || true)"
+[ "$actual" = '1, 200, 0' ] || { echo "expected '1, 200, 0', but got '$actual'"; exit 1; }
+
 # A report that can't be written mustn't pass for a result.
 code=0
 "$PROGRAM" bicycle.csv controller.csv glossary.csv > /dev/full 2> error || code=$?
