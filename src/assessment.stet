@@ -2,7 +2,9 @@
 // parts, so a slip in gathering the pins into parts can't hide a brake from them.
 import ./drawer { Converter, spares_brakes }
 import ./glossary { Function, Glossary }
-import ./harness { Contact, Harness, is_cutoff, is_cutoff_wire, names_cutoff, serves_cutoff }
+import ./harness {
+  Contact, Harness, is_cutoff, is_cutoff_wire, names_cutoff, serves_cutoff, serves_only,
+}
 import ./pairing
 import ./sheet { Pin, Sheet }
 import ./verdict { Verdict }
@@ -81,6 +83,20 @@ pub fn assess(
 
   claim result.wiring.drawer.value == drawer
 
+  claim result.wiring.bike.left_out == left_out and result.wiring.controller.left_out == left_out
+
+  // A function that's left out has no pair, and so no converter. None of its own wires is paired
+  // for another function, and of its own terminals only the common ones are.
+  claim every link in result.wiring.links { avoids(result.wiring, link, left_out) }
+
+  // Each of the bicycle's wires for such a function is in a part of it, which is therefore lost. A
+  // cutoff's may be in an unidentified lever instead.
+  claim every _, function in glossary.functions {
+    if function.importance != :brake_cutoff {
+      result.wiring.bike.gathers(function, result.wiring.bike.parts)
+    }
+  }
+
   // No converter is in a wire that a brake cutoff needs, on either side.
   claim every link in result.wiring.links {
     link.converter is none
@@ -126,7 +142,7 @@ pub fn assess(
     }
   }
 
-  // Any wire that's left out of a connector that mentions a brake could be the lever's signal,
+  // Any wire that's left over on a connector that mentions a brake could be the lever's signal,
   // unless that connector has a signal that's paired.
   claim if result.verdict.is_complete() {
     every left, pin in bike.pins {
@@ -140,7 +156,7 @@ pub fn assess(
     }
   }
 
-  // Each brake input is paired or marked spare, even one of several on a plug.
+  // Each brake input is paired, marked spare or left out, even one of several on a plug.
   claim if result.verdict.is_complete() { feeds_brake_inputs(result.wiring, glossary) }
 
   var wiring = pairing.pair(
@@ -156,6 +172,10 @@ pub fn assess(
   prove every link in wiring.links {
     wiring.bike.contacts[link.wire].meaning is :known(_)
       and wiring.bike.contacts[link.wire].pin.usage != :spare
+  }
+
+  prove every link in wiring.links { avoids(wiring, link, left_out) } by {
+    link_avoids_left_out(wiring, link, glossary)
   }
 
   judged = verdict.judge(wiring)
@@ -181,9 +201,35 @@ pub fn assess(
   Assessment { wiring, verdict: judged }
 }
 
+spec fn avoids(wiring: Wiring, link: Link, left_out: [Text]) -> Bool {
+  wiring.bike.parts.get(link.part) is some(part)
+    and (part.function is none
+      or part.function is some(function) and not left_out.has(function.name))
+    and wiring.bike.contacts.get(link.wire) is some(wire)
+    and not serves_only(wire, left_out)
+    and wiring.controller.contacts.get(link.terminal) is some(terminal)
+    and (terminal.is_common() or not serves_only(terminal, left_out))
+}
+
+// The wire serves its part's function, and so does a terminal that isn't common.
+proof fn link_avoids_left_out(wiring: Wiring, link: Link, glossary: Glossary) {
+  require wiring.links.has(link), pairing.joins_like_parts(wiring.bike, wiring.controller, link)
+  require every part in wiring.bike.parts {
+    if wiring.bike.has_every_wire(part) { wiring.bike.has_only_its_pins(part) }
+  }
+
+  require every wire in wiring.bike.contacts { harness.follows_label(wire, glossary) }
+  require every terminal in wiring.controller.contacts { harness.follows_label(terminal, glossary) }
+  claim avoids(wiring, link, wiring.bike.left_out)
+}
+
 spec fn feeds_brake_inputs(wiring: Wiring, glossary: Glossary) -> Bool {
   every at, terminal in wiring.controller.contacts {
-    if is_brake_input(terminal, glossary) { terminal.pin.usage == :spare or is_fed(wiring, at) }
+    if is_brake_input(terminal, glossary) {
+      terminal.pin.usage == :spare
+        or serves_only(terminal, wiring.controller.left_out)
+        or is_fed(wiring, at)
+    }
   }
 }
 
@@ -193,9 +239,10 @@ proof fn used_offers_feed_inputs(wiring: Wiring, glossary: Glossary) {
     wiring.controller.gathers(function, wiring.controller.parts)
   }
 
+  require every terminal in wiring.controller.contacts { harness.follows_label(terminal, glossary) }
   require every link in wiring.links { feeds_its_offer(wiring, link) }
   require every at, part in wiring.controller.parts {
-    if part.is_brake() {
+    if part.is_brake() and not part.is_left_out(wiring.controller.left_out) {
       (any link in wiring.links { link.offer == at }) or every terminal in part.pins {
         wiring.controller.contacts.get(terminal) is some(contact)
           and (contact.pin.usage == :spare or contact.meaning is :known(job) and job.is_common)
@@ -224,15 +271,19 @@ spec fn has_cutoff_wires(side: Harness, rows: Sheet, glossary: Glossary) -> Bool
   (every index, connector in rows.connectors {
     if names_cutoff(connector.name, glossary) { side.has_cutoff_wire_on(index, glossary) }
   })
-    and every pin in rows.pins {
-      if mentions_cutoff(pin.connector, rows, glossary) and pin.usage == :spare {
+    and every at, pin in rows.pins {
+      if mentions_cutoff(pin.connector, rows, glossary)
+          and (pin.usage == :spare
+            or side.contacts.get(at) is some(wire)
+              and serves_only(wire, side.left_out)
+              and not serves_cutoff(wire, glossary)) {
         side.has_cutoff_wire_on(pin.connector, glossary)
       }
     }
 }
 
 // A brake's connector without a cutoff's own wire would have a lever that isn't whole, or one with
-// a wire that's unknown or spare.
+// a wire that's unknown, spare or left out.
 proof fn connectors_have_cutoff_wires(side: Harness, rows: Sheet, glossary: Glossary) {
   require side.is_reading_of(rows, glossary)
   require every index in 0..side.connectors.size { side.has_its_lever(index, side.parts, glossary) }
@@ -247,6 +298,7 @@ proof fn connectors_have_cutoff_wires(side: Harness, rows: Sheet, glossary: Glos
         side.contacts.get(at) is some(wire)
           and wire.meaning is :known(_)
           and wire.pin.usage != :spare
+          and not serves_only(wire, side.left_out)
       }
     }
   }

@@ -50,6 +50,8 @@ pub fn Contact.is_unidentified(self) -> Bool { @meaning is not :known(_) and @pi
 
 // The pin serves only functions that are left out.
 pub fn Contact.is_left_out(self, left_out: [Text]) -> Bool {
+  claim result == serves_only(self, left_out)
+
   @meaning is :known(job)
     and not job.functions.is_empty()
     and job.functions.all(name => left_out.has(name))
@@ -92,13 +94,19 @@ pub spec fn Harness.has_cutoff_wire_on(self, index: Int, glossary: Glossary) -> 
   }
 }
 
-// If the connector shows a brake cutoff, it has a cutoff's own wire, or else each of its unknown or
-// spare wires is in one of the levers among `parts`.
+spec fn may_hide_lever(wire: Contact, glossary: Glossary, left_out: [Text]) -> Bool {
+  wire.meaning is not :known(_)
+    or wire.pin.usage == :spare
+    or (serves_only(wire, left_out) and not serves_cutoff(wire, glossary))
+}
+
+// If the connector shows a brake cutoff, it has a cutoff's own wire, or else each of its unknown,
+// spare or left-out wires is in one of the levers among `parts`.
 pub spec fn Harness.has_its_lever(self, index: Int, parts: [Part], glossary: Glossary) -> Bool {
   every at, wire in @contacts {
     if @shows_cutoff(index, glossary)
         and wire.pin.connector == index
-        and (wire.meaning is not :known(_) or wire.pin.usage == :spare) {
+        and may_hide_lever(wire, glossary, @left_out) {
       @has_cutoff_wire_on(index, glossary) or is_in_brake(at, parts)
     }
   }
@@ -169,6 +177,23 @@ pub spec fn Harness.is_reading_of(self, sheet: Sheet, glossary: Glossary) -> Boo
 
 pub spec fn serves_cutoff(contact: Contact, glossary: Glossary) -> Bool {
   contact.meaning is :known(job) and any name in job.functions { is_cutoff(name, glossary) }
+}
+
+// The pin serves one or more of these functions, and no other.
+pub spec fn serves_only(contact: Contact, functions: [Text]) -> Bool {
+  contact.meaning is :known(job)
+    and job.functions.size > 0
+    and every name in job.functions { functions.has(name) }
+}
+
+// Each of the part's pins serves its function, or none if the part has none.
+pub spec fn Harness.has_only_its_pins(self, part: Part) -> Bool {
+  every at in part.pins {
+    @contacts.get(at)?.meaning is some(:known(job)) and match part.function {
+      some(function) => job.functions.has(function.name)
+      none => job.functions.is_empty()
+    }
+  }
 }
 
 pub spec fn is_in_brake(at: Size, parts: [Part]) -> Bool {
@@ -251,7 +276,12 @@ spec fn Harness.keeps_apart(self, part: Part, plugs: [Size]) -> Bool {
 }
 
 pub fn Harness.new(side: Side, sheet: Sheet, glossary: Glossary, left_out: [Text] = []) -> Harness {
-  claim result.is_reading_of(sheet, glossary)
+  claim result.is_reading_of(sheet, glossary) and result.left_out == left_out
+
+  // So a pin that's left out is in no part that could be wired, other than its own functions'.
+  claim every part in result.parts {
+    if result.has_every_wire(part) { result.has_only_its_pins(part) }
+  }
 
   // The verdict looks for brakes among the parts, so none of a cutoff's pins may be left out of
   // them.
@@ -300,6 +330,10 @@ pub fn Harness.new(side: Side, sheet: Sheet, glossary: Glossary, left_out: [Text
   brake_plugs = indexes_where(sheet.connectors, plug => glossary.brake_named(plug.name) is not none)
   for name, function in glossary.functions {
     invariant harness.contacts == contacts
+    invariant every part in harness.parts {
+      if harness.has_every_wire(part) { harness.has_only_its_pins(part) }
+    }
+
     invariant every part in harness.parts { has_listed_function(part, glossary) }
     invariant if side == :controller {
       every part in harness.parts { harness.repeats_no_wire(part.pins) }
@@ -459,6 +493,8 @@ fn Harness.unidentified_levers(self, glossary: Glossary) -> List<Part> {
   claim every lever in result { lever.is_brake() and has_listed_function(lever, glossary) }
   claim every lever in result { @is_on_one_brake_plug(lever, glossary) }
 
+  claim every lever in result { not @has_every_wire(lever) }
+
   var levers = List<Part>()
   for index in 0..@connectors.size {
     invariant every done in 0..index { @has_its_named_lever(done, levers, glossary) }
@@ -482,14 +518,22 @@ fn Harness.unidentified_levers_on(self, index: Size, glossary: Glossary) -> List
   claim every lever in result { lever.is_brake() and has_listed_function(lever, glossary) }
   claim every lever in result { @is_on_one_brake_plug(lever, glossary) }
 
+  claim every lever in result { not @has_every_wire(lever) }
+
   pins = indexes_where(@contacts, wire => {
     wire.pin.connector == index and wire.may_serve_brake(glossary, @left_out)
   })
 
   wires = pins.map(at => @contacts[at])
+  prove every at, wire in @contacts {
+    if wire.pin.connector == index and wire.may_serve_brake(glossary, @left_out) {
+      pins.has(at) and wires.has(wire)
+    }
+  }
+
   prove every wire in @contacts {
     if wire.pin.connector == index
-        and (wire.could_hide_lever(glossary, @left_out) or serves_cutoff(wire, glossary)) {
+        and (may_hide_lever(wire, glossary, @left_out) or serves_cutoff(wire, glossary)) {
       wires.has(wire)
     }
   }
@@ -523,12 +567,16 @@ fn Contact.brake_served(self, glossary: Glossary) -> Function? {
 // A wire that's never paired could be a lever's, since no terminal bears out its label. A
 // cutoff's wire that's left out hides nothing, since its own lever is unmatched.
 fn Contact.could_hide_lever(self, glossary: Glossary, left_out: [Text]) -> Bool {
+  claim result == may_hide_lever(self, glossary, left_out)
+
   @meaning is not :known(_)
     or @pin.usage == :spare
     or (@is_left_out(left_out) and @brake_served(glossary) is none)
 }
 
 fn Contact.may_serve_brake(self, glossary: Glossary, left_out: [Text]) -> Bool {
+  claim if may_hide_lever(self, glossary, left_out) or serves_cutoff(self, glossary) { result }
+
   @could_hide_lever(glossary, left_out) or @is_loose() or @brake_served(glossary) is not none
 }
 
@@ -542,7 +590,7 @@ fn unidentified_brake(
   claim if result is some(function) { is_listed_cutoff(function, glossary) }
   claim if result is none and not any wire in wires { is_cutoff_wire(wire, glossary) } {
     not names_cutoff(connector.name, glossary)
-      and not ((any wire in wires { wire.could_hide_lever(glossary, left_out) })
+      and not ((any wire in wires { may_hide_lever(wire, glossary, left_out) })
         and any wire in wires { serves_cutoff(wire, glossary) })
   }
 
@@ -567,6 +615,10 @@ spec fn Harness.has_role_in(self, at: Size, function: Function) -> Bool {
 fn Harness.parts_of(self, function: Function, serving: [Size], apart: [Size]) -> List<Part> {
   claim every part in result { part.function == function and @repeats_no_wire(part.pins) }
   claim every part in result { @keeps_apart(part, apart) }
+  claim every part in result {
+    every at in part.pins { serving.has(at) }
+  }
+
   claim every at in serving {
     if @has_role_in(at, function) { is_in_part(at, result) }
   }
@@ -578,6 +630,10 @@ fn Harness.parts_of(self, function: Function, serving: [Size], apart: [Size]) ->
       if @has_role_in(at, function) and not _rest.has(@contacts[at].pin.connector) {
         is_in_part(at, pieces)
       }
+    }
+
+    invariant every piece in pieces {
+      every at in piece.pins { serving.has(at) }
     }
 
     pieces += @pieces_on_connector(function, pins)
@@ -668,6 +724,9 @@ fn Harness.joined(self, pieces: [Part], apart: [Size]) -> Part? {
   }
 
   claim if result is some(part) { @repeats_no_wire(part.pins) and @keeps_apart(part, apart) }
+  claim if result is some(part) {
+    every at in part.pins { is_in_part(at, pieces) }
+  }
 
   first = try pieces.first()
   pins = pieces.flat_map(piece => piece.pins).sorted()

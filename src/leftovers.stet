@@ -1,5 +1,5 @@
 // Explains every pin that wasn't paired, and every part that wasn't wired.
-import ./harness { Harness }
+import ./harness { Harness, indexes_where }
 import ./pairing
 import ./wiring { Link, Obstacle, Wiring }
 
@@ -38,6 +38,16 @@ pub fn terminals(wiring: Wiring) -> List<Leftover> {
   }
 
   leftovers
+}
+
+// The bicycle's parts that are listed as lost.
+pub fn features(wiring: Wiring) -> List<Size> {
+  claim every at, part in wiring.bike.parts {
+    result.has(at) == (part.function is not none and every link in wiring.links { link.part != at })
+  }
+
+  indexes_where(wiring.bike.parts, part => part.function is not none)
+    .filter(at => not wiring.is_wired(at))
 }
 
 // Why a pin can't be paired with anything, on either side.
@@ -80,6 +90,10 @@ fn terminal_reason(wiring: Wiring, terminal: Size) -> Text {
 
 // Why one of the bicycle's parts isn't wired. Of several offers, this describes the closest.
 pub fn snags(wiring: Wiring, at: Size) -> List<Snag> {
+  claim if wiring.bike.parts[at].is_left_out(wiring.bike.left_out) {
+    result == [Snag { wire: none, reason: "it's left out by --without" }]
+  }
+
   part = wiring.bike.parts[at]
   if part.is_left_out(wiring.bike.left_out) { return whole_part(left_out_reason) }
   if part.function is some(function) {

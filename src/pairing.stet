@@ -17,12 +17,13 @@ table Round   | needs_measured: Bool | needs_lined_up: Bool {
   last_resort | false                | false
 }
 
-// The link's wire is in a part that lacks no wire, and its offer has the same function. Only a
-// common wire goes to a terminal outside that offer.
+// The link's wire is in a part that lacks no wire and isn't left out, and its offer has the same
+// function. Only a common wire goes to a terminal outside that offer.
 pub spec fn joins_like_parts(bike: Harness, controller: Harness, link: Link) -> Bool {
   bike.parts.get(link.part) is some(part)
     and part.pins.has(link.wire)
     and bike.has_every_wire(part)
+    and not part.is_left_out(bike.left_out)
     and is_offer_for(controller, part, link.offer)
     and (bike.contacts.get(link.wire) is some(wire) and wire.is_common()
       or is_in_offer(controller, link.terminal, link.offer))
@@ -52,7 +53,9 @@ spec fn has_link(links: [Link], wire: Size, part: Size, offer: Size?) -> Bool {
 }
 
 spec fn may_be_wired(bike: Harness, part: Size) -> Bool {
-  bike.parts.get(part) is some(whole) and bike.has_every_wire(whole)
+  bike.parts.get(part) is some(whole)
+    and bike.has_every_wire(whole)
+    and not whole.is_left_out(bike.left_out)
 }
 
 // Only a part that a search is in the middle of connecting is half wired.

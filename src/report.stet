@@ -201,8 +201,8 @@ fn steps(wiring: Wiring, changes: Repinning) -> List<Text> {
 
 fn lost_features(wiring: Wiring) -> List<Text> {
   var lines = List<Text>()
-  for at, part in wiring.bike.parts {
-    if part.function is none or wiring.is_wired(at) { continue }
+  for at in leftovers.features(wiring) {
+    part = wiring.bike.parts[at]
     lines.push(wiring.bike.part_name(part) + if part.is_brake() { ", A BRAKE CUTOFF" } else { "" })
     for snag in leftovers.snags(wiring, at) {
       place = snag.wire.map(wire => "{wiring.bike.place(wire)}: ") else ""

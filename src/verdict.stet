@@ -53,10 +53,11 @@ pub fn judge(wiring: Wiring) -> Verdict {
     }
   }
 
-  // Each of the controller's brake inputs has a pin of its own paired, or all of them spare.
+  // Each of the controller's brake inputs has a pin of its own paired, or all of them spare, unless
+  // it's left out.
   claim if result.is_complete() {
     every part in wiring.controller.parts {
-      if is_cutoff(part) {
+      if is_cutoff(part) and not part.is_left_out(wiring.controller.left_out) {
         (any terminal in part.pins {
           wiring.controller.contacts.get(terminal) is some(contact)
             and not contact.is_common()
@@ -70,10 +71,10 @@ pub fn judge(wiring: Wiring) -> Verdict {
     }
   }
 
-  // And unless they're spare, one of the bicycle's levers is wired to that very input.
+  // And unless they're spare or left out, one of the bicycle's levers is wired to that very input.
   claim if result.is_complete() {
     every at, part in wiring.controller.parts {
-      if is_cutoff(part) {
+      if is_cutoff(part) and not part.is_left_out(wiring.controller.left_out) {
         (any link in wiring.links { link.offer == at }) or every terminal in part.pins {
           wiring.controller.contacts.get(terminal) is some(contact)
             and (contact.pin.usage == :spare or contact.meaning is :known(job) and job.is_common)
@@ -82,10 +83,13 @@ pub fn judge(wiring: Wiring) -> Verdict {
     }
   }
 
-  // No wire is left over unless it's marked spare, so none can be a brake's that was mislabeled.
+  // No wire is left over unless it's spare or left out, so none can be a brake's that was
+  // mislabeled.
   claim if result.is_complete() {
     every at, wire in wiring.bike.contacts {
-      wire.pin.usage == :spare or any link in wiring.links { link.wire == at }
+      wire.pin.usage == :spare
+        or wire.is_left_out(wiring.bike.left_out)
+        or any link in wiring.links { link.wire == at }
     }
   }
 
