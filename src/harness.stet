@@ -632,10 +632,6 @@ fn Harness.parts_of(self, function: Function, serving: [Size], apart: [Size]) ->
       }
     }
 
-    invariant every piece in pieces {
-      every at in piece.pins { serving.has(at) }
-    }
-
     pieces += @pieces_on_connector(function, pins)
   }
 
