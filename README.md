@@ -8,7 +8,7 @@ lost and what still needs measuring, and it explains every wire and terminal lef
     tmp/main examples/bicycle.csv examples/controller.csv examples/glossary.csv
 
 That prints [examples/report.txt](examples/report.txt). The exit code is 0 if the result is complete,
-1 if it isn't, 2 if a file can't be used, and 3 if the report couldn't be written.
+1 if it isn't, 2 if a file or a name can't be used, and 3 if the report couldn't be written.
 
 ## The two sheets
 
@@ -86,12 +86,35 @@ name. Its plug is always wired pin by pin, whatever its housing:
       headlight -> 大灯: wire it pin by pin
         don't plug it straight in, since that would bypass a converter
 
+## Leaving a feature out
+
+`--without NAME` leaves a function out of one job, with no change to the sheets. NAME is any of its
+names in the glossary, compared as labels are, and anything else is refused. It may be repeated:
+
+    tmp/main examples/bicycle.csv examples/controller.csv examples/glossary.csv \
+      --without headlight --without 助力
+
+The function is left unwired on both sheets, and takes no converter. If the bicycle has it, it's lost:
+
+    Features that will be lost
+      pedal assist (PAS)
+        it's left out by --without
+      headlight
+        it's left out by --without
+
+Its own pins that are left over have the same reason, unless they're marked spare. A pin that it shares
+with another function still serves that one, and its common terminals on the controller may be borrowed.
+Plugs are judged from the pairs that are made, so a left-out wire may have to come out of its plug.
+
+The job can be complete without the function, even a required one. `--without 高电平刹车` settles a
+brake input that the bicycle has no lever for. But a lever that's left out is an unmatched one.
+
 ## When it's complete
 
-The bicycle has a brake cutoff, and every one is wired. Every other wire is paired or marked spare,
-and every pair is measured on both sides. The controller's brake inputs and required functions are
-wired or marked spare, and any terminal that the glossary can't explain is spare. So to accept the
-loss of a feature, mark its wires spare. That never works for a brake lever.
+The bicycle has a brake cutoff, and every one is wired. Every other wire is paired, marked spare or left
+out, and every pair is measured on both sides. The controller's brake inputs and required functions are
+wired, marked spare or left out, and any terminal that the glossary can't explain is spare. So to accept
+the loss of a feature, use `--without` or mark its wires spare. Neither works for a brake lever.
 
 A spare wire loses its function even if it's optional, since a Hall-effect lever is dead without its
 supply. There are two ways around that:
@@ -106,8 +129,8 @@ wires is identified as any cutoff's own, it's an unmatched lever in either of th
 doesn't guess which wire is which, so label them.
 
 - Its name is a brake cutoff's, whatever else is on it.
-- It has a cutoff's common wire, such as `brake 5V`, and also a wire that's spare, or whose label is
-  blank, unclear or not in the glossary.
+- It has a cutoff's common wire, such as `brake 5V`, and also a wire that's spare, or another
+  function's that's left out, or one whose label is blank, unclear or not in the glossary.
 
 Another function on that plug is still wired. If a lever is spread over plugs, give the plug without
 the signal a name that isn't a brake's, and a label such as `brake GND`. Two of the bicycle's connectors
@@ -157,6 +180,14 @@ These are proved of every job that gets a report, taking the files' rows as they
   Printing the list is only tested.
 - Fitting converters changes none of the pairs that were made before it.
 
+**Functions that are left out** (src/assessment.stet, src/harness.stet and src/leftovers.stet)
+
+- Such a function has no pair, and so no converter. No wire that serves only such functions is paired,
+  and nor is such a terminal unless it's a common one.
+- Each instance of it that's found on the bicycle is on the list of lost features, with `--without` as
+  its only reason. Unless it's a brake cutoff, each wire that's identified as its is in such an instance.
+  Printing the list is only tested.
+
 **A complete result** (src/assessment.stet, src/harness.stet, src/verdict.stet, src/report.stet and src/main.stet)
 
 - The bicycle has a brake cutoff. Every wire that's identified as a cutoff's is paired, and so isn't
@@ -166,9 +197,9 @@ These are proved of every job that gets a report, taking the files' rows as they
 - Each of the bicycle's connectors that's named for a cutoff has a cutoff's own wire that's paired.
 - So does any other that has a label that the glossary gives a cutoff, unless all its wires are paired.
 - No lever has wires on two of the bicycle's connectors that are named for cutoffs.
-- Every terminal that's identified as a cutoff's is paired or spare, unless it's for a common or an
-  optional wire.
-- No wire is left over unless it's spare, and no pair is unmeasured.
+- Every terminal that's identified as a cutoff's is paired, spare or left out, unless it's for a common
+  or an optional wire.
+- No wire is left over unless it's spare or left out, and no pair is unmeasured.
 - Only such a job exits with 0, or gets a report that starts with `Result: complete`.
 
 **Plugs** (src/plugs.stet and src/sheet.stet)
@@ -199,6 +230,8 @@ These are only tested:
   side, choosing among several, and that colors don't change the choice.
 - That the drawer doesn't change the pairs that are made first, that a converter is fitted when one
   suits, and which function gets which. Drawn jobs are compared with a plain reading of the rules.
+- Looking up the names after `--without`, and that the rest of the job goes on. On drawn jobs, the
+  connections and the result are compared with those of a bicycle that lacks the function.
 - The reasons, the rest of the report and writing it out. On drawn jobs, a test follows the printed
   steps, or fits a straight adapter, and compares what would touch with the printed connections.
 - That the command ends, and doesn't crash.

@@ -52,6 +52,20 @@ test "the example's drawer saves its headlight, and an empty one changes nothing
   })
 }
 
+test "the example may go without its headlight and its pedal assist" with scenarios {
+  with_examples(() => {
+    expect run_command("b c g --without headlight --without 助力").stdout.contains("""
+
+      Features that will be lost
+        pedal assist (PAS)
+          it's left out by --without
+        headlight
+          it's left out by --without
+
+      """)
+  })
+}
+
 test "a file that can't be used is named, and exits with 2" with scenarios {
   with_examples(() => {
     expect run_command("b x g") == refusal("x: no such file or folder")
