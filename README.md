@@ -154,7 +154,9 @@ face nothing. The warning doesn't change the result, and a plug that's wired pin
 
 ## What's proved, and what's only tested
 
-These are proved of every job that gets a report, taking the files' rows as they were read.
+These are proved of every job that gets a report. The proofs take the files' rows as they were read, and
+cover what the command decides. Of the printed report, only the first line is proved. That the rest shows
+those decisions, with their steps and warnings, is only tested.
 
 **Pairs** (src/wiring.stet, src/pairing.stet, src/leftovers.stet and src/assessment.stet)
 
@@ -162,7 +164,8 @@ These are proved of every job that gets a report, taking the files' rows as they
   converter is between them, their known ranges are never disjoint, and an output's range is within its
   input's. Two outputs or two inputs are never paired, and nor is a ground with either.
 - A pin goes to more than one other only if it's shareable. Of pins that are joined through any number
-  of splices, no two have known ranges that are disjoint, and no output's goes beyond another's.
+  of splices, no two have known ranges that are disjoint, and no output's range goes beyond another pin's.
+  Splices may still join two outputs that have the same range.
 - Each instance of a function on the bicycle, such as one lever, is wired whole or not at all. It's
   wired only if it has every wire that the glossary doesn't call optional, and its wires, common ones
   aside, go together to an instance of the same function on the controller. A wire that two instances
@@ -177,25 +180,26 @@ These are proved of every job that gets a report, taking the files' rows as they
   of each pin that any number of splices join to its input, other inputs aside.
 - It's never in a brake cutoff's wire, or a common one.
 - The list of converters to fit has each converted pair, and no more of a converter than you have.
-  Printing the list is only tested.
 - Fitting converters changes none of the pairs that were made before it.
 
 **Functions that are left out** (src/assessment.stet, src/harness.stet and src/leftovers.stet)
 
-- Such a function has no pair, and so no converter. No wire that serves only such functions is paired,
-  and nor is such a terminal unless it's a common one.
-- Each instance of it that's found on the bicycle is on the list of lost features, with `--without` as
-  its only reason. Unless it's a brake cutoff, each wire that's identified as its is in such an instance.
-  Printing the list is only tested.
+- Such a function has no pair, and so no converter. A pin that serves only left-out functions is never
+  paired, unless it's a common terminal on the controller.
+- The function is on the list of lost features if any of the bicycle's wires is identified as serving it,
+  and `--without` is its only reason. For a brake cutoff, that's proved only of the levers that are found.
+
+Both go by the glossary, and not by the plug. A ground or a supply that the glossary doesn't list for the
+function may still be paired. A plug with none of the function's wires identified isn't listed as lost.
 
 **A complete result** (src/assessment.stet, src/harness.stet, src/verdict.stet, src/report.stet and src/main.stet)
 
 - The bicycle has a brake cutoff. Every wire that's identified as a cutoff's is paired, and so isn't
-  spare. That includes any whose label the glossary lists for a cutoff's wire, or only as a
-  cutoff's name.
+  spare or left out.
+- No wire, even a spare one, has a label that the glossary lists only as a cutoff's name.
 - Each lever that's found has a wire that's paired with a cutoff's own terminal, and not a common one.
 - Each of the bicycle's connectors that's named for a cutoff has a cutoff's own wire that's paired.
-- So does any other that has a label that the glossary gives a cutoff, unless all its wires are paired.
+- So does any other connector that has a cutoff's label on it, if any of its wires is left over.
 - No lever has wires on two of the bicycle's connectors that are named for cutoffs.
 - Every terminal that's identified as a cutoff's is paired, spare or left out, unless it's for a common
   or an optional wire.
@@ -211,11 +215,10 @@ These are proved of every job that gets a report, taking the files' rows as they
   Pins are taken to touch if their positions are the same word or number, as `03` and `3` are.
 - A plug that's known not to mate with its socket needs an adapter, unless it's wired pin by pin. A
   straight one is accepted if and only if it makes all of the plug's listed connections and no others.
-  Printing the warning is only tested.
 - A plug is left unconnected only if it has no pair. It's wired pin by pin only if it has a converted
   wire, or isn't paired one to one with a socket of its own.
 - A plug with a converted wire is always wired pin by pin, and so is never said to fit. Just those plugs
-  are picked for the warning about a converter. Printing it is only tested.
+  are picked for the warning about a converter.
 
 These are only tested:
 
@@ -231,7 +234,8 @@ These are only tested:
 - That the drawer doesn't change the pairs that are made first, that a converter is fitted when one
   suits, and which function gets which. Drawn jobs are compared with a plain reading of the rules.
 - Looking up the names after `--without`, and that the rest of the job goes on. On drawn jobs, the
-  connections and the result are compared with those of a bicycle that lacks the function.
+  connections and the result are compared with those of a bicycle that lacks the function. They can differ:
+  if its plug also has a lever's `brake GND` but no cutoff's own wire, the job is incomplete.
 - The reasons, the rest of the report and writing it out. On drawn jobs, a test follows the printed
   steps, or fits a straight adapter, and compares what would touch with the printed connections.
 - That the command ends, and doesn't crash.
