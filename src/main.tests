@@ -1725,3 +1725,57 @@ test "a lever that's left out is unwired and lost, and the job isn't complete" w
     },
   )
 }
+
+test "ditto marks in two rows' notes are refused, and don't swallow a lever" with scenarios {
+  with_examples(() => {
+    headings = "connector,pin,label,direction,volts,note\n"
+    write_file("b", headings + "left,1,high brake,out,48,\"\nright,1,high brake,out,48,\"\n")
+    write_file("c", headings + "K,1,高刹,in,12-60,\n")
+    expect run_command("b c g") == refusal("b:2: a quote isn't closed")
+  })
+}
+
+// Runs a job with the example's glossary.
+fn expect_job(wires: Str, terminals: Str, exit_code: u8, stdout: Str) {
+  headings = "connector,pin,label,direction,volts,use\n"
+  with_examples(() => {
+    write_file("b", headings + wires)
+    write_file("c", headings + terminals)
+    expect run_command("b c g") == CommandResult { exit_code, stdout }
+  })
+}
+
+test "two labeled levers pass on one plug, beside a spare wire with a quoted label" with scenarios {
+  expect_job(
+    """
+      bar,1,left brake signal,out,0-5,
+      bar,2,left brake GND,ground,,
+      bar,3,right brake signal,out,0-5,
+      bar,4,right brake GND,ground,,
+      bar,5,"lamp, 2"" lens",in,6,spare
+      """,
+    """
+      刹车,1,信号,in,0-5,shareable
+      刹车,2,地线,ground,,shareable
+      """,
+    0,
+    """
+      Result: complete
+
+      Connections (bicycle -> controller)
+        brake  bar:1 left brake signal   0-5 V out  ->  刹车:1 信号  0-5 V in
+               bar:2 left brake GND      ground     ->  刹车:2 地线  ground
+               bar:4 right brake GND     ground     ->  刹车:2 地线  ground
+        brake  bar:2 left brake GND      ground     ->  刹车:2 地线  ground
+               bar:3 right brake signal  0-5 V out  ->  刹车:1 信号  0-5 V in
+               bar:4 right brake GND     ground     ->  刹车:2 地线  ground
+
+      Plugs that need an adapter or a splice
+        bar -> 刹车: wire it pin by pin
+
+      Bicycle wires left over
+        bar:5 lamp, 2" lens: it's marked spare
+
+      """,
+  )
+}
