@@ -25,3 +25,33 @@ test "a mistake names its line" {
   expect mistake_in("pin\n1\n2,red\n") == `3: "red" is under no heading`
   expect mistake_in("pin\n\"1\n") == "2: a quote isn't closed"
 }
+
+table Note   | typed: Str    | leaves_quote_open: Bool {
+  blank      | ""            | false
+  plain      | "frayed"      | false
+  quoted     | `"red, 2"""`  | false
+  ditto      | `"`           | true
+  unfinished | `"see, below` | true
+}
+
+type Notes = List<Note> where it.size <= 6
+
+test "every line is a row, or else the first line with an open quote is refused" (notes: Notes) {
+  ending = each("\n", "\r\n")
+  var text = "pin,note"
+  for at, note in notes { text += "{ending}{at},{note.typed}" }
+  text += each("", ending)
+
+  if notes.find_where(note => note.leaves_quote_open) is some(at) {
+    expect mistake_in(text) == "{at + 2}: a quote isn't closed"
+  } else {
+    expect read_sample(text)
+      == List.filled_by(notes.size, at => Row { line: at + 2, cells: ["{at}", ""] })
+  }
+}
+
+test "no kind of line break may be inside quotes, in a heading or a row" {
+  ending = each("\n", "\r\n", "\r")
+  expect mistake_in("pin,note\n\n1,\"{ending}2,\"\n") == "3: a quote isn't closed"
+  expect mistake_in("\"pin{ending}\"\n1\n") == "1: a quote isn't closed"
+}
