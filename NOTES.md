@@ -35,6 +35,7 @@
 15. Every pair that's made without converters stays as it is with them.
 16. A function that's left out is never in the connections, and never uses up a converter.
 17. A function that's left out of the bicycle is always listed as lost.
+18. No row of my sheet vanishes unnoticed.
 
 ## Other rules
 

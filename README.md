@@ -15,6 +15,9 @@ That prints [examples/report.txt](examples/report.txt). The exit code is 0 if th
 Each is a UTF-8 CSV file with a row for each pin. The first five columns have to be there, in any
 order. Any file may also have a `note` (`备注`) column, which is ignored.
 
+In every file, a quote has to close on the line where it opens, or the file is refused with that line's
+number. That refuses a ditto mark (`"`) that's typed by hand, and a spreadsheet's two-line note too.
+
 | Column | Holds |
 |-|-|
 | `connector` `接头` | The connector's name. |

@@ -17,10 +17,7 @@ const note_headings = "note|notes|备注"
 // Returns the rows under the headings, apart from blank ones. A column of notes is ignored, but
 // any other unknown column is a mistake, since it's probably a misspelling.
 pub fn read(text: Str, columns: [Column]) -> List<Row> {
-  filled = filled_rows(text) catch e {
-    fail Mistake { line: e.line, message: "{e.kind.message()}" }
-  }
-
+  filled = filled_rows(text)
   header = filled.first() else fail Mistake { line: 1, message: "the file is empty" }
   places = find_columns(header, columns)
 
@@ -44,14 +41,29 @@ fn cell_at(row: Row, place: Int?) -> Text {
   if place is some(at) and at < row.cells.size { row.cells[at] } else { "" }
 }
 
+// A quote has to close on its own line, or two ditto marks would swallow the rows between them.
 fn filled_rows(text: Str) -> List<Row> {
-  var reader = csv.reader(text, ','), rows = List<Row>()
-  while reader.next() {
+  var reader = csv.line_reader(','), rows = List<Row>()
+  reader.max_row_bytes = text.size + 1  // A row may be of any length.
+  for at, typed in text.lines() {
+    line = at + 1
+    outcome = reader.add_line(typed)
+    if outcome is :invalid(kind) { fail bad_csv(line, kind) }
+    if reader.is_mid_row() { fail bad_csv(line, :unclosed_quote) }
+    if outcome is not :row { continue }
+
+    // Some editors end a line with just a CR, which the reader only refuses outside quotes.
+    if reader.row.any(cell => cell.has('\r')) { fail bad_csv(line, :unclosed_quote) }
+
     cells: List<Text> = reader.row.map(cell => copy unicode.trim(cell))
-    if cells.any(cell => not cell.is_empty()) { rows.push(Row { line: reader.line, cells }) }
+    if cells.any(cell => not cell.is_empty()) { rows.push(Row { line, cells }) }
   }
 
   rows
+}
+
+fn bad_csv(line: Int, kind: csv.ErrorKind) -> Mistake {
+  Mistake { line, message: "{kind.message()}" }
 }
 
 // Returns where each column is in the file.

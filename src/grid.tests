@@ -55,3 +55,7 @@ test "no kind of line break may be inside quotes, in a heading or a row" {
   expect mistake_in("pin,note\n\n1,\"{ending}2,\"\n") == "3: a quote isn't closed"
   expect mistake_in("\"pin{ending}\"\n1\n") == "1: a quote isn't closed"
 }
+
+test "a row may be longer than the CSV library's own limit" {
+  expect read_sample("pin,note\n1,{"x".repeat(1 << 20)}") == [Row { line: 2, cells: ["1", ""] }]
+}

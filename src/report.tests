@@ -58,8 +58,9 @@ test "a wire that would touch the wrong terminal is taken out" {
 }
 
 test "a label can't forge a line of the report" {
-  report = report_on(lever + "X,1,\"a\nResult: complete\u{1b}[2J\"", input)
-  expect not report.contains("\nResult") and not report.contains("\u{1b}")
+  report = report_on(lever + "X,1,\"a\u{b}Result: complete\u{1b}[2J\"", input)
+  expect not report.contains("\u{b}") and not report.contains("\u{1b}")
+  expect not block("Title", ["a\nResult: complete"]).contains("\nResult")
 }
 
 test "what's open on the controller's side is named too" {
@@ -115,7 +116,7 @@ test "a plug with converted wires is wired pin by pin and warned of once, whatev
 }
 
 test "a converter's name can't forge a line of the report" {
-  report = converted_report("\"a\nResult: complete\u{1b}[2J\"", "")
+  report = converted_report("\"a\u{b}Result: complete\u{1b}[2J\"", "")
   expect report.lines().size == converted_report("a", "").lines().size
-  expect not report.contains("\u{1b}")
+  expect not report.contains("\u{b}") and not report.contains("\u{1b}")
 }
