@@ -1779,3 +1779,41 @@ test "two labeled levers pass on one plug, beside a spare wire with a quoted lab
       """,
   )
 }
+
+test "a second lever's ground shows it on the first one's plug, though its signal is spare"
+    with scenarios {
+  expect_job(
+    """
+      bar,1,left brake signal,out,0-5,
+      bar,2,left brake GND,ground,,
+      bar,3,,out,0-5,spare
+      bar,4,right brake GND,ground,,
+      """,
+    """
+      刹车,1,信号,in,0-5,
+      刹车,2,地线,ground,,
+      aux,1,GND,ground,,
+      """,
+    1,
+    """
+      Result: INCOMPLETE
+        Unmatched brake cutoff on the bicycle: brake (bar)
+
+      Connections (bicycle -> controller)
+        brake  bar:1 left brake signal  0-5 V out  ->  刹车:1 信号  0-5 V in
+               bar:2 left brake GND     ground     ->  刹车:2 地线  ground
+               bar:4 right brake GND    ground     ->  aux:1 GND    ground
+
+      Plugs that need an adapter or a splice
+        bar -> 刹车, aux: wire it pin by pin
+
+      Features that will be lost
+        brake (bar), A BRAKE CUTOFF
+          no signal wire was found for this brake
+
+      Bicycle wires left over
+        bar:3: it's marked spare
+
+      """,
+  )
+}
