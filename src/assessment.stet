@@ -156,6 +156,14 @@ pub fn assess(
     }
   }
 
+  // Nor does one signal stand for two levers that the connector's grounds or supplies show.
+  claim if result.verdict.is_complete() {
+    every left, pin in bike.pins {
+      is_paired(result.wiring, left)
+        or result.wiring.bike.has_enough_signals(pin.connector, glossary)
+    }
+  }
+
   // Each brake input is paired, marked spare or left out, even one of several on a plug.
   claim if result.verdict.is_complete() { feeds_brake_inputs(result.wiring, glossary) }
 

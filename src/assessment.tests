@@ -454,3 +454,64 @@ test "converters are fitted as the rules say, and just their plugs are warned of
     expect lines[at].contains(": wire it pin by pin") and lines[at + 1] == warning
   }
 }
+
+// The rest draws levers that share one plug, and whose signals aren't all labeled.
+
+// How a lever's signal is on the sheet. The job leaves the speedometer out.
+table Marking  | cells: Str {
+  labeled      | "brake signal,out,0-5"
+  unknown      | "sw,out,0-5"
+  spare        | ",out,0-5,spare"
+  other_spare  | "ignition,out,0-5,spare"
+  other_unused | "speed,out,0-5"
+}
+
+data Lever { signal: Marking, has_own_ground: Bool, has_own_supply: Bool }
+type Levers = List<Lever> where 1 <= it.size <= 3
+
+fn bench_for_levers(levers: [Lever], others: Str) -> Bench {
+  var wires = samples.brake("L", "out", "0-5") + others
+  for at, lever in levers {
+    wires += "bar,{at}s,{lever.signal.cells}\n"
+    if lever.has_own_ground { wires += "bar,{at}g,right brake GND,ground\n" }
+    if lever.has_own_supply { wires += "bar,{at}v,right brake 5V,in,5\n" }
+  }
+
+  if not levers.any(lever => lever.has_own_ground) { wires += "bar,g,GND,ground\n" }
+  terminals = samples.brake("A", "in", "0-5", "shareable") + "A,3,5V,out,5,shareable\n"
+  job = assess(
+    sheet.parse(headings + wires),
+    sheet.parse(headings + terminals + others.replace("out", "in")),
+    example_glossary,
+    left_out: ["speedometer"],
+  )
+  Bench { wires: [], terminals: [], report: report.write(job.wiring, job.verdict) }
+}
+
+test "a lever that a plug's grounds or supplies show is wired, or else reported once" (
+  levers: Levers,
+) {
+  bench = bench_for_levers(levers, each("", "bar,h,high brake,out,48\n"))
+  signals = levers.count(lever => lever.signal == :labeled)
+  shown =
+    max(levers.count(lever => lever.has_own_ground), levers.count(lever => lever.has_own_supply))
+
+  lost = bench.section("Features that will be lost").map(line => line.join(" "))
+  expect lost.count(line => line.ends_with("A BRAKE CUTOFF")) == if shown > signals { 1 } else { 0 }
+  if lost.find("brake (bar), A BRAKE CUTOFF") is some(at) {
+    expect lost[at + 1].starts_with("no signal ")
+  }
+
+  is_settled = shown <= signals and levers.all(lever => lever.signal != :unknown)
+  expect bench.report.starts_with("Result: complete") == is_settled
+
+  // The levers that are identified are wired all the same, with every ground and supply.
+  if signals > 0 {
+    paired = bench.connections().map(pair => pair.0)
+    for at, lever in levers {
+      expect paired.has("bar:{at}s") == (lever.signal == :labeled)
+      expect paired.has("bar:{at}g") == lever.has_own_ground
+      expect paired.has("bar:{at}v") == lever.has_own_supply
+    }
+  }
+}

@@ -127,6 +127,30 @@ pub spec fn Harness.has_its_named_lever(
   }
 }
 
+// The wire is on the connector, and its label by itself means this term.
+spec fn is_labeled(wire: Contact, index: Int, term: Term, glossary: Glossary) -> Bool {
+  wire.pin.connector == index and glossary.term(wire.pin.label) == term
+}
+
+spec fn is_own_wire_on(wire: Contact, index: Int, function: Str) -> Bool {
+  wire.pin.connector == index and wire.serves(function) and not wire.is_common()
+}
+
+// The connector has a cutoff's own wire for each ground that's labeled as that cutoff's, and
+// likewise for each supply.
+pub spec fn Harness.has_enough_signals(self, index: Int, glossary: Glossary) -> Bool {
+  every named in @contacts {
+    if named.pin.connector == index
+        and glossary.term(named.pin.label) is some(term)
+        and term.function is some(name)
+        and is_cutoff(name, glossary)
+        and glossary.is_common(term.role) {
+      @contacts.count(wire => is_labeled(wire, index, term, glossary))
+        <= @contacts.count(wire => is_own_wire_on(wire, index, name))
+    }
+  }
+}
+
 spec fn is_spare_lever(wire: Contact, glossary: Glossary) -> Bool {
   wire.pin.usage == :spare
     and wire.meaning is not :known(_)
