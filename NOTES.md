@@ -47,6 +47,10 @@
 - A function's wires on separate connectors count as one part only if no wire repeats among them.
 - An unidentified lever's common wires aren't paired for it or as single wires, and never count as
   another lever's. They may still be paired for another function on the same plug.
+- When a plug's grounds and supplies are counted against its signals, each of the glossary's common wires is
+  counted by itself. If a cutoff has several wires of its own, its signals are the most that the plug has of
+  any one. An optional one counts only if they all are.
+- A plug with too few signals gets one unmatched lever, or none more if it has one with no signal already.
 - A lever isn't wired unless it has a wire that isn't common, even if the glossary calls that optional.
 - When terminals run short, brake cutoffs come first, then required functions, then the others, and
   then common wires that belong to no function.

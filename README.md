@@ -142,6 +142,11 @@ that are both named for a brake are never one lever.
 A spare wire whose label is only a cutoff's name, such as `right brake`, is an unmatched lever on any
 connector, even one that has an identified lever.
 
+A plug also has an unmatched lever if it has a spare, left-out or unidentified wire, and more grounds whose
+labels name a cutoff than that cutoff has signals there, or more such supplies. So `left brake signal`,
+`left brake GND`, `right brake GND` and a spare wire are two levers, and only the left one is wired. A second
+lever with no ground or supply labeled as its own can still be missed.
+
 If neither a connector's name nor its labels show a brake, the command can't know that it's one, and
 lets you mark it spare. Names have to match the glossary's whole, so `right brake 2` shows nothing.
 
@@ -203,6 +208,8 @@ function may still be paired. A plug with none of the function's wires identifie
 - Each lever that's found has a wire that's paired with a cutoff's own terminal, and not a common one.
 - Each of the bicycle's connectors that's named for a cutoff has a cutoff's own wire that's paired.
 - So does any other connector that has a cutoff's label on it, if any of its wires is left over.
+- A connector with a wire left over has no more grounds labeled as a cutoff's than it has that cutoff's own
+  wires, and no more such supplies.
 - No lever has wires on two of the bicycle's connectors that are named for cutoffs.
 - Every terminal that's identified as a cutoff's is paired, spare or left out, unless it's for a common
   or an optional wire.
@@ -230,6 +237,8 @@ These are only tested:
 - Which function a general word takes from its connector's other labels, and which instance of a
   function each of its wires is in.
 - That an unidentified lever's common wires are held back, and its plug's other functions are wired.
+- That a second lever on a plug is reported once, and that a cutoff with several wires of its own has them
+  counted as one signal.
 - That the controller's required functions and unknown terminals keep a result from being complete, and
   that a job with nothing open is called complete.
 - Finding a pairing when there is one, which is compared with trying every way on up to five plugs a

@@ -151,6 +151,13 @@ pub spec fn Harness.has_enough_signals(self, index: Int, glossary: Glossary) -> 
   }
 }
 
+// The wire's connector has enough signals, or else one of the levers lacks a wire.
+pub spec fn Harness.hides_no_lever(self, wire: Contact, glossary: Glossary) -> Bool {
+  not may_hide_lever(wire, glossary, @left_out)
+    or @has_enough_signals(wire.pin.connector, glossary)
+    or any part in @parts { part.is_brake() and not @has_every_wire(part) }
+}
+
 spec fn is_spare_lever(wire: Contact, glossary: Glossary) -> Bool {
   wire.pin.usage == :spare
     and wire.meaning is not :known(_)
@@ -344,6 +351,10 @@ pub fn Harness.new(side: Side, sheet: Sheet, glossary: Glossary, left_out: [Text
     }
   }
 
+  claim if side == :bicycle {
+    every wire in result.contacts { result.hides_no_lever(wire, glossary) }
+  }
+
   // Two connectors that are named for brakes are never one lever.
   claim if side == :bicycle { result.keeps_levers_apart(glossary) }
 
@@ -398,8 +409,21 @@ pub fn Harness.new(side: Side, sheet: Sheet, glossary: Glossary, left_out: [Text
     }
   }
 
+  if side == :bicycle { harness.add_further_levers(glossary) }
+  spec unsorted = harness
   harness.parts.sort_by(part => first_row(part, contacts))
+  prove if side == :bicycle { harness.keeps_levers_apart(glossary) } by {
+    levers_stay_apart(unsorted, harness, glossary)
+  }
+
   harness
+}
+
+proof fn levers_stay_apart(before: Harness, after: Harness, glossary: Glossary) {
+  require before.keeps_levers_apart(glossary)
+  require after.connectors == before.connectors, after.contacts == before.contacts
+  require every part in after.parts { before.parts.has(part) }
+  claim after.keeps_levers_apart(glossary)
 }
 
 // Where the part starts on the sheet. A lever with no pins starts where its connector does.
@@ -628,6 +652,89 @@ fn unidentified_brake(
     else wires.filter_map(wire => wire.brake_served(glossary)).first()
 }
 
+// Adds the levers that only their grounds or supplies show, beside an identified one. Those wires
+// stay in their other parts too, since nothing says which lever each belongs to.
+fn Harness.add_further_levers(edit self, glossary: Glossary) {
+  proved require @keeps_levers_apart(glossary)
+  claim @keeps_levers_apart(glossary)
+  claim every wire in @contacts { @hides_no_lever(wire, glossary) }
+  claim every part in old @parts { @parts.has(part) }
+  claim every part in @parts {
+    (old @parts).has(part) or (has_listed_function(part, glossary) and not @has_every_wire(part))
+  }
+
+  for index in 0..@connectors.size {
+    invariant @keeps_levers_apart(glossary)
+    invariant every wire in @contacts {
+      if wire.pin.connector < index { @hides_no_lever(wire, glossary) }
+    }
+
+    if @further_lever_on(index, glossary) is some(lever) { @parts.push(lever) }
+  }
+}
+
+fn Harness.further_lever_on(self, index: Size, glossary: Glossary) -> Part? {
+  claim if result is none {
+    every wire in @contacts {
+      if wire.pin.connector == index { @hides_no_lever(wire, glossary) }
+    }
+  }
+
+  claim if result is some(lever) {
+    lever.is_brake()
+      and has_listed_function(lever, glossary)
+      and @is_on_one_brake_plug(lever, glossary)
+      and not @has_every_wire(lever)
+  }
+
+  plug = indexes_where(@contacts, wire => wire.pin.connector == index)
+  if not plug.any(at => @contacts[at].could_hide_lever(glossary, @left_out)) { return none }
+  function = try @cutoff_short_of_signals(index, glossary)
+
+  is_reported = @parts.any(part => {
+    part.is_brake() and not @has_own_wire(part) and part.pins.any(at => plug.has(at))
+  })
+
+  if is_reported { return none }
+  pins = plug.filter(at => @contacts[at].is_common() and @contacts[at].serves(function.name))
+  Part { function, pins, shown_by: index }
+}
+
+// A cutoff that has fewer signals on the connector than grounds that are labeled as its own, or
+// than such supplies.
+fn Harness.cutoff_short_of_signals(self, index: Size, glossary: Glossary) -> Function? {
+  claim if result is none { @has_enough_signals(index, glossary) }
+  claim if result is some(function) { is_listed_cutoff(function, glossary) }
+
+  for named in @contacts {
+    if named.pin.connector != index { continue }
+    term = glossary.term(named.pin.label) else continue
+    name = term.function else continue
+    if not glossary.is_brake(name) or not glossary.is_common(term.role) { continue }
+
+    function = glossary.functions[name]
+    labeled =
+      @contacts.count(wire => wire.pin.connector == index and glossary.term(wire.pin.label) == term)
+    if labeled > @count_signals(index, function, glossary) { return function }
+  }
+
+  none
+}
+
+// A cutoff may have several wires of its own, and one of each makes one signal. An optional one
+// only counts if they all are.
+fn Harness.count_signals(self, index: Size, function: Function, glossary: Glossary) -> Int {
+  claim result <= @contacts.count(wire => is_own_wire_on(wire, index, function.name))
+
+  own = function.roles.filter(role => not glossary.is_common(role.name))
+  roles = own.filter(role => not role.is_optional or own.all(other => other.is_optional))
+  wires = @contacts.filter(wire => {
+    wire.pin.connector == index and wire.serves(function.name) and not wire.is_common()
+  })
+
+  roles.map(role => wires.count(wire => wire.role() == role.name)).max() else 0
+}
+
 spec fn Harness.has_role_in(self, at: Size, function: Function) -> Bool {
   @contacts.get(at) is some(contact)
     and contact.meaning is :known(job)
@@ -791,10 +898,12 @@ spec fn Harness.is_own_wire_at(self, at: Size, function: Function) -> Bool {
 pub fn Harness.is_whole(self, part: Part) -> Bool {
   claim result == @has_every_wire(part)
 
-  function = part.function else return true
-  has_own_wire =
-    part.pins.any(at => not @contacts[at].is_common() and @contacts[at].serves(function.name))
-  @missing_roles(part).is_empty() and (has_own_wire or not part.is_brake())
+  @missing_roles(part).is_empty() and (@has_own_wire(part) or not part.is_brake())
+}
+
+fn Harness.has_own_wire(self, part: Part) -> Bool {
+  function = part.function else return false
+  part.pins.any(at => not @contacts[at].is_common() and @contacts[at].serves(function.name))
 }
 
 pub fn Harness.connector_of(self, at: Size) -> read Connector {

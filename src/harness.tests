@@ -106,6 +106,31 @@ test "a spare wire shows a lever if a brake's name is its label, or it's on a br
   expect parts_in("throttle,1,PAS,,,spare").is_empty()
 }
 
+const two_grounds = "X,1,brake\nX,2,left brake GND\nX,3,right brake GND\n"
+
+test "a second ground shows a lever only if its label names a cutoff, and a wire could hide it" {
+  expect parts_in(two_grounds + "X,4,sw") == ["brake X:1 X:2 X:3", "brake X:2 X:3"]
+  expect parts_in(two_grounds + "Y,1,sw") == ["brake X:1 X:2 X:3"]
+  expect parts_in("刹车,1,brake\n刹车,2,GND\n刹车,3,GND\n刹车,4,sw").size == 1
+  expect controller_side(two_grounds + "X,4,sw").parts.size == 1
+}
+
+test "a lever that both a second ground and a spare wire's label show is one lever" {
+  expect parts_in(two_grounds + "X,4,right brake,,,spare") == ["brake X:1 X:2 X:3", "brake X:4"]
+}
+
+test "another cutoff's signal doesn't stand for a lever's" {
+  expect parts_in("L,1,brake\nX,1,高刹\nX,2,brake GND\nX,3,sw")
+    == ["brake L:1 X:2", "high brake X:1", "brake X:2"]
+}
+
+test "a cutoff's other own wires aren't counted as more signals" {
+  terms = glossary.parse(samples.glossary_text + "brake,return,,\nbrake,lamp,,optional\n")
+  others = "X,4,brake return\nX,5,brake lamp\nX,6,brake lamp\nX,7,sw"
+  harness = Harness(:bicycle, sheet.parse(samples.headings + two_grounds + others), terms)
+  expect harness.parts.count(part => not harness.is_whole(part)) == 1
+}
+
 test "another function's signal isn't taken for an unidentified lever's" {
   harness = bike_side("刹车,1,speed,,,spare")
   expect harness.missing_roles(harness.parts[0]) == ["signal", "ground"]
