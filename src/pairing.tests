@@ -1,6 +1,8 @@
+import ./glossary
 import ./samples {
   bike_side, bike_throttle, brake, controller_side, controller_throttle, converters,
 }
+import ./sheet
 import ./worlds { Lead, Plugs, bike_leads, controller_leads, rows }
 
 fn links_between(bike: Str, controller: Str, in_drawer: Str = "", without: [Text] = []) -> Text {
@@ -403,4 +405,71 @@ test "colors change nothing" (
     rows(wires, is_bike: true, colors: colors.map(color => color.word)),
     rows(terminals, is_bike: false, colors: others.map(color => color.word)),
   ) == links_between(rows(wires, is_bike: true), rows(terminals, is_bike: false))
+}
+
+table Way | cell: Str | drives: Bool {
+  input   | "in"      | false
+  output  | "out"     | true
+  both    | "both"    | true
+  unknown | "?"       | false
+}
+
+// The directions of a Hall socket's three signals. Its supply is an output, but a common one.
+type HallSockets = List<[Way; 3]> where 1 <= it.size <= 4
+
+fn hall_sockets(sockets: [[Way; 3]]) -> Text {
+  var text = ""
+  for at, ways in sockets {
+    for pin, way in ways {
+      text += "S{at},{pin},{["HA", "HB", "HC"][pin]},{way.cell},0-5\n"
+    }
+
+    text += "S{at},3,5V,out,5\nS{at},4,GND,ground\n"
+  }
+
+  text
+}
+
+const shareable_hall = """
+  H,0,HA,?,0-5,shareable
+  H,1,HB,?,0-5,shareable
+  H,2,HC,?,0-5,shareable
+  H,3,5V,in,5,shareable
+  H,4,GND,ground,,shareable
+
+  """
+
+test "a further socket is fed whole if none of its signals is an output, and else not at all" (
+  sockets: HallSockets,
+) {
+  links = links_between(shareable_hall, hall_sockets(sockets))
+  for at, ways in sockets {
+    is_fed = at == 0 or not ways.any(way => way.drives)
+    for pin in 0..5 { expect links.contains("H:{pin}>S{at}:{pin}") == is_fed }
+  }
+}
+
+test "two instances of a function don't join two outputs by the wires that they share" (
+  sockets: HallSockets,
+) {
+  links = links_between(shareable_hall + "H,5,HA,?,0-5", hall_sockets(sockets))
+  for pin in 1..3 {
+    var outputs = 0
+    for at, ways in sockets {
+      if ways[pin].drives and links.contains("H:{pin}>S{at}:{pin}") { outputs += 1 }
+    }
+
+    expect links.contains("H:{pin}>") and outputs <= 1
+  }
+}
+
+test "a further socket's output doesn't matter if no wire would use it" {
+  terms = glossary.parse(samples.glossary_text + "high brake,lamp,,optional\n")
+  (wires, terminals) =
+    ("L,1,高刹,out,48,shareable", "A,1,高刹,in,48\nB,1,高刹,in,48\nB,2,high brake lamp,out,12")
+  wiring = pair(
+    Harness(:bicycle, sheet.parse(samples.headings + wires), terms),
+    Harness(:controller, sheet.parse(samples.headings + terminals), terms),
+  )
+  expect wiring.links.map(link => link.terminal) == [0, 1]
 }

@@ -63,6 +63,13 @@ pub type Wiring {
     }
   }
 
+  // Nor does one join two of the controller's outputs, whatever their ranges, common wires aside.
+  claim every chain: [Link] {
+    if is_chain(chain, @links) {
+      not are_two_outputs(@controller, chain[0].terminal, chain[chain.size - 1].terminal)
+    }
+  }
+
   // The pin that a converter feeds takes nothing else, and a pair has only one converter.
   claim every a in @links {
     every b in @links {
@@ -101,6 +108,14 @@ spec fn is_chain(chain: [Link], links: [Link]) -> Bool {
 }
 
 spec fn share_a_pin(a: Link, b: Link) -> Bool { a.wire == b.wire or a.terminal == b.terminal }
+
+spec fn are_two_outputs(controller: Harness, a: Size, b: Size) -> Bool {
+  a != b and every at in [a, b] {
+    controller.contacts.get(at) is some(terminal)
+      and terminal.pin.signal.direction is :output | :both
+      and not terminal.is_common()
+  }
+}
 
 // Each end of one link is safe with each end of the other.
 spec fn are_safe_together(
