@@ -36,6 +36,8 @@
 16. A function that's left out is never in the connections, and never uses up a converter.
 17. A function that's left out of the bicycle is always listed as lost.
 18. No row of my sheet vanishes unnoticed.
+19. Feeding a further socket never joins two of the controller's outputs, common wires aside. Nor does any
+    other splice. A two-way terminal counts as an output.
 
 ## Other rules
 
@@ -57,8 +59,10 @@
 - Among equals, a measured pair is chosen first, then a plug that lines up, and then the sheets' order.
   A splice, or a common wire from another function's plug, is the last resort.
 - A function doesn't give up its own ground or supply to one that could simply swap with it.
-- A wired function whose wires are shareable also feeds any unused instance on the controller. A
-  shareable common wire goes to each of its functions' sockets.
+- A shareable common wire goes to each of its functions' sockets.
+- A further socket whose direction isn't known is fed, and marked MEASURE FIRST.
+- Two instances that share a wire, such as two lamps with one `+`, can't take it to two outputs. They share
+  one socket if its terminals allow that, and otherwise the second is lost.
 - If the controller has a required function twice, only one has to be wired.
 - A pair with an unknown direction or voltage is proposed, and marked MEASURE FIRST, unless what is
   known already rules it out.

@@ -150,6 +150,12 @@ lever with no ground or supply labeled as its own can still be missed.
 If neither a connector's name nor its labels show a brake, the command can't know that it's one, and
 lets you mark it spare. Names have to match the glossary's whole, so `right brake 2` shows nothing.
 
+## Further sockets
+
+A wired function whose wires are shareable also feeds the controller's unused sockets for it, as one lever
+can feed two brake inputs. But a socket is left unfed if a terminal that it would use, common wires aside,
+is `out` or `both`. So a shareable motor is wired to one set of phases, and the other set is left over.
+
 ## Adapters
 
 A straight adapter joins each position to the same position. If a plug's line says that it doesn't mate
@@ -173,7 +179,8 @@ those decisions, with their steps and warnings, is only tested.
   input's. Two outputs or two inputs are never paired, and nor is a ground with either.
 - A pin goes to more than one other only if it's shareable. Of pins that are joined through any number
   of splices, no two have known ranges that are disjoint, and no output's range goes beyond another pin's.
-  Splices may still join two outputs that have the same range.
+- No splices join two of the controller's terminals that are `out` or `both`, common wires aside. They may
+  still join two of its common supplies, or two of the bicycle's outputs, that have the same range.
 - Each instance of a function on the bicycle, such as one lever, is wired whole or not at all. It's
   wired only if it has every wire that the glossary doesn't call optional, and its wires, common ones
   aside, go together to an instance of the same function on the controller. A wire that two instances
@@ -242,7 +249,7 @@ These are only tested:
 - That the controller's required functions and unknown terminals keep a result from being complete, and
   that a job with nothing open is called complete.
 - Finding a pairing when there is one, which is compared with trying every way on up to five plugs a
-  side, choosing among several, and that colors don't change the choice.
+  side, choosing among several, which further sockets are fed, and that colors don't change the choice.
 - That the drawer doesn't change the pairs that are made first, that a converter is fitted when one
   suits, and which function gets which. Drawn jobs are compared with a plain reading of the rules.
 - Looking up the names after `--without`, and that the rest of the job goes on. On drawn jobs, the

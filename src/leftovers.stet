@@ -164,6 +164,10 @@ fn describe(wiring: Wiring, link: Link, obstacle: Obstacle) -> Text {
       "it would join {terminal} to {wiring.controller.place(other.terminal)}, whose voltage differs"
     :clash(:unsafe_splice, other) =>
       "sharing {terminal} would join it to {wiring.bike.place(other.wire)}, whose voltage differs"
+    :clash(:unsafe_chain(first), second) if wiring.are_at_two_outputs(first, second) => {
+      outputs = [first, second].map(each => wiring.controller.place(each.terminal))
+      "it would join two of the controller's outputs, {outputs.join(" and ")}"
+    }
     :clash(:unsafe_chain(first), second) => {
       pairs = "{pair_name(wiring, first)} to {pair_name(wiring, second)}"
       "a chain of splices would join {pairs}, and their pins are incompatible"

@@ -72,6 +72,13 @@ test "an unsafe chain names the pairs at its ends" {
     == "a chain of splices would join Y:1 -> A:1 to X:1 -> B:1, and their pins are incompatible"
 }
 
+test "a wire that would join two outputs names them" {
+  lamps = "X,1,大灯+,in,6,shareable\nX,2,大灯-\nX,3,大灯-"
+  sockets = "A,1,大灯+,out,6\nA,2,大灯-\nB,1,大灯+,out,6\nB,2,大灯-"
+  expect snags(pairing.pair(bike_side(lamps), controller_side(sockets)), 1)
+    == [Snag { wire: 0, reason: "it would join two of the controller's outputs, B:1 and A:1" }]
+}
+
 test "a terminal says why the bicycle has nothing for it" {
   (lever, input) = (brake("L", "out", "0-5"), brake("A", "in", "0-5"))
   expect terminal_reasons(bike_throttle, input)[0] == "the bicycle's sheet shows no brake"

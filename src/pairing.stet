@@ -276,11 +276,18 @@ fn feed_unused_offers(edit wiring: Wiring) {
   for part in 0..wiring.bike.parts.size {
     if not wiring.is_wired(part) { continue }
     for offer in offers_for(wiring, part) {
-      if offer is some(at) and not wiring.is_offer_used(at) {
+      if offer is some(at) and not wiring.is_offer_used(at) and not uses_output(wiring, part, at) {
         _ = search.connect_part(edit wiring, part, offer, may_displace: false)
       }
     }
   }
+}
+
+// Whether one of the part's wires, common ones aside, would go to an output at this offer.
+fn uses_output(wiring: Wiring, part: Size, offer: Size) -> Bool {
+  wiring.bike.parts[part].pins.any(wire => {
+    offered_terminals(wiring, wire, offer).any(terminal => wiring.is_own_output(terminal))
+  })
 }
 
 // A search tries every chain of moves until it has made this many. After that it fights over each

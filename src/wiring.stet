@@ -110,11 +110,13 @@ spec fn is_chain(chain: [Link], links: [Link]) -> Bool {
 spec fn share_a_pin(a: Link, b: Link) -> Bool { a.wire == b.wire or a.terminal == b.terminal }
 
 spec fn are_two_outputs(controller: Harness, a: Size, b: Size) -> Bool {
-  a != b and every at in [a, b] {
-    controller.contacts.get(at) is some(terminal)
-      and terminal.pin.signal.direction is :output | :both
-      and not terminal.is_common()
-  }
+  a != b and is_output_at(controller, a) and is_output_at(controller, b)
+}
+
+spec fn is_output_at(controller: Harness, at: Size) -> Bool {
+  controller.contacts.get(at) is some(terminal)
+    and terminal.pin.signal.direction is :output | :both
+    and not terminal.is_common()
 }
 
 // Each end of one link is safe with each end of the other.
@@ -379,7 +381,18 @@ fn Wiring.find_unsafe_chain(self, net: [Link], added: Link) -> Obstacle? {
     }
   }
 
-  for other in net {
+  claim if result is none {
+    every a in net {
+      every b in net { not are_two_outputs(@controller, a.terminal, b.terminal) }
+    }
+  }
+
+  for at, other in net {
+    invariant every done in net[..at] {
+      done == added
+        or every a in net { not are_two_outputs(@controller, a.terminal, done.terminal) }
+    }
+
     if other != added and net.first_where(each => not @can_chain(each, other)) is some(end) {
       return :clash(:unsafe_chain(end), other)
     }
@@ -394,6 +407,7 @@ fn Wiring.can_chain(self, a: Link, b: Link) -> Bool {
   claim if result {
     are_safe_together(@bike, @controller, @drawer, a, b)
       and are_safe_together(@bike, @controller, @drawer, b, a)
+      and not are_two_outputs(@controller, a.terminal, b.terminal)
   }
 
   (wires, terminals) = (@bike.contacts[..], @controller.contacts[..])
@@ -403,6 +417,17 @@ fn Wiring.can_chain(self, a: Link, b: Link) -> Bool {
     and signal.can_splice(a_terminal, b_terminal)
     and signal.conflict(a_wire, b_terminal) is none
     and signal.conflict(b_wire, a_terminal) is none
+    and not @are_at_two_outputs(a, b)
+}
+
+pub fn Wiring.are_at_two_outputs(self, a: Link, b: Link) -> Bool {
+  a.terminal != b.terminal and @is_own_output(a.terminal) and @is_own_output(b.terminal)
+}
+
+// Whether the controller may drive the terminal, and it isn't a common one such as a supply.
+pub fn Wiring.is_own_output(self, terminal: Size) -> Bool {
+  contact = @controller.contacts[terminal]
+  contact.pin.signal.direction is :output | :both and not contact.is_common()
 }
 
 // The same two sides and drawer with just these links, or none if one of them is refused.
