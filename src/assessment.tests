@@ -515,3 +515,70 @@ test "a lever that a plug's grounds or supplies show is wired, or else reported 
     }
   }
 }
+
+// The rest spreads functions over connectors in any way, and then adds spare leads.
+
+table Core | function: Str | role: Str  | near: Str | far: Str {
+  plus     | "battery"     | "positive" | "out,48"  | "in,48"
+  minus    | "battery"     | "negative" | "ground," | "ground,"
+  phase_a  | "motor"       | "A"        | "in,48"   | "out,48"
+  phase_b  | "motor"       | "B"        | "in,48"   | "out,48"
+  phase_c  | "motor"       | "C"        | "in,48"   | "out,48"
+}
+
+type Shell = Int where 0 <= it <= 3
+data Strand { core: Core, shell: Shell }
+type Strands = List<Strand> where it.size <= 4
+
+// One side has each core in one of its shells, and some of them again as spares.
+data Loom { shells: [Shell; 5], spares: Strands }
+
+fn Loom.live(self) -> List<Strand> {
+  Core.all.map(core => Strand { core, shell: @shells[Int(core)] })
+}
+
+// The spares, apart from those that would make a second part of their shell.
+fn Loom.leads(self) -> List<Strand> {
+  (live, all) = (@live(), @live() + @spares)
+  @spares.filter(lead => {
+    cores = Core.all.filter(core => core.function == lead.core.function)
+    live.has(lead) or not cores.all(core => all.has(Strand { core, shell: lead.shell }))
+  })
+}
+
+fn Loom.sheet(self, is_bike: Bool, leads: [Strand]) -> Sheet {
+  var text = headings + samples.brake("L", if is_bike { "out" } else { "in" }, "0-5")
+  for (use, strands) in [("", @live()), ("spare", copy leads)] {
+    for at, strand in strands {
+      core = strand.core
+      cells = "{core.function} {core.role},{if is_bike { core.near } else { core.far }}"
+      text += "P{strand.shell},{use}{at},{cells},{use}\n"
+    }
+  }
+
+  sheet.parse(text)
+}
+
+fn bench_for_sheets(bike: Sheet, controller: Sheet) -> Bench {
+  job = assess(bike, controller, example_glossary)
+  Bench { wires: [], terminals: [], report: report.write(job.wiring, job.verdict) }
+}
+
+test "a spare lead on either sheet is left over as spare, and changes nothing else" (
+  near: Loom,
+  far: Loom,
+) {
+  bare = bench_for_sheets(near.sheet(true, []), far.sheet(false, []))
+  bench = bench_for_sheets(near.sheet(true, near.leads()), far.sheet(false, far.leads()))
+  expect bench.report.starts_with("Result: complete")
+  expect bench.connections() == bare.connections()
+  expect bench.section("Features that will be lost").is_empty()
+  for (heading, leads) in [
+    ("Bicycle wires left over", near.leads()),
+    ("Controller terminals left over", far.leads()),
+  ] {
+    left = bench.section(heading)
+    expect left.size == leads.size
+    expect left.all(line => line.join(" ").ends_with("it's marked spare"))
+  }
+}
