@@ -7,6 +7,9 @@
   it's unmatched and the job isn't complete. An input that only the controller has is settled.
 - **Could a wire that's left out be a lever's signal?** It's taken to be, wherever a spare wire is. So a
   plug with `brake GND` and a left-out wire, but no cutoff's own wire, is an unmatched lever (rule 8).
+- **Is a whole plug a second part if the function has no other whole one?** A plug has a spare `B+` and a `B-`,
+  and another `B+` is on a ring. That's taken for one battery with a wire moved, and is wired. The plug counts
+  as a second part if the rest of the sheet has every wire too, or if its wires, common ones aside, are all spare.
 
 ## Rules that must always hold
 
@@ -46,7 +49,8 @@
   are known from a list of words, which has no codes of one or two letters, since `BK` may be a brake.
 - A general word such as "signal" is unidentified if its connector has it twice, or if it could belong
   to two of the connector's functions. Common wires are exempt.
-- A function's wires on separate connectors count as one part only if no wire repeats among them.
+- A function's wires on separate connectors count as one part only if no wire repeats among them, apart
+  from a spare pin that's simply left over. Its label still tells what its plug's general words mean.
 - An unidentified lever's common wires aren't paired for it or as single wires, and never count as
   another lever's. They may still be paired for another function on the same plug.
 - When a plug's grounds and supplies are counted against its signals, each of the glossary's common wires is

@@ -119,13 +119,17 @@ out, and every pair is measured on both sides. The controller's brake inputs and
 wired, marked spare or left out, and any terminal that the glossary can't explain is spare. So to accept
 the loss of a feature, use `--without` or mark its wires spare. Neither works for a brake lever.
 
-A spare wire loses its function even if it's optional, since a Hall-effect lever is dead without its
+A spare wire usually loses its function, even if it's optional, since a Hall-effect lever is dead without its
 supply. There are two ways around that:
 
 - On a plug that a throttle shares with a switch lever, label the supply `throttle 5V` and not `5V`, so
   that the lever doesn't need it.
 - Give a motor's temperature wire a function of its own in the glossary, so that the Hall sensors don't
   need it.
+
+On either sheet, a spare pin is simply left over if its function has the same wire on a pin that isn't spare,
+as with a second `B+`. It loses no feature, and doesn't keep that function's connectors apart. That doesn't
+go for common wires, for brake cutoffs, or for a second part that has all its wires on a plug of its own.
 
 A cutoff's own wire is one that isn't common, such as its signal. If none of a bicycle's connector's
 wires is identified as any cutoff's own, it's an unmatched lever in either of these cases. The command
@@ -242,7 +246,8 @@ These are only tested:
 - Reading the files' cells, and ignoring case, spaces and full-width forms in them. The proofs use the
   same lookup of a label or a name in the glossary as the program does.
 - Which function a general word takes from its connector's other labels, and which instance of a
-  function each of its wires is in.
+  function each of its wires is in. That includes which spare pins are in none, though it's proved that each
+  of those repeats a wire that isn't spare.
 - That an unidentified lever's common wires are held back, and its plug's other functions are wired.
 - That a second lever on a plug is reported once, and that a cutoff with several wires of its own has them
   counted as one signal.

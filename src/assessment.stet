@@ -89,8 +89,8 @@ pub fn assess(
   // for another function, and of its own terminals only the common ones are.
   claim every link in result.wiring.links { avoids(result.wiring, link, left_out) }
 
-  // Each of the bicycle's wires for such a function is in a part of it, which is therefore lost. A
-  // cutoff's may be in an unidentified lever instead.
+  // Each of the bicycle's wires for such a function, or the wire that a spare one repeats, is in a
+  // part of it, which is therefore lost. A cutoff's may be in an unidentified lever instead.
   claim every _, function in glossary.functions {
     if function.importance != :brake_cutoff {
       result.wiring.bike.gathers(function, result.wiring.bike.parts)

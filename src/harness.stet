@@ -235,11 +235,27 @@ spec fn is_in_part(at: Size, parts: [Part]) -> Bool {
   any part in parts { part.pins.has(at) }
 }
 
-// Each pin that serves the function is in one of that function's parts.
+// The pin is spare, and its function has the same wire on a pin that isn't. That's never so of a
+// common wire or a cutoff's.
+spec fn Harness.is_spare_repeat(self, contact: Contact, function: Function) -> Bool {
+  function.importance != :brake_cutoff
+    and contact.pin.usage == :spare
+    and contact.meaning is :known(job)
+    and not job.is_common
+    and any twin in @contacts {
+      twin.pin.usage != :spare
+        and twin.meaning is :known(same)
+        and same.role == job.role
+        and same.functions.has(function.name)
+    }
+}
+
+// Each pin that serves the function is in one of that function's parts, or is a spare repeat.
 pub spec fn Harness.gathers(self, function: Function, parts: [Part]) -> Bool {
   every at, contact in @contacts {
     if contact.meaning is :known(job) and job.functions.has(function.name) {
-      any part in parts { part.function == function and part.pins.has(at) }
+      @is_spare_repeat(contact, function)
+        or any part in parts { part.function == function and part.pins.has(at) }
     }
   }
 }
@@ -320,8 +336,8 @@ pub fn Harness.new(side: Side, sheet: Sheet, glossary: Glossary, left_out: [Text
     if serves_cutoff(contact, glossary) { is_in_brake(at, result.parts) }
   }
 
-  // Nor may any other function's, or it could be wired without one of its wires. On the bicycle, a
-  // cutoff's common wire may be in an unidentified lever instead.
+  // Nor may any other function's, apart from a spare repeat, or it could be wired without one of
+  // its wires. On the bicycle, a cutoff's common wire may be in an unidentified lever instead.
   claim every _, function in glossary.functions {
     if side == :controller or function.importance != :brake_cutoff {
       result.gathers(function, result.parts)
@@ -393,7 +409,7 @@ pub fn Harness.new(side: Side, sheet: Sheet, glossary: Glossary, left_out: [Text
       }
     }
 
-    var serving = indexes_where(contacts, contact => contact.serves(name))
+    var serving = harness.pins_to_gather(function)
 
     // An unidentified lever's ground may serve a throttle on its plug, but never another lever.
     if glossary.is_brake(name) { serving.retain(at => not in_levers.has(at)) }
@@ -733,6 +749,41 @@ fn Harness.count_signals(self, index: Size, function: Function, glossary: Glossa
   })
 
   roles.map(role => wires.count(wire => wire.role() == role.name)).max() else 0
+}
+
+// The pins that serve the function, apart from its spare leads, which are in no part.
+fn Harness.pins_to_gather(self, function: Function) -> List<Size> {
+  claim every at in result { at < @contacts.size and @contacts[at].serves(function.name) }
+  claim every at, contact in @contacts {
+    if contact.serves(function.name) { result.has(at) or @is_spare_repeat(contact, function) }
+  }
+
+  serving = indexes_where(@contacts, contact => contact.serves(function.name))
+  if function.importance == :brake_cutoff { return serving }
+  serving.filter(at => not @is_spare_lead(@contacts[at], function, serving))
+}
+
+// A spare lead repeats a wire that isn't spare, and isn't one of a second part's.
+fn Harness.is_spare_lead(self, wire: Contact, function: Function, serving: [Size]) -> Bool {
+  if wire.pin.usage != :spare or wire.is_common() { return false }
+
+  twins =
+    serving.filter(at => @contacts[at].pin.usage != :spare and @contacts[at].role() == wire.role())
+  if twins.is_empty() { return false }
+
+  plug = wire.pin.connector
+  twins.any(at => @contacts[at].pin.connector == plug)
+    or not @has_second_part(plug, function, serving)
+}
+
+// Whether the connector has all of the function's wires, and isn't just the home of its only part,
+// with one wire moved to another connector.
+fn Harness.has_second_part(self, plug: Size, function: Function, serving: [Size]) -> Bool {
+  here = serving.filter(at => @contacts[at].pin.connector == plug)
+  elsewhere = serving.filter(at => @contacts[at].pin.connector != plug)
+  is_given_up = here.all(at => @contacts[at].pin.usage == :spare or @contacts[at].is_common())
+  @is_whole(Part { function, pins: here })
+    and (is_given_up or @is_whole(Part { function, pins: elsewhere }))
 }
 
 spec fn Harness.has_role_in(self, at: Size, function: Function) -> Bool {

@@ -43,6 +43,32 @@ test "a function can be spread over connectors, if there's only one way to gathe
   expect parts_in("P,1,B+\nN,1,B-\nX,1,B+") == ["battery P:1", "battery N:1", "battery X:1"]
 }
 
+test "a spare pin is in no part if its function has the same wire on a pin that isn't spare" {
+  rings = "P,1,B+\nN,1,B-\n"
+  expect parts_in(rings + "{each("P", "N", "X")},2,B+,,,spare") == ["battery P:1 N:1"]
+  expect parts_in("P,1,B+,,,spare\nP,2,B+,,,spare\nP,3,B-")
+    == ["battery P:1 P:3", "battery P:2 P:3"]
+  expect parts_in("P,1,B+,,,spare\nP,2,B-\nX,1,大灯+") == ["battery P:1 P:2", "headlight X:1"]
+}
+
+test "a spare common wire, or a cutoff's, stays in its part though it's a repeat" {
+  expect parts_in("倒车,1,sig\n倒车,2,GND\n倒车,3,GND,,,spare") == ["reverse 倒车:1 倒车:2 倒车:3"]
+  levers = "X,1,brake\nX,2,brake,,,spare\nX,3,GND"
+  expect parts_in(levers) == ["brake X:1 X:3", "brake X:2 X:3"]
+  expect controller_side(levers).parts.size == 2
+}
+
+test "a second part with all its wires on its own plug keeps those that are spare" {
+  expect parts_in("P,1,B+\nN,1,B-\nX,1,B+,,,spare\nX,2,B-,,,{each("", "spare")}")
+    == ["battery P:1 N:1", "battery X:1 X:2"]
+  expect parts_in("P,1,B+\nX,1,B+,,,spare\nX,2,B-,,,spare") == ["battery P:1", "battery X:1 X:2"]
+  expect parts_in("P,1,speed\nX,1,speed,,,spare") == ["speedometer P:1", "speedometer X:1"]
+}
+
+test "a function's only part may have a wire moved off its plug" {
+  expect parts_in("P,1,B+,,,spare\nP,2,B-\nX,1,B+") == ["battery P:2 X:1"]
+}
+
 test "two of the bicycle's connectors that are named for brakes are never one lever" {
   terms = glossary.parse(samples.glossary_text + "brake,return,,\n")
   other = each("right brake", "high brake", "J5")
