@@ -2,11 +2,6 @@
 
 ## Open questions about the spec
 
-- **May `--without` accept the loss of a brake lever?** It may not, since rules 4, 8 and 10 outrank the
-  ticket. A cutoff that's left out is unwired and listed as lost, but if the bicycle has such a lever,
-  it's unmatched and the job isn't complete. An input that only the controller has is settled.
-- **Could a wire that's left out be a lever's signal?** It's taken to be, wherever a spare wire is. So a
-  plug with `brake GND` and a left-out wire, but no cutoff's own wire, is an unmatched lever (rule 8).
 - **Is a whole plug a second part if the function has no other whole one?** A plug has a spare `B+` and a `B-`,
   and another `B+` is on a ring. That's taken for one battery with a wire moved, and is wired. The plug counts
   as a second part if the rest of the sheet has every wire too, or if its wires, common ones aside, are all spare.
@@ -41,6 +36,9 @@
 18. No row of my sheet vanishes unnoticed.
 19. Feeding a further socket never joins two of the controller's outputs, common wires aside. Nor does any
     other splice. A two-way terminal counts as an output.
+20. `--without` never accepts the loss of a lever. One that's left out is unwired, lost and unmatched.
+21. A wire that's left out may hide a lever's signal wherever a spare one may. A cutoff's hides none, since
+    its own lever is unmatched already.
 
 ## Other rules
 

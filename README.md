@@ -264,6 +264,14 @@ These are only tested:
   steps, or fits a straight adapter, and compares what would touch with the printed connections.
 - That the command ends, and doesn't crash.
 
+## Limits
+
+- A `brake GND` that two of the controller's inputs share from its own connector is called unmatched. Label
+  it `GND`.
+- An unused ground on the controller's brake plug may need marking spare.
+- The rows' order can change the pairing, and so hide a direct fit.
+- Only the last `--converters` counts.
+
 The search can miss a pairing that needs splices, and then calls the job incomplete. For example, it
 doesn't move one lever so that a shareable one can feed a second input.
 
