@@ -57,6 +57,19 @@ code=0
 actual="$code, $(grep -c '^  reverse (P[0-9]*)$' report), $(grep -c -e '->' -e '^  D' report || true)"
 [ "$actual" = '1, 200, 0' ] || { echo "expected '1, 200, 0', but got '$actual'"; exit 1; }
 
+# Each brake's plug shows a second lever, and each other plug has a spare lead.
+{
+  echo 'connector,pin,label,direction,volts,use'
+  for n in $(seq 200); do
+    printf "B$n,%s\n" '1,brake signal' '2,brake ground' '3,brake ground' '4,,,,spare'
+    printf "R$n,%s\n" '1,reverse signal' '2,地' '3,reverse signal,,,spare'
+  done
+} > bicycle.csv
+code=0
+"$PROGRAM" bicycle.csv controller.csv glossary.csv > report || code=$?
+actual="$code, $(grep -c '^    no signal wire was found' report), $(grep -c '^  reverse (' report || true)"
+[ "$actual" = '1, 200, 0' ] || { echo "expected '1, 200, 0', but got '$actual'"; exit 1; }
+
 # A report that can't be written mustn't pass for a result.
 code=0
 "$PROGRAM" bicycle.csv controller.csv glossary.csv > /dev/full 2> error || code=$?
