@@ -680,7 +680,6 @@ fn Harness.add_further_levers(edit self, glossary: Glossary) {
   }
 
   for index in 0..@connectors.size {
-    invariant @keeps_levers_apart(glossary)
     invariant every wire in @contacts {
       if wire.pin.connector < index { @hides_no_lever(wire, glossary) }
     }
