@@ -50,7 +50,8 @@
 - A function's wires on separate connectors count as one part only if no wire repeats among them, apart
   from a spare pin that's simply left over. Its label still tells what its plug's general words mean.
 - An unidentified lever's common wires aren't paired for it or as single wires, and never count as
-  another lever's. They may still be paired for another function on the same plug.
+  another lever's, unless the plug has an identified lever too. They may still be paired for another
+  function on the same plug.
 - When a plug's grounds and supplies are counted against its signals, each of the glossary's common wires is
   counted by itself. If a cutoff has several wires of its own, its signals are the most that the plug has of
   any one. An optional one counts only if they all are.
