@@ -7,12 +7,12 @@ const controller: Str = embed "../examples/controller.csv"
 const example_drawer: Str = embed "../examples/drawer.csv"
 const example_report: Str = embed "../examples/report.txt"
 
-fn with_examples(scene: fn()) {
+pub fn with_examples(scene: fn()) {
   files = [("b", bicycle.bytes), ("c", controller.bytes), ("g", glossary_text.bytes)]
   scenarios.run(main, autostart: false, files: files, scene)
 }
 
-fn refusal(message: Str) -> CommandResult {
+pub fn refusal(message: Str) -> CommandResult {
   CommandResult { exit_code: 2, stderr: "harness: {message}\n" }
 }
 
@@ -801,434 +801,6 @@ test "a lever that the sheet shows is wired or called unmatched, whatever is mar
       expect paired == in_use.filter(hint => hint == :other_function)
     }
   })
-}
-
-const converter_glossary = """
-  function,wire,labels,kind
-  ,ground,GND|地线,common
-  ,+5V,5V,common
-  ,signal,信号,
-  ,positive,+|正极,
-  ,negative,-|负极,
-  brake,,left brake|right brake|刹车,brake cutoff
-  brake,signal,,
-  brake,ground,,
-  hall sensors,,hall,required
-  hall sensors,+5V,,
-  hall sensors,ground,,
-  hall sensors,A,HA,
-  hall sensors,B,HB,
-  hall sensors,C,HC,
-  key switch,,ignition,required
-  key switch,signal,,
-  throttle,,转把,
-  throttle,+5V,,
-  throttle,signal,,
-  throttle,ground,,
-  headlight,,大灯,
-  headlight,positive,,
-  headlight,negative,,
-  horn,,喇叭,
-  horn,positive,,
-  horn,negative,,
-  reverse,,倒车,
-  reverse,signal,,
-  reverse,ground,,
-  """
-
-// Each sheet starts with a brake. `wires` and `terminals` are the rest of their rows.
-fn expect_converted(wires: Str, terminals: Str, in_drawer: Str, expected: CommandResult) {
-  headings = "connector,plug,gender,pin,label,direction,volts,use\n"
-  lever = "left brake,SM-2,male,1,signal,out,0-5,\nleft brake,,,2,GND,ground,,\n"
-  input = "brake,SM-2,female,1,signal,in,0-5,\nbrake,,,2,GND,ground,,\n"
-  scenarios.run(main, autostart: false, () => {
-    write_file("b", headings + lever + wires)
-    write_file("c", headings + input + terminals)
-    write_file("g", converter_glossary)
-    write_file("drawer.csv", in_drawer)
-    expect run_command("b c g --converters drawer.csv") == expected
-  })
-}
-
-test "a headlight is kept by the first converter that suits" with scenarios {
-  expect_converted(
-    """
-      headlight,SM-2,male,1,+,in,5.5-7,
-      headlight,,,2,-,ground,,
-      """,
-    """
-      大灯,SM-2,female,1,正极,out,39-54.6,
-      大灯,,,2,负极,ground,,
-      """,
-    """
-      converter,for,accepts,gives,count
-      narrow input,headlight +,39-54.599,6,1
-      loose output,headlight +,20-72,6-7.001,1
-      sold out,headlight +,20-72,6,0
-      horn only,horn +,20-72,6,1
-      6 V step-down,horn +|大灯正极,39-54.6,5.5-7,1
-      later row,headlight +,20-72,6,9
-      """,
-    CommandResult {
-      exit_code: 0,
-      stdout: """
-        Result: complete
-
-        Connections (bicycle -> controller)
-          brake      left brake:1 signal  0-5 V out   ->  brake:1 signal  0-5 V in
-                     left brake:2 GND     ground      ->  brake:2 GND     ground
-          headlight  headlight:1 +        5.5-7 V in  ->  大灯:1 正极     39-54.6 V out  via 6 V step-down
-                     headlight:2 -        ground      ->  大灯:2 负极     ground
-
-        Converters to fit
-          6 V step-down: input from controller 大灯:1, output to bicycle headlight:1
-
-        Plugs that fit directly
-          left brake -> brake
-
-        Plugs that need an adapter or a splice
-          headlight -> 大灯: wire it pin by pin
-            don't plug it straight in, since that would bypass a converter
-
-        """,
-    },
-  )
-}
-
-test "a converter may be for a bicycle's output, and never for an unmeasured pin" with scenarios {
-  expect_converted(
-    """
-      throttle,SM-3,male,1,5V,in,4-5.5,
-      throttle,,,2,signal,out,0.8-4.2,
-      throttle,,,3,GND,ground,,
-      horn,SM-2,male,1,+,in,9-15,
-      horn,,,2,-,ground,,
-      headlight,SM-2,male,1,+,in,12-80,
-      headlight,,,2,-,ground,,
-      """,
-    """
-      转把,DJ-3,female,1,5V,out,5,
-      转把,,,2,地线,ground,,
-      转把,,,3,信号,in,0-3.3,
-      喇叭,SM-2,female,1,正极,out,?,
-      喇叭,,,2,负极,ground,,
-      大灯,SM-2,female,1,正极,out,39-54.6,
-      大灯,,,2,负极,ground,,
-      """,
-    """
-      数量,转换器,输入电压,输出电压,用于,备注
-      1,分压板,0-5,0-3.3,转把信号,top drawer
-      2,降压模块,20-72,12,大灯正极|喇叭正极,
-      """,
-    CommandResult {
-      exit_code: 1,
-      stdout: """
-        Result: INCOMPLETE
-          Pairs to measure before connecting: 1
-
-        Connections (bicycle -> controller)
-          brake      left brake:1 signal  0-5 V out      ->  brake:1 signal  0-5 V in
-                     left brake:2 GND     ground         ->  brake:2 GND     ground
-          throttle   throttle:1 5V        4-5.5 V in     ->  转把:1 5V       5 V out
-                     throttle:2 signal    0.8-4.2 V out  ->  转把:3 信号     0-3.3 V in     via 分压板
-                     throttle:3 GND       ground         ->  转把:2 地线     ground
-          horn       horn:1 +             9-15 V in      ->  喇叭:1 正极     ? V out        MEASURE FIRST
-                     horn:2 -             ground         ->  喇叭:2 负极     ground
-          headlight  headlight:1 +        12-80 V in     ->  大灯:1 正极     39-54.6 V out
-                     headlight:2 -        ground         ->  大灯:2 负极     ground
-
-        Converters to fit
-          分压板: input from bicycle throttle:2, output to controller 转把:3
-
-        Plugs that fit directly
-          left brake -> brake
-          horn (MEASURE FIRST) -> 喇叭
-          headlight -> 大灯
-
-        Plugs that need an adapter or a splice
-          throttle -> 转把: wire it pin by pin
-            don't plug it straight in, since that would bypass a converter
-
-        Still to measure or identify
-          controller 喇叭:1 正极: voltage
-
-        """,
-    },
-  )
-}
-
-test "required functions get converters first, and then the sheet's order decides" with scenarios {
-  expect_converted(
-    """
-      horn,SM-2,male,1,+,in,9-15,
-      horn,,,2,-,ground,,
-      headlight,SM-2,male,1,+,in,9-15,
-      headlight,,,2,-,ground,,
-      ignition,SM-1,male,1,signal,out,39-54.6,
-      """,
-    """
-      headlight,SM-2,female,1,+,out,39-54.6,
-      headlight,,,2,-,ground,,
-      horn,SM-2,female,1,+,out,39-54.6,
-      horn,,,2,-,ground,,
-      ignition,SM-1,female,1,signal,in,10-14,
-      """,
-    """
-      converter,for,accepts,gives,count
-      12 V step-down,headlight +|horn +|ignition signal,20-72,12,2
-      """,
-    CommandResult {
-      exit_code: 1,
-      stdout: """
-        Result: INCOMPLETE
-          Not wired, and not marked spare: headlight
-          Wires left over, and not marked spare: 2
-
-        Connections (bicycle -> controller)
-          brake       left brake:1 signal  0-5 V out      ->  brake:1 signal     0-5 V in
-                      left brake:2 GND     ground         ->  brake:2 GND        ground
-          horn        horn:1 +             9-15 V in      ->  horn:1 +           39-54.6 V out  via 12 V step-down
-                      horn:2 -             ground         ->  horn:2 -           ground
-          key switch  ignition:1 signal    39-54.6 V out  ->  ignition:1 signal  10-14 V in     via 12 V step-down
-
-        Converters to fit
-          12 V step-down: input from controller horn:1, output to bicycle horn:1
-          12 V step-down: input from bicycle ignition:1, output to controller ignition:1
-
-        Plugs that fit directly
-          left brake -> brake
-
-        Plugs that need an adapter or a splice
-          horn -> horn: wire it pin by pin
-            don't plug it straight in, since that would bypass a converter
-          ignition -> ignition: wire it pin by pin
-            don't plug it straight in, since that would bypass a converter
-
-        Plugs to leave unconnected
-          headlight
-
-        Features that will be lost
-          headlight
-            headlight:1: the voltages are incompatible: it's 9-15 V in, and the controller's headlight:1 is 39-54.6 V out
-
-        Bicycle wires left over
-          headlight:1 +: the voltages are incompatible: it's 9-15 V in, and the controller's headlight:1 is 39-54.6 V out
-          headlight:2 -: it's held back, since the same function's headlight:1 can't be paired
-
-        Controller terminals left over
-          headlight:1 +: the bicycle's headlight can't be wired
-          headlight:2 -: the bicycle's headlight can't be wired
-
-        """,
-    },
-  )
-}
-
-test "a function that can't be wired whole uses no converter" with scenarios {
-  expect_converted(
-    """
-      hall,DJ-5,male,1,5V,in,4.5-24,
-      hall,,,2,GND,ground,,
-      hall,,,3,HA,out,0-5,
-      hall,,,4,HB,out,0-5,
-      hall,,,5,HC,out,0-5,
-      throttle,SM-3,male,1,5V,in,4-5.5,
-      throttle,,,2,signal,out,0.8-4.2,
-      throttle,,,3,GND,ground,,
-      """,
-    """
-      hall,DJ-5,female,1,5V,out,5,
-      hall,,,2,GND,ground,,
-      hall,,,3,HA,in,0-3.3,
-      hall,,,4,HB,in,0-3.3,
-      hall,,,5,HC,in,0-3.3,
-      throttle,,,1,5V,out,5,
-      throttle,,,2,signal,in,0-3.3,
-      throttle,,,3,GND,ground,,
-      """,
-    """
-      converter,for,accepts,gives,count
-      divider,HA|HB|HC|throttle signal,0-5,0-3.3,2
-      """,
-    CommandResult {
-      exit_code: 1,
-      stdout: """
-        Result: INCOMPLETE
-          Required by the controller, but not wired: hall sensors (hall)
-          Not wired, and not marked spare: hall sensors (hall)
-          Wires left over, and not marked spare: 5
-
-        Connections (bicycle -> controller)
-          brake     left brake:1 signal  0-5 V out      ->  brake:1 signal     0-5 V in
-                    left brake:2 GND     ground         ->  brake:2 GND        ground
-          throttle  throttle:1 5V        4-5.5 V in     ->  throttle:1 5V      5 V out
-                    throttle:2 signal    0.8-4.2 V out  ->  throttle:2 signal  0-3.3 V in  via divider
-                    throttle:3 GND       ground         ->  throttle:3 GND     ground
-
-        Converters to fit
-          divider: input from bicycle throttle:2, output to controller throttle:2
-
-        Plugs that fit directly
-          left brake -> brake
-
-        Plugs that need an adapter or a splice
-          throttle -> throttle: wire it pin by pin
-            don't plug it straight in, since that would bypass a converter
-
-        Plugs to leave unconnected
-          hall
-
-        Features that will be lost
-          hall sensors (hall)
-            hall:3: the voltages are incompatible: it's 0-5 V out, and the controller's hall:3 is 0-3.3 V in
-            hall:4: the voltages are incompatible: it's 0-5 V out, and the controller's hall:4 is 0-3.3 V in
-            hall:5: the voltages are incompatible: it's 0-5 V out, and the controller's hall:5 is 0-3.3 V in
-
-        Bicycle wires left over
-          hall:1 5V: it's held back, since the same function's hall:3 and hall:4 and hall:5 can't be paired
-          hall:2 GND: it's held back, since the same function's hall:3 and hall:4 and hall:5 can't be paired
-          hall:3 HA: the voltages are incompatible: it's 0-5 V out, and the controller's hall:3 is 0-3.3 V in
-          hall:4 HB: the voltages are incompatible: it's 0-5 V out, and the controller's hall:4 is 0-3.3 V in
-          hall:5 HC: the voltages are incompatible: it's 0-5 V out, and the controller's hall:5 is 0-3.3 V in
-
-        Controller terminals left over
-          hall:1 5V: the bicycle's hall sensors (hall) can't be wired
-          hall:2 GND: the bicycle's hall sensors (hall) can't be wired
-          hall:3 HA: the bicycle's hall sensors (hall) can't be wired
-          hall:4 HB: the bicycle's hall sensors (hall) can't be wired
-          hall:5 HC: the bicycle's hall sensors (hall) can't be wired
-
-        """,
-    },
-  )
-}
-
-test "a shareable output may go to a converter and to another lamp" with scenarios {
-  expect_converted(
-    """
-      small lamp,SM-2,male,1,headlight +,in,5.5-7,
-      small lamp,,,2,headlight -,ground,,
-      big lamp,SM-2,male,1,headlight +,in,12-80,
-      big lamp,,,2,headlight -,ground,,
-      """,
-    """
-      headlight,SM-2,female,1,+,out,39-54.6,shareable
-      headlight,,,2,-,ground,,shareable
-      """,
-    """
-      converter,for,accepts,gives,count
-      6 V step-down,headlight +,20-72,6,2
-      """,
-    CommandResult {
-      exit_code: 0,
-      stdout: """
-        Result: complete
-
-        Connections (bicycle -> controller)
-          brake      left brake:1 signal       0-5 V out   ->  brake:1 signal  0-5 V in
-                     left brake:2 GND          ground      ->  brake:2 GND     ground
-          headlight  small lamp:1 headlight +  5.5-7 V in  ->  headlight:1 +   39-54.6 V out  via 6 V step-down
-                     small lamp:2 headlight -  ground      ->  headlight:2 -   ground
-          headlight  big lamp:1 headlight +    12-80 V in  ->  headlight:1 +   39-54.6 V out
-                     big lamp:2 headlight -    ground      ->  headlight:2 -   ground
-
-        Converters to fit
-          6 V step-down: input from controller headlight:1, output to bicycle small lamp:1
-
-        Plugs that fit directly
-          left brake -> brake
-
-        Plugs that need an adapter or a splice
-          small lamp -> headlight: wire it pin by pin, along with big lamp
-            don't plug it straight in, since that would bypass a converter
-          big lamp -> headlight: wire it pin by pin, along with small lamp
-
-        """,
-    },
-  )
-}
-
-test "a converter doesn't feed a pin that's in use, or another converter" with scenarios {
-  expect_converted(
-    """
-      bar switch,SM-2,male,1,reverse signal,out,0-12,
-      bar switch,,,2,reverse GND,ground,,
-      foot switch,SM-2,male,1,reverse signal,out,0-5,
-      foot switch,,,2,reverse GND,ground,,
-      headlight,SM-2,male,1,+,in,5.5-7,
-      headlight,,,2,-,ground,,
-      """,
-    """
-      reverse,SM-2,female,1,signal,in,0-5,shareable
-      reverse,,,2,GND,ground,,shareable
-      headlight,SM-2,female,1,+,out,39-54.6,
-      headlight,,,2,-,ground,,
-      """,
-    """
-      converter,for,accepts,gives,count
-      divider,reverse signal,0-12,0-5,1
-      48 to 12,headlight +,20-72,12,1
-      12 to 6,headlight +,9-15,6,1
-      """,
-    CommandResult {
-      exit_code: 1,
-      stdout: """
-        Result: INCOMPLETE
-          Not wired, and not marked spare: reverse (bar switch); headlight
-          Wires left over, and not marked spare: 4
-
-        Connections (bicycle -> controller)
-          brake    left brake:1 signal           0-5 V out  ->  brake:1 signal    0-5 V in
-                   left brake:2 GND              ground     ->  brake:2 GND       ground
-          reverse  foot switch:1 reverse signal  0-5 V out  ->  reverse:1 signal  0-5 V in
-                   foot switch:2 reverse GND     ground     ->  reverse:2 GND     ground
-
-        Plugs that fit directly
-          left brake -> brake
-          foot switch -> reverse
-
-        Plugs to leave unconnected
-          bar switch
-          headlight
-
-        Features that will be lost
-          reverse (bar switch)
-            bar switch:1: the voltages are incompatible: it's 0-12 V out, and the controller's reverse:1 is 0-5 V in
-          headlight
-            headlight:1: the voltages are incompatible: it's 5.5-7 V in, and the controller's headlight:1 is 39-54.6 V out
-
-        Bicycle wires left over
-          bar switch:1 reverse signal: the voltages are incompatible: it's 0-12 V out, and the controller's reverse:1 is 0-5 V in
-          bar switch:2 reverse GND: it's held back, since the same function's bar switch:1 can't be paired
-          headlight:1 +: the voltages are incompatible: it's 5.5-7 V in, and the controller's headlight:1 is 39-54.6 V out
-          headlight:2 -: it's held back, since the same function's headlight:1 can't be paired
-
-        Controller terminals left over
-          headlight:1 +: the bicycle's headlight can't be wired
-          headlight:2 -: the bicycle's headlight can't be wired
-
-        """,
-    },
-  )
-}
-
-test "a drawer with a converter for a brake's wire is refused" with scenarios {
-  expect_converted(
-    """
-      headlight,SM-2,male,1,+,in,5.5-7,
-      headlight,,,2,-,ground,,
-      """,
-    """
-      headlight,SM-2,female,1,+,out,39-54.6,
-      headlight,,,2,-,ground,,
-      """,
-    """
-      converter,for,accepts,gives,count
-      6 V step-down,headlight +,20-72,6,1
-      divider,reverse signal|left brake signal,0-12,0-5,1
-      """,
-    refusal(`drawer.csv:3: "left brake signal" is a brake cutoff's wire, which takes no converter`),
-  )
 }
 
 const without_glossary = """

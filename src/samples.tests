@@ -31,3 +31,6 @@ pub fn brake(name: Str, direction: Str, volts: Str, more: Str = "") -> Text {
 
 pub const bike_throttle = "throttle,1,5V,in,4-6\nthrottle,2,sig,out,1-4\nthrottle,3,GND,ground\n"
 pub const controller_throttle = "转把,1,地,ground\n转把,2,信号,in,0-5\n转把,3,5V,out,5\n"
+
+// The example has no horn.
+pub const glossary_with_horn = glossary_text + "horn,,喇叭,\nhorn,positive,,\nhorn,negative,,\n"

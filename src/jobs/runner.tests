@@ -1,0 +1,32 @@
+// Runs a job through the real main. Each other file in this folder tests one subject that way.
+import server/scenarios { CommandResult, run_command, write_file }
+import ../main { with_examples }
+import ../samples { glossary_text, headings }
+
+// `wires` and `terminals` are the sheets' rows, under the samples' headings. `terms` is the
+// glossary's file, and `drawer` the one for --converters.
+pub fn run_job(
+  wires: Str,
+  terminals: Str,
+  terms: Str = glossary_text,
+  drawer: Str? = none,
+  options: Str = "",
+) -> CommandResult {
+  var result: CommandResult? = none
+  with_examples(() => {
+    write_file("b", headings + wires)
+    write_file("c", headings + terminals)
+    write_file("g", terms)
+    var arguments = "b c g"
+    if drawer is some(text) {
+      write_file("drawer.csv", text)
+      arguments += " --converters drawer.csv"
+    }
+
+    result = run_command("{arguments} {options}")
+  })
+
+  result else panic("the command ran")
+}
+
+pub fn reported(exit_code: u8, stdout: Str) -> CommandResult { CommandResult { exit_code, stdout } }
