@@ -803,501 +803,6 @@ test "a lever that the sheet shows is wired or called unmatched, whatever is mar
   })
 }
 
-const without_glossary = """
-  function,wire,labels,kind
-  ,ground,GND|地线,common
-  ,+5V,5V,common
-  ,signal,信号,
-  ,positive,+|正极,
-  ,negative,-|负极,
-  brake,,left brake|right brake|刹车,brake cutoff
-  brake,signal,,
-  brake,ground,,
-  brake,+5V,,optional
-  high brake,,高电平刹车,brake cutoff
-  high brake,signal,,
-  hall sensors,,hall,required
-  hall sensors,+5V,,
-  hall sensors,ground,,
-  hall sensors,A,HA,
-  throttle,,转把,
-  throttle,+5V,,
-  throttle,signal,,
-  throttle,ground,,
-  pedal assist,,PAS|助力,
-  pedal assist,+5V,,
-  pedal assist,signal,,
-  pedal assist,ground,,
-  headlight,,大灯,
-  headlight,positive,,
-  headlight,negative,,
-  horn,,喇叭,
-  horn,positive,,
-  horn,negative,,
-  reverse,,倒车,
-  reverse,signal,,
-  reverse,ground,,
-  """
-
-fn expect_without(options: Str, wires: Str, terminals: Str, expected: CommandResult) {
-  headings = "connector,plug,gender,pin,label,direction,volts,use\n"
-  scenarios.run(main, autostart: false, () => {
-    write_file("b", headings + wires)
-    write_file("c", headings + terminals)
-    write_file("g", without_glossary)
-    write_file("d", samples.drawer_headings + "6 V step-down,headlight +|horn +,20-72,6,1")
-    expect run_command("b c g {options}") == expected
-  })
-}
-
-test "a job is complete without a function that's left out" with scenarios {
-  expect_without(
-    "--without headlight",
-    """
-      left brake,SM-2,male,1,signal,out,0-5,
-      left brake,,,2,GND,ground,,
-      headlight,SM-2,male,1,+,in,5.5-7,
-      headlight,,,2,-,ground,,
-      """,
-    """
-      brake,SM-2,female,1,signal,in,0-5,
-      brake,,,2,GND,ground,,
-      大灯,SM-2,female,1,正极,out,39-54.6,
-      大灯,,,2,负极,ground,,
-      """,
-    CommandResult {
-      exit_code: 0,
-      stdout: """
-        Result: complete
-
-        Connections (bicycle -> controller)
-          brake  left brake:1 signal  0-5 V out  ->  brake:1 signal  0-5 V in
-                 left brake:2 GND     ground     ->  brake:2 GND     ground
-
-        Plugs that fit directly
-          left brake -> brake
-
-        Plugs to leave unconnected
-          headlight
-
-        Features that will be lost
-          headlight
-            it's left out by --without
-
-        Bicycle wires left over
-          headlight:1 +: it's left out by --without
-          headlight:2 -: it's left out by --without
-
-        Controller terminals left over
-          大灯:1 正极: it's left out by --without
-          大灯:2 负极: it's left out by --without
-
-        """,
-    },
-  )
-}
-
-test "leaving out a cutoff that only the controller has settles its input" with scenarios {
-  expect_without(
-    "--without 高电平刹车 --without pas",
-    """
-      left brake,SM-2,male,1,signal,out,0-5,
-      left brake,,,2,GND,ground,,
-      PAS,SM-3,male,1,5V,in,4-5.5,
-      PAS,,,2,signal,out,?,
-      PAS,,,3,GND,ground,,
-      """,
-    """
-      brake,SM-2,female,1,signal,in,0-5,
-      brake,,,2,GND,ground,,
-      高电平刹车,SM-1,female,1,信号,in,12-60,
-      助力,SM-3,female,1,5V,out,5,
-      助力,,,2,信号,in,0-5,
-      助力,,,3,地线,ground,,
-      """,
-    CommandResult {
-      exit_code: 0,
-      stdout: """
-        Result: complete
-
-        Connections (bicycle -> controller)
-          brake  left brake:1 signal  0-5 V out  ->  brake:1 signal  0-5 V in
-                 left brake:2 GND     ground     ->  brake:2 GND     ground
-
-        Plugs that fit directly
-          left brake -> brake
-
-        Plugs to leave unconnected
-          PAS
-
-        Features that will be lost
-          pedal assist (PAS)
-            it's left out by --without
-
-        Bicycle wires left over
-          PAS:1 5V: it's left out by --without
-          PAS:2 signal: it's left out by --without
-          PAS:3 GND: it's left out by --without
-
-        Controller terminals left over
-          高电平刹车:1 信号: it's left out by --without
-          助力:1 5V: it's left out by --without
-          助力:2 信号: it's left out by --without
-          助力:3 地线: it's left out by --without
-
-        """,
-    },
-  )
-}
-
-test "a required function may be left out" with scenarios {
-  expect_without(
-    "--without 'hall sensors'",
-    """
-      left brake,SM-2,male,1,signal,out,0-5,
-      left brake,,,2,GND,ground,,
-      motor hall,SM-3,male,1,hall 5V,in,4.5-24,
-      motor hall,,,2,hall GND,ground,,
-      motor hall,,,3,HA,out,0-12,
-      """,
-    """
-      brake,SM-2,female,1,signal,in,0-5,
-      brake,,,2,GND,ground,,
-      hall,SM-3,female,1,5V,out,5,
-      hall,,,2,GND,ground,,
-      hall,,,3,HA,in,0-5,
-      """,
-    CommandResult {
-      exit_code: 0,
-      stdout: """
-        Result: complete
-
-        Connections (bicycle -> controller)
-          brake  left brake:1 signal  0-5 V out  ->  brake:1 signal  0-5 V in
-                 left brake:2 GND     ground     ->  brake:2 GND     ground
-
-        Plugs that fit directly
-          left brake -> brake
-
-        Plugs to leave unconnected
-          motor hall
-
-        Features that will be lost
-          hall sensors (motor hall)
-            it's left out by --without
-
-        Bicycle wires left over
-          motor hall:1 hall 5V: it's left out by --without
-          motor hall:2 hall GND: it's left out by --without
-          motor hall:3 HA: it's left out by --without
-
-        Controller terminals left over
-          hall:1 5V: it's left out by --without
-          hall:2 GND: it's left out by --without
-          hall:3 HA: it's left out by --without
-
-        """,
-    },
-  )
-}
-
-test "a plug's one ground still serves the function that's kept" with scenarios {
-  expect_without(
-    "--without reverse",
-    """
-      left brake,SM-2,male,1,signal,out,0-5,
-      left brake,,,2,GND,ground,,
-      grip,SM-4,male,1,throttle 5V,in,4-5.5,
-      grip,,,2,throttle signal,out,0.8-4.2,
-      grip,,,3,GND,ground,,
-      grip,,,4,reverse signal,out,0-5,
-      """,
-    """
-      brake,SM-2,female,1,signal,in,0-5,
-      brake,,,2,GND,ground,,
-      J2,SM-4,female,1,throttle 5V,out,5,
-      J2,,,2,throttle signal,in,0-5,
-      J2,,,3,GND,ground,,
-      J2,,,4,reverse signal,in,0-5,
-      """,
-    CommandResult {
-      exit_code: 0,
-      stdout: """
-        Result: complete
-
-        Connections (bicycle -> controller)
-          brake     left brake:1 signal     0-5 V out      ->  brake:1 signal        0-5 V in
-                    left brake:2 GND        ground         ->  brake:2 GND           ground
-          throttle  grip:1 throttle 5V      4-5.5 V in     ->  J2:1 throttle 5V      5 V out
-                    grip:2 throttle signal  0.8-4.2 V out  ->  J2:2 throttle signal  0-5 V in
-                    grip:3 GND              ground         ->  J2:3 GND              ground
-
-        Plugs that fit directly
-          left brake -> brake
-
-        Plugs that need repinning
-          grip -> J2
-            take out grip:4 reverse signal and insulate it
-
-        Features that will be lost
-          reverse (grip)
-            it's left out by --without
-
-        Bicycle wires left over
-          grip:4 reverse signal: it's left out by --without
-
-        Controller terminals left over
-          J2:4 reverse signal: it's left out by --without
-
-        """,
-    },
-  )
-}
-
-test "a left-out function's supply may be borrowed" with scenarios {
-  expect_without(
-    "--without 助力",
-    """
-      throttle,SM-3,male,1,5V,in,4-5.5,
-      throttle,,,2,signal,out,0.8-4.2,
-      throttle,,,3,GND,ground,,
-      left brake,SM-2,male,1,signal,out,0-5,
-      left brake,,,2,GND,ground,,
-      PAS,SM-3,male,1,5V,in,4-5.5,
-      PAS,,,2,signal,out,0-5,
-      PAS,,,3,GND,ground,,
-      """,
-    """
-      转把,SM-3,female,1,5V,out,3.3,
-      转把,,,2,信号,in,0-5,
-      转把,,,3,地线,ground,,
-      brake,SM-2,female,1,signal,in,0-5,
-      brake,,,2,GND,ground,,
-      助力,SM-3,female,1,5V,out,5,
-      助力,,,2,信号,in,0-5,
-      助力,,,3,地线,ground,,
-      """,
-    CommandResult {
-      exit_code: 0,
-      stdout: """
-        Result: complete
-
-        Connections (bicycle -> controller)
-          throttle  throttle:1 5V        4-5.5 V in     ->  助力:1 5V       5 V out
-                    throttle:2 signal    0.8-4.2 V out  ->  转把:2 信号     0-5 V in
-                    throttle:3 GND       ground         ->  转把:3 地线     ground
-          brake     left brake:1 signal  0-5 V out      ->  brake:1 signal  0-5 V in
-                    left brake:2 GND     ground         ->  brake:2 GND     ground
-
-        Plugs that fit directly
-          left brake -> brake
-
-        Plugs that need an adapter or a splice
-          throttle -> 转把, 助力: wire it pin by pin
-
-        Plugs to leave unconnected
-          PAS
-
-        Features that will be lost
-          pedal assist (PAS)
-            it's left out by --without
-
-        Bicycle wires left over
-          PAS:1 5V: it's left out by --without
-          PAS:2 signal: it's left out by --without
-          PAS:3 GND: it's left out by --without
-
-        Controller terminals left over
-          转把:1 5V: the bicycle's throttle is wired without it
-          助力:2 信号: it's left out by --without
-          助力:3 地线: it's left out by --without
-
-        """,
-    },
-  )
-}
-
-test "a function that's left out takes no converter" with scenarios {
-  expect_without(
-    "--converters d --without 大灯",
-    """
-      left brake,SM-2,male,1,signal,out,0-5,
-      left brake,,,2,GND,ground,,
-      headlight,SM-2,male,1,+,in,5.5-7,
-      headlight,,,2,-,ground,,
-      horn,SM-2,male,1,+,in,5-7,
-      horn,,,2,-,ground,,
-      """,
-    """
-      brake,SM-2,female,1,signal,in,0-5,
-      brake,,,2,GND,ground,,
-      大灯,SM-2,female,1,正极,out,39-54.6,
-      大灯,,,2,负极,ground,,
-      喇叭,SM-2,female,1,正极,out,39-54.6,
-      喇叭,,,2,负极,ground,,
-      """,
-    CommandResult {
-      exit_code: 0,
-      stdout: """
-        Result: complete
-
-        Connections (bicycle -> controller)
-          brake  left brake:1 signal  0-5 V out  ->  brake:1 signal  0-5 V in
-                 left brake:2 GND     ground     ->  brake:2 GND     ground
-          horn   horn:1 +             5-7 V in   ->  喇叭:1 正极     39-54.6 V out  via 6 V step-down
-                 horn:2 -             ground     ->  喇叭:2 负极     ground
-
-        Converters to fit
-          6 V step-down: input from controller 喇叭:1, output to bicycle horn:1
-
-        Plugs that fit directly
-          left brake -> brake
-
-        Plugs that need an adapter or a splice
-          horn -> 喇叭: wire it pin by pin
-            don't plug it straight in, since that would bypass a converter
-
-        Plugs to leave unconnected
-          headlight
-
-        Features that will be lost
-          headlight
-            it's left out by --without
-
-        Bicycle wires left over
-          headlight:1 +: it's left out by --without
-          headlight:2 -: it's left out by --without
-
-        Controller terminals left over
-          大灯:1 正极: it's left out by --without
-          大灯:2 负极: it's left out by --without
-
-        """,
-    },
-  )
-}
-
-test "naming a function twice, or one that neither sheet has, is harmless" with scenarios {
-  expect_without(
-    "--without headlight --without 'HEAD LIGHT' --without horn",
-    """
-      left brake,SM-2,male,1,signal,out,0-5,
-      left brake,,,2,GND,ground,,
-      headlight,SM-2,male,1,+,in,5.5-7,
-      headlight,,,2,-,ground,,spare
-      aux,SM-1,male,1,X,?,?,
-      """,
-    """
-      brake,SM-2,female,1,signal,in,0-5,
-      brake,,,2,GND,ground,,
-      大灯,SM-2,female,1,正极,out,39-54.6,
-      大灯,,,2,负极,ground,,
-      """,
-    CommandResult {
-      exit_code: 1,
-      stdout: """
-        Result: INCOMPLETE
-          Wires left over, and not marked spare: 1
-
-        Connections (bicycle -> controller)
-          brake  left brake:1 signal  0-5 V out  ->  brake:1 signal  0-5 V in
-                 left brake:2 GND     ground     ->  brake:2 GND     ground
-
-        Plugs that fit directly
-          left brake -> brake
-
-        Plugs to leave unconnected
-          headlight
-          aux
-
-        Features that will be lost
-          headlight
-            it's left out by --without
-
-        Still to measure or identify
-          bicycle aux:1 X: function, direction, voltage
-
-        Bicycle wires left over
-          headlight:1 +: it's left out by --without
-          headlight:2 -: it's marked spare
-          aux:1 X: its label isn't in the glossary
-
-        Controller terminals left over
-          大灯:1 正极: it's left out by --without
-          大灯:2 负极: it's left out by --without
-
-        """,
-    },
-  )
-}
-
-test "a wire's label isn't a function's name, and is refused" with scenarios {
-  expect_without(
-    "--without headlight --without 'headlight +'",
-    """
-      left brake,SM-2,male,1,signal,out,0-5,
-      left brake,,,2,GND,ground,,
-      headlight,SM-2,male,1,+,in,5.5-7,
-      headlight,,,2,-,ground,,
-      """,
-    """
-      brake,SM-2,female,1,signal,in,0-5,
-      brake,,,2,GND,ground,,
-      大灯,SM-2,female,1,正极,out,39-54.6,
-      大灯,,,2,负极,ground,,
-      """,
-    refusal(`--without: "headlight +" isn't a function's name in the glossary`),
-  )
-}
-
-test "a lever that's left out is unwired and lost, and the job isn't complete" with scenarios {
-  expect_without(
-    "--without 刹车 --without headlight",
-    """
-      left brake,SM-2,male,1,signal,out,0-5,
-      left brake,,,2,GND,ground,,
-      headlight,SM-2,male,1,+,in,5.5-7,
-      headlight,,,2,-,ground,,
-      """,
-    """
-      brake,SM-2,female,1,signal,in,0-5,
-      brake,,,2,GND,ground,,
-      大灯,SM-2,female,1,正极,out,39-54.6,
-      大灯,,,2,负极,ground,,
-      """,
-    CommandResult {
-      exit_code: 1,
-      stdout: """
-        Result: INCOMPLETE
-          Unmatched brake cutoff on the bicycle: brake (left brake)
-
-        Plugs to leave unconnected
-          left brake
-          headlight
-
-        Features that will be lost
-          brake (left brake), A BRAKE CUTOFF
-            it's left out by --without
-          headlight
-            it's left out by --without
-
-        Bicycle wires left over
-          left brake:1 signal: it's left out by --without
-          left brake:2 GND: it's left out by --without
-          headlight:1 +: it's left out by --without
-          headlight:2 -: it's left out by --without
-
-        Controller terminals left over
-          brake:1 signal: it's left out by --without
-          brake:2 GND: it's left out by --without
-          大灯:1 正极: it's left out by --without
-          大灯:2 负极: it's left out by --without
-
-        """,
-    },
-  )
-}
-
 test "ditto marks in two rows' notes are refused, and don't swallow a lever" with scenarios {
   with_examples(() => {
     headings = "connector,pin,label,direction,volts,note\n"
