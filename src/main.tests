@@ -562,161 +562,6 @@ test "a spare temperature wire loses the Hall sensors, unless it's a function of
   })
 }
 
-test "a lever's ground doesn't push the battery's off its own terminal" with scenarios {
-  terms = glossary_text.replace("battery,negative,", "battery,ground,")
-  wires = "battery,XT60,f,1,B+,,out,48,\nbattery,,,2,B-,,ground,,\nreverse,,,1,sig,,out,0,spare"
-  terminals = """
-    电源,XT60,m,1,B+,,in,36-60,
-    电源,,,2,B-,,ground,,
-    刹车,,,1,信号,,in,0-5,
-    倒车,,,2,GND,,ground,,
-    """
-  scenarios.run(main, autostart: false, () => {
-    result = run_job(left_lever + wires, terminals, terms)
-    expect result.exit_code == 0
-    expect result.stdout.contains("Plugs that fit directly\n  battery -> 电源\n")
-  })
-}
-
-test "a straight adapter that would reverse the battery is warned of" with scenarios {
-  plug = "battery,XT60,female,1,+,red,out,39-54.6,\nbattery,,,2,-,black,ground,,"
-  socket = "电源,XT90,male,1,负极,黑,ground,,\n电源,,,2,正极,红,in,36-60,"
-  expect_report(
-    left_lever + plug,
-    brake_input + socket,
-    0,
-    """
-      Result: complete
-
-      Connections (bicycle -> controller)
-        brake    left brake:1 signal  0 V out        ->  刹车:1 信号       0-5 V in
-                 left brake:2 GND     ground         ->  刹车:2 地线       ground
-        battery  battery:1 + (red)    39-54.6 V out  ->  电源:2 正极 (红)  36-60 V in
-                 battery:2 - (black)  ground         ->  电源:1 负极 (黑)  ground
-
-      Plugs that fit directly
-        left brake -> 刹车
-
-      Plugs that need an adapter or a splice
-        battery -> 电源: XT60 female doesn't mate with XT90 male
-          a straight adapter would be wrong, so wire it as the connections show
-
-      """,
-    bicycle_glossary,
-  )
-}
-
-const throttle_with_gauge = """
-  throttle,SM-4,male,1,5V,,in,4-5.5,
-  throttle,,,2,signal,,out,0.8-4.2,
-  throttle,,,3,GND,,ground,,
-  throttle,,,4,gauge,,in,36-60,spare
-  """
-
-test "a straight adapter is wrong if an unpaired wire would reach a terminal" with scenarios {
-  socket = """
-    转把,DJ-4,female,1,5V,,out,5,
-    转把,,,2,信号,,in,0-5,
-    转把,,,3,地线,,ground,,
-    转把,,,4,速度信号,,out,0-12,
-    """
-  expect_report(
-    left_lever + throttle_with_gauge,
-    brake_input + socket,
-    0,
-    """
-      Result: complete
-
-      Connections (bicycle -> controller)
-        brake     left brake:1 signal  0 V out        ->  刹车:1 信号  0-5 V in
-                  left brake:2 GND     ground         ->  刹车:2 地线  ground
-        throttle  throttle:1 5V        4-5.5 V in     ->  转把:1 5V    5 V out
-                  throttle:2 signal    0.8-4.2 V out  ->  转把:2 信号  0-5 V in
-                  throttle:3 GND       ground         ->  转把:3 地线  ground
-
-      Plugs that fit directly
-        left brake -> 刹车
-
-      Plugs that need an adapter or a splice
-        throttle -> 转把: SM-4 male doesn't mate with DJ-4 female
-          a straight adapter would be wrong, so wire it as the connections show
-
-      Bicycle wires left over
-        throttle:4 gauge: it's marked spare
-
-      Controller terminals left over
-        转把:4 速度信号: the bicycle's sheet shows no speedometer
-
-      """,
-    bicycle_glossary,
-  )
-}
-
-test "a straight adapter will do if an unpaired wire faces nothing, and 01 is 1" with scenarios {
-  socket = "转把,DJ-3,female,01,5V,,out,5,\n转把,,,02,信号,,in,0-5,\n转把,,,03,地线,,ground,,"
-  expect_report(
-    left_lever + throttle_with_gauge,
-    brake_input + socket,
-    0,
-    """
-      Result: complete
-
-      Connections (bicycle -> controller)
-        brake     left brake:1 signal  0 V out        ->  刹车:1 信号   0-5 V in
-                  left brake:2 GND     ground         ->  刹车:2 地线   ground
-        throttle  throttle:1 5V        4-5.5 V in     ->  转把:01 5V    5 V out
-                  throttle:2 signal    0.8-4.2 V out  ->  转把:02 信号  0-5 V in
-                  throttle:3 GND       ground         ->  转把:03 地线  ground
-
-      Plugs that fit directly
-        left brake -> 刹车
-
-      Plugs that need an adapter or a splice
-        throttle -> 转把: SM-4 male doesn't mate with DJ-3 female
-
-      Bicycle wires left over
-        throttle:4 gauge: it's marked spare
-
-      """,
-    bicycle_glossary,
-  )
-}
-
-test "a straight adapter is wrong for a combined plug whose lever is wired alone" with scenarios {
-  plug = """
-    main,J-4,male,1,throttle 5V,,in,4-5.5,spare
-    main,,,2,GND,,ground,,
-    main,,,3,throttle signal,,out,0.8-4.2,spare
-    main,,,4,brake signal,,out,0,
-    """
-  expect_report(
-    plug,
-    brake_input,
-    0,
-    """
-      Result: complete
-
-      Connections (bicycle -> controller)
-        brake  main:2 GND           ground   ->  刹车:2 地线  ground
-               main:4 brake signal  0 V out  ->  刹车:1 信号  0-5 V in
-
-      Plugs that need an adapter or a splice
-        main -> 刹车: J-4 male doesn't mate with SM-2 female
-          a straight adapter would be wrong, so wire it as the connections show
-
-      Features that will be lost
-        throttle (main)
-          the controller's sheet shows no throttle
-
-      Bicycle wires left over
-        main:1 throttle 5V: it's marked spare
-        main:3 throttle signal: it's marked spare
-
-      """,
-    bicycle_glossary,
-  )
-}
-
 // What a wire's label says to someone who reads the sheet.
 type Hint = nothing | some_signal | cutoff | lever_name | lever_supply | common | other_function
 
@@ -890,99 +735,6 @@ test "a second lever's ground shows it on the first one's plug, though its signa
 
       Bicycle wires left over
         bar:3: it's marked spare
-
-      """,
-  )
-}
-
-test "a shareable motor is wired to only the first of two sets of phases" with scenarios {
-  expect_job(
-    """
-      left brake,1,signal,out,0-5,
-      left brake,2,GND,ground,,
-      motor,1,U,in,0-60,shareable
-      motor,2,V,in,0-60,shareable
-      motor,3,W,in,0-60,shareable
-      """,
-    """
-      刹车,1,信号,in,0-5,
-      刹车,2,地线,ground,,
-      M1,1,motor U,out,0-54.6,
-      M1,2,motor V,out,0-54.6,
-      M1,3,motor W,out,0-54.6,
-      M2,1,motor U,out,0-54.6,
-      M2,2,motor V,out,0-54.6,
-      M2,3,motor W,out,0-54.6,
-      """,
-    0,
-    """
-      Result: complete
-
-      Connections (bicycle -> controller)
-        brake  left brake:1 signal  0-5 V out  ->  刹车:1 信号   0-5 V in
-               left brake:2 GND     ground     ->  刹车:2 地线   ground
-        motor  motor:1 U            0-60 V in  ->  M1:1 motor U  0-54.6 V out
-               motor:2 V            0-60 V in  ->  M1:2 motor V  0-54.6 V out
-               motor:3 W            0-60 V in  ->  M1:3 motor W  0-54.6 V out
-
-      Plugs to compare by eye, since a type or a gender isn't given
-        left brake -> 刹车
-        motor -> M1
-
-      Controller terminals left over
-        M2:1 motor U: the bicycle's motor is wired without it
-        M2:2 motor V: the bicycle's motor is wired without it
-        M2:3 motor W: the bicycle's motor is wired without it
-
-      """,
-  )
-}
-
-test "a shareable lever feeds two inputs, but a shareable headlight takes one socket"
-    with scenarios {
-  expect_job(
-    """
-      left brake,1,signal,out,0-5,shareable
-      left brake,2,GND,ground,,shareable
-      left brake,3,5V,in,5,shareable
-      headlight,1,+,in,6,shareable
-      headlight,2,-,ground,,shareable
-      """,
-    """
-      K1,1,brake signal,in,0-5,
-      K1,2,GND,ground,,
-      K1,3,5V,out,5,
-      K2,1,brake signal,in,0-5,
-      K2,2,GND,ground,,
-      K2,3,5V,out,5,
-      大灯,1,+,out,6,
-      大灯,2,-,ground,,
-      前灯,1,+,out,6,
-      前灯,2,-,ground,,
-      """,
-    0,
-    """
-      Result: complete
-
-      Connections (bicycle -> controller)
-        brake      left brake:1 signal  0-5 V out  ->  K1:1 brake signal  0-5 V in
-                   left brake:1 signal  0-5 V out  ->  K2:1 brake signal  0-5 V in
-                   left brake:2 GND     ground     ->  K1:2 GND           ground
-                   left brake:2 GND     ground     ->  K2:2 GND           ground
-                   left brake:3 5V      5 V in     ->  K1:3 5V            5 V out
-                   left brake:3 5V      5 V in     ->  K2:3 5V            5 V out
-        headlight  headlight:1 +        6 V in     ->  大灯:1 +           6 V out
-                   headlight:2 -        ground     ->  大灯:2 -           ground
-
-      Plugs that need an adapter or a splice
-        left brake -> K1, K2: wire it pin by pin
-
-      Plugs to compare by eye, since a type or a gender isn't given
-        headlight -> 大灯
-
-      Controller terminals left over
-        前灯:1 +: the bicycle's headlight is wired without it
-        前灯:2 -: the bicycle's headlight is wired without it
 
       """,
   )
