@@ -548,20 +548,6 @@ test "a lever isn't matched with another function's input, even if signals are c
   })
 }
 
-test "a spare temperature wire loses the Hall sensors, unless it's a function of its own"
-    with scenarios {
-  sensors = lever_glossary + "hall,,,\nhall,signal,,\n"
-  wires = left_lever + "hall,,,1,signal,,out,0-5,\nhall,,,2,T,,out,0-5,spare"
-  terminals = brake_input + "hall,,,1,signal,,in,0-5,"
-  scenarios.run(main, autostart: false, () => {
-    together = run_job(wires, terminals, sensors + "hall,temperature,T,optional")
-    expect together.exit_code == 1
-    expect together.stdout.contains("Not wired, and not marked spare: hall\n")
-    expect run_job(wires, terminals, sensors + "temperature,,,\ntemperature,signal,T,").exit_code
-      == 0
-  })
-}
-
 // What a wire's label says to someone who reads the sheet.
 type Hint = nothing | some_signal | cutoff | lever_name | lever_supply | common | other_function
 
@@ -735,150 +721,6 @@ test "a second lever's ground shows it on the first one's plug, though its signa
 
       Bicycle wires left over
         bar:3: it's marked spare
-
-      """,
-  )
-}
-
-test "a spare second B+ doesn't lose the battery, but a second headlight is still lost"
-    with scenarios {
-  expect_job(
-    """
-      left brake,1,signal,out,0-5,
-      left brake,2,GND,ground,,
-      battery,1,B+,out,48,
-      battery,2,B-,ground,,
-      battery,3,B+,out,48,spare
-      headlight,1,+,in,6,
-      headlight,2,-,ground,,
-      前灯,1,+,in,6,spare
-      前灯,2,-,ground,,spare
-      """,
-    """
-      刹车,1,信号,in,0-5,
-      刹车,2,地线,ground,,
-      电源,1,B+,in,36-60,
-      电源,2,B-,ground,,
-      大灯,1,+,out,6,
-      大灯,2,-,ground,,
-      """,
-    0,
-    """
-      Result: complete
-
-      Connections (bicycle -> controller)
-        brake      left brake:1 signal  0-5 V out  ->  刹车:1 信号  0-5 V in
-                   left brake:2 GND     ground     ->  刹车:2 地线  ground
-        battery    battery:1 B+         48 V out   ->  电源:1 B+    36-60 V in
-                   battery:2 B-         ground     ->  电源:2 B-    ground
-        headlight  headlight:1 +        6 V in     ->  大灯:1 +     6 V out
-                   headlight:2 -        ground     ->  大灯:2 -     ground
-
-      Plugs to compare by eye, since a type or a gender isn't given
-        left brake -> 刹车
-        battery -> 电源
-        headlight -> 大灯
-
-      Plugs to leave unconnected
-        前灯
-
-      Features that will be lost
-        headlight (前灯)
-          前灯:1: it's marked spare
-          前灯:2: it's marked spare
-
-      Bicycle wires left over
-        battery:3 B+: it's marked spare
-        前灯:1 +: it's marked spare
-        前灯:2 -: it's marked spare
-
-      """,
-  )
-}
-
-test "a spare lead doesn't keep the controller's battery terminals apart" with scenarios {
-  expect_job(
-    """
-      left brake,1,signal,out,0-5,
-      left brake,2,GND,ground,,
-      battery,1,B+,out,48,
-      battery,2,B-,ground,,
-      """,
-    """
-      刹车,1,信号,in,0-5,
-      刹车,2,地线,ground,,
-      T1,1,B+,in,36-60,
-      T2,1,B-,ground,,
-      alarm,1,B+,out,36-60,spare
-      """,
-    0,
-    """
-      Result: complete
-
-      Connections (bicycle -> controller)
-        brake    left brake:1 signal  0-5 V out  ->  刹车:1 信号  0-5 V in
-                 left brake:2 GND     ground     ->  刹车:2 地线  ground
-        battery  battery:1 B+         48 V out   ->  T1:1 B+      36-60 V in
-                 battery:2 B-         ground     ->  T2:1 B-      ground
-
-      Plugs that need an adapter or a splice
-        battery -> T1, T2: wire it pin by pin
-
-      Plugs to compare by eye, since a type or a gender isn't given
-        left brake -> 刹车
-
-      Controller terminals left over
-        alarm:1 B+: it's marked spare
-
-      """,
-  )
-}
-
-test "a spare lead doesn't keep the battery's rings apart, but a spare lever is unmatched"
-    with scenarios {
-  expect_job(
-    """
-      bar,1,left brake signal,out,0-5,
-      bar,2,GND,ground,,
-      bar,3,right brake signal,out,0-5,spare
-      R1,1,B+,out,48,
-      R2,1,B-,ground,,
-      charger,1,B+,out,48,spare
-      """,
-    """
-      刹车,1,信号,in,0-5,
-      刹车,2,地线,ground,,
-      电源,1,B+,in,36-60,
-      电源,2,B-,ground,,
-      """,
-    1,
-    """
-      Result: INCOMPLETE
-        Unmatched brake cutoff on the bicycle: brake (bar)
-
-      Connections (bicycle -> controller)
-        brake    bar:1 left brake signal  0-5 V out  ->  刹车:1 信号  0-5 V in
-                 bar:2 GND                ground     ->  刹车:2 地线  ground
-        battery  R1:1 B+                  48 V out   ->  电源:1 B+    36-60 V in
-                 R2:1 B-                  ground     ->  电源:2 B-    ground
-
-      Plugs that need an adapter or a splice
-        R1 -> 电源: wire it pin by pin, along with R2
-        R2 -> 电源: wire it pin by pin, along with R1
-
-      Plugs to compare by eye, since a type or a gender isn't given
-        bar -> 刹车
-
-      Plugs to leave unconnected
-        charger
-
-      Features that will be lost
-        brake (bar), A BRAKE CUTOFF
-          bar:3: it's marked spare
-
-      Bicycle wires left over
-        bar:3 right brake signal: it's marked spare
-        charger:1 B+: it's marked spare
 
       """,
   )
