@@ -23,39 +23,48 @@ brakes() {
   done
 }
 
-# Checks the exit code, the report's first line and how many plugs fit directly.
+# Runs the job with these options, and checks its exit code and the report's first line.
 expect_report() {
+  expected=$1
+  shift
   code=0
-  "$PROGRAM" bicycle.csv controller.csv glossary.csv > report || code=$?
-  actual="$code, $(head -n 1 report), $(grep -c '^  P[0-9]* -> P[0-9]*$' report)"
-  [ "$actual" = "$1" ] || { echo "expected '$1', but got '$actual'"; exit 1; }
+  "$PROGRAM" bicycle.csv controller.csv glossary.csv "$@" > report || code=$?
+  actual="$code, $(head -n 1 report)"
+  [ "$actual" = "$expected" ] || { echo "expected '$expected', but got '$actual'"; exit 1; }
 }
+
+# Checks how many of the last report's lines match a pattern.
+expect_lines() {
+  actual=$(grep -c -e "$2" report || true)
+  [ "$actual" = "$1" ] || { echo "expected $1 lines like '$2', but got $actual"; exit 1; }
+}
+
+fits_directly='^  P[0-9]* -> P[0-9]*$'
 
 brakes 200 'brake signal' out male > bicycle.csv
 brakes 200 '刹车信号' in female > controller.csv
-expect_report '0, Result: complete, 200'
+expect_report '0, Result: complete'
+expect_lines 200 "$fits_directly"
 
 # A shortage is the search's worst case, since it tries to move every other lever.
 brakes 32 'brake signal' out male > bicycle.csv
 brakes 30 '刹车信号' in female > controller.csv
-expect_report '1, Result: INCOMPLETE, 30'
+expect_report '1, Result: INCOMPLETE'
+expect_lines 30 "$fits_directly"
 
 # Each plug needs a converter, and takes the first of a long drawer's that isn't used up.
 brakes 200 'reverse signal' out male > bicycle.csv
 brakes 200 'reverse signal' in female | sed 's/0-5$/0-3.3/' > controller.csv
 echo 'converter,for,accepts,gives,count' > drawer.csv
 for n in $(seq 300); do echo "D$n,reverse signal,0-5,0-3.3,1"; done >> drawer.csv
-code=0
-"$PROGRAM" bicycle.csv controller.csv glossary.csv --converters drawer.csv > report || code=$?
-fitted=$(grep -c '^  D\([0-9]*\): input from bicycle P\1:1, output to controller P\1:1$' report)
-[ "$code, $fitted" = '1, 200' ] || { echo "expected '1, 200', but got '$code, $fitted'"; exit 1; }
+expect_report '1, Result: INCOMPLETE' --converters drawer.csv
+expect_lines 200 '^  D\([0-9]*\): input from bicycle P\1:1, output to controller P\1:1$'
 
 # Left out, the same plugs are all lost, and take no converter.
-code=0
-"$PROGRAM" bicycle.csv controller.csv glossary.csv --converters drawer.csv --without reverse \
-  > report || code=$?
-actual="$code, $(grep -c '^  reverse (P[0-9]*)$' report), $(grep -c -e '->' -e '^  D' report || true)"
-[ "$actual" = '1, 200, 0' ] || { echo "expected '1, 200, 0', but got '$actual'"; exit 1; }
+expect_report '1, Result: INCOMPLETE' --converters drawer.csv --without reverse
+expect_lines 200 '^  reverse (P[0-9]*)$'
+expect_lines 0 '->'
+expect_lines 0 '^  D'
 
 # Each brake's plug shows a second lever, and each other plug has a spare lead.
 {
@@ -65,10 +74,9 @@ actual="$code, $(grep -c '^  reverse (P[0-9]*)$' report), $(grep -c -e '->' -e '
     printf "R$n,%s\n" '1,reverse signal' '2,地' '3,reverse signal,,,spare'
   done
 } > bicycle.csv
-code=0
-"$PROGRAM" bicycle.csv controller.csv glossary.csv > report || code=$?
-actual="$code, $(grep -c '^    no signal wire was found' report), $(grep -c '^  reverse (' report || true)"
-[ "$actual" = '1, 200, 0' ] || { echo "expected '1, 200, 0', but got '$actual'"; exit 1; }
+expect_report '1, Result: INCOMPLETE'
+expect_lines 200 '^    no signal wire was found'
+expect_lines 0 '^  reverse ('
 
 # A report that can't be written mustn't pass for a result.
 code=0
