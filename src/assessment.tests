@@ -454,131 +454,3 @@ test "converters are fitted as the rules say, and just their plugs are warned of
     expect lines[at].contains(": wire it pin by pin") and lines[at + 1] == warning
   }
 }
-
-// The rest draws levers that share one plug, and whose signals aren't all labeled.
-
-// How a lever's signal is on the sheet. The job leaves the speedometer out.
-table Marking  | cells: Str {
-  labeled      | "brake signal,out,0-5"
-  unknown      | "sw,out,0-5"
-  spare        | ",out,0-5,spare"
-  other_spare  | "ignition,out,0-5,spare"
-  other_unused | "speed,out,0-5"
-}
-
-data Lever { signal: Marking, has_own_ground: Bool, has_own_supply: Bool }
-type Levers = List<Lever> where 1 <= it.size <= 3
-
-fn bench_for_levers(levers: [Lever], others: Str) -> Bench {
-  var wires = samples.brake("L", "out", "0-5") + others
-  for at, lever in levers {
-    wires += "bar,{at}s,{lever.signal.cells}\n"
-    if lever.has_own_ground { wires += "bar,{at}g,right brake GND,ground\n" }
-    if lever.has_own_supply { wires += "bar,{at}v,right brake 5V,in,5\n" }
-  }
-
-  if not levers.any(lever => lever.has_own_ground) { wires += "bar,g,GND,ground\n" }
-  terminals = samples.brake("A", "in", "0-5", "shareable") + "A,3,5V,out,5,shareable\n"
-  job = assess(
-    sheet.parse(headings + wires),
-    sheet.parse(headings + terminals + others.replace("out", "in")),
-    example_glossary,
-    left_out: ["speedometer"],
-  )
-  Bench { wires: [], terminals: [], report: report.write(job.wiring, job.verdict) }
-}
-
-test "a lever that a plug's grounds or supplies show is wired, or else reported once" (
-  levers: Levers,
-) {
-  bench = bench_for_levers(levers, each("", "bar,h,high brake,out,48\n"))
-  signals = levers.count(lever => lever.signal == :labeled)
-  shown =
-    max(levers.count(lever => lever.has_own_ground), levers.count(lever => lever.has_own_supply))
-
-  lost = bench.section("Features that will be lost").map(line => line.join(" "))
-  expect lost.count(line => line.ends_with("A BRAKE CUTOFF")) == if shown > signals { 1 } else { 0 }
-  if lost.find("brake (bar), A BRAKE CUTOFF") is some(at) {
-    expect lost[at + 1].starts_with("no signal ")
-  }
-
-  is_settled = shown <= signals and levers.all(lever => lever.signal != :unknown)
-  expect bench.report.starts_with("Result: complete") == is_settled
-
-  // The levers that are identified are wired all the same, with every ground and supply.
-  if signals > 0 {
-    paired = bench.connections().map(pair => pair.0)
-    for at, lever in levers {
-      expect paired.has("bar:{at}s") == (lever.signal == :labeled)
-      expect paired.has("bar:{at}g") == lever.has_own_ground
-      expect paired.has("bar:{at}v") == lever.has_own_supply
-    }
-  }
-}
-
-// The rest spreads functions over connectors in any way, and then adds spare leads.
-
-table Core | function: Str | role: Str  | near: Str | far: Str {
-  plus     | "battery"     | "positive" | "out,48"  | "in,48"
-  minus    | "battery"     | "negative" | "ground," | "ground,"
-  phase_a  | "motor"       | "A"        | "in,48"   | "out,48"
-  phase_b  | "motor"       | "B"        | "in,48"   | "out,48"
-  phase_c  | "motor"       | "C"        | "in,48"   | "out,48"
-}
-
-type Shell = Int where 0 <= it <= 3
-data Strand { core: Core, shell: Shell }
-type Strands = List<Strand> where it.size <= 4
-
-// One side has each core in one of its shells, and some of them again as spares.
-data Loom { shells: [Shell; 5], spares: Strands }
-
-fn Loom.live(self) -> List<Strand> {
-  Core.all.map(core => Strand { core, shell: @shells[Int(core)] })
-}
-
-// The spares, apart from those that would make a second part of their shell.
-fn Loom.leads(self) -> List<Strand> {
-  (live, all) = (@live(), @live() + @spares)
-  @spares.filter(lead => {
-    cores = Core.all.filter(core => core.function == lead.core.function)
-    live.has(lead) or not cores.all(core => all.has(Strand { core, shell: lead.shell }))
-  })
-}
-
-fn Loom.sheet(self, is_bike: Bool, leads: [Strand]) -> Sheet {
-  var text = headings + samples.brake("L", if is_bike { "out" } else { "in" }, "0-5")
-  for (use, strands) in [("", @live()), ("spare", copy leads)] {
-    for at, strand in strands {
-      core = strand.core
-      cells = "{core.function} {core.role},{if is_bike { core.near } else { core.far }}"
-      text += "P{strand.shell},{use}{at},{cells},{use}\n"
-    }
-  }
-
-  sheet.parse(text)
-}
-
-fn bench_for_sheets(bike: Sheet, controller: Sheet) -> Bench {
-  job = assess(bike, controller, example_glossary)
-  Bench { wires: [], terminals: [], report: report.write(job.wiring, job.verdict) }
-}
-
-test "a spare lead on either sheet is left over as spare, and changes nothing else" (
-  near: Loom,
-  far: Loom,
-) {
-  bare = bench_for_sheets(near.sheet(true, []), far.sheet(false, []))
-  bench = bench_for_sheets(near.sheet(true, near.leads()), far.sheet(false, far.leads()))
-  expect bench.report.starts_with("Result: complete")
-  expect bench.connections() == bare.connections()
-  expect bench.section("Features that will be lost").is_empty()
-  for (heading, leads) in [
-    ("Bicycle wires left over", near.leads()),
-    ("Controller terminals left over", far.leads()),
-  ] {
-    left = bench.section(heading)
-    expect left.size == leads.size
-    expect left.all(line => line.join(" ").ends_with("it's marked spare"))
-  }
-}

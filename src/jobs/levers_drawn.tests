@@ -1,5 +1,7 @@
-// Draws plugs that may show a lever.
+// Draws a plug that may show a lever, and levers that share a plug but aren't all labeled.
 import server/scenarios
+import ../samples { brake }
+import ./reports { Report }
 import ./runner { left_lever, run_job }
 
 // What a wire's label says to someone who reads the sheet.
@@ -82,5 +84,59 @@ test "a lever that the sheet shows is wired or called unmatched, whatever is mar
   if name != :other and not wires.any(wire => wire.label.hint is :cutoff | :some_signal) {
     in_use = wires.filter(wire => not wire.is_spare).map(wire => wire.label.hint)
     expect paired == in_use.filter(hint => hint == :other_function)
+  }
+}
+
+// How a lever's signal is on the sheet. The job leaves the speedometer out.
+table Marking  | cells: Str {
+  labeled      | "brake signal,out,0-5"
+  unknown      | "sw,out,0-5"
+  spare        | ",out,0-5,spare"
+  other_spare  | "ignition,out,0-5,spare"
+  other_unused | "speed,out,0-5"
+}
+
+data Lever { signal: Marking, has_own_ground: Bool, has_own_supply: Bool }
+type Levers = List<Lever> where 1 <= it.size <= 3
+
+// The levers share the plug "bar", beside a whole one on a plug of its own.
+fn report_on_levers(levers: [Lever], others: Str) -> Report {
+  var wires = brake("L", "out", "0-5") + others
+  for at, lever in levers {
+    wires += "bar,{at}s,{lever.signal.cells}\n"
+    if lever.has_own_ground { wires += "bar,{at}g,right brake GND,ground\n" }
+    if lever.has_own_supply { wires += "bar,{at}v,right brake 5V,in,5\n" }
+  }
+
+  if not levers.any(lever => lever.has_own_ground) { wires += "bar,g,GND,ground\n" }
+  terminals = brake("A", "in", "0-5", "shareable") + "A,3,5V,out,5,shareable\n"
+  Report.of(wires, terminals + others.replace("out", "in"), without: ["speedometer"])
+}
+
+test "a lever that a plug's grounds or supplies show is wired, or else reported once" (
+  levers: Levers,
+) {
+  report = report_on_levers(levers, each("", "bar,h,high brake,out,48\n"))
+  signals = levers.count(lever => lever.signal == :labeled)
+  shown =
+    max(levers.count(lever => lever.has_own_ground), levers.count(lever => lever.has_own_supply))
+
+  lost = report.section("Features that will be lost").map(line => line.join(" "))
+  expect lost.count(line => line.ends_with("A BRAKE CUTOFF")) == if shown > signals { 1 } else { 0 }
+  if lost.find("brake (bar), A BRAKE CUTOFF") is some(at) {
+    expect lost[at + 1].starts_with("no signal ")
+  }
+
+  is_settled = shown <= signals and levers.all(lever => lever.signal != :unknown)
+  expect report.is_complete() == is_settled
+
+  // The levers that are identified are wired all the same, with every ground and supply.
+  if signals > 0 {
+    paired = report.connections().map(pair => pair.0)
+    for at, lever in levers {
+      expect paired.has("bar:{at}s") == (lever.signal == :labeled)
+      expect paired.has("bar:{at}g") == lever.has_own_ground
+      expect paired.has("bar:{at}v") == lever.has_own_supply
+    }
   }
 }
