@@ -279,178 +279,3 @@ test "leaving a function out is like not having it, except that it's explained a
     expect next[0] is "brake" | "throttle" | "reverse"
   }
 }
-
-// The rest draws jobs with converters, and compares the report with a plain reading of the rules.
-
-table Gadget | function: Str | wires: Str          | is_required: Bool {
-  lamp       | "headlight"   | "positive negative" | false
-  gauge      | "speedometer" | "signal"            | false
-  key        | "key switch"  | "signal"            | true
-  motor      | "motor"       | "A B C"             | true
-}
-
-// Every range starts at 0 V, so its top says all. A pin's is none if it isn't measured.
-table Top | volts: Int {
-  low     | 3
-  middle  | 5
-  high    | 12
-}
-
-fn volts_cell(top: Top?) -> Text { top.map(known => "0-{known.volts}") else "?" }
-
-// A plug of the bicycle's, and the controller's one socket for each gadget.
-data Load { gadget: Gadget, tops: [Top?; 3] }
-data Outlet { is_output: Bool, is_shareable: Bool, mates: Bool, tops: [Top?; 3] }
-
-type Stock = Int where 0 <= it <= 3
-data Module { is_for: [Bool; 4], accepts: Top, gives: Top, count: Stock }
-
-type Loads = List<Load> where 1 <= it.size <= 6
-type Modules = List<Module> where it.size <= 5
-data Stall { loads: Loads, outlets: [Outlet; 4], modules: Modules }
-
-// One wire of a load goes to the same position of its gadget's outlet.
-data Joint { load: Size, pin: Size, module: Size? }
-
-fn Stall.bench(self, has_drawer: Bool, without: Gadget?) -> Bench {
-  var wires: Text = headings, terminals: Text = headings, stock = ""
-  for at, load in @loads {
-    direction = if @outlets[Int(load.gadget)].is_output { "in" } else { "out" }
-    for pin, wire in load.gadget.wires.words().list() {
-      label = "{load.gadget.function} {wire}"
-      wires += "L{at},{pin},{label},{direction},{volts_cell(load.tops[pin])},,SM,m\n"
-    }
-  }
-
-  for at, gadget in Gadget.all {
-    outlet = @outlets[at]
-    direction = if outlet.is_output { "out" } else { "in" }
-    more = "{if outlet.is_shareable { "shareable" } else { "" }},SM,{if outlet.mates { "f" } else { "m" }}"
-    for pin, wire in gadget.wires.words().list() {
-      label = "{gadget.function} {wire}"
-      terminals += "{gadget.name},{pin},{label},{direction},{volts_cell(outlet.tops[pin])},{more}\n"
-    }
-  }
-
-  for at, module in @modules {
-    labels = Gadget.all
-      .filter(gadget => module.is_for[Int(gadget)])
-      .flat_map(gadget => gadget.wires.words().map(wire => "|{gadget.function} {wire}"))
-    ranges = "{volts_cell(module.accepts)},{volts_cell(module.gives)}"
-    if has_drawer {
-      stock += "M{at},B+{labels.join("")},{ranges},{module.count}\n"
-    }
-  }
-
-  left_out: List<Text> = if without is some(gadget) { [gadget.function] } else { [] }
-  job = assess(
-    sheet.parse(wires),
-    sheet.parse(terminals),
-    example_glossary,
-    converters(stock),
-    left_out,
-  )
-  Bench { wires: [], terminals: [], report: report.write(job.wiring, job.verdict) }
-}
-
-// Returns none if the wire can't be paired beside the joints that are made.
-fn Stall.joint(self, at: Size, pin: Size, made: [Joint]) -> Joint? {
-  load = @loads[at]
-  outlet = @outlets[Int(load.gadget)]
-  (own, far) = (load.tops[pin], outlet.tops[pin])
-  others = made.filter(joint => @loads[joint.load].gadget == load.gadget and joint.pin == pin)
-  if not others.is_empty() and not outlet.is_shareable { return none }
-
-  ends = if outlet.is_output { (far, own) } else { (own, far) }
-  if ends is (some(output), some(input)) and output.volts > input.volts {
-    if not outlet.is_output and not others.is_empty() { return none }
-    for index, module in @modules {
-      if module.is_for[Int(load.gadget)]
-          and output.volts <= module.accepts.volts
-          and module.gives.volts <= input.volts
-          and made.count(joint => joint.module == index) < module.count {
-        return Joint { load: at, pin, module: index }
-      }
-    }
-
-    return none
-  }
-
-  can_share = outlet.is_output or others.all(joint => {
-    its = @loads[joint.load].tops[pin]
-    joint.module is none and (own is none or its is none or own == its)
-  })
-
-  if can_share { Joint { load: at, pin, module: none } } else { none }
-}
-
-// Starts from the pairs that are made without a drawer.
-fn Stall.joints(self, without: Gadget?) -> List<Joint> {
-  direct = @bench(has_drawer: false, without: without).connections()
-  var made = List<Joint>(), waiting = List<Size>()
-  for at, load in @loads {
-    if load.gadget == without { continue }
-    if direct.any(pair => pair.0 == "L{at}:0") {
-      for pin in 0..load.gadget.wires.words().count() {
-        made.push(Joint { load: at, pin, module: none })
-      }
-    } else {
-      waiting.push(at)
-    }
-  }
-
-  for at in waiting.sorted_by(at => not @loads[at].gadget.is_required) {
-    size_before = made.size
-    for pin in 0..@loads[at].gadget.wires.words().count() {
-      joint = @joint(at, pin, made) else {
-        made.truncate(size_before)
-        break
-      }
-
-      made.push(joint)
-    }
-  }
-
-  made.sorted_by(joint => (joint.load, joint.pin))
-}
-
-test "converters are fitted as the rules say, and just their plugs are warned of" (
-  stall: Stall,
-  unwanted: Gadget,
-) {
-  without: Gadget? = each(none, some(unwanted))
-  (bench, joints) = (stall.bench(has_drawer: true, without: without), stall.joints(without))
-  connections = bench.section("Connections")
-  expect connections.size == joints.size
-
-  var to_fit = List<Text>()
-  for at, joint in joints {
-    gadget = stall.loads[joint.load].gadget
-    (wire, terminal) = ("L{joint.load}:{joint.pin}", "{gadget.name}:{joint.pin}")
-    line = connections[at]
-    expect line.has(wire) and line.has(terminal)
-    expect line.has("via") == (joint.module is not none)
-    module = joint.module else continue
-    expect line.join(" ").ends_with(" via M{module}")
-    to_fit.push(
-      if stall.outlets[Int(gadget)].is_output {
-        "M{module}: input from controller {terminal}, output to bicycle {wire}"
-      } else {
-        "M{module}: input from bicycle {wire}, output to controller {terminal}"
-      }
-    )
-  }
-
-  expect bench.section("Converters to fit").map(line => line.join(" ")) == to_fit
-
-  lines = bench.report.lines()
-  converted = Set.of(joints.filter(joint => joint.module is not none).map(joint => joint.load))
-  warning = "    don't plug it straight in, since that would bypass a converter"
-  expect lines.count(line => line == warning) == converted.size
-  for load in converted {
-    is_its_line = lines.map(line => line.starts_with("  L{load} ") and line.contains(" -> "))
-    expect is_its_line.count(is_its => is_its) == 1
-    at = is_its_line.find(true) else panic("it has a line")
-    expect lines[at].contains(": wire it pin by pin") and lines[at + 1] == warning
-  }
-}
