@@ -1,4 +1,5 @@
-// Runs a job through the real main. Each other file in this folder tests one subject that way.
+// Runs a job through the real main. The tests in this folder are of whole jobs, by subject. A
+// subject's written cases use this, and its generated ones are in a file that ends with _drawn.
 import server/scenarios { CommandResult, run_command, write_file }
 import ../main { with_examples }
 import ../samples { glossary_text, headings }
