@@ -8,9 +8,12 @@ const controller: Str = embed "../examples/controller.csv"
 const example_drawer: Str = embed "../examples/drawer.csv"
 const example_report: Str = embed "../examples/report.txt"
 
-pub fn with_examples(scene: fn()) {
-  files = [("b", bicycle.bytes), ("c", controller.bytes), ("g", glossary_text.bytes)]
+pub fn with_files(files: [(Str, [u8])], scene: fn()) {
   scenarios.run(main, autostart: false, files: files, scene)
+}
+
+fn with_examples(scene: fn()) {
+  with_files([("b", bicycle.bytes), ("c", controller.bytes), ("g", glossary_text.bytes)], scene)
 }
 
 pub fn refusal(message: Str) -> CommandResult {

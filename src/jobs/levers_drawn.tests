@@ -29,6 +29,22 @@ table PlugName | cell: Str {
 data Wire { label: Label, is_spare: Bool }
 type Wires = List<Wire> where 1 <= it.size <= 4
 
+// Each run parses this, so the example's longer glossary would halve how many plugs are tried.
+const short_glossary = """
+  function,wire,labels,kind
+  ,ground,GND|地线,common
+  ,+5V,5V,common
+  ,signal,信号,
+  brake,,left brake|right brake|刹车|右刹车,brake cutoff
+  brake,signal,,
+  brake,ground,,
+  brake,+5V,,optional
+  high brake,,,brake cutoff
+  high brake,signal,高刹,
+  speedometer,,,
+  speedometer,signal,speed,
+  """
+
 fn shows_lever(name: PlugName, wires: [Wire]) -> Bool {
   mentions_brake = wires.any(wire => wire.label.hint == :lever_supply)
   name != :other or wires.any(wire => match wire.label.hint {
@@ -59,7 +75,7 @@ test "a lever that the sheet shows is wired or called unmatched, whatever is mar
     aux,2,GND,ground,,shareable
     S,1,speed,out,5,shareable
     """
-  result = run_job(left_lever + plug, terminals)
+  result = run_job(left_lever + plug, terminals, short_glossary)
   lines = result.stdout.lines()
   var paired = List<Hint>()
   for at, wire in wires {

@@ -1,7 +1,7 @@
 // Runs a job through the real main. The tests in this folder are of whole jobs, by subject. A
 // subject's written cases use this, and its generated ones are in a file that ends with _drawn.
 import server/scenarios { CommandResult, run_command, write_file }
-import ../main { with_examples }
+import ../main { with_files }
 import ../samples { glossary_text, headings }
 
 // `wires` and `terminals` are the sheets' rows, under the samples' headings. `terms` is the
@@ -14,7 +14,7 @@ pub fn run_job(
   options: Str = "",
 ) -> CommandResult {
   var result: CommandResult? = none
-  with_examples(() => {
+  with_files([], () => {
     write_file("b", headings + wires)
     write_file("c", headings + terminals)
     write_file("g", terms)
