@@ -16,6 +16,8 @@ fn with_examples(scene: fn()) {
   with_files([("b", bicycle.bytes), ("c", controller.bytes), ("g", glossary_text.bytes)], scene)
 }
 
+pub fn reported(exit_code: u8, stdout: Str) -> CommandResult { CommandResult { exit_code, stdout } }
+
 pub fn refusal(message: Str) -> CommandResult {
   CommandResult { exit_code: 2, stderr: "harness: {message}\n" }
 }
@@ -70,6 +72,56 @@ test "the example may go without its headlight and its pedal assist" with scenar
   })
 }
 
+test "sheets may be all in Chinese, with full-width numbers" with scenarios {
+  wires = """
+    接头,插头型号,公母,针脚,标签,颜色,方向,电压,用法
+    转把,SM-4,公,1,5V,红,输入,4~5.5,
+    转把,,,2,信号,绿,输出,０.８-４.２V,
+    转把,,,3,地线,黑,地,,
+    转把,,,4,电量,黄,输入,36-60,不接
+    """
+  terminals = """
+    接头,插头型号,公母,针脚,标签,颜色,方向,电压,用法
+    转把,sm-4,母,1,5V,红,输出,5,
+    转把,,,2,地线,绿,地,,
+    转把,,,3,信号,黑,输入,0-5,
+    转把,,,4,巡航,黄,?,?,
+    电源,XT60,公,1,正极,红,输入,36-60,
+    电源,,,2,负极,黑,地,,
+    """
+  with_files([("b", wires.bytes), ("c", terminals.bytes), ("g", glossary_text.bytes)], () => {
+    expect run_command("b c g") == reported(1, """
+      Result: INCOMPLETE
+        No brake cutoff was found on the bicycle's sheet.
+        Required by the controller, but not wired: battery (电源)
+        Terminals to identify: 1
+
+      Connections (bicycle -> controller)
+        throttle  转把:1 5V (红)    4-5.5 V in     ->  转把:1 5V (红)    5 V out
+                  转把:2 信号 (绿)  0.8-4.2 V out  ->  转把:3 信号 (黑)  0-5 V in
+                  转把:3 地线 (黑)  ground         ->  转把:2 地线 (绿)  ground
+
+      Plugs that need repinning
+        转把 -> 转把
+          take out 转把:4 电量 (黄) and insulate it
+          move 转把:2 信号 (绿) to position 3
+          move 转把:3 地线 (黑) to position 2
+
+      Still to measure or identify
+        controller 转把:4 巡航 (黄): function, direction, voltage
+
+      Bicycle wires left over
+        转把:4 电量 (黄): it's marked spare
+
+      Controller terminals left over
+        转把:4 巡航 (黄): its label isn't in the glossary
+        电源:1 正极 (红): the bicycle's sheet shows no battery
+        电源:2 负极 (黑): the bicycle's sheet shows no battery
+
+      """)
+  })
+}
+
 test "a file that can't be used is named, and exits with 2" with scenarios {
   with_examples(() => {
     expect run_command("b x g") == refusal("x: no such file or folder")
@@ -91,6 +143,14 @@ test "ditto marks in two rows' notes are refused, and don't swallow a lever" wit
     write_file("b", headings + "left,1,high brake,out,48,\"\nright,1,high brake,out,48,\"\n")
     write_file("c", headings + "K,1,高刹,in,12-60,\n")
     expect run_command("b c g") == refusal("b:2: a quote isn't closed")
+  })
+}
+
+test "a glossary with a color for a label is refused" with scenarios {
+  with_examples(() => {
+    write_file("g", glossary_text.replace("throttle,signal,,", "throttle,signal,绿色线,"))
+    expect run_command("b c g")
+      == refusal(`g:33: "绿色线" is only a color, and a color never establishes a match`)
   })
 }
 

@@ -1,8 +1,8 @@
 // Jobs with --converters.
 import server/scenarios
-import ../main { refusal }
-import ../samples { glossary_with_horn }
-import ./runner { reported, run_job }
+import ../main { refusal, reported }
+import ../samples { drawer_headings, glossary_text, glossary_with_horn }
+import ./runner { run_job }
 
 const lever = "left brake,1,signal,out,0-5,,SM-2,male\nleft brake,2,GND,ground\n"
 const input = "brake,1,signal,in,0-5,,SM-2,female\nbrake,2,GND,ground\n"
@@ -359,4 +359,57 @@ test "a drawer with a converter for a brake's wire is refused" with scenarios {
   expect run_job(lever + wires, input + terminals, drawer: drawer) == refusal(
     `drawer.csv:3: "left brake signal" is a brake cutoff's wire, which takes no converter`
   )
+}
+
+test "a wire can't share a pin that a converter feeds" with scenarios {
+  wires = """
+    left brake,1,signal,out,0-5
+    left brake,2,GND,ground
+    G1,1,low gear,out,0-12
+    G1,2,high gear,out,0-5
+    G2,1,low gear,out,0-5
+    G2,2,high gear,out,0-12
+    """
+  terminals = """
+    刹车,1,信号,in,0-5
+    刹车,2,地线,ground
+    gears,1,low gear,in,0-5,shareable
+    gears,2,high gear,in,0-5,shareable
+    """
+  terms = glossary_text + "gears,,,\ngears,low,low gear,\ngears,high,high gear,\n"
+  drawer = drawer_headings + "divider,low gear|high gear,0-12,0-5,2"
+  expect run_job(wires, terminals, terms, drawer) == reported(1, """
+    Result: INCOMPLETE
+      Not wired, and not marked spare: gears (G2)
+      Wires left over, and not marked spare: 2
+
+    Connections (bicycle -> controller)
+      brake  left brake:1 signal  0-5 V out   ->  刹车:1 信号        0-5 V in
+             left brake:2 GND     ground      ->  刹车:2 地线        ground
+      gears  G1:1 low gear        0-12 V out  ->  gears:1 low gear   0-5 V in  via divider
+             G1:2 high gear       0-5 V out   ->  gears:2 high gear  0-5 V in
+
+    Converters to fit
+      divider: input from bicycle G1:1, output to controller gears:1
+
+    Plugs that need an adapter or a splice
+      G1 -> gears: wire it pin by pin
+        don't plug it straight in, since that would bypass a converter
+
+    Plugs to compare by eye, since a type or a gender isn't given
+      left brake -> 刹车
+
+    Plugs to leave unconnected
+      G2
+
+    Features that will be lost
+      gears (G2)
+        G2:1: sharing the controller's gears:1 would join it to G1:1, whose voltage differs
+        G2:2: the voltages are incompatible: it's 0-12 V out, and the controller's gears:2 is 0-5 V in
+
+    Bicycle wires left over
+      G2:1 low gear: sharing the controller's gears:1 would join it to G1:1, whose voltage differs
+      G2:2 high gear: the voltages are incompatible: it's 0-12 V out, and the controller's gears:2 is 0-5 V in
+
+    """)
 }

@@ -1,7 +1,8 @@
 // Which levers the bicycle's sheet shows, and that a job is incomplete until each one is wired.
 import server/scenarios
+import ../main { reported }
 import ../samples { glossary_text }
-import ./runner { brake_input, left_lever, reported, run_job }
+import ./runner { brake_input, left_lever, run_job }
 
 const left_lever_wired = """
   Connections (bicycle -> controller)
@@ -300,6 +301,56 @@ test "two labeled levers pass on one plug, beside a spare wire with a quoted lab
 
     Bicycle wires left over
       bar:5 lamp, 2" lens: it's marked spare
+
+    """)
+}
+
+test "levers that are shown in all three ways are listed in the sheet's order" with scenarios {
+  wires = """
+    bar,1,left brake signal,out,0-5
+    bar,2,left brake GND,ground
+    bar,3,right brake GND,ground
+    bar,4,,out,0-5,spare
+    高电平刹车,1,speed,in,0-12
+    J5,1,brake signal,out,0-5
+    J5,2,GND,ground
+    J5,3,right brake,out,0-5,spare
+    """
+  terminals = """
+    刹车,1,信号,in,0-5,shareable
+    刹车,2,地线,ground,,shareable
+    S,1,speed,out,0-12
+    """
+  expect run_job(wires, terminals) == reported(1, """
+    Result: INCOMPLETE
+      Unmatched brake cutoff on the bicycle: brake (bar); high brake (高电平刹车); brake (J5)
+
+    Connections (bicycle -> controller)
+      brake        bar:1 left brake signal  0-5 V out  ->  刹车:1 信号  0-5 V in
+                   bar:2 left brake GND     ground     ->  刹车:2 地线  ground
+                   bar:3 right brake GND    ground     ->  刹车:2 地线  ground
+      speedometer  高电平刹车:1 speed       0-12 V in  ->  S:1 speed    0-12 V out
+      brake        J5:1 brake signal        0-5 V out  ->  刹车:1 信号  0-5 V in
+                   J5:2 GND                 ground     ->  刹车:2 地线  ground
+
+    Plugs that need an adapter or a splice
+      bar -> 刹车: wire it pin by pin, along with J5
+      J5 -> 刹车: wire it pin by pin, along with bar
+
+    Plugs to compare by eye, since a type or a gender isn't given
+      高电平刹车 -> S
+
+    Features that will be lost
+      brake (bar), A BRAKE CUTOFF
+        no signal wire was found for this brake
+      high brake (高电平刹车), A BRAKE CUTOFF
+        no signal wire was found for this high brake
+      brake (J5), A BRAKE CUTOFF
+        no signal or ground wire was found for this brake
+
+    Bicycle wires left over
+      bar:4: it's marked spare
+      J5:3 right brake: it's marked spare
 
     """)
 }

@@ -1,7 +1,8 @@
 // What the report says to do with each plug.
 import server/scenarios
+import ../main { reported }
 import ../samples { glossary_text }
-import ./runner { brake_input, left_lever, reported, run_job }
+import ./runner { brake_input, left_lever, run_job }
 
 test "a lever's ground doesn't push the battery's off its own terminal" with scenarios {
   terms = glossary_text.replace("battery,negative,", "battery,ground,")

@@ -30,8 +30,6 @@ pub fn run_job(
   result else panic("the command ran")
 }
 
-pub fn reported(exit_code: u8, stdout: Str) -> CommandResult { CommandResult { exit_code, stdout } }
-
 // A lever and an input that fit each other, since no job is complete without them.
 pub const left_lever = "left brake,1,signal,out,0,,SM-2,male\nleft brake,2,GND,ground\n"
 pub const brake_input = "刹车,1,信号,in,0-5,,SM-2,female\n刹车,2,地线,ground\n"

@@ -1,7 +1,8 @@
 // What a spare mark gives up, and what it leaves wired.
 import server/scenarios
+import ../main { reported }
 import ../samples { glossary_text }
-import ./runner { brake_input, left_lever, reported, run_job }
+import ./runner { brake_input, left_lever, run_job }
 
 test "a spare temperature wire loses the Hall sensors, unless it's a function of its own"
     with scenarios {
@@ -147,6 +148,87 @@ test "a spare lead doesn't keep the battery's rings apart, but a spare lever is 
     Bicycle wires left over
       bar:3 right brake signal: it's marked spare
       charger:1 B+: it's marked spare
+
+    """)
+}
+
+test "a plug with a spare B+ and a B-, and a B+ on a ring, are one battery" with scenarios {
+  wires = """
+    left brake,1,signal,out,0-5
+    left brake,2,GND,ground
+    battery,1,B+,out,48,spare
+    battery,2,B-,ground
+    ring,1,B+,out,48
+    """
+  terminals = """
+    刹车,1,信号,in,0-5
+    刹车,2,地线,ground
+    电源,1,B+,in,36-60
+    电源,2,B-,ground
+    """
+  expect run_job(wires, terminals) == reported(0, """
+    Result: complete
+
+    Connections (bicycle -> controller)
+      brake    left brake:1 signal  0-5 V out  ->  刹车:1 信号  0-5 V in
+               left brake:2 GND     ground     ->  刹车:2 地线  ground
+      battery  battery:2 B-         ground     ->  电源:2 B-    ground
+               ring:1 B+            48 V out   ->  电源:1 B+    36-60 V in
+
+    Plugs that need an adapter or a splice
+      battery -> 电源: wire it pin by pin, along with ring
+      ring -> 电源: wire it pin by pin, along with battery
+
+    Plugs to compare by eye, since a type or a gender isn't given
+      left brake -> 刹车
+
+    Bicycle wires left over
+      battery:1 B+: it's marked spare
+
+    """)
+}
+
+test "a spare lead's plug is still listed as lost if it has a ground too" with scenarios {
+  wires = """
+    left brake,1,signal,out,0-5
+    left brake,2,GND,ground
+    throttle,1,5V,in,4-6
+    throttle,2,signal,out,1-4
+    throttle,3,GND,ground
+    tap,1,throttle signal,out,1-4,spare
+    tap,2,GND,ground,,spare
+    """
+  terminals = """
+    刹车,1,信号,in,0-5
+    刹车,2,地线,ground
+    转把,1,5V,out,5
+    转把,2,信号,in,0-5
+    转把,3,地线,ground
+    """
+  expect run_job(wires, terminals) == reported(0, """
+    Result: complete
+
+    Connections (bicycle -> controller)
+      brake     left brake:1 signal  0-5 V out  ->  刹车:1 信号  0-5 V in
+                left brake:2 GND     ground     ->  刹车:2 地线  ground
+      throttle  throttle:1 5V        4-6 V in   ->  转把:1 5V    5 V out
+                throttle:2 signal    1-4 V out  ->  转把:2 信号  0-5 V in
+                throttle:3 GND       ground     ->  转把:3 地线  ground
+
+    Plugs to compare by eye, since a type or a gender isn't given
+      left brake -> 刹车
+      throttle -> 转把
+
+    Plugs to leave unconnected
+      tap
+
+    Features that will be lost
+      throttle (tap)
+        no +5V or signal wire was found for this throttle
+
+    Bicycle wires left over
+      tap:1 throttle signal: it's marked spare
+      tap:2 GND: it's marked spare
 
     """)
 }

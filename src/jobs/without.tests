@@ -1,8 +1,8 @@
 // Jobs with --without.
 import server/scenarios
-import ../main { refusal }
+import ../main { refusal, reported }
 import ../samples { drawer_headings, glossary_with_horn }
-import ./runner { reported, run_job }
+import ./runner { run_job }
 
 test "a job is complete without a function that's left out" with scenarios {
   wires = """
