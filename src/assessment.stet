@@ -3,7 +3,7 @@
 import ./drawer { Converter, spares_brakes }
 import ./glossary { Function, Glossary }
 import ./harness {
-  Contact, Harness, is_cutoff, is_cutoff_wire, names_cutoff, serves_cutoff, serves_only,
+  Contact, Harness, is_cutoff_function, is_cutoff_wire, names_cutoff, serves_cutoff, serves_only,
 }
 import ./pairing
 import ./sheet { Pin, Sheet }
@@ -12,14 +12,14 @@ import ./wiring { Link, Wiring }
 
 pub data Assessment { wiring: Wiring, verdict: Verdict }
 
-spec fn is_paired(wiring: Wiring, wire: Int) -> Bool {
+spec fn is_wire_paired(wiring: Wiring, wire: Int) -> Bool {
   any link in wiring.links { link.wire == wire }
 }
 
 // The label is one of a brake cutoff's wires, or else is a cutoff's name.
 spec fn label_shows_cutoff(pin: Pin, glossary: Glossary) -> Bool {
   term = glossary.term(pin.label) else return names_cutoff(pin.label, glossary)
-  term.function is some(name) and is_cutoff(name, glossary)
+  term.function is some(name) and is_cutoff_function(name, glossary)
 }
 
 // The connector's name, or the label of one of its pins, is a brake cutoff's.
@@ -39,7 +39,7 @@ spec fn levers_reach_inputs(wiring: Wiring, glossary: Glossary) -> Bool {
   }
 }
 
-spec fn is_fed(wiring: Wiring, terminal: Int) -> Bool {
+spec fn is_terminal_paired(wiring: Wiring, terminal: Int) -> Bool {
   any link in wiring.links { link.terminal == terminal }
 }
 
@@ -116,13 +116,13 @@ pub fn assess(
   // Each wire of each lever is paired, even if it's marked spare.
   claim if result.verdict.is_complete() {
     every at, wire in result.wiring.bike.contacts {
-      if serves_cutoff(wire, glossary) { is_paired(result.wiring, at) }
+      if serves_cutoff(wire, glossary) { is_wire_paired(result.wiring, at) }
     }
   }
 
   claim if result.verdict.is_complete() {
     every at, pin in bike.pins {
-      if label_shows_cutoff(pin, glossary) { is_paired(result.wiring, at) }
+      if label_shows_cutoff(pin, glossary) { is_wire_paired(result.wiring, at) }
     }
   }
 
@@ -136,7 +136,7 @@ pub fn assess(
         any at, wire in result.wiring.bike.contacts {
           wire.pin.connector == index
             and is_cutoff_wire(wire, glossary)
-            and is_paired(result.wiring, at)
+            and is_wire_paired(result.wiring, at)
         }
       }
     }
@@ -146,11 +146,12 @@ pub fn assess(
   // unless that connector has a signal that's paired.
   claim if result.verdict.is_complete() {
     every left, pin in bike.pins {
-      if mentions_cutoff(pin.connector, bike, glossary) and not is_paired(result.wiring, left) {
+      if mentions_cutoff(pin.connector, bike, glossary)
+          and not is_wire_paired(result.wiring, left) {
         any at, wire in result.wiring.bike.contacts {
           wire.pin.connector == pin.connector
             and is_cutoff_wire(wire, glossary)
-            and is_paired(result.wiring, at)
+            and is_wire_paired(result.wiring, at)
         }
       }
     }
@@ -159,7 +160,7 @@ pub fn assess(
   // Nor does one signal stand for two levers that the connector's grounds or supplies show.
   claim if result.verdict.is_complete() {
     every left, pin in bike.pins {
-      is_paired(result.wiring, left)
+      is_wire_paired(result.wiring, left)
         or result.wiring.bike.has_enough_signals(pin.connector, glossary)
     }
   }
@@ -236,7 +237,7 @@ spec fn feeds_brake_inputs(wiring: Wiring, glossary: Glossary) -> Bool {
     if is_brake_input(terminal, glossary) {
       terminal.pin.usage == :spare
         or serves_only(terminal, wiring.controller.left_out)
-        or is_fed(wiring, at)
+        or is_terminal_paired(wiring, at)
     }
   }
 }
@@ -268,7 +269,7 @@ proof fn own_wires_reach_inputs(wiring: Wiring, glossary: Glossary) {
   require every part in wiring.bike.parts { harness.has_listed_function(part, glossary) }
   require every part in wiring.bike.parts {
     if part.is_brake() {
-      wiring.bike.has_every_wire(part) and every wire in part.pins { is_paired(wiring, wire) }
+      wiring.bike.has_every_wire(part) and every wire in part.pins { is_wire_paired(wiring, wire) }
     }
   }
 
@@ -333,7 +334,7 @@ spec fn feeds_its_offer(wiring: Wiring, link: Link) -> Bool {
         and part.pins.has(at)
         and part.function is some(function)
         and is_input_of(terminal, function) {
-      is_fed(wiring, at)
+      is_terminal_paired(wiring, at)
     }
   }
 }

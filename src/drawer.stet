@@ -2,7 +2,7 @@
 import unicode
 import ./glossary { Glossary, Term, split_labels }
 import ./grid { Column, Mistake, Row }
-import ./harness { is_cutoff }
+import ./harness { is_cutoff_function }
 import ./sheet
 import ./signal { Range, Signal }
 import ./words
@@ -23,7 +23,7 @@ pub fn Converter.can_feed(self, from: Signal, to: Signal) -> Bool {
 
 pub spec fn spares_brakes(converter: Converter, glossary: Glossary) -> Bool {
   every wire in converter.wires {
-    wire.function is some(name) and not is_cutoff(name, glossary)
+    wire.function is some(name) and not is_cutoff_function(name, glossary)
   }
 }
 
@@ -80,7 +80,7 @@ fn parse_row(row: Row, glossary: Glossary) -> Converter {
 // a cutoff may rely on.
 fn parse_wire(label: Str, line: Int, glossary: Glossary) -> Term {
   claim if succeeds {
-    result.function is some(name) and not is_cutoff(name, glossary)
+    result.function is some(name) and not is_cutoff_function(name, glossary)
   }
 
   some(Term { function: some(function), role }) = glossary.term(label)

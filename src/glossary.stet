@@ -5,7 +5,8 @@ import ./colors
 import ./grid { Column, Mistake }
 import ./words
 
-// A bicycle can't be ridden without a required function, if either side has one.
+// A required function is one that a controller can't run without, so it has to be wired if the
+// controller's sheet has it. One that only the bicycle has can be given up like any other.
 pub type Importance = brake_cutoff | required | ordinary
 
 // One of a function's wires, such as the throttle's "signal". Some parts lack an optional one.

@@ -3,7 +3,7 @@ import csv
 import unicode
 import ./words
 
-// A mistake in a sheet or a glossary.
+// A mistake in a sheet, a glossary or a drawer.
 pub data Mistake { line: Int, message: Text }
 
 // `headings` has the ways to write the column's heading, separated by bars.

@@ -63,7 +63,7 @@ pub fn Part.is_left_out(self, left_out: [Text]) -> Bool {
   @function is some(function) and left_out.has(function.name)
 }
 
-pub spec fn is_cutoff(name: Str, glossary: Glossary) -> Bool {
+pub spec fn is_cutoff_function(name: Str, glossary: Glossary) -> Bool {
   glossary.functions.get(name) is some(function) and function.importance == :brake_cutoff
 }
 
@@ -72,13 +72,13 @@ spec fn is_listed_cutoff(function: Function, glossary: Glossary) -> Bool {
 }
 
 pub spec fn names_cutoff(text: Str, glossary: Glossary) -> Bool {
-  glossary.function_named(text) is some(name) and is_cutoff(name, glossary)
+  glossary.function_named(text) is some(name) and is_cutoff_function(name, glossary)
 }
 
 pub spec fn is_cutoff_wire(wire: Contact, glossary: Glossary) -> Bool {
   wire.meaning is :known(job)
     and not job.is_common
-    and any name in job.functions { is_cutoff(name, glossary) }
+    and any name in job.functions { is_cutoff_function(name, glossary) }
 }
 
 pub spec fn Harness.shows_cutoff(self, index: Int, glossary: Glossary) -> Bool {
@@ -143,7 +143,7 @@ pub spec fn Harness.has_enough_signals(self, index: Int, glossary: Glossary) -> 
     if named.pin.connector == index
         and glossary.term(named.pin.label) is some(term)
         and term.function is some(name)
-        and is_cutoff(name, glossary)
+        and is_cutoff_function(name, glossary)
         and glossary.is_common(term.role) {
       @contacts.count(wire => is_labeled(wire, index, term, glossary))
         <= @contacts.count(wire => is_own_wire_on(wire, index, name))
@@ -207,7 +207,8 @@ pub spec fn Harness.is_reading_of(self, sheet: Sheet, glossary: Glossary) -> Boo
 }
 
 pub spec fn serves_cutoff(contact: Contact, glossary: Glossary) -> Bool {
-  contact.meaning is :known(job) and any name in job.functions { is_cutoff(name, glossary) }
+  contact.meaning is :known(job)
+    and any name in job.functions { is_cutoff_function(name, glossary) }
 }
 
 // The pin serves one or more of these functions, and no other.
@@ -325,18 +326,17 @@ spec fn Harness.keeps_apart(self, part: Part, plugs: [Size]) -> Bool {
 pub fn Harness.new(side: Side, sheet: Sheet, glossary: Glossary, left_out: [Text] = []) -> Harness {
   claim result.is_reading_of(sheet, glossary) and result.left_out == left_out
 
-  // So a pin that's left out is in no part that could be wired, other than its own functions'.
+  // A part that could be wired has no pin of another function's, such as one named by --without.
   claim every part in result.parts {
     if result.has_every_wire(part) { result.has_only_its_pins(part) }
   }
 
-  // The verdict looks for brakes among the parts, so none of a cutoff's pins may be left out of
-  // them.
+  // The verdict looks for brakes among the parts, so each of a cutoff's pins has to be in one.
   claim every at, contact in result.contacts {
     if serves_cutoff(contact, glossary) { is_in_brake(at, result.parts) }
   }
 
-  // Nor may any other function's, apart from a spare repeat, or it could be wired without one of
+  // So does any other function's, apart from a spare repeat, or it could be wired without one of
   // its wires. On the bicycle, a cutoff's common wire may be in an unidentified lever instead.
   claim every _, function in glossary.functions {
     if side == :controller or function.importance != :brake_cutoff {
@@ -404,7 +404,9 @@ pub fn Harness.new(side: Side, sheet: Sheet, glossary: Glossary, left_out: [Text
     invariant every at, contact in contacts {
       if contact.meaning is :known(job) {
         every each in job.functions {
-          if is_cutoff(each, glossary) and not _rest.has(each) { is_in_brake(at, harness.parts) }
+          if is_cutoff_function(each, glossary) and not _rest.has(each) {
+            is_in_brake(at, harness.parts)
+          }
         }
       }
     }

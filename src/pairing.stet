@@ -268,6 +268,8 @@ fn terminal_after(wiring: Wiring, link: Link, owner: Link, own: Size) -> Size {
 }
 
 // A part whose wires are shareable can serve a second offer, as one lever can two brake inputs.
+// The exception is an offer where a wire, common ones aside, would go to an output or a two-way
+// terminal.
 fn feed_unused_offers(edit wiring: Wiring) {
   proved require is_whole_except(wiring, [])
   claim is_whole_except(wiring, []) and wiring.has_sides_of(old wiring)
@@ -283,7 +285,9 @@ fn feed_unused_offers(edit wiring: Wiring) {
   }
 }
 
-// Whether one of the part's wires, common ones aside, would go to an output at this offer.
+// Whether one of the part's wires, common ones aside, would go to an output at this offer. The
+// wiring only refuses to join two outputs. This also keeps a wire that's at an input already, such
+// as a lever's signal, from being spliced to a first output that nothing needs.
 fn uses_output(wiring: Wiring, part: Size, offer: Size) -> Bool {
   wiring.bike.parts[part].pins.any(wire => {
     offered_terminals(wiring, wire, offer).any(terminal => wiring.is_own_output(terminal))

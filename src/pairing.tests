@@ -333,7 +333,7 @@ test "the search agrees with trying every way" (bike: Plugs, controller: Plugs) 
   brakes = wires.filter(wire => bike[wire.plug].feature == :brake)
   expect wired.count(wire => brakes.has(wire)) == brakes.size or not is_possible(brakes, terminals)
 
-  // A plug is wired whole or not at all, and is left out only if there's no room beside the others.
+  // A plug is wired whole or not at all, and is unwired only if there's no room beside the others.
   for at in 0..bike.size {
     own = wires.filter(wire => wire.plug == at)
     count = wired.count(wire => wire.plug == at)

@@ -98,7 +98,7 @@ pub fn fit(wiring: Wiring, plug: Size) -> Fit {
     wiring.bike.contacts[link.wire].pin.connector == plug and link.converter is not none
   }
 
-  // A plug is left out only if it has no pair, and spliced only if repinning couldn't do.
+  // A plug is unused only if it has no pair, and spliced only if repinning couldn't do.
   claim (result is :unused)
     == every link in wiring.links { wiring.bike.contacts[link.wire].pin.connector != plug }
   claim if result is :spliced(_, _) {

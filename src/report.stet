@@ -110,7 +110,7 @@ fn fitting(wiring: Wiring, link: Link) -> Text {
   converter = wiring.converter_of(link) else panic("the link is converted")
   wire = "bicycle {wiring.bike.place(link.wire)}"
   terminal = "controller {wiring.controller.place(link.terminal)}"
-  is_wire_fed = link.feeds(wiring.bike.contacts[link.wire])
+  is_wire_fed = link.converts_into(wiring.bike.contacts[link.wire])
   (from, to) = if is_wire_fed { (terminal, wire) } else { (wire, terminal) }
   "{converter.name}: input from {from}, output to {to}"
 }

@@ -16,8 +16,8 @@ pub table Usage | spellings: Str {
   spare         | "spare|不接|备用"
 }
 
-// `plug` names the housing, such as SM-3.
-pub data Connector { name: Text, plug: Text? = none, gender: Gender? = none }
+// `housing_type` is the sheet's "plug" column, such as SM-3.
+pub data Connector { name: Text, housing_type: Text? = none, gender: Gender? = none }
 
 // `connector` is an index into the sheet's connectors. `position` is printed, and its key compared.
 pub data Pin {
@@ -47,15 +47,17 @@ pub spec fn is_same_pin(a: Pin, b: Pin) -> Bool {
 
 // Both housings are known to be of one type, and one is male and the other female.
 pub spec fn are_mates(a: Connector, b: Connector) -> Bool {
-  a.plug is some(first)
-    and b.plug is some(second)
+  a.housing_type is some(first)
+    and b.housing_type is some(second)
     and words.key(first) == words.key(second)
     and ((a.gender == :male and b.gender == :female) or (a.gender == :female and b.gender == :male))
 }
 
 // What's known of the two housings already keeps them apart.
 pub spec fn are_misfits(a: Connector, b: Connector) -> Bool {
-  (a.plug is some(first) and b.plug is some(second) and words.key(first) != words.key(second))
+  (a.housing_type is some(first)
+      and b.housing_type is some(second)
+      and words.key(first) != words.key(second))
     or (a.gender == :male and b.gender == :male)
     or (a.gender == :female and b.gender == :female)
 }
@@ -73,15 +75,15 @@ pub fn Connector.mates_with(self, other: Connector) -> Bool? {
   if @gender is not none and @gender == other.gender { return false }
 
   // The search asks this very often, and keys are slow to make.
-  (first, second) = (try @plug, try other.plug)
+  (first, second) = (try @housing_type, try other.housing_type)
   if first != second and words.key(first) != words.key(second) { return false }
   if @gender is none or other.gender is none { none } else { true }
 }
 
 // As in "SM-3 male".
 pub fn Connector.housing(self) -> Text {
-  plug = @plug else "?"
-  if @gender is some(gender) { "{plug} {gender.name}" } else { plug }
+  name = @housing_type else "?"
+  if @gender is some(gender) { "{name} {gender.name}" } else { name }
 }
 
 // Where a pin is in its housing, however that's written. So 03 is 3, and a is A.
@@ -144,14 +146,14 @@ type Builder {
   }
 
 fn Builder.add(edit self, cells: [Text]) {
-  [name, position, label, direction, volts, plug, gender, color, use] =
+  [name, position, label, direction, volts, housing_type, gender, color, use] =
     cells else panic("a row has a cell for each column")
   if name.is_empty() { fail BadRow { message: "the connector has no name" } }
   if position.is_empty() { fail BadRow { message: "the pin has no number" } }
 
   connector = @connector_by_name.get_or_insert(words.key(name), @sheet.connectors.size)
   if connector == @sheet.connectors.size { @sheet.connectors.push(Connector { name }) }
-  @sheet.connectors[connector].note_housing(plug, gender)
+  @sheet.connectors[connector].note_housing(housing_type, gender)
   position_key = words.key(position)
   if not @filled_positions.add((connector, slot_at(position_key))) {
     fail BadRow { message: "pin {position} of {name} is listed twice" }
@@ -164,13 +166,13 @@ fn Builder.add(edit self, cells: [Text]) {
 }
 
 // Any row of a connector may describe its housing, but those that do have to agree.
-fn Connector.note_housing(edit self, plug: Str, gender_text: Str) {
-  if not words.is_one_of(plug, unknown_spellings) {
-    if @plug is some(earlier) and words.key(earlier) != words.key(plug) {
-      fail BadRow { message: "the plug of {@name} is both {earlier} and {plug}" }
+fn Connector.note_housing(edit self, housing_type: Str, gender_text: Str) {
+  if not words.is_one_of(housing_type, unknown_spellings) {
+    if @housing_type is some(earlier) and words.key(earlier) != words.key(housing_type) {
+      fail BadRow { message: "the plug of {@name} is both {earlier} and {housing_type}" }
     }
 
-    @plug = plug
+    @housing_type = housing_type
   }
 
   if not words.is_one_of(gender_text, unknown_spellings) {

@@ -13,7 +13,7 @@ test "a sheet in Chinese reads like one in English" {
     a,2,y,地,0V,SM-3,公,,不接
     """)
   expect chinese == english
-  expect english.connectors == [Connector { name: "A", plug: "SM-3", gender: :male }]
+  expect english.connectors == [Connector { name: "A", housing_type: "SM-3", gender: :male }]
   expect english.pins.map(pin => pin.usage) == [:shareable, :spare]
   expect english.pins[0].signal
     == Signal { direction: :output, volts: Range { low: 0.8, high: 4.2 } }

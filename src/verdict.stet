@@ -26,19 +26,19 @@ pub fn Verdict.is_complete(self) -> Bool {
     and @unmeasured_links.is_empty()
 }
 
-spec fn is_cutoff(part: Part) -> Bool {
+spec fn is_cutoff_part(part: Part) -> Bool {
   part.function is some(function) and function.importance == :brake_cutoff
 }
 
 pub fn judge(wiring: Wiring) -> Verdict {
   // The bicycle has a brake cutoff, and each wire of each one is paired, even if it's marked spare.
   claim if result.is_complete() {
-    any part in wiring.bike.parts { is_cutoff(part) }
+    any part in wiring.bike.parts { is_cutoff_part(part) }
   }
 
   claim if result.is_complete() {
     every part in wiring.bike.parts {
-      if is_cutoff(part) {
+      if is_cutoff_part(part) {
         every wire in part.pins {
           any link in wiring.links { link.wire == wire }
         }
@@ -49,7 +49,7 @@ pub fn judge(wiring: Wiring) -> Verdict {
   // No cutoff lacks a wire that it needs.
   claim if result.is_complete() {
     every part in wiring.bike.parts {
-      if is_cutoff(part) { wiring.bike.has_every_wire(part) }
+      if is_cutoff_part(part) { wiring.bike.has_every_wire(part) }
     }
   }
 
@@ -57,7 +57,7 @@ pub fn judge(wiring: Wiring) -> Verdict {
   // it's left out.
   claim if result.is_complete() {
     every part in wiring.controller.parts {
-      if is_cutoff(part) and not part.is_left_out(wiring.controller.left_out) {
+      if is_cutoff_part(part) and not part.is_left_out(wiring.controller.left_out) {
         (any terminal in part.pins {
           wiring.controller.contacts.get(terminal) is some(contact)
             and not contact.is_common()
@@ -74,7 +74,7 @@ pub fn judge(wiring: Wiring) -> Verdict {
   // And unless they're spare or left out, one of the bicycle's levers is wired to that very input.
   claim if result.is_complete() {
     every at, part in wiring.controller.parts {
-      if is_cutoff(part) and not part.is_left_out(wiring.controller.left_out) {
+      if is_cutoff_part(part) and not part.is_left_out(wiring.controller.left_out) {
         (any link in wiring.links { link.offer == at }) or every terminal in part.pins {
           wiring.controller.contacts.get(terminal) is some(contact)
             and (contact.pin.usage == :spare or contact.meaning is :known(job) and job.is_common)
@@ -110,14 +110,16 @@ pub fn judge(wiring: Wiring) -> Verdict {
 
   // Stated here, this is proved without looking at the verdict's other lists.
   prove every at, part in bike.parts {
-    if is_cutoff(part) { unwired_brakes.has(at) or bike.has_every_wire(part) }
+    if is_cutoff_part(part) { unwired_brakes.has(at) or bike.has_every_wire(part) }
   }
 
   Verdict {
     lacks_brake: not bike.parts.any(part => part.is_brake()),
     unwired_brakes,
     unused_brake_inputs: indexes_below(controller.parts.size, at => {
-      controller.parts[at].is_brake() and not is_fed(wiring, at) and not is_given_up(controller, at)
+      controller.parts[at].is_brake()
+        and not is_offer_wired(wiring, at)
+        and not is_given_up(controller, at)
     }),
     unfed_requirements: indexes_below(
       controller.parts.size,
@@ -158,7 +160,7 @@ fn is_fully_wired(wiring: Wiring, at: Size) -> Bool {
 
 // A ground or a supply that's lent to another function doesn't make one of the controller's parts
 // work.
-fn is_fed(wiring: Wiring, at: Size) -> Bool {
+fn is_offer_wired(wiring: Wiring, at: Size) -> Bool {
   wiring.is_offer_used(at) and wiring.controller.parts[at].pins.any(terminal => {
     not wiring.controller.contacts[terminal].is_common() and wiring.is_terminal_used(terminal)
   })

@@ -236,7 +236,7 @@ pub fn Wiring.clash(self, a: Link, b: Link) -> Clash? {
   (wires, terminals) = (@bike.contacts[..], @controller.contacts[..])
   if a.wire == b.wire and a.terminal != b.terminal {
     if wires[a.wire].pin.usage != :shareable { return :wire_in_use }
-    if a.feeds(wires[a.wire]) or b.feeds(wires[a.wire]) { return :unsafe_splice }
+    if a.converts_into(wires[a.wire]) or b.converts_into(wires[a.wire]) { return :unsafe_splice }
     if not signal.can_splice(@end(a, terminals[a.terminal]), @end(b, terminals[b.terminal])) {
       return :unsafe_splice
     }
@@ -244,7 +244,10 @@ pub fn Wiring.clash(self, a: Link, b: Link) -> Clash? {
 
   if a.terminal == b.terminal and a.wire != b.wire {
     if terminals[a.terminal].pin.usage != :shareable { return :terminal_in_use }
-    if a.feeds(terminals[a.terminal]) or b.feeds(terminals[a.terminal]) { return :unsafe_splice }
+    if a.converts_into(terminals[a.terminal]) or b.converts_into(terminals[a.terminal]) {
+      return :unsafe_splice
+    }
+
     if not signal.can_splice(@end(a, wires[a.wire]), @end(b, wires[b.wire])) {
       return :unsafe_splice
     }
@@ -259,7 +262,7 @@ pub fn Wiring.clash(self, a: Link, b: Link) -> Clash? {
 }
 
 // Whether the link has a converter that feeds this one of its two pins.
-pub fn Link.feeds(self, contact: Contact) -> Bool {
+pub fn Link.converts_into(self, contact: Contact) -> Bool {
   @converter is not none and contact.pin.signal.direction == :input
 }
 
@@ -267,7 +270,7 @@ pub fn Wiring.converter_of(self, link: Link) -> read Converter? { @drawer[try li
 
 // To whatever shares its output, a converter's input takes the place of the pin that it feeds.
 fn Wiring.end(self, link: Link, contact: Contact) -> Signal {
-  if link.feeds(contact) {
+  if link.converts_into(contact) {
     Signal { direction: :input, volts: @converter_of(link)?.accepts }
   } else {
     contact.pin.signal
