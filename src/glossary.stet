@@ -5,8 +5,8 @@ import ./colors
 import ./grid { Column, Mistake }
 import ./words
 
-// A required function is one that a controller can't run without, so it has to be wired if the
-// controller's sheet has it. One that only the bicycle has can be given up like any other.
+// A required function is one that a controller can't run without, so the verdict asks for it if the
+// controller's sheet has it. On the bicycle's, it's only wired before the ordinary ones.
 pub type Importance = brake_cutoff | required | ordinary
 
 // One of a function's wires, such as the throttle's "signal". Some parts lack an optional one.

@@ -152,6 +152,7 @@ fn describe(wiring: Wiring, link: Link, obstacle: Obstacle) -> Text {
   match obstacle {
     :mismatch(:other_job) => panic("a wire is only offered terminals with its job")
     :mismatch(:unsuitable_converter) | :converter_used_up => panic("only direct links are tried")
+    :clash(:second_converter, _) => panic("a direct link for a converted pair is a mismatch")
     :mismatch(:spare) => "{terminal} is marked spare"
     :mismatch(:electrical(:directions)) =>
       "the directions clash: it's {from.direction.words}, and {terminal} is {to.direction.words}"
@@ -160,11 +161,11 @@ fn describe(wiring: Wiring, link: Link, obstacle: Obstacle) -> Text {
     :clash(:terminal_in_use, other) =>
       "{terminal} is needed for {wiring.bike.place(other.wire)}, and isn't shareable"
     :clash(:wire_in_use, other) => "it's needed for the controller's {wiring.controller.place(other.terminal)}, and isn't shareable"
-    :clash(:unsafe_splice, other) if other.wire == link.wire =>
+    :clash(:unsafe_splice | :fed_by_converter, other) if other.wire == link.wire =>
       "it would join {terminal} to {wiring.controller.place(other.terminal)}, whose voltage differs"
-    :clash(:unsafe_splice, other) =>
+    :clash(:unsafe_splice | :fed_by_converter, other) =>
       "sharing {terminal} would join it to {wiring.bike.place(other.wire)}, whose voltage differs"
-    :clash(:unsafe_chain(first), second) if wiring.are_at_two_outputs(first, second) => {
+    :clash(:two_outputs(first), second) => {
       outputs = [first, second].map(each => wiring.controller.place(each.terminal))
       "it would join two of the controller's outputs, {outputs.join(" and ")}"
     }

@@ -14,8 +14,16 @@ pub data Link { wire: Size, terminal: Size, part: Size, offer: Size?, converter:
 // Why two pins can't be joined, whatever else is.
 pub type Mismatch = other_job | spare | electrical(signal.Conflict) | unsuitable_converter
 
-// Why one link rules out another. An unsafe chain would join it to the link that the case holds.
-pub type Clash = wire_in_use | terminal_in_use | unsafe_splice | unsafe_chain(Link)
+// Why a link that's made rules out a new one. In the last two cases, splices would join the link
+// that's made to the one that the case holds.
+pub type Clash =
+  | wire_in_use         // They have the same wire, which isn't shareable.
+  | terminal_in_use     // They have the same terminal, which isn't shareable.
+  | fed_by_converter    // A converter feeds the pin that they'd share.
+  | second_converter    // They're the same pair, which has room for only one converter.
+  | unsafe_splice       // The pins at their other ends have incompatible ranges.
+  | unsafe_chain(Link)  // Some of the two links' pins are incompatible.
+  | two_outputs(Link)   // The two links' terminals are different outputs of the controller's.
 
 pub type Obstacle = mismatch(Mismatch) | clash(Clash, Link) | converter_used_up
 
@@ -232,31 +240,28 @@ pub fn mismatch(wire: Contact, terminal: Contact, converter: read Converter?) ->
   if suits { none } else { :unsuitable_converter }
 }
 
-pub fn Wiring.clash(self, a: Link, b: Link) -> Clash? {
+// Why two links can't have the pin or pins that they have in common.
+fn Wiring.clash(self, a: Link, b: Link) -> Clash? {
   (wires, terminals) = (@bike.contacts[..], @controller.contacts[..])
   if a.wire == b.wire and a.terminal != b.terminal {
-    if wires[a.wire].pin.usage != :shareable { return :wire_in_use }
-    if a.converts_into(wires[a.wire]) or b.converts_into(wires[a.wire]) { return :unsafe_splice }
+    wire = wires[a.wire]
+    if wire.pin.usage != :shareable { return :wire_in_use }
+    if a.converts_into(wire) or b.converts_into(wire) { return :fed_by_converter }
     if not signal.can_splice(@end(a, terminals[a.terminal]), @end(b, terminals[b.terminal])) {
       return :unsafe_splice
     }
   }
 
   if a.terminal == b.terminal and a.wire != b.wire {
-    if terminals[a.terminal].pin.usage != :shareable { return :terminal_in_use }
-    if a.converts_into(terminals[a.terminal]) or b.converts_into(terminals[a.terminal]) {
-      return :unsafe_splice
-    }
-
+    terminal = terminals[a.terminal]
+    if terminal.pin.usage != :shareable { return :terminal_in_use }
+    if a.converts_into(terminal) or b.converts_into(terminal) { return :fed_by_converter }
     if not signal.can_splice(@end(a, wires[a.wire]), @end(b, wires[b.wire])) {
       return :unsafe_splice
     }
   }
 
-  // A pair has room for one converter.
-  if a.wire == b.wire and a.terminal == b.terminal and a.converter != b.converter {
-    return :wire_in_use
-  }
+  if a.pair() == b.pair() and a.converter != b.converter { return :second_converter }
 
   none
 }
@@ -397,7 +402,13 @@ fn Wiring.find_unsafe_chain(self, net: [Link], added: Link) -> Obstacle? {
     }
 
     if other != added and net.first_where(each => not @can_chain(each, other)) is some(end) {
-      return :clash(:unsafe_chain(end), other)
+      cause: Clash = if @are_at_two_outputs(end, other) {
+        :two_outputs(end)
+      } else {
+        :unsafe_chain(end)
+      }
+
+      return :clash(cause, other)
     }
   }
 
@@ -423,7 +434,7 @@ fn Wiring.can_chain(self, a: Link, b: Link) -> Bool {
     and not @are_at_two_outputs(a, b)
 }
 
-pub fn Wiring.are_at_two_outputs(self, a: Link, b: Link) -> Bool {
+fn Wiring.are_at_two_outputs(self, a: Link, b: Link) -> Bool {
   a.terminal != b.terminal and @is_own_output(a.terminal) and @is_own_output(b.terminal)
 }
 

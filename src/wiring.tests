@@ -81,6 +81,15 @@ test "a chain of splices is refused just if its ends are incompatible, whichever
   expect if is_safe { obstacle is none } else { obstacle is some(:clash(:unsafe_chain(_), _)) }
 }
 
+test "a shareable wire doesn't join two of the controller's outputs, even with one range" {
+  var wiring = Wiring(
+    bike_side("X,1,大灯+,in,6,shareable"),
+    controller_side("A,1,大灯+,out,6\nB,1,大灯+,{each("out", "both")},6"),
+  )
+  expect wiring.connect(link(0, 0)) is none
+  expect wiring.connect(link(0, 1)) == :clash(:two_outputs(link(0, 1)), link(0, 0))
+}
+
 // A link to the first terminal through one of the drawer's converters.
 fn via(converter: Size, wire: Size = 0) -> Link { Link { ..link(wire, 0), converter } }
 
@@ -165,7 +174,7 @@ test "the pin that a converter feeds takes nothing else, though it's shareable" 
   direct = if is_wire_fed { link(0, 1) } else { link(1, 0) }
   (first, second) = each((via(0), direct), (direct, via(0)))
   expect wiring.connect(first) is none
-  expect wiring.connect(second) == :clash(:unsafe_splice, first)
+  expect wiring.connect(second) == :clash(:fed_by_converter, first)
 }
 
 test "each pair uses up one converter, however many parts have that pair" {
@@ -177,7 +186,8 @@ test "each pair uses up one converter, however many parts have that pair" {
   expect wiring.connect(via(2)) == :converter_used_up
   expect wiring.connect(via(0)) is none
   expect wiring.connect(Link { ..via(0), part: 1 }) is none
-  expect wiring.connect(via(1)) == :clash(:wire_in_use, via(0))
+  expect wiring.connect(via(1)) == :clash(:second_converter, via(0))
+  expect wiring.connect(link(0, 0)) == :mismatch(:electrical(:voltages))
   expect wiring.connect(via(0, wire: 1)) == :converter_used_up
   expect wiring.connect(via(1, wire: 1)) is none
 }
