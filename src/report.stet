@@ -5,7 +5,7 @@ import ./harness { Harness }
 import ./leftovers { Leftover }
 import ./plugs { Repinning }
 import ./verdict { Verdict }
-import ./wiring { Link, Wiring }
+import ./wiring { Link, Wiring, one_per_pair }
 
 spec fn first_line(verdict: Verdict) -> Str {
   if verdict.is_complete() { "Result: complete\n" } else { "Result: INCOMPLETE\n" }
@@ -67,7 +67,7 @@ fn heading(wiring: Wiring, verdict: Verdict) -> Text {
   for (what, count) in [
     ("Wires left over, and not marked spare", verdict.leftover_wires.size),
     ("Terminals to identify", verdict.unidentified_terminals.size),
-    ("Pairs to measure before connecting", distinct_pairs(verdict.unmeasured_links).size),
+    ("Pairs to measure before connecting", one_per_pair(verdict.unmeasured_links).size),
   ] {
     if count > 0 { lines.push("{what}: {count}") }
   }
@@ -75,22 +75,11 @@ fn heading(wiring: Wiring, verdict: Verdict) -> Text {
   block("Result: INCOMPLETE", lines)
 }
 
-// Parts that have a wire in common each have a link for it.
-fn distinct_pairs(links: [Link]) -> List<(Size, Size)> {
-  Set.of(links.map(link => (link.wire, link.terminal))).keys().sorted()
-}
-
 fn connections(wiring: Wiring) -> List<Text> {
   var rows = List<List<Text>>()
   for at, part in wiring.bike.parts {
     links = wiring.links.filter(link => link.part == at).sorted_by(link => link.wire)
-    for index, link in links {
-      if links[..index].any(
-        earlier => earlier.wire == link.wire and earlier.terminal == link.terminal
-      ) {
-        continue
-      }
-
+    for index, link in one_per_pair(links) {
       title: Text = if index > 0 { "" } else { part.function?.name else "single wire" }
       var row = [title][..]
         + pin_cells(wiring.bike, link.wire)

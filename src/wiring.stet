@@ -11,6 +11,32 @@ import ./signal { Signal }
 // into the drawer.
 pub data Link { wire: Size, terminal: Size, part: Size, offer: Size?, converter: Size? = none }
 
+// What the mechanic connects. Several links can be one pair.
+data Pair { wire: Size, terminal: Size }
+
+fn Link.pair(self) -> Pair { Pair { wire: @wire, terminal: @terminal } }
+
+// Keeps the first link of each pair.
+pub fn one_per_pair(links: [Link]) -> List<Link> {
+  claim result.all_distinct(link => link.pair())
+  claim every kept in result { links.has(kept) }
+  claim every link in links {
+    any kept in result { kept.pair() == link.pair() }
+  }
+
+  var firsts = List<Link>(), seen = Set<Pair>()
+  for link in links {
+    invariant firsts.all_distinct(first => first.pair())
+    invariant every pair: Pair {
+      seen.has(pair) == any first in firsts { first.pair() == pair }
+    }
+
+    if seen.add(link.pair()) { firsts.push(link) }
+  }
+
+  firsts
+}
+
 // Why two pins can't be joined, whatever else is.
 pub type Mismatch = other_job | spare | electrical(signal.Conflict) | unsuitable_converter
 
@@ -319,17 +345,15 @@ pub fn Wiring.connect(edit self, link: Link) -> Obstacle? {
   none
 }
 
-fn Link.pair(self) -> (Size, Size) { (@wire, @terminal) }
-
-fn pairs_via(converter: Size, links: [Link]) -> Set<(Size, Size)> {
-  Set.of(links.filter(link => link.converter == converter).map(link => link.pair()))
+fn pairs_via(converter: Size, links: [Link]) -> List<Link> {
+  one_per_pair(links.filter(link => link.converter == converter))
 }
 
 proof fn pairs_are_counted(converter: Size, links: [Link]) {
   claim every chosen: [Link] {
     if are_pairs_via(converter, chosen, links) { chosen.size <= pairs_via(converter, links).size }
   } by {
-    pigeonhole(chosen, link => link.pair(), pairs_via(converter, links).keys())
+    pigeonhole(chosen, link => link.pair(), pairs_via(converter, links).map(link => link.pair()))
   }
 }
 
@@ -478,17 +502,10 @@ pub fn Wiring.converted_links(self) -> List<Link> {
   }
 
   converted = @links.filter(link => link.converter is not none)
-  var distinct = List<Link>()
-  for link in converted.sorted_by(link => (link.part, link.wire)) {
-    // The drawer's counts limit pairs and not links, so no pair may be listed twice.
-    invariant distinct.all_distinct(each => each.pair())
+  listed = one_per_pair(converted.sorted_by(link => (link.part, link.wire)))
+  proof stays_within_counts(self, listed)
 
-    if not distinct.any(earlier => earlier.pair() == link.pair()) { distinct.push(link) }
-  }
-
-  proof stays_within_counts(self, distinct)
-
-  distinct
+  listed
 }
 
 proof fn stays_within_counts(wiring: Wiring, listed: [Link]) {

@@ -2,6 +2,11 @@ import ./samples { bike_side, controller_side, converters }
 
 fn link(wire: Size, terminal: Size) -> Link { Link { wire, terminal, part: wire, offer: none } }
 
+test "of the links that are one pair, the first is kept" {
+  (a, b) = (link(1, 0), link(0, 1))
+  expect one_per_pair([a, b, Link { ..a, part: 2 }, link(1, 1), b]) == [a, b, link(1, 1)]
+}
+
 fn obstacle_between(wire: Str, terminal: Str) -> Obstacle? {
   var wiring = Wiring(bike_side("W,1,{wire}"), controller_side("T,1,{terminal}"))
   wiring.connect(link(0, 0))
