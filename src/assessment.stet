@@ -7,7 +7,7 @@ import ./harness {
 }
 import ./pairing
 import ./sheet { Pin, Sheet }
-import ./verdict { Verdict }
+import ./verdict { Verdict, is_all_spare_or_common }
 import ./wiring { Link, Wiring }
 
 pub data Assessment { wiring: Wiring, verdict: Verdict }
@@ -252,10 +252,8 @@ proof fn used_offers_feed_inputs(wiring: Wiring, glossary: Glossary) {
   require every link in wiring.links { feeds_its_offer(wiring, link) }
   require every at, part in wiring.controller.parts {
     if part.is_brake() and not part.is_left_out(wiring.controller.left_out) {
-      (any link in wiring.links { link.offer == at }) or every terminal in part.pins {
-        wiring.controller.contacts.get(terminal) is some(contact)
-          and (contact.pin.usage == :spare or contact.meaning is :known(job) and job.is_common)
-      }
+      (any link in wiring.links { link.offer == at })
+        or is_all_spare_or_common(wiring.controller, part)
     }
   }
 

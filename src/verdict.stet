@@ -30,6 +30,14 @@ spec fn is_cutoff_part(part: Part) -> Bool {
   part.function is some(function) and function.importance == :brake_cutoff
 }
 
+// The part has no pin of its own that's waiting to be paired.
+pub spec fn is_all_spare_or_common(side: Harness, part: Part) -> Bool {
+  every at in part.pins {
+    side.contacts.get(at) is some(contact)
+      and (contact.pin.usage == :spare or contact.meaning is :known(job) and job.is_common)
+  }
+}
+
 pub fn judge(wiring: Wiring) -> Verdict {
   // The bicycle has a brake cutoff, and each wire of each one is paired, even if it's marked spare.
   claim if result.is_complete() {
@@ -62,11 +70,7 @@ pub fn judge(wiring: Wiring) -> Verdict {
           wiring.controller.contacts.get(terminal) is some(contact)
             and not contact.is_common()
             and any link in wiring.links { link.terminal == terminal }
-        })
-          or every terminal in part.pins {
-            wiring.controller.contacts.get(terminal) is some(contact)
-              and (contact.pin.usage == :spare or contact.meaning is :known(job) and job.is_common)
-          }
+        }) or is_all_spare_or_common(wiring.controller, part)
       }
     }
   }
@@ -75,10 +79,8 @@ pub fn judge(wiring: Wiring) -> Verdict {
   claim if result.is_complete() {
     every at, part in wiring.controller.parts {
       if is_cutoff_part(part) and not part.is_left_out(wiring.controller.left_out) {
-        (any link in wiring.links { link.offer == at }) or every terminal in part.pins {
-          wiring.controller.contacts.get(terminal) is some(contact)
-            and (contact.pin.usage == :spare or contact.meaning is :known(job) and job.is_common)
-        }
+        (any link in wiring.links { link.offer == at })
+          or is_all_spare_or_common(wiring.controller, part)
       }
     }
   }
