@@ -1,5 +1,6 @@
 // Reads one side's labels with the glossary, and gathers its pins into whole functions.
 import ./glossary { Function, Glossary, Term, lists_wire }
+import ./indexes { indexes_where }
 import ./sheet { Connector, Pin, Sheet, is_same_pin }
 
 // What a pin does. Only a common wire, such as a plug's one ground, can serve several functions or
@@ -493,21 +494,6 @@ fn identify(sheet: Sheet, glossary: Glossary) -> List<Contact> {
   }
 
   contacts
-}
-
-pub fn indexes_where<T>(items: [T], is_wanted: fn(T) -> Bool) -> List<Size> {
-  claim every at, item in items {
-    if is_wanted(item) { result.has(at) }
-  }
-
-  claim every at in result { at < items.size and is_wanted(items[at]) }
-
-  var indexes = List<Size>()
-  for at, item in items {
-    if is_wanted(item) { indexes.push(at) }
-  }
-
-  indexes
 }
 
 // A connector carries the function that it's named for, and any that its pins' labels name.

@@ -1,5 +1,6 @@
 // Explains every pin that wasn't paired, and every part that wasn't wired.
-import ./harness { Harness, indexes_where }
+import ./harness { Harness }
+import ./indexes { indexes_where }
 import ./pairing
 import ./wiring { Link, Obstacle, Wiring }
 

@@ -1,7 +1,8 @@
 // Chooses a controller's part, called an offer, for each of the bicycle's parts, and a terminal
 // for each wire. A part is wired whole or not at all.
 import ./drawer { Converter }
-import ./harness { Harness, Part, indexes_where }
+import ./harness { Harness, Part }
+import ./indexes { indexes_where }
 import ./wiring { Link, Wiring, mismatch }
 
 // Each stage's parts are wired before the next stage's, and may move later but are never dropped.

@@ -1,6 +1,7 @@
 // Decides whether a wiring may be called complete. It looks only at the sheets and the links, and
 // trusts nothing about how the search chose them.
-import ./harness { Harness, Part, indexes_where }
+import ./harness { Harness, Part }
+import ./indexes { indexes_below, indexes_where }
 import ./wiring { Link, Wiring }
 
 // What's still open. Parts, wires and terminals are indexes into their own side's lists.
@@ -141,15 +142,6 @@ pub fn judge(wiring: Wiring) -> Verdict {
     ),
     unmeasured_links: wiring.links.filter(link => not wiring.is_measured(link.wire, link.terminal)),
   }
-}
-
-fn indexes_below(count: Size, is_wanted: fn(Size) -> Bool) -> List<Size> {
-  var indexes = List<Size>()
-  for at in 0..count {
-    if is_wanted(at) { indexes.push(at) }
-  }
-
-  indexes
 }
 
 fn is_fully_wired(wiring: Wiring, at: Size) -> Bool {
