@@ -1,10 +1,9 @@
 // Takes a job from its sheets to its verdict. The claims here speak of the sheets' rows and not of
 // parts, so a slip in gathering the pins into parts can't hide a brake from them.
 import ./drawer { Converter, spares_brakes }
-import ./glossary { Function, Glossary }
-import ./harness {
-  Contact, Harness, is_cutoff_function, is_cutoff_wire, names_cutoff, serves_cutoff, serves_only,
-}
+import ./glossary { Function, Glossary, is_cutoff_function, names_cutoff }
+import ./harness { Harness }
+import ./labels { Contact, follows_label, is_cutoff_wire, serves_cutoff, serves_only }
 import ./pairing
 import ./sheet { Pin, Sheet }
 import ./verdict { Verdict, is_all_spare_or_common }
@@ -227,8 +226,8 @@ proof fn link_avoids_left_out(wiring: Wiring, link: Link, glossary: Glossary) {
     if wiring.bike.has_every_wire(part) { wiring.bike.has_only_its_pins(part) }
   }
 
-  require every wire in wiring.bike.contacts { harness.follows_label(wire, glossary) }
-  require every terminal in wiring.controller.contacts { harness.follows_label(terminal, glossary) }
+  require every wire in wiring.bike.contacts { follows_label(wire, glossary) }
+  require every terminal in wiring.controller.contacts { follows_label(terminal, glossary) }
   claim avoids(wiring, link, wiring.bike.left_out)
 }
 
@@ -248,7 +247,7 @@ proof fn used_offers_feed_inputs(wiring: Wiring, glossary: Glossary) {
     wiring.controller.gathers(function, wiring.controller.parts)
   }
 
-  require every terminal in wiring.controller.contacts { harness.follows_label(terminal, glossary) }
+  require every terminal in wiring.controller.contacts { follows_label(terminal, glossary) }
   require every link in wiring.links { feeds_its_offer(wiring, link) }
   require every at, part in wiring.controller.parts {
     if part.is_brake() and not part.is_left_out(wiring.controller.left_out) {
@@ -262,8 +261,8 @@ proof fn used_offers_feed_inputs(wiring: Wiring, glossary: Glossary) {
 
 // A wire that isn't common has one function, and is only paired with a terminal that has it too.
 proof fn own_wires_reach_inputs(wiring: Wiring, glossary: Glossary) {
-  require every wire in wiring.bike.contacts { harness.follows_label(wire, glossary) }
-  require every terminal in wiring.controller.contacts { harness.follows_label(terminal, glossary) }
+  require every wire in wiring.bike.contacts { follows_label(wire, glossary) }
+  require every terminal in wiring.controller.contacts { follows_label(terminal, glossary) }
   require every part in wiring.bike.parts { harness.has_listed_function(part, glossary) }
   require every part in wiring.bike.parts {
     if part.is_brake() {
@@ -350,8 +349,8 @@ proof fn lever_feeds_its_offer(wiring: Wiring, link: Link, glossary: Glossary) {
     harness.has_listed_function(part, glossary) and wiring.controller.repeats_no_wire(part.pins)
   }
 
-  require every wire in wiring.bike.contacts { harness.follows_label(wire, glossary) }
-  require every terminal in wiring.controller.contacts { harness.follows_label(terminal, glossary) }
+  require every wire in wiring.bike.contacts { follows_label(wire, glossary) }
+  require every terminal in wiring.controller.contacts { follows_label(terminal, glossary) }
   claim feeds_its_offer(wiring, link)
 
   offer = link.offer else return

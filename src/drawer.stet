@@ -1,8 +1,7 @@
 // The mechanic's drawer: the voltage converters that he has, and the wires that each may go in.
 import unicode
-import ./glossary { Glossary, Term, split_labels }
+import ./glossary { Glossary, Term, is_cutoff_function, split_labels }
 import ./grid { Column, Mistake, Row }
-import ./harness { is_cutoff_function }
 import ./sheet
 import ./signal { Range, Signal }
 import ./words

@@ -36,6 +36,14 @@ pub spec fn lists_wire(functions: Map<Text, Function>, name: Str, role: Str) -> 
   functions.get(name) is some(function) and any each in function.roles { each.name == role }
 }
 
+pub spec fn is_cutoff_function(name: Str, glossary: Glossary) -> Bool {
+  glossary.functions.get(name) is some(function) and function.importance == :brake_cutoff
+}
+
+pub spec fn names_cutoff(text: Str, glossary: Glossary) -> Bool {
+  glossary.function_named(text) is some(name) and is_cutoff_function(name, glossary)
+}
+
 pub fn Glossary.term(self, label: Str) -> Term? { @term_by_label.get(words.key(label)) }
 
 // Returns the function that `name` is one of the names of.

@@ -1,16 +1,10 @@
-// Reads one side's labels with the glossary, and gathers its pins into whole functions.
-import ./glossary { Function, Glossary, Term, lists_wire }
+// Gathers one side's pins into whole functions.
+import ./glossary { Function, Glossary, Term, is_cutoff_function, names_cutoff }
 import ./indexes { indexes_where }
-import ./sheet { Connector, Pin, Sheet, is_same_pin }
-
-// What a pin does. Only a common wire, such as a plug's one ground, can serve several functions or
-// none.
-pub data Job { role: Text, is_common: Bool, functions: List<Text> }
-
-// An unclear label is a general word, such as "signal", on a connector that doesn't settle it.
-pub type Meaning = known(Job) | not_in_glossary | unclear
-
-pub data Contact { pin: Pin, meaning: Meaning }
+import ./labels {
+  Contact, follows_connector, follows_label, identify, is_cutoff_wire, serves_cutoff, serves_only,
+}
+import ./sheet { Connector, Sheet, is_same_pin }
 
 // One instance of a function, such as the left brake lever, or else a common wire on its own.
 // `pins` are indexes into the harness's contacts. Only an unidentified lever has pins that don't
@@ -33,53 +27,14 @@ pub type Harness {
 
 pub type Side = bicycle | controller
 
-pub fn Contact.role(self) -> Str? {
-  if @meaning is :known(job) { job.role } else { none }
-}
-
-pub fn Contact.is_common(self) -> Bool { @meaning is :known(job) and job.is_common }
-
-fn Contact.is_loose(self) -> Bool {
-  @meaning is :known(job) and job.is_common and job.functions.is_empty()
-}
-
-pub fn Contact.serves(self, function: Str) -> Bool {
-  @meaning is :known(job) and job.functions.any(name => name == function)
-}
-
-pub fn Contact.is_unidentified(self) -> Bool { @meaning is not :known(_) and @pin.usage != :spare }
-
-// The pin serves only functions that are left out.
-pub fn Contact.is_left_out(self, left_out: [Text]) -> Bool {
-  claim result == serves_only(self, left_out)
-
-  @meaning is :known(job)
-    and not job.functions.is_empty()
-    and job.functions.all(name => left_out.has(name))
-}
-
 pub fn Part.is_brake(self) -> Bool { @function?.importance == :brake_cutoff }
 
 pub fn Part.is_left_out(self, left_out: [Text]) -> Bool {
   @function is some(function) and left_out.has(function.name)
 }
 
-pub spec fn is_cutoff_function(name: Str, glossary: Glossary) -> Bool {
-  glossary.functions.get(name) is some(function) and function.importance == :brake_cutoff
-}
-
 spec fn is_listed_cutoff(function: Function, glossary: Glossary) -> Bool {
   function.importance == :brake_cutoff and glossary.functions.get(function.name) == function
-}
-
-pub spec fn names_cutoff(text: Str, glossary: Glossary) -> Bool {
-  glossary.function_named(text) is some(name) and is_cutoff_function(name, glossary)
-}
-
-pub spec fn is_cutoff_wire(wire: Contact, glossary: Glossary) -> Bool {
-  wire.meaning is :known(job)
-    and not job.is_common
-    and any name in job.functions { is_cutoff_function(name, glossary) }
 }
 
 pub spec fn Harness.shows_cutoff(self, index: Int, glossary: Glossary) -> Bool {
@@ -165,37 +120,6 @@ spec fn is_spare_lever(wire: Contact, glossary: Glossary) -> Bool {
     and names_cutoff(wire.pin.label, glossary)
 }
 
-// The job is the wire that the label means, in functions that have that wire. If the label names a
-// function, it's that one's alone.
-spec fn follows_term(meaning: Meaning, term: Term, glossary: Glossary) -> Bool {
-  :known(job) = meaning else return term.function is none
-  job.role == term.role
-    and job.is_common == glossary.is_common(term.role)
-    and (job.is_common or job.functions.size == 1)
-    and (every name in job.functions { lists_wire(glossary.functions, name, job.role) })
-    and (term.function is none or term.function is some(name) and job.functions == [name])
-}
-
-pub spec fn follows_label(contact: Contact, glossary: Glossary) -> Bool {
-  term = glossary.term(contact.pin.label) else return contact.meaning == :not_in_glossary
-  follows_term(contact.meaning, term, glossary)
-}
-
-// A general word serves the function that its connector is named for, unless another of the
-// connector's pins is that wire by name.
-spec fn follows_connector(contact: Contact, sheet: Sheet, glossary: Glossary) -> Bool {
-  :known(job) = contact.meaning else return true
-  some(Term { function: none, role }) = glossary.term(contact.pin.label) else return true
-  connector = sheet.connectors.get(contact.pin.connector) else return false
-  name = glossary.function_named(connector.name) else return true
-  not lists_wire(glossary.functions, name, role)
-    or job.functions.has(name)
-    or any other in sheet.pins {
-      other.connector == contact.pin.connector
-        and glossary.term(other.label) == Term { function: name, role }
-    }
-}
-
 // It has just the sheet's pins, each with the meaning that the glossary gives it.
 pub spec fn Harness.is_reading_of(self, sheet: Sheet, glossary: Glossary) -> Bool {
   @connectors == sheet.connectors
@@ -205,18 +129,6 @@ pub spec fn Harness.is_reading_of(self, sheet: Sheet, glossary: Glossary) -> Boo
         and follows_label(contact, glossary)
         and follows_connector(contact, sheet, glossary)
     }
-}
-
-pub spec fn serves_cutoff(contact: Contact, glossary: Glossary) -> Bool {
-  contact.meaning is :known(job)
-    and any name in job.functions { is_cutoff_function(name, glossary) }
-}
-
-// The pin serves one or more of these functions, and no other.
-pub spec fn serves_only(contact: Contact, functions: [Text]) -> Bool {
-  contact.meaning is :known(job)
-    and job.functions.size > 0
-    and every name in job.functions { functions.has(name) }
 }
 
 // Each of the part's pins serves its function, or none if the part has none.
@@ -452,87 +364,6 @@ fn first_row(part: Part, contacts: [Contact]) -> Size {
     else panic("a connector has a pin")
 }
 
-spec fn is_read_unless(
-  is_waiting: Bool,
-  contact: Contact,
-  sheet: Sheet,
-  glossary: Glossary,
-) -> Bool {
-  (is_waiting and contact.meaning == :not_in_glossary)
-    or (follows_label(contact, glossary) and follows_connector(contact, sheet, glossary))
-}
-
-fn identify(sheet: Sheet, glossary: Glossary) -> List<Contact> {
-  claim result.size == sheet.pins.size
-  claim every at, contact in result { contact.pin == sheet.pins[at] }
-  claim every contact in result { follows_label(contact, glossary) }
-  claim every contact in result { follows_connector(contact, sheet, glossary) }
-
-  var contacts = sheet.pins.map(pin => Contact { pin, meaning: :not_in_glossary })
-  for index, connector in sheet.connectors {
-    invariant every contact in contacts {
-      is_read_unless(contact.pin.connector >= index, contact, sheet, glossary)
-    }
-
-    pins = indexes_where(sheet.pins, pin => pin.connector == index)
-    terms = pins.map(at => glossary.term(sheet.pins[at].label))
-    carried = functions_carried(connector, terms, glossary)
-    for at, term in terms {
-      invariant every row, contact in contacts {
-        is_read_unless(
-          contact.pin.connector > index or pins[at..].has(row),
-          contact,
-          sheet,
-          glossary,
-        )
-      }
-
-      if term is some(known) {
-        contacts[pins[at]].meaning = meaning(known, terms, carried, glossary)
-      }
-    }
-  }
-
-  contacts
-}
-
-// A connector carries the function that it's named for, and any that its pins' labels name.
-fn functions_carried(connector: Connector, terms: [Term?], glossary: Glossary) -> List<Text> {
-  claim if glossary.function_named(connector.name) is some(name) { result.has(name) }
-
-  var names = List<Text>()
-  if glossary.function_named(connector.name) is some(name) { names.push(name) }
-  for term in terms {
-    if term is some(Term { function: some(name), .. }) { names.push_unique(name) }
-  }
-
-  names
-}
-
-// `terms` are those of all the pins on the same connector, including this one.
-fn meaning(term: Term, terms: [Term?], carried: [Text], glossary: Glossary) -> Meaning {
-  proved require if term.function is some(name) { lists_wire(glossary.functions, name, term.role) }
-  claim follows_term(result, term, glossary)
-  claim if result is :known(job) and term.function is none {
-    every name in carried {
-      if lists_wire(glossary.functions, name, term.role) {
-        job.functions.has(name) or terms.has(Term { function: name, role: term.role })
-      }
-    }
-  }
-
-  role = term.role
-  is_common = glossary.is_common(role)
-  if term.function is some(name) { return :known(Job { role, is_common, functions: [name] }) }
-
-  functions = carried.filter(name => {
-    glossary.functions[name].has_role(role) and not terms.has(Term { function: name, role })
-  })
-
-  is_clear = is_common or (functions.size == 1 and terms.count(other => other == term) == 1)
-  if is_clear { :known(Job { role, is_common, functions }) } else { :unclear }
-}
-
 // The levers on connectors that show a brake cutoff, but not which wire is its own. None has a
 // cutoff's own wire, so none can ever be wired.
 fn Harness.unidentified_levers(self, glossary: Glossary) -> List<Part> {
@@ -573,12 +404,12 @@ fn Harness.unidentified_levers_on(self, index: Size, glossary: Glossary) -> List
   claim every lever in result { not @has_every_wire(lever) }
 
   pins = indexes_where(@contacts, wire => {
-    wire.pin.connector == index and wire.may_serve_brake(glossary, @left_out)
+    wire.pin.connector == index and may_serve_brake(wire, glossary, @left_out)
   })
 
   wires = pins.map(at => @contacts[at])
   prove every at, wire in @contacts {
-    if wire.pin.connector == index and wire.may_serve_brake(glossary, @left_out) {
+    if wire.pin.connector == index and may_serve_brake(wire, glossary, @left_out) {
       pins.has(at) and wires.has(wire)
     }
   }
@@ -597,39 +428,41 @@ fn Harness.unidentified_levers_on(self, index: Size, glossary: Glossary) -> List
 
 // A spare wire whose label is a brake's name shows a lever, even on another lever's plug.
 fn Harness.spare_lever(self, at: Size, glossary: Glossary) -> Part? {
-  Part { function: try @contacts[at].spare_brake(glossary), pins: [at] }
+  Part { function: try spare_brake(@contacts[at], glossary), pins: [at] }
 }
 
-fn Contact.spare_brake(self, glossary: Glossary) -> Function? {
-  claim (result is not none) == is_spare_lever(self, glossary)
+fn spare_brake(wire: Contact, glossary: Glossary) -> Function? {
+  claim (result is not none) == is_spare_lever(wire, glossary)
   claim if result is some(function) { is_listed_cutoff(function, glossary) }
 
-  if @pin.usage != :spare or @meaning is :known(_) { return none }
-  glossary.brake_named(@pin.label)
+  if wire.pin.usage != :spare or wire.meaning is :known(_) { return none }
+  glossary.brake_named(wire.pin.label)
 }
 
-fn Contact.brake_served(self, glossary: Glossary) -> Function? {
-  claim (result is not none) == serves_cutoff(self, glossary)
+fn brake_served(wire: Contact, glossary: Glossary) -> Function? {
+  claim (result is not none) == serves_cutoff(wire, glossary)
   claim if result is some(function) { is_listed_cutoff(function, glossary) }
 
-  :known(job) = @meaning else return none
+  :known(job) = wire.meaning else return none
   glossary.functions[try job.functions.first_where(name => glossary.is_brake(name))]
 }
 
 // A wire that's never paired could be a lever's, since no terminal bears out its label. A
 // cutoff's wire that's left out hides nothing, since its own lever is unmatched.
-fn Contact.could_hide_lever(self, glossary: Glossary, left_out: [Text]) -> Bool {
-  claim result == may_hide_lever(self, glossary, left_out)
+fn could_hide_lever(wire: Contact, glossary: Glossary, left_out: [Text]) -> Bool {
+  claim result == may_hide_lever(wire, glossary, left_out)
 
-  @meaning is not :known(_)
-    or @pin.usage == :spare
-    or (@is_left_out(left_out) and @brake_served(glossary) is none)
+  wire.meaning is not :known(_)
+    or wire.pin.usage == :spare
+    or (wire.is_left_out(left_out) and brake_served(wire, glossary) is none)
 }
 
-fn Contact.may_serve_brake(self, glossary: Glossary, left_out: [Text]) -> Bool {
-  claim if may_hide_lever(self, glossary, left_out) or serves_cutoff(self, glossary) { result }
+fn may_serve_brake(wire: Contact, glossary: Glossary, left_out: [Text]) -> Bool {
+  claim if may_hide_lever(wire, glossary, left_out) or serves_cutoff(wire, glossary) { result }
 
-  @could_hide_lever(glossary, left_out) or @is_loose() or @brake_served(glossary) is not none
+  could_hide_lever(wire, glossary, left_out)
+    or wire.is_loose()
+    or brake_served(wire, glossary) is not none
 }
 
 // `wires` are those of the connector's that may serve a brake.
@@ -646,14 +479,15 @@ fn unidentified_brake(
         and any wire in wires { serves_cutoff(wire, glossary) })
   }
 
-  has_own_wire = wires.any(wire => not wire.is_common() and wire.brake_served(glossary) is not none)
+  has_own_wire =
+    wires.any(wire => not wire.is_common() and brake_served(wire, glossary) is not none)
   if has_own_wire { return none }
   if glossary.brake_named(connector.name) is some(function) { return function }
 
   // A plug of another name may only carry the ground or the supply of a lever that's elsewhere.
-  if not wires.any(wire => wire.could_hide_lever(glossary, left_out)) { return none }
-  wires.filter_map(wire => wire.spare_brake(glossary)).first()
-    else wires.filter_map(wire => wire.brake_served(glossary)).first()
+  if not wires.any(wire => could_hide_lever(wire, glossary, left_out)) { return none }
+  wires.filter_map(wire => spare_brake(wire, glossary)).first()
+    else wires.filter_map(wire => brake_served(wire, glossary)).first()
 }
 
 // Adds the levers that only their grounds or supplies show, beside an identified one. Those wires
@@ -691,7 +525,7 @@ fn Harness.further_lever_on(self, index: Size, glossary: Glossary) -> Part? {
   }
 
   plug = indexes_where(@contacts, wire => wire.pin.connector == index)
-  if not plug.any(at => @contacts[at].could_hide_lever(glossary, @left_out)) { return none }
+  if not plug.any(at => could_hide_lever(@contacts[at], glossary, @left_out)) { return none }
   function = try @cutoff_short_of_signals(index, glossary)
 
   is_reported = @parts.any(part => {

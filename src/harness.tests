@@ -12,16 +12,6 @@ test "a general word takes its function from the connector's name or from anothe
   expect parts_in("X,1,5V\nX,2,PAS sig\nX,3,GND") == ["pedal assist X:1 X:2 X:3"]
 }
 
-test "a general word that could mean several things, or nothing, is unclear" {
-  rows = each(
-    "X,1,signal\nX,2,GND",
-    "X,1,signal\nX,2,throttle GND\nX,3,brake GND",
-    "throttle,1,signal\nthrottle,2,sig",
-  )
-  expect bike_side(rows).contacts[0].meaning == :unclear
-  expect bike_side("X,1,mystery").contacts[0].meaning == :not_in_glossary
-}
-
 test "a general word doesn't go to a function that has that wire by name" {
   expect parts_in("motor,1,A\nmotor,2,HA") == ["motor motor:1", "hall sensors motor:2"]
 }

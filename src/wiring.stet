@@ -2,7 +2,8 @@
 // Wiring, so no search, however it's written, can break one.
 import ./drawer { Converter }
 import ./glossary { Term }
-import ./harness { Contact, Harness }
+import ./harness { Harness }
+import ./labels { Contact }
 import ./signal { Signal }
 
 // Joins a bicycle's wire to a controller's terminal. `part` is the bicycle's part that needs it,
