@@ -211,8 +211,8 @@ pub fn assess(
 
 spec fn avoids(wiring: Wiring, link: Link, left_out: [Text]) -> Bool {
   wiring.bike.parts.get(link.part) is some(part)
-    and (part.function is none
-      or part.function is some(function) and not left_out.has(function.name))
+    and (part.function() is none
+      or part.function() is some(function) and not left_out.has(function.name))
     and wiring.bike.contacts.get(link.wire) is some(wire)
     and not serves_only(wire, left_out)
     and wiring.controller.contacts.get(link.terminal) is some(terminal)
@@ -329,7 +329,7 @@ spec fn feeds_its_offer(wiring: Wiring, link: Link) -> Bool {
     if link.offer is some(offer)
         and wiring.controller.parts.get(offer) is some(part)
         and part.pins.has(at)
-        and part.function is some(function)
+        and part.function() is some(function)
         and is_input_of(terminal, function) {
       is_terminal_paired(wiring, at)
     }
@@ -354,7 +354,7 @@ proof fn lever_feeds_its_offer(wiring: Wiring, link: Link, glossary: Glossary) {
   claim feeds_its_offer(wiring, link)
 
   offer = link.offer else return
-  function = wiring.controller.parts[offer].function else return
+  function = wiring.controller.parts[offer].function() else return
   prove every role in function.roles {
     role.is_optional or any other in wiring.links {
       other.offer == offer

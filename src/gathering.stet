@@ -32,14 +32,17 @@ fn Harness.has_second_part(self, plug: Size, function: Function, serving: [Size]
   here = serving.filter(at => @contacts[at].pin.connector == plug)
   elsewhere = serving.filter(at => @contacts[at].pin.connector != plug)
   is_given_up = here.all(at => @contacts[at].pin.usage == :spare or @contacts[at].is_common())
-  @is_whole(Part { function, pins: here })
-    and (is_given_up or @is_whole(Part { function, pins: elsewhere }))
+  @is_whole(Part { kind: :instance(function), pins: here })
+    and (is_given_up or @is_whole(Part { kind: :instance(function), pins: elsewhere }))
 }
 
 // Pieces on different connectors make one part if no role repeats among them, as with a motor's
 // three bullet connectors. But no part is on two of the connectors in `apart`.
 fn Harness.parts_of(self, function: Function, serving: [Size], apart: [Size]) -> List<Part> {
-  claim every part in result { part.function == function and @repeats_no_wire(part.pins) }
+  claim every part in result {
+    part.kind == :instance(function) and @repeats_no_wire(part.pins)
+  }
+
   claim every part in result { @keeps_apart(part, apart) }
   claim every part in result {
     every at in part.pins { serving.has(at) }
@@ -69,7 +72,10 @@ fn Harness.parts_of(self, function: Function, serving: [Size], apart: [Size]) ->
 // A connector that repeats a role, as one with both brake levers does, has a piece for each repeat.
 // Nothing says which of its common wires belongs to which piece, so each gets them all.
 fn Harness.pieces_on_connector(self, function: Function, pins: [Size]) -> List<Part> {
-  claim every part in result { part.function == function and @repeats_no_wire(part.pins) }
+  claim every part in result {
+    part.kind == :instance(function) and @repeats_no_wire(part.pins)
+  }
+
   claim every part in result {
     every at in part.pins { pins.has(at) }
   }
@@ -81,8 +87,11 @@ fn Harness.pieces_on_connector(self, function: Function, pins: [Size]) -> List<P
   common = pins.filter(at => @contacts[at].is_common())
   by_role = @own_pins_by_role(function, pins)
   count = by_role.map(same => same.size).max() else 1
-  pieces =
-    List.filled_by(count, repeat => Part { function, pins: @piece_pins(by_role, common, repeat) })
+  pieces = List.filled_by(count, repeat => Part {
+    kind: :instance(function),
+    pins: @piece_pins(by_role, common, repeat),
+  })
+
   prove count >= 1
   prove every at in common { pieces[0].pins.has(at) }
   prove every same in by_role {
@@ -127,7 +136,7 @@ fn Harness.piece_pins(self, by_role: [List<Size>], common: [Size], repeat: Size)
 
 fn Harness.joined(self, pieces: [Part], apart: [Size]) -> Part? {
   claim if result is some(part) {
-    part.function == pieces[0].function and every piece in pieces {
+    part.kind == pieces[0].kind and every piece in pieces {
       every at in piece.pins { part.pins.has(at) }
     }
   }
@@ -143,7 +152,7 @@ fn Harness.joined(self, pieces: [Part], apart: [Size]) -> Part? {
   if plugs.any(plug => plug != plugs[0]) { return none }
 
   roles = Set.of(pins.filter_map(at => @contacts[at].role()))
-  if roles.size == pins.size { Part { function: first.function, pins } } else { none }
+  if roles.size == pins.size { Part { kind: first.kind, pins } } else { none }
 }
 
 // The terms of the claims above.
@@ -153,7 +162,7 @@ pub spec fn Harness.gathers(self, function: Function, parts: [Part]) -> Bool {
   every at, contact in @contacts {
     if contact.meaning is :known(job) and job.functions.has(function.name) {
       @is_spare_repeat(contact, function)
-        or any part in parts { part.function == function and part.pins.has(at) }
+        or any part in parts { part.function() == function and part.pins.has(at) }
     }
   }
 }
@@ -176,7 +185,7 @@ spec fn Harness.is_spare_repeat(self, contact: Contact, function: Function) -> B
 // Each of the part's pins serves its function, or none if the part has none.
 pub spec fn Harness.has_only_its_pins(self, part: Part) -> Bool {
   every at in part.pins {
-    @contacts.get(at)?.meaning is some(:known(job)) and match part.function {
+    @contacts.get(at)?.meaning is some(:known(job)) and match part.function() {
       some(function) => job.functions.has(function.name)
       none => job.functions.is_empty()
     }

@@ -8,10 +8,17 @@ import ./sheet { Connector, Sheet, is_same_pin }
 
 part gathering, levers
 
-// One instance of a function, such as the left brake lever, or else a common wire on its own.
-// `pins` are indexes into the harness's contacts. Only an unidentified lever has pins that don't
-// serve its function. It may even have no pins, so `shown_by` is the connector that shows it.
-pub data Part { function: Function?, pins: List<Size>, shown_by: Size? = none }
+pub type PartKind =
+  // One instance of a function, such as the left brake lever. Each of its pins serves the function.
+  | instance(Function)
+  // A common wire that serves no function. It's the part's only pin.
+  | loose_wire
+  // A lever that the plug shows, but whose signal isn't identified, so it can never be wired. Its
+  // pins are the wires that might be its own, and there may be none. See levers.stet.
+  | unidentified_lever(Function, plug: Size)
+
+// `pins` are indexes into the harness's contacts.
+pub data Part { kind: PartKind, pins: List<Size> }
 
 // `left_out` names the functions that this job does without. Their parts are gathered as usual.
 pub type Harness {
@@ -29,10 +36,18 @@ pub type Harness {
 
 pub type Side = bicycle | controller
 
-pub fn Part.is_brake(self) -> Bool { @function?.importance == :brake_cutoff }
+// Only a loose wire has none.
+pub fn Part.function(self) -> read Function? {
+  match @kind {
+    :instance(function) | :unidentified_lever(function, _) => function
+    :loose_wire => none
+  }
+}
+
+pub fn Part.is_brake(self) -> Bool { @function()?.importance == :brake_cutoff }
 
 pub fn Part.is_left_out(self, left_out: [Text]) -> Bool {
-  @function is some(function) and left_out.has(function.name)
+  @function() is some(function) and left_out.has(function.name)
 }
 
 // It has just the sheet's pins, each with the meaning that the glossary gives it.
@@ -47,7 +62,7 @@ pub spec fn Harness.is_reading_of(self, sheet: Sheet, glossary: Glossary) -> Boo
 }
 
 pub spec fn has_listed_function(part: Part, glossary: Glossary) -> Bool {
-  function = part.function else return true
+  function = part.function() else return true
   glossary.functions.get(function.name) == function
 }
 
@@ -153,7 +168,7 @@ pub fn Harness.new(side: Side, sheet: Sheet, glossary: Glossary, left_out: [Text
     invariant if side == :bicycle { harness.keeps_levers_apart(glossary) }
 
     if contact.is_loose() and not in_levers.has(at) {
-      harness.parts.push(Part { function: none, pins: [at] })
+      harness.parts.push(Part { kind: :loose_wire, pins: [at] })
     }
   }
 
@@ -174,16 +189,16 @@ proof fn levers_stay_apart(before: Harness, after: Harness, glossary: Glossary) 
   claim after.keeps_levers_apart(glossary)
 }
 
-// Where the part starts on the sheet. A lever with no pins starts where its connector does.
+// Where the part starts on the sheet. A lever with no pins starts where its plug does.
 fn first_row(part: Part, contacts: [Contact]) -> Size {
-  part.pins.first()
-    else contacts.find_where(contact => contact.pin.connector == part.shown_by)
-    else panic("a connector has a pin")
+  if part.pins.first() is some(first) { return first }
+  :unidentified_lever(_, plug) = part.kind else panic("any other part has a pin")
+  contacts.find_where(contact => contact.pin.connector == plug) else panic("a plug has a pin")
 }
 
 // The wires that the glossary says the part needs, and that the sheet doesn't show.
 pub fn Harness.missing_roles(self, part: Part) -> List<Text> {
-  function = part.function else return []
+  function = part.function() else return []
 
   // An unidentified lever may hold another function's spare wires.
   found = part.pins.filter(at => @contacts[at].is_common() or @contacts[at].serves(function.name))
@@ -195,7 +210,7 @@ pub fn Harness.missing_roles(self, part: Part) -> List<Text> {
 // The part has a pin for each wire of its function that isn't optional. A lever also needs one that
 // isn't common, since a common wire may go to any function's terminal.
 pub spec fn Harness.has_every_wire(self, part: Part) -> Bool {
-  function = part.function else return true
+  function = part.function() else return true
   (not part.is_brake() or any at in part.pins { @is_own_wire_at(at, function) })
     and every role in function.roles {
       role.is_optional or any at in part.pins {
@@ -219,7 +234,7 @@ pub fn Harness.is_whole(self, part: Part) -> Bool {
 }
 
 fn Harness.has_own_wire(self, part: Part) -> Bool {
-  function = part.function else return false
+  function = part.function() else return false
   part.pins.any(at => not @contacts[at].is_common() and @contacts[at].serves(function.name))
 }
 
@@ -242,7 +257,7 @@ pub fn Harness.owner_of(self, pin: Size) -> Size? {
 
 // The indexes of the parts that have this function.
 pub fn Harness.parts_with(self, function: Str) -> List<Size> {
-  indexes_where(@parts, part => part.function?.name == function)
+  indexes_where(@parts, part => part.function()?.name == function)
 }
 
 // Names a pin as in "throttle:2".
@@ -253,10 +268,13 @@ pub fn Harness.place(self, at: Size) -> Text {
 // Names a part as in "brake (left lever)".
 pub fn Harness.part_name(self, part: Part) -> Text {
   var names = List<Text>()
-  if part.shown_by is some(connector) { names.push(@connectors[connector].name) }
+  if part.kind is :unidentified_lever(_, plug) { names.push(@connectors[plug].name) }
   for at in part.pins { names.push_unique(@connector_of(at).name) }
 
-  title =
-    part.function?.name else @contacts[part.pins[0]].role() else panic("a part's pins have jobs")
+  title: Str = match part.kind {
+    :instance(function) | :unidentified_lever(function, _) => function.name
+    :loose_wire => @contacts[part.pins[0]].role() else panic("a loose wire has a job")
+  }
+
   if names == [title] { title } else { "{title} ({names.join(", ")})" }
 }

@@ -1,9 +1,9 @@
-import ./samples { bike_side, controller_side }
+import ./samples { bike_side }
 
 fn parts_in(rows: Str) -> List<Text> {
   harness = bike_side(rows)
   harness.parts.map(part => {
-    "{part.function?.name else "loose"} {part.pins.map(at => harness.place(at)).join(" ")}"
+    "{part.function()?.name else "loose"} {part.pins.map(at => harness.place(at)).join(" ")}"
   })
 }
 
@@ -14,6 +14,11 @@ test "a general word takes its function from the connector's name or from anothe
 
 test "a general word doesn't go to a function that has that wire by name" {
   expect parts_in("motor,1,A\nmotor,2,HA") == ["motor motor:1", "hall sensors motor:2"]
+}
+
+test "a part is a function's instance, a loose wire or an unidentified lever" {
+  kinds = bike_side("L,1,brake\nX,1,5V\n刹车,1,sw").parts.map(part => part.kind)
+  expect kinds is [:instance(_), :loose_wire, :unidentified_lever(_, 2)]
 }
 
 test "a part is whole without its optional wires, but not without the others" {

@@ -44,10 +44,11 @@ pub fn terminals(wiring: Wiring) -> List<Leftover> {
 // The bicycle's parts that are listed as lost.
 pub fn features(wiring: Wiring) -> List<Size> {
   claim every at, part in wiring.bike.parts {
-    result.has(at) == (part.function is not none and every link in wiring.links { link.part != at })
+    result.has(at)
+      == (part.function() is not none and every link in wiring.links { link.part != at })
   }
 
-  indexes_where(wiring.bike.parts, part => part.function is not none)
+  indexes_where(wiring.bike.parts, part => part.kind != :loose_wire)
     .filter(at => not wiring.is_wired(at))
 }
 
@@ -79,7 +80,7 @@ fn wire_reason(wiring: Wiring, wire: Size) -> Text {
 fn terminal_reason(wiring: Wiring, terminal: Size) -> Text {
   if own_reason(wiring.controller, terminal) is some(reason) { return reason }
   part = wiring.controller.owner_of(terminal) else panic("a terminal with a job is in a part")
-  function = wiring.controller.parts[part].function else return "no wire goes to it"
+  function = wiring.controller.parts[part].function() else return "no wire goes to it"
   partners = wiring.bike.parts_with(function.name)
   if partners.is_empty() { return "the bicycle's sheet shows no {function.name}" }
   if partners.first_where(at => not wiring.is_wired(at)) is some(lost) {
@@ -97,7 +98,11 @@ pub fn snags(wiring: Wiring, at: Size) -> List<Snag> {
 
   part = wiring.bike.parts[at]
   if part.is_left_out(wiring.bike.left_out) { return whole_part(left_out_reason) }
-  if part.function is some(function) {
+  if part.kind == :loose_wire and wiring.bike.is_beside_unidentified(part.pins[0]) {
+    return whole_part("it's held back until the rest of its plug is identified")
+  }
+
+  if part.function() is some(function) {
     missing = wiring.bike.missing_roles(part).join(" or ")
     if not missing.is_empty() {
       return whole_part("no {missing} wire was found for this {function.name}")
@@ -110,8 +115,6 @@ pub fn snags(wiring: Wiring, at: Size) -> List<Snag> {
     if wiring.controller.parts_with(function.name).is_empty() {
       return whole_part("the controller's sheet shows no {function.name}")
     }
-  } else if wiring.bike.is_beside_unidentified(part.pins[0]) {
-    return whole_part("it's held back until the rest of its plug is identified")
   }
 
   tries = pairing.offers_for(wiring, at).map(offer => snags_at_offer(wiring, at, offer))

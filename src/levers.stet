@@ -60,7 +60,7 @@ fn Harness.unidentified_levers_on(self, index: Size, glossary: Glossary) -> List
 
   function = unidentified_brake(@connectors[index], wires, glossary, @left_out)
     else return pins.filter_map(at => @spare_lever(at, glossary))
-  [Part { function, pins, shown_by: index }]
+  [Part { kind: :unidentified_lever(function, index), pins }]
 }
 
 // `wires` are those of the connector's that may serve a brake.
@@ -90,7 +90,8 @@ fn unidentified_brake(
 
 // A spare wire whose label is a brake's name shows a lever, even on another lever's plug.
 fn Harness.spare_lever(self, at: Size, glossary: Glossary) -> Part? {
-  Part { function: try spare_brake(@contacts[at], glossary), pins: [at] }
+  function = try spare_brake(@contacts[at], glossary)
+  Part { kind: :unidentified_lever(function, @contacts[at].pin.connector), pins: [at] }
 }
 
 // Adds the levers that only their grounds or supplies show, beside an identified one. Those wires
@@ -137,7 +138,7 @@ fn Harness.further_lever_on(self, index: Size, glossary: Glossary) -> Part? {
 
   if is_reported { return none }
   pins = plug.filter(at => @contacts[at].is_common() and @contacts[at].serves(function.name))
-  Part { function, pins, shown_by: index }
+  Part { kind: :unidentified_lever(function, index), pins }
 }
 
 // A cutoff that has fewer signals on the connector than grounds that are labeled as its own, or

@@ -31,10 +31,10 @@ pub spec fn joins_like_parts(bike: Harness, controller: Harness, link: Link) -> 
 }
 
 spec fn is_offer_for(controller: Harness, part: Part, offer: Size?) -> Bool {
-  function = part.function else return offer is none
+  function = part.function() else return offer is none
   offer is some(at)
     and controller.parts.get(at) is some(other)
-    and other.function?.name == function.name
+    and other.function()?.name == function.name
 }
 
 spec fn is_in_offer(controller: Harness, terminal: Size, offer: Size?) -> Bool {
@@ -199,15 +199,15 @@ fn connect_or_convert(edit wiring: Wiring, links: [Link]) -> Bool {
 
 // Returns none for a part that mustn't be wired.
 fn stage_of(bike: Harness, part: Part) -> Stage? {
-  function = part.function else {
-    return if bike.is_beside_unidentified(part.pins[0]) { none } else { :single_wires }
-  }
-
-  if part.is_left_out(bike.left_out) or not bike.is_whole(part) { return none }
-  match function.importance {
-    :brake_cutoff => :brake_cutoffs
-    :required => :required_functions
-    :ordinary => :other_functions
+  match part.kind {
+    :unidentified_lever(_, _) => none
+    :loose_wire => if bike.is_beside_unidentified(part.pins[0]) { none } else { :single_wires }
+    :instance(_) if part.is_left_out(bike.left_out) or not bike.is_whole(part) => none
+    :instance(function) => match function.importance {
+      :brake_cutoff => :brake_cutoffs
+      :required => :required_functions
+      :ordinary => :other_functions
+    }
   }
 }
 
@@ -452,7 +452,7 @@ pub fn offers_for(wiring: Wiring, part: Size) -> List<Size?> {
     is_offer_for(wiring.controller, wiring.bike.parts[part], offer)
   }
 
-  function = wiring.bike.parts[part].function else return [none]
+  function = wiring.bike.parts[part].function() else return [none]
   offers = wiring.controller.parts_with(function.name)
   ranked = offers.map(offer => (offer_rank(wiring, part, offer), offer))
   ranked.sorted().map(rank => some(rank.1))
@@ -529,7 +529,7 @@ fn source(wiring: Wiring, wire: Size, terminal: Size, offer: Size?) -> Source {
   if is_same_plug { return :same_plug }
 
   is_wanted = wiring.is_terminal_used(terminal) or wiring.bike.parts.any(part => {
-    part.function is some(function)
+    part.function() is some(function)
       and to.serves(function.name)
       and not part.is_left_out(wiring.bike.left_out)
   })

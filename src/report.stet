@@ -80,7 +80,7 @@ fn connections(wiring: Wiring) -> List<Text> {
   for at, part in wiring.bike.parts {
     links = wiring.links.filter(link => link.part == at).sorted_by(link => link.wire)
     for index, link in one_per_pair(links) {
-      title: Text = if index > 0 { "" } else { part.function?.name else "single wire" }
+      title: Text = if index > 0 { "" } else { part.function()?.name else "single wire" }
       var row = [title][..]
         + pin_cells(wiring.bike, link.wire)
         + ["->"]

@@ -28,7 +28,7 @@ pub fn Verdict.is_complete(self) -> Bool {
 }
 
 spec fn is_cutoff_part(part: Part) -> Bool {
-  part.function is some(function) and function.importance == :brake_cutoff
+  part.function() is some(function) and function.importance == :brake_cutoff
 }
 
 // The part has no pin of its own that's waiting to be paired.
@@ -171,7 +171,7 @@ fn is_given_up(side: Harness, part: Size) -> Bool {
 
 // Whether this part of the controller's has a required function that gets nothing anywhere.
 fn is_unfed_requirement(wiring: Wiring, at: Size) -> Bool {
-  function = wiring.controller.parts[at].function else return false
+  function = wiring.controller.parts[at].function() else return false
   function.importance == :required
     and not is_given_up(wiring.controller, at)
     and not wiring.controller.parts_with(function.name).any(offer => wiring.is_offer_used(offer))
