@@ -168,8 +168,8 @@ pub fn assess(
   claim if result.verdict.is_complete() { feeds_brake_inputs(result.wiring, glossary) }
 
   var wiring = pairing.pair(
-    Harness(:bicycle, bike, glossary, left_out),
-    Harness(:controller, controller, glossary, left_out),
+    Harness.of_bicycle(bike, glossary, left_out),
+    Harness.of_controller(controller, glossary, left_out),
     drawer,
   )
   pairing.fit_converters(edit wiring)

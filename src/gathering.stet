@@ -1,6 +1,65 @@
 // Gathers the pins that serve each function into parts.
 part of harness
 
+// Returns each function's instances, and then the loose wires. `in_levers` are the pins that
+// unidentified levers hold, and no lever is gathered from two of `brake_plugs`.
+fn Harness.gathered_parts(
+  self,
+  glossary: Glossary,
+  in_levers: Set<Size>,
+  brake_plugs: [Size],
+) -> List<Part> {
+  proved require every contact in @contacts { follows_label(contact, glossary) }
+  claim every part in result { @has_only_its_pins(part) and @repeats_no_wire(part.pins) }
+  claim every part in result { has_listed_function(part, glossary) }
+  claim every part in result {
+    if part.is_brake() { @keeps_apart(part, brake_plugs) }
+  }
+
+  claim every _, function in glossary.functions {
+    if in_levers.is_empty() or function.importance != :brake_cutoff { @gathers(function, result) }
+  }
+
+  claim every at, contact in @contacts {
+    if serves_cutoff(contact, glossary) { in_levers.has(at) or is_in_brake(at, result) }
+  }
+
+  var parts = List<Part>()
+  for name, function in glossary.functions {
+    invariant every part in parts { @has_only_its_pins(part) and @repeats_no_wire(part.pins) }
+    invariant every part in parts { has_listed_function(part, glossary) }
+    invariant every part in parts {
+      if part.is_brake() { @keeps_apart(part, brake_plugs) }
+    }
+
+    invariant every done, each in glossary.functions {
+      if in_levers.is_empty() or each.importance != :brake_cutoff {
+        _rest.has(done) or @gathers(each, parts)
+      }
+    }
+
+    invariant every at, contact in @contacts {
+      if contact.meaning is :known(job) and not in_levers.has(at) {
+        every each in job.functions {
+          if is_cutoff_function(each, glossary) and not _rest.has(each) { is_in_brake(at, parts) }
+        }
+      }
+    }
+
+    serving = @pins_to_gather(function)
+    if glossary.is_brake(name) {
+      // An unidentified lever's ground may serve a throttle on its plug, but never another lever.
+      parts += @parts_of(function, serving.filter(at => not in_levers.has(at)), apart: brake_plugs)
+    } else {
+      parts += @parts_of(function, serving, apart: [])
+    }
+  }
+
+  loose =
+    indexes_where(@contacts, contact => contact.is_loose()).filter(at => not in_levers.has(at))
+  parts + loose.map(at => Part { kind: :loose_wire, pins: [at] })
+}
+
 // The pins that serve the function, apart from its spare leads, which are in no part.
 fn Harness.pins_to_gather(self, function: Function) -> List<Size> {
   claim every at in result { at < @contacts.size and @contacts[at].serves(function.name) }

@@ -47,8 +47,8 @@ test "two of the bicycle's connectors that are named for brakes are never one le
   terms = glossary.parse(samples.glossary_text + "brake,return,,\n")
   other = each("right brake", "high brake", "J5")
   rows = sheet.parse(samples.headings + "left brake,1,brake\n{other},1,brake return")
-  expect Harness(:bicycle, rows, terms).parts.size == if other == "J5" { 1 } else { 2 }
-  expect Harness(:controller, rows, terms).parts.size == 1
+  expect Harness.of_bicycle(rows, terms).parts.size == if other == "J5" { 1 } else { 2 }
+  expect Harness.of_controller(rows, terms).parts.size == 1
 }
 
 test "another function may still be spread over two brakes' plugs" {

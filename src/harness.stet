@@ -1,4 +1,6 @@
-// Gathers one side's pins into whole functions.
+// One side of a job: its pins, what each one does, and the parts that they make up. labels.stet
+// says what each pin does, gathering.stet makes the parts, and levers.stet adds the levers that
+// the bicycle's sheet shows without their signals.
 import ./glossary { Function, Glossary, Term, is_cutoff_function, names_cutoff }
 import ./indexes { indexes_where }
 import ./labels {
@@ -34,8 +36,6 @@ pub type Harness {
     }
   }
 
-pub type Side = bicycle | controller
-
 // Only a loose wire has none.
 pub fn Part.function(self) -> read Function? {
   match @kind {
@@ -61,6 +61,19 @@ pub spec fn Harness.is_reading_of(self, sheet: Sheet, glossary: Glossary) -> Boo
     }
 }
 
+// What holds of the parts on both sides.
+pub spec fn Harness.has_sound_parts(self, glossary: Glossary) -> Bool {
+  // A part that could be wired has no pin of another function's, such as one named by --without.
+  (every part in @parts {
+    if @has_every_wire(part) { @has_only_its_pins(part) }
+  })
+    and (every part in @parts { has_listed_function(part, glossary) })
+    // The verdict looks for brakes among the parts, so each of a cutoff's pins has to be in one.
+    and every at, contact in @contacts {
+      if serves_cutoff(contact, glossary) { is_in_brake(at, @parts) }
+    }
+}
+
 pub spec fn has_listed_function(part: Part, glossary: Glossary) -> Bool {
   function = part.function() else return true
   glossary.functions.get(function.name) == function
@@ -68,119 +81,66 @@ pub spec fn has_listed_function(part: Part, glossary: Glossary) -> Bool {
 
 spec fn Harness.plug_of(self, at: Size) -> Size? { @contacts.get(at)?.pin.connector }
 
-pub fn Harness.new(side: Side, sheet: Sheet, glossary: Glossary, left_out: [Text] = []) -> Harness {
+pub fn Harness.of_controller(sheet: Sheet, glossary: Glossary, left_out: [Text] = []) -> Harness {
   claim result.is_reading_of(sheet, glossary) and result.left_out == left_out
+  claim result.has_sound_parts(glossary)
+  claim every _, function in glossary.functions { result.gathers(function, result.parts) }
+  claim every part in result.parts { result.repeats_no_wire(part.pins) }
 
-  // A part that could be wired has no pin of another function's, such as one named by --without.
-  claim every part in result.parts {
-    if result.has_every_wire(part) { result.has_only_its_pins(part) }
-  }
+  var harness = Harness.without_parts(sheet, glossary, left_out)
+  harness.parts = harness.gathered_parts(glossary, in_levers: Set(), brake_plugs: [])
+  harness.sort_parts()
+  harness
+}
 
-  // The verdict looks for brakes among the parts, so each of a cutoff's pins has to be in one.
-  claim every at, contact in result.contacts {
-    if serves_cutoff(contact, glossary) { is_in_brake(at, result.parts) }
-  }
+// Unlike the controller, the bicycle may show a lever without identifying its signal.
+pub fn Harness.of_bicycle(sheet: Sheet, glossary: Glossary, left_out: [Text] = []) -> Harness {
+  claim result.is_reading_of(sheet, glossary) and result.left_out == left_out
+  claim result.has_sound_parts(glossary)
 
-  // So does any other function's, apart from a spare repeat, or it could be wired without one of
-  // its wires. On the bicycle, a cutoff's common wire may be in an unidentified lever instead.
+  // No function could be wired without one of its wires. A cutoff's common wire may be in an
+  // unidentified lever instead.
   claim every _, function in glossary.functions {
-    if side == :controller or function.importance != :brake_cutoff {
-      result.gathers(function, result.parts)
-    }
-  }
-
-  claim every part in result.parts { has_listed_function(part, glossary) }
-  claim if side == :controller {
-    every part in result.parts { result.repeats_no_wire(part.pins) }
+    if function.importance != :brake_cutoff { result.gathers(function, result.parts) }
   }
 
   // An unknown wire is never paired, so a lever that has one keeps the result from being complete.
-  claim if side == :bicycle {
-    every index in 0..result.connectors.size { result.has_its_lever(index, result.parts, glossary) }
+  claim every index in 0..result.connectors.size {
+    result.has_its_lever(index, result.parts, glossary)
   }
 
   // So does a lever that has no wire of its own.
-  claim if side == :bicycle {
-    every index in 0..result.connectors.size {
-      result.has_its_named_lever(index, result.parts, glossary)
-    }
+  claim every index in 0..result.connectors.size {
+    result.has_its_named_lever(index, result.parts, glossary)
   }
 
-  claim if side == :bicycle {
-    every at, wire in result.contacts {
-      if is_spare_lever(wire, glossary) { is_in_brake(at, result.parts) }
-    }
+  claim every at, wire in result.contacts {
+    if is_spare_lever(wire, glossary) { is_in_brake(at, result.parts) }
   }
 
-  claim if side == :bicycle {
-    every wire in result.contacts { result.hides_no_lever(wire, glossary) }
-  }
+  claim every wire in result.contacts { result.hides_no_lever(wire, glossary) }
 
   // Two connectors that are named for brakes are never one lever.
-  claim if side == :bicycle { result.keeps_levers_apart(glossary) }
+  claim result.keeps_levers_apart(glossary)
 
-  contacts = identify(sheet, glossary)
-  var harness = Harness { connectors: sheet.connectors, contacts, parts: [], left_out }
-  if side == :bicycle { harness.parts = harness.unidentified_levers(glossary) }
-  in_levers = Set.of(harness.parts.flat_map(lever => lever.pins))
+  var harness = Harness.without_parts(sheet, glossary, left_out)
+  levers = harness.unidentified_levers(glossary)
+  in_levers = Set.of(levers.flat_map(lever => lever.pins))
   brake_plugs = indexes_where(sheet.connectors, plug => glossary.brake_named(plug.name) is not none)
-  for name, function in glossary.functions {
-    invariant harness.contacts == contacts
-    invariant every part in harness.parts {
-      if harness.has_every_wire(part) { harness.has_only_its_pins(part) }
-    }
-
-    invariant every part in harness.parts { has_listed_function(part, glossary) }
-    invariant if side == :controller {
-      every part in harness.parts { harness.repeats_no_wire(part.pins) }
-    }
-
-    invariant if side == :bicycle { harness.keeps_levers_apart(glossary) }
-    invariant every done, each in glossary.functions {
-      if side == :controller or each.importance != :brake_cutoff {
-        _rest.has(done) or harness.gathers(each, harness.parts)
-      }
-    }
-
-    invariant every at in 0..contacts.size {
-      if in_levers.has(at) { is_in_brake(at, harness.parts) }
-    }
-
-    invariant every at, contact in contacts {
-      if contact.meaning is :known(job) {
-        every each in job.functions {
-          if is_cutoff_function(each, glossary) and not _rest.has(each) {
-            is_in_brake(at, harness.parts)
-          }
-        }
-      }
-    }
-
-    var serving = harness.pins_to_gather(function)
-
-    // An unidentified lever's ground may serve a throttle on its plug, but never another lever.
-    if glossary.is_brake(name) { serving.retain(at => not in_levers.has(at)) }
-    lever_plugs = if side == :bicycle and glossary.is_brake(name) { brake_plugs } else { [] }
-    harness.parts += harness.parts_of(function, serving, lever_plugs)
-  }
-
-  for at, contact in contacts {
-    invariant if side == :bicycle { harness.keeps_levers_apart(glossary) }
-
-    if contact.is_loose() and not in_levers.has(at) {
-      harness.parts.push(Part { kind: :loose_wire, pins: [at] })
-    }
-  }
-
-  if side == :bicycle { harness.add_further_levers(glossary) }
+  harness.parts = levers + harness.gathered_parts(glossary, in_levers, brake_plugs)
+  harness.add_further_levers(glossary)
   spec unsorted = harness
-  harness.parts.sort_by(part => first_row(part, contacts))
-  prove if side == :bicycle { harness.keeps_levers_apart(glossary) } by {
-    levers_stay_apart(unsorted, harness, glossary)
-  }
+  harness.sort_parts()
+  proof levers_stay_apart(unsorted, harness, glossary)
 
   harness
 }
+
+fn Harness.without_parts(sheet: Sheet, glossary: Glossary, left_out: [Text]) -> Harness {
+  Harness { connectors: sheet.connectors, contacts: identify(sheet, glossary), parts: [], left_out }
+}
+
+fn Harness.sort_parts(edit self) { @parts.sort_by(part => first_row(part, @contacts)) }
 
 proof fn levers_stay_apart(before: Harness, after: Harness, glossary: Glossary) {
   require before.keeps_levers_apart(glossary)

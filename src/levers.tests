@@ -65,7 +65,7 @@ test "another cutoff's signal doesn't stand for a lever's" {
 test "a cutoff's other own wires aren't counted as more signals" {
   terms = glossary.parse(samples.glossary_text + "brake,return,,\nbrake,lamp,,optional\n")
   others = "X,4,brake return\nX,5,brake lamp\nX,6,brake lamp\nX,7,sw"
-  harness = Harness(:bicycle, sheet.parse(samples.headings + two_grounds + others), terms)
+  harness = Harness.of_bicycle(sheet.parse(samples.headings + two_grounds + others), terms)
   expect harness.parts.count(part => not harness.is_whole(part)) == 1
 }
 

@@ -468,8 +468,8 @@ test "a further socket's output doesn't matter if no wire would use it" {
   (wires, terminals) =
     ("L,1,高刹,out,48,shareable", "A,1,高刹,in,48\nB,1,高刹,in,48\nB,2,high brake lamp,out,12")
   wiring = pair(
-    Harness(:bicycle, sheet.parse(samples.headings + wires), terms),
-    Harness(:controller, sheet.parse(samples.headings + terminals), terms),
+    Harness.of_bicycle(sheet.parse(samples.headings + wires), terms),
+    Harness.of_controller(sheet.parse(samples.headings + terminals), terms),
   )
   expect wiring.links.map(link => link.terminal) == [0, 1]
 }

@@ -11,11 +11,11 @@ pub const example_glossary = glossary.parse(glossary_text) catch e { panic("{e.m
 
 // `rows` are a sheet's, under the headings above.
 pub fn bike_side(rows: Str, without: [Text] = []) -> Harness {
-  Harness(:bicycle, sheet.parse(headings + rows), example_glossary, without)
+  Harness.of_bicycle(sheet.parse(headings + rows), example_glossary, without)
 }
 
 pub fn controller_side(rows: Str, without: [Text] = []) -> Harness {
-  Harness(:controller, sheet.parse(headings + rows), example_glossary, without)
+  Harness.of_controller(sheet.parse(headings + rows), example_glossary, without)
 }
 
 pub const drawer_headings = "converter,for,accepts,gives,count\n"
