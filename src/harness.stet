@@ -124,7 +124,7 @@ pub fn Harness.of_bicycle(sheet: Sheet, glossary: Glossary, left_out: [Text] = [
   claim result.keeps_levers_apart(glossary)
 
   var harness = Harness.without_parts(sheet, glossary, left_out)
-  levers = harness.unidentified_levers(glossary)
+  levers = harness.levers_without_signals(glossary)
   in_levers = Set.of(levers.flat_map(lever => lever.pins))
   brake_plugs = indexes_where(sheet.connectors, plug => glossary.brake_named(plug.name) is not none)
   harness.parts = levers + harness.gathered_parts(glossary, in_levers, brake_plugs)

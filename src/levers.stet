@@ -1,69 +1,70 @@
-// Finds the levers that the bicycle's sheet shows, but whose signal it doesn't identify.
+// Finds the levers that the bicycle's sheet shows, but whose signal it doesn't identify. Each one
+// becomes a part that can never be wired, so the job stays incomplete until the lever is labeled.
+// A "signal" here is any of a cutoff's own wires, meaning one that isn't common.
+//
+// A plug can show such a lever in three ways:
+//
+// 1. It has no signal, though its name or its labels show a brake.
+// 2. It has a signal, and also a spare wire whose label is a brake's name.
+// 3. It has a signal, but too few for the grounds or supplies that are labeled as a cutoff's, and
+//    also a wire that could be the missing one.
+//
+// `levers_without_signals` finds the first kind before the other parts are gathered, so that no
+// other lever is given their common wires. `add_further_levers` finds the other two afterward,
+// since only then is it known whether one of the plug's parts already stands for the lever.
 part of harness
 
-// The levers on connectors that show a brake cutoff, but not which wire is its own. None has a
-// cutoff's own wire, so none can ever be wired.
-fn Harness.unidentified_levers(self, glossary: Glossary) -> List<Part> {
-  claim every index in 0..@connectors.size { @has_its_lever(index, result, glossary) }
-  claim every index in 0..@connectors.size { @has_its_named_lever(index, result, glossary) }
-  claim every at, wire in @contacts {
-    if is_spare_lever(wire, glossary) { is_in_brake(at, result) }
-  }
-
-  claim every lever in result { lever.is_brake() and has_listed_function(lever, glossary) }
-  claim every lever in result { @is_on_one_brake_plug(lever, glossary) }
-
-  claim every lever in result { not @has_every_wire(lever) }
+// One lever for each plug that shows a brake, but has no signal.
+fn Harness.levers_without_signals(self, glossary: Glossary) -> List<Part> {
+  claim every plug in 0..@connectors.size { @has_its_lever(plug, result, glossary) }
+  claim every plug in 0..@connectors.size { @has_its_named_lever(plug, result, glossary) }
+  claim every lever in result { @is_unwirable_lever(lever, glossary) }
 
   var levers = List<Part>()
-  for index in 0..@connectors.size {
-    invariant every done in 0..index { @has_its_named_lever(done, levers, glossary) }
-    invariant every at, wire in @contacts {
-      if wire.pin.connector < index and is_spare_lever(wire, glossary) { is_in_brake(at, levers) }
-    }
+  for plug in 0..@connectors.size {
+    invariant every done in 0..plug { @has_its_named_lever(done, levers, glossary) }
 
-    levers += @unidentified_levers_on(index, glossary)
+    if @lever_without_signal(plug, glossary) is some(lever) { levers.push(lever) }
   }
 
   levers
 }
 
-fn Harness.unidentified_levers_on(self, index: Size, glossary: Glossary) -> List<Part> {
-  claim @has_its_lever(index, result, glossary)
-  claim @has_its_named_lever(index, result, glossary)
-  claim every at, wire in @contacts {
-    if wire.pin.connector == index and is_spare_lever(wire, glossary) { is_in_brake(at, result) }
+// The lever holds every wire of the plug's that might be its own.
+fn Harness.lever_without_signal(self, plug: Size, glossary: Glossary) -> Part? {
+  claim if result is none {
+    @has_its_lever(plug, [], glossary) and @has_its_named_lever(plug, [], glossary)
   }
 
-  claim every lever in result { lever.is_brake() and has_listed_function(lever, glossary) }
-  claim every lever in result { @is_on_one_brake_plug(lever, glossary) }
-
-  claim every lever in result { not @has_every_wire(lever) }
+  claim if result is some(lever) {
+    @has_its_lever(plug, [lever], glossary)
+      and @has_its_named_lever(plug, [lever], glossary)
+      and @is_unwirable_lever(lever, glossary)
+  }
 
   pins = indexes_where(@contacts, wire => {
-    wire.pin.connector == index and may_serve_brake(wire, glossary, @left_out)
+    wire.pin.connector == plug and may_serve_brake(wire, glossary, @left_out)
   })
 
   wires = pins.map(at => @contacts[at])
   prove every at, wire in @contacts {
-    if wire.pin.connector == index and may_serve_brake(wire, glossary, @left_out) {
+    if wire.pin.connector == plug and may_serve_brake(wire, glossary, @left_out) {
       pins.has(at) and wires.has(wire)
     }
   }
 
   prove every wire in @contacts {
-    if wire.pin.connector == index
+    if wire.pin.connector == plug
         and (may_hide_lever(wire, glossary, @left_out) or serves_cutoff(wire, glossary)) {
       wires.has(wire)
     }
   }
 
-  function = unidentified_brake(@connectors[index], wires, glossary, @left_out)
-    else return pins.filter_map(at => @spare_lever(at, glossary))
-  [Part { kind: :unidentified_lever(function, index), pins }]
+  function = try unidentified_brake(@connectors[plug], wires, glossary, @left_out)
+  Part { kind: :unidentified_lever(function, plug), pins }
 }
 
-// `wires` are those of the connector's that may serve a brake.
+// The brake that a plug with no signal shows. `wires` are those of the plug's that may serve one.
 fn unidentified_brake(
   connector: Connector,
   wires: [Contact],
@@ -77,9 +78,8 @@ fn unidentified_brake(
         and any wire in wires { serves_cutoff(wire, glossary) })
   }
 
-  has_own_wire =
-    wires.any(wire => not wire.is_common() and brake_served(wire, glossary) is not none)
-  if has_own_wire { return none }
+  has_signal = wires.any(wire => not wire.is_common() and brake_served(wire, glossary) is not none)
+  if has_signal { return none }
   if glossary.brake_named(connector.name) is some(function) { return function }
 
   // A plug of another name may only carry the ground or the supply of a lever that's elsewhere.
@@ -88,75 +88,96 @@ fn unidentified_brake(
     else wires.filter_map(wire => brake_served(wire, glossary)).first()
 }
 
-// A spare wire whose label is a brake's name shows a lever, even on another lever's plug.
-fn Harness.spare_lever(self, at: Size, glossary: Glossary) -> Part? {
-  function = try spare_brake(@contacts[at], glossary)
-  Part { kind: :unidentified_lever(function, @contacts[at].pin.connector), pins: [at] }
-}
-
-// Adds the levers that only their grounds or supplies show, beside an identified one. Those wires
-// stay in their other parts too, since nothing says which lever each belongs to.
+// Adds the levers that share a plug with an identified one.
 fn Harness.add_further_levers(edit self, glossary: Glossary) {
   proved require @keeps_levers_apart(glossary)
   claim @keeps_levers_apart(glossary)
+  claim every at, wire in @contacts {
+    if is_spare_lever(wire, glossary) { is_in_brake(at, @parts) }
+  }
+
   claim every wire in @contacts { @hides_no_lever(wire, glossary) }
   claim every part in old @parts { @parts.has(part) }
   claim every part in @parts {
     (old @parts).has(part) or (has_listed_function(part, glossary) and not @has_every_wire(part))
   }
 
-  for index in 0..@connectors.size {
-    invariant every wire in @contacts {
-      if wire.pin.connector < index { @hides_no_lever(wire, glossary) }
+  for plug in 0..@connectors.size {
+    invariant every at, wire in @contacts {
+      if wire.pin.connector < plug and is_spare_lever(wire, glossary) { is_in_brake(at, @parts) }
     }
 
-    if @further_lever_on(index, glossary) is some(lever) { @parts.push(lever) }
+    invariant every wire in @contacts {
+      if wire.pin.connector < plug { @hides_no_lever(wire, glossary) }
+    }
+
+    @parts += @levers_shown_by_spares(plug, glossary)
+    if @lever_shown_by_common_wires(plug, glossary) is some(lever) { @parts.push(lever) }
   }
 }
 
-fn Harness.further_lever_on(self, index: Size, glossary: Glossary) -> Part? {
-  claim if result is none {
-    every wire in @contacts {
-      if wire.pin.connector == index { @hides_no_lever(wire, glossary) }
+// A lever for each spare wire whose label is a brake's name, unless a lever holds that wire
+// already.
+fn Harness.levers_shown_by_spares(self, plug: Size, glossary: Glossary) -> List<Part> {
+  claim every at, wire in @contacts {
+    if wire.pin.connector == plug and is_spare_lever(wire, glossary) {
+      is_in_brake(at, @parts) or is_in_brake(at, result)
     }
   }
 
-  claim if result is some(lever) {
-    lever.is_brake()
-      and has_listed_function(lever, glossary)
-      and @is_on_one_brake_plug(lever, glossary)
-      and not @has_every_wire(lever)
+  claim every lever in result { @is_unwirable_lever(lever, glossary) }
+
+  var levers = List<Part>()
+  for at, wire in @contacts {
+    if wire.pin.connector != plug { continue }
+    function = spare_brake(wire, glossary) else continue
+    if @parts.any(part => part.is_brake() and part.pins.has(at)) { continue }
+    levers.push(Part { kind: :unidentified_lever(function, plug), pins: [at] })
   }
 
-  plug = indexes_where(@contacts, wire => wire.pin.connector == index)
-  if not plug.any(at => could_hide_lever(@contacts[at], glossary, @left_out)) { return none }
-  function = try @cutoff_short_of_signals(index, glossary)
+  levers
+}
+
+// The lever that only an extra ground or supply shows. The plug's common wires stay in their other
+// parts too, since nothing says which lever each belongs to.
+fn Harness.lever_shown_by_common_wires(self, plug: Size, glossary: Glossary) -> Part? {
+  claim if result is none {
+    every wire in @contacts {
+      if wire.pin.connector == plug { @hides_no_lever(wire, glossary) }
+    }
+  }
+
+  claim if result is some(lever) { @is_unwirable_lever(lever, glossary) }
+
+  on_plug = indexes_where(@contacts, wire => wire.pin.connector == plug)
+  if not on_plug.any(at => could_hide_lever(@contacts[at], glossary, @left_out)) { return none }
+  function = try @cutoff_short_of_signals(plug, glossary)
 
   is_reported = @parts.any(part => {
-    part.is_brake() and not @has_own_wire(part) and part.pins.any(at => plug.has(at))
+    part.is_brake() and not @has_own_wire(part) and part.pins.any(at => on_plug.has(at))
   })
 
   if is_reported { return none }
-  pins = plug.filter(at => @contacts[at].is_common() and @contacts[at].serves(function.name))
-  Part { kind: :unidentified_lever(function, index), pins }
+  pins = on_plug.filter(at => @contacts[at].is_common() and @contacts[at].serves(function.name))
+  Part { kind: :unidentified_lever(function, plug), pins }
 }
 
 // A cutoff that has fewer signals on the connector than grounds that are labeled as its own, or
 // than such supplies.
-fn Harness.cutoff_short_of_signals(self, index: Size, glossary: Glossary) -> Function? {
-  claim if result is none { @has_enough_signals(index, glossary) }
+fn Harness.cutoff_short_of_signals(self, plug: Size, glossary: Glossary) -> Function? {
+  claim if result is none { @has_enough_signals(plug, glossary) }
   claim if result is some(function) { is_listed_cutoff(function, glossary) }
 
   for named in @contacts {
-    if named.pin.connector != index { continue }
+    if named.pin.connector != plug { continue }
     term = glossary.term(named.pin.label) else continue
     name = term.function else continue
     if not glossary.is_brake(name) or not glossary.is_common(term.role) { continue }
 
     function = glossary.functions[name]
     labeled =
-      @contacts.count(wire => wire.pin.connector == index and glossary.term(wire.pin.label) == term)
-    if labeled > @count_signals(index, function, glossary) { return function }
+      @contacts.count(wire => wire.pin.connector == plug and glossary.term(wire.pin.label) == term)
+    if labeled > @count_signals(plug, function, glossary) { return function }
   }
 
   none
@@ -164,13 +185,13 @@ fn Harness.cutoff_short_of_signals(self, index: Size, glossary: Glossary) -> Fun
 
 // A cutoff may have several wires of its own, and one of each makes one signal. An optional one
 // only counts if they all are.
-fn Harness.count_signals(self, index: Size, function: Function, glossary: Glossary) -> Int {
-  claim result <= @contacts.count(wire => is_own_wire_on(wire, index, function.name))
+fn Harness.count_signals(self, plug: Size, function: Function, glossary: Glossary) -> Int {
+  claim result <= @contacts.count(wire => is_own_wire_on(wire, plug, function.name))
 
   own = function.roles.filter(role => not glossary.is_common(role.name))
   roles = own.filter(role => not role.is_optional or own.all(other => other.is_optional))
   wires = @contacts.filter(wire => {
-    wire.pin.connector == index and wire.serves(function.name) and not wire.is_common()
+    wire.pin.connector == plug and wire.serves(function.name) and not wire.is_common()
   })
 
   roles.map(role => wires.count(wire => wire.role() == role.name)).max() else 0
@@ -212,14 +233,21 @@ fn spare_brake(wire: Contact, glossary: Glossary) -> Function? {
 
 // The terms of the claims above.
 
+spec fn Harness.is_unwirable_lever(self, lever: Part, glossary: Glossary) -> Bool {
+  lever.is_brake()
+    and has_listed_function(lever, glossary)
+    and @is_on_one_brake_plug(lever, glossary)
+    and not @has_every_wire(lever)
+}
+
 // If the connector shows a brake cutoff, it has a cutoff's own wire, or else each of its unknown,
 // spare or left-out wires is in one of the levers among `parts`.
-pub spec fn Harness.has_its_lever(self, index: Int, parts: [Part], glossary: Glossary) -> Bool {
+pub spec fn Harness.has_its_lever(self, plug: Int, parts: [Part], glossary: Glossary) -> Bool {
   every at, wire in @contacts {
-    if @shows_cutoff(index, glossary)
-        and wire.pin.connector == index
+    if @shows_cutoff(plug, glossary)
+        and wire.pin.connector == plug
         and may_hide_lever(wire, glossary, @left_out) {
-      @has_cutoff_wire_on(index, glossary) or is_in_brake(at, parts)
+      @has_cutoff_wire_on(plug, glossary) or is_in_brake(at, parts)
     }
   }
 }
@@ -228,13 +256,13 @@ pub spec fn Harness.has_its_lever(self, index: Int, parts: [Part], glossary: Glo
 // levers among `parts` has no pin anywhere else.
 pub spec fn Harness.has_its_named_lever(
   self,
-  index: Int,
+  plug: Int,
   parts: [Part],
   glossary: Glossary,
 ) -> Bool {
-  if @connectors.get(index) is some(connector) and names_cutoff(connector.name, glossary) {
-    @has_cutoff_wire_on(index, glossary) or any part in parts {
-      part.is_brake() and every at in part.pins { @contacts.get(at)?.pin.connector == index }
+  if @connectors.get(plug) is some(connector) and names_cutoff(connector.name, glossary) {
+    @has_cutoff_wire_on(plug, glossary) or any part in parts {
+      part.is_brake() and every at in part.pins { @contacts.get(at)?.pin.connector == plug }
     }
   }
 }
@@ -254,26 +282,26 @@ pub spec fn Harness.hides_no_lever(self, wire: Contact, glossary: Glossary) -> B
 
 // The connector has a cutoff's own wire for each ground that's labeled as that cutoff's, and
 // likewise for each supply.
-pub spec fn Harness.has_enough_signals(self, index: Int, glossary: Glossary) -> Bool {
+pub spec fn Harness.has_enough_signals(self, plug: Int, glossary: Glossary) -> Bool {
   every named in @contacts {
-    if named.pin.connector == index
+    if named.pin.connector == plug
         and glossary.term(named.pin.label) is some(term)
         and term.function is some(name)
         and is_cutoff_function(name, glossary)
         and glossary.is_common(term.role) {
-      @contacts.count(wire => is_labeled(wire, index, term, glossary))
-        <= @contacts.count(wire => is_own_wire_on(wire, index, name))
+      @contacts.count(wire => is_labeled(wire, plug, term, glossary))
+        <= @contacts.count(wire => is_own_wire_on(wire, plug, name))
     }
   }
 }
 
 // The wire is on the connector, and its label by itself means this term.
-spec fn is_labeled(wire: Contact, index: Int, term: Term, glossary: Glossary) -> Bool {
-  wire.pin.connector == index and glossary.term(wire.pin.label) == term
+spec fn is_labeled(wire: Contact, plug: Int, term: Term, glossary: Glossary) -> Bool {
+  wire.pin.connector == plug and glossary.term(wire.pin.label) == term
 }
 
-spec fn is_own_wire_on(wire: Contact, index: Int, function: Str) -> Bool {
-  wire.pin.connector == index and wire.serves(function) and not wire.is_common()
+spec fn is_own_wire_on(wire: Contact, plug: Int, function: Str) -> Bool {
+  wire.pin.connector == plug and wire.serves(function) and not wire.is_common()
 }
 
 spec fn may_hide_lever(wire: Contact, glossary: Glossary, left_out: [Text]) -> Bool {
@@ -282,16 +310,14 @@ spec fn may_hide_lever(wire: Contact, glossary: Glossary, left_out: [Text]) -> B
     or (serves_only(wire, left_out) and not serves_cutoff(wire, glossary))
 }
 
-pub spec fn Harness.shows_cutoff(self, index: Int, glossary: Glossary) -> Bool {
-  (@connectors.get(index) is some(connector) and names_cutoff(connector.name, glossary))
-    or any wire in @contacts {
-      wire.pin.connector == index and serves_cutoff(wire, glossary)
-    }
+pub spec fn Harness.shows_cutoff(self, plug: Int, glossary: Glossary) -> Bool {
+  (@connectors.get(plug) is some(connector) and names_cutoff(connector.name, glossary))
+    or any wire in @contacts { wire.pin.connector == plug and serves_cutoff(wire, glossary) }
 }
 
-pub spec fn Harness.has_cutoff_wire_on(self, index: Int, glossary: Glossary) -> Bool {
+pub spec fn Harness.has_cutoff_wire_on(self, plug: Int, glossary: Glossary) -> Bool {
   any wire in @contacts {
-    wire.pin.connector == index and is_cutoff_wire(wire, glossary)
+    wire.pin.connector == plug and is_cutoff_wire(wire, glossary)
   }
 }
 
@@ -316,8 +342,8 @@ spec fn Harness.is_on_one_brake_plug(self, part: Part, glossary: Glossary) -> Bo
 }
 
 spec fn Harness.is_on_brake_plug(self, at: Size, glossary: Glossary) -> Bool {
-  @plug_of(at) is some(index)
-    and @connectors.get(index) is some(connector)
+  @plug_of(at) is some(plug)
+    and @connectors.get(plug) is some(connector)
     and names_cutoff(connector.name, glossary)
 }
 

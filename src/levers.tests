@@ -44,6 +44,12 @@ test "a spare wire shows a lever if a brake's name is its label, or it's on a br
   expect parts_in("throttle,1,PAS,,,spare").is_empty()
 }
 
+test "each spare wire that's labeled with a brake's name is a lever, if its plug has a signal" {
+  spares = "X,1,left brake,,,spare\nX,2,right brake,,,spare\n"
+  expect parts_in(spares) == ["brake X:1 X:2"]
+  expect parts_in(spares + "X,3,brake") == ["brake X:1", "brake X:2", "brake X:3"]
+}
+
 const two_grounds = "X,1,brake\nX,2,left brake GND\nX,3,right brake GND\n"
 
 test "a second ground shows a lever only if its label names a cutoff, and a wire could hide it" {
