@@ -25,7 +25,7 @@ fn Harness.gathered_parts(
   }
 
   var parts = List<Part>()
-  for name, function in glossary.functions {
+  for _, function in glossary.functions {
     invariant every part in parts { @has_only_its_pins(part) and @repeats_no_wire(part.pins) }
     invariant every part in parts { has_listed_function(part, glossary) }
     invariant every part in parts {
@@ -46,13 +46,7 @@ fn Harness.gathered_parts(
       }
     }
 
-    serving = @pins_to_gather(function)
-    if glossary.is_brake(name) {
-      // An unidentified lever's ground may serve a throttle on its plug, but never another lever.
-      parts += @parts_of(function, serving.filter(at => not in_levers.has(at)), apart: brake_plugs)
-    } else {
-      parts += @parts_of(function, serving, apart: [])
-    }
+    parts += @instances_of(function, in_levers, brake_plugs)
   }
 
   loose =
@@ -60,19 +54,42 @@ fn Harness.gathered_parts(
   parts + loose.map(at => Part { kind: :loose_wire, pins: [at] })
 }
 
-// The pins that serve the function, apart from its spare leads, which are in no part.
-fn Harness.pins_to_gather(self, function: Function) -> List<Size> {
-  claim every at in result { at < @contacts.size and @contacts[at].serves(function.name) }
-  claim every at, contact in @contacts {
-    if contact.serves(function.name) { result.has(at) or @is_spare_repeat(contact, function) }
+fn Harness.instances_of(
+  self,
+  function: Function,
+  in_levers: Set<Size>,
+  brake_plugs: [Size],
+) -> List<Part> {
+  proved require every at, contact in @contacts {
+    if contact.serves(function.name) { @has_role_in(at, function) }
+  }
+
+  claim every part in result {
+    part.kind == :instance(function) and @has_only_its_pins(part) and @repeats_no_wire(part.pins)
+  }
+
+  claim if in_levers.is_empty() or function.importance != :brake_cutoff {
+    @gathers(function, result)
+  }
+
+  claim if function.importance == :brake_cutoff {
+    (every part in result { @keeps_apart(part, brake_plugs) }) and every at, contact in @contacts {
+      if contact.serves(function.name) { in_levers.has(at) or is_in_brake(at, result) }
+    }
   }
 
   serving = indexes_where(@contacts, contact => contact.serves(function.name))
-  if function.importance == :brake_cutoff { return serving }
-  serving.filter(at => not @is_spare_lead(@contacts[at], function, serving))
+  if function.importance == :brake_cutoff {
+    // An unidentified lever's ground may serve a throttle on its plug, but never another lever.
+    @parts_of(function, serving.filter(at => not in_levers.has(at)), apart: brake_plugs)
+  } else {
+    kept = serving.filter(at => not @is_spare_lead(@contacts[at], function, serving))
+    prove every at in serving { kept.has(at) or @is_spare_repeat(@contacts[at], function) }
+    @parts_of(function, kept, apart: [])
+  }
 }
 
-// A spare lead repeats a wire that isn't spare, and isn't one of a second part's.
+// A spare lead repeats a wire that isn't spare, and isn't one of a second part's. It's in no part.
 fn Harness.is_spare_lead(self, wire: Contact, function: Function, serving: [Size]) -> Bool {
   if wire.pin.usage != :spare or wire.is_common() { return false }
 

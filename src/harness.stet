@@ -128,10 +128,19 @@ pub fn Harness.of_bicycle(sheet: Sheet, glossary: Glossary, left_out: [Text] = [
   in_levers = Set.of(levers.flat_map(lever => lever.pins))
   brake_plugs = indexes_where(sheet.connectors, plug => glossary.brake_named(plug.name) is not none)
   harness.parts = levers + harness.gathered_parts(glossary, in_levers, brake_plugs)
+  prove every at in 0..harness.contacts.size {
+    if in_levers.has(at) { is_in_brake(at, harness.parts) }
+  }
+
+  prove every at, contact in harness.contacts {
+    if serves_cutoff(contact, glossary) { is_in_brake(at, harness.parts) }
+  }
+
   harness.add_further_levers(glossary)
+  prove harness.has_sound_parts(glossary)
   spec unsorted = harness
   harness.sort_parts()
-  proof levers_stay_apart(unsorted, harness, glossary)
+  proof order_is_ignored(unsorted, harness, glossary)
 
   harness
 }
@@ -142,11 +151,16 @@ fn Harness.without_parts(sheet: Sheet, glossary: Glossary, left_out: [Text]) -> 
 
 fn Harness.sort_parts(edit self) { @parts.sort_by(part => first_row(part, @contacts)) }
 
-proof fn levers_stay_apart(before: Harness, after: Harness, glossary: Glossary) {
-  require before.keeps_levers_apart(glossary)
+proof fn order_is_ignored(before: Harness, after: Harness, glossary: Glossary) {
   require after.connectors == before.connectors, after.contacts == before.contacts
+  require after.left_out == before.left_out
   require every part in after.parts { before.parts.has(part) }
-  claim after.keeps_levers_apart(glossary)
+  require every part in before.parts { after.parts.has(part) }
+  claim if before.keeps_levers_apart(glossary) { after.keeps_levers_apart(glossary) }
+  claim if before.has_sound_parts(glossary) { after.has_sound_parts(glossary) }
+  claim every wire in before.contacts {
+    if before.hides_no_lever(wire, glossary) { after.hides_no_lever(wire, glossary) }
+  }
 }
 
 // Where the part starts on the sheet. A lever with no pins starts where its plug does.

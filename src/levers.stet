@@ -47,6 +47,7 @@ fn Harness.lever_without_signal(self, plug: Size, glossary: Glossary) -> Part? {
   })
 
   wires = pins.map(at => @contacts[at])
+  prove every at in pins { wires.has(@contacts[at]) }
   prove every at, wire in @contacts {
     if wire.pin.connector == plug and may_serve_brake(wire, glossary, @left_out) {
       pins.has(at) and wires.has(wire)
@@ -103,6 +104,7 @@ fn Harness.add_further_levers(edit self, glossary: Glossary) {
   }
 
   for plug in 0..@connectors.size {
+    invariant @keeps_levers_apart(glossary)
     invariant every at, wire in @contacts {
       if wire.pin.connector < plug and is_spare_lever(wire, glossary) { is_in_brake(at, @parts) }
     }
