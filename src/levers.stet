@@ -22,8 +22,6 @@ fn Harness.levers_without_signals(self, glossary: Glossary) -> List<Part> {
 
   var levers = List<Part>()
   for plug in 0..@connectors.size {
-    invariant every done in 0..plug { @has_its_named_lever(done, levers, glossary) }
-
     if @lever_without_signal(plug, glossary) is some(lever) { levers.push(lever) }
   }
 

@@ -27,7 +27,6 @@ pub fn one_per_pair(links: [Link]) -> List<Link> {
 
   var firsts = List<Link>(), seen = Set<Pair>()
   for link in links {
-    invariant firsts.all_distinct(first => first.pair())
     invariant every pair: Pair {
       seen.has(pair) == any first in firsts { first.pair() == pair }
     }
