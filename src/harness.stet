@@ -136,7 +136,7 @@ pub fn Harness.of_bicycle(sheet: Sheet, glossary: Glossary, left_out: [Text] = [
     if serves_cutoff(contact, glossary) { is_in_brake(at, harness.parts) }
   }
 
-  harness.add_further_levers(glossary)
+  harness.add_further_levers(in_levers, glossary)
   prove harness.has_sound_parts(glossary)
   spec unsorted = harness
   harness.sort_parts()

@@ -10,8 +10,8 @@
 //    also a wire that could be the missing one.
 //
 // `levers_without_signals` finds the first kind before the other parts are gathered, so that no
-// other lever is given their common wires. `add_further_levers` finds the other two afterward,
-// since only then is it known whether one of the plug's parts already stands for the lever.
+// other lever is given their common wires. `add_further_levers` finds the other two afterward.
+// The third has to wait until then, since one of the plug's parts may already stand for its lever.
 part of harness
 
 // One lever for each plug that shows a brake, but has no signal.
@@ -87,12 +87,13 @@ fn unidentified_brake(
     else wires.filter_map(wire => brake_served(wire, glossary)).first()
 }
 
-// Adds the levers that share a plug with an identified one.
-fn Harness.add_further_levers(edit self, glossary: Glossary) {
+// Adds the levers that share a plug with an identified one. `in_levers` are the pins that the
+// levers without signals hold.
+fn Harness.add_further_levers(edit self, in_levers: Set<Size>, glossary: Glossary) {
   proved require @keeps_levers_apart(glossary)
   claim @keeps_levers_apart(glossary)
   claim every at, wire in @contacts {
-    if is_spare_lever(wire, glossary) { is_in_brake(at, @parts) }
+    if is_spare_lever(wire, glossary) { in_levers.has(at) or is_in_brake(at, @parts) }
   }
 
   claim every wire in @contacts { @hides_no_lever(wire, glossary) }
@@ -101,38 +102,30 @@ fn Harness.add_further_levers(edit self, glossary: Glossary) {
     (old @parts).has(part) or (has_listed_function(part, glossary) and not @has_every_wire(part))
   }
 
+  @parts += @levers_shown_by_spares(in_levers, glossary)
   for plug in 0..@connectors.size {
     invariant @keeps_levers_apart(glossary)
-    invariant every at, wire in @contacts {
-      if wire.pin.connector < plug and is_spare_lever(wire, glossary) { is_in_brake(at, @parts) }
-    }
-
     invariant every wire in @contacts {
       if wire.pin.connector < plug { @hides_no_lever(wire, glossary) }
     }
 
-    @parts += @levers_shown_by_spares(plug, glossary)
     if @lever_shown_by_common_wires(plug, glossary) is some(lever) { @parts.push(lever) }
   }
 }
 
-// A lever for each spare wire whose label is a brake's name, unless a lever holds that wire
-// already.
-fn Harness.levers_shown_by_spares(self, plug: Size, glossary: Glossary) -> List<Part> {
+// A lever for each spare wire whose label is a brake's name, unless a lever holds it already.
+fn Harness.levers_shown_by_spares(self, in_levers: Set<Size>, glossary: Glossary) -> List<Part> {
   claim every at, wire in @contacts {
-    if wire.pin.connector == plug and is_spare_lever(wire, glossary) {
-      is_in_brake(at, @parts) or is_in_brake(at, result)
-    }
+    if is_spare_lever(wire, glossary) { in_levers.has(at) or is_in_brake(at, result) }
   }
 
   claim every lever in result { @is_unwirable_lever(lever, glossary) }
 
   var levers = List<Part>()
   for at, wire in @contacts {
-    if wire.pin.connector != plug { continue }
+    if in_levers.has(at) { continue }
     function = spare_brake(wire, glossary) else continue
-    if @parts.any(part => part.is_brake() and part.pins.has(at)) { continue }
-    levers.push(Part { kind: :unidentified_lever(function, plug), pins: [at] })
+    levers.push(Part { kind: :unidentified_lever(function, wire.pin.connector), pins: [at] })
   }
 
   levers
@@ -154,7 +147,9 @@ fn Harness.lever_shown_by_common_wires(self, plug: Size, glossary: Glossary) -> 
   function = try @cutoff_short_of_signals(plug, glossary)
 
   is_reported = @parts.any(part => {
-    part.is_brake() and not @has_own_wire(part) and part.pins.any(at => on_plug.has(at))
+    part.pins.any(at => @contacts[at].pin.connector == plug)
+      and part.is_brake()
+      and not @has_own_wire(part)
   })
 
   if is_reported { return none }
