@@ -7,8 +7,8 @@
    through a converter. An output's range has to lie within its input's, so 0-12 V is never paired
    directly with an input for 0-5 V, or joined to one by splices.
 3. No pin is used twice unless I declared it shareable.
-4. No splice joins two of the controller's outputs, common wires aside. A two-way terminal counts as an
-   output, so a further socket stays unfed if it would use one, even as a brake input.
+4. No splice joins two of the controller's outputs, common wires aside. A further socket stays unfed if
+   it would use even one. A two-way terminal counts as an output, so a two-way brake input stays unfed too.
 5. A function is wired whole or not at all.
 6. No row of my sheets vanishes unnoticed. Every pin on both is either paired or explained.
 7. The result is never complete while anything still needs measuring.

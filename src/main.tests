@@ -4,6 +4,7 @@ import server/scenarios { CommandResult, run_command, write_file }
 import ./samples { glossary_text }
 
 const bicycle: Str = embed "../examples/bicycle.csv"
+const settled_bicycle: Str = embed "../examples/bicycle-settled.csv"
 const controller: Str = embed "../examples/controller.csv"
 const example_drawer: Str = embed "../examples/drawer.csv"
 const example_report: Str = embed "../examples/report.txt"
@@ -41,6 +42,19 @@ test "once the example's questions are settled, it's complete, and exits with 0"
     result = run_command("b c g")
     expect result.exit_code == 0 and result.stdout.starts_with("Result: complete\n")
     expect result.stdout.contains("Features that will be lost\n  headlight\n")
+  })
+}
+
+test "the README's steps make the example complete, with or without its headlight" with scenarios {
+  expect settled_bicycle
+    == bicycle.replace("blue,out,?,", "blue,out,0-5,").replace("white,?,?,", "white,?,?,spare")
+  with_examples(() => {
+    write_file("b", settled_bicycle)
+    write_file("d", example_drawer)
+    for option in ["--without headlight", "--converters d"] {
+      result = run_command("b c g {option}")
+      expect result.exit_code == 0 and result.stdout.starts_with("Result: complete\n")
+    }
   })
 }
 
