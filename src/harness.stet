@@ -36,8 +36,11 @@ pub type Harness {
     }
   }
 
-// Only a loose wire has none.
 pub fn Part.function(self) -> read Function? {
+  // Other claims call this, so a slip here could leave them saying nothing.
+  claim (result is none) == (@kind is :loose_wire)
+  claim if @kind is :instance(own) | :unidentified_lever(own, _) { result == own }
+
   match @kind {
     :instance(function) | :unidentified_lever(function, _) => function
     :loose_wire => none
